@@ -1,0 +1,24 @@
+// A worn unit that an airline sent back, and what the inspectors recorded about it.
+
+import time { Date }
+import ./life
+import ./names { CoreId, ExchangeId, Name }
+
+pub data Core {
+  id: CoreId,
+  customer: Name,
+  received: Date,
+  exchange: ExchangeId? = none,    // the exchange that the airline said it was for
+  inspection: Inspection? = none,  // none until the inspectors have seen it
+}
+
+// The last two fields have no default, since leaving one out would charge for all that it lists.
+pub data Inspection {
+  model: Name,
+  condition: Condition,
+  paperwork: List<Name>,
+  components: Map<Name, life.Reading>,
+}
+
+// A repairable core has only the wear that an overhaul is meant to mend.
+pub type Condition = repairable | damaged | beyond_repair
