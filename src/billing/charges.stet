@@ -16,6 +16,7 @@ pub type Reason =
   | missing_component(Name)
   | undocumented_life(Name)
   | short_life(Shortfall)
+  | no_core
 
 pub data Shortfall { component: Name, promised_hours: Hours, hours_left: Hours }
 

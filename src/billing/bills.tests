@@ -1,0 +1,53 @@
+import ./samples { as_promised, day, pump_core, pump_exchange }
+
+// The total, the deposit that's released and the balance that's due.
+fn Bill.amounts(self) -> (Money, Money, Money) { (@total, @deposit_released, @balance_due) }
+
+fn stripped() -> Inspection { Inspection { ..as_promised(), components: Map() } }
+
+test "a core that's as promised gets the whole deposit back" {
+  bill = for_core(pump_exchange(), pump_core(), as_promised(), day(95))
+  expect bill.lines == []
+  expect bill.amounts() == (10_000, 15_000, 0)
+}
+
+test "charges come out of the deposit, and what it doesn't cover is due" {
+  expect for_core(pump_exchange(), pump_core(), stripped(), day(95)).amounts() == (22_450, 2550, 0)
+  expect for_core(pump_exchange(), pump_core(received: 90), stripped(), day(95)).amounts()
+    == (28_450, 0, 3450)
+}
+
+test "charges stop at the outright price, and the lines show where" {
+  exchange = Exchange { ..pump_exchange(), outright_price: 20_000 }
+  bill = for_core(exchange, pump_core(received: 40), stripped(), day(95))
+  expect bill.amounts() == (20_000, 5000, 0)
+  expect bill.lines == [
+    Line { reason: :late(10), assessed: 1000, billed: 1000 },
+    Line { reason: :missing_component("rotor"), assessed: 12_000, billed: 9000 },
+    Line { reason: :missing_component("cover"), assessed: 450, billed: 0 },
+  ]
+}
+
+test "without a core the part is billed outright" {
+  expect outright(pump_exchange(), day(95)).amounts() == (40_000, 0, 15_000)
+  expect outright(Exchange { ..pump_exchange(), deposit: 35_000 }, day(95)).amounts()
+    == (40_000, 5000, 0)
+}
+
+test "no bill is drawn up for a core of another model" {
+  other = Inspection { ..as_promised(), model: "Q-1" }
+  expect for_core(pump_exchange(), pump_core(), other, day(95)) fails :wrong_model
+}
+
+test "charges that couldn't be added up still stop at the outright price" {
+  most = Money.units(Int.max_value())
+  exchange = Exchange {
+    ..pump_exchange(),
+    outright_price: most,
+    damage_charge: most,
+    deposit: most,
+  }
+
+  bill = for_core(exchange, pump_core(), Inspection { ..stripped(), condition: :damaged }, day(95))
+  expect bill.amounts() == (most, 10_000, 0)
+}
