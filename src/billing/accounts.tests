@@ -1,0 +1,69 @@
+import ./cores { Inspection }
+import ./samples { as_promised, day, pump_core, pump_exchange }
+
+// The outcomes come in the order that the exchanges are due.
+fn outcomes_on(today: Int, open: List<Exchange>, unused: List<Core>) -> List<Outcome> {
+  Account.new(open, unused).outcomes(day(today)).map(((_, outcome)) => outcome)
+}
+
+fn Core.naming(self, exchange: Str) -> Core { Core { ..self, exchange: ExchangeId(exchange) } }
+fn Core.uninspected(self) -> Core { Core { ..self, inspection: none } }
+
+test "the earliest core goes to the exchange that's due first, and ids break ties" {
+  open: List<Exchange> = [
+    pump_exchange("X3"),
+    pump_exchange("X2"),
+    Exchange { ..pump_exchange("X9"), due: day(29) },
+  ]
+  unused: List<Core> = [pump_core("C2"), pump_core("C1"), pump_core("C9", received: 19)]
+  expect Account.new(open, unused).outcomes(day(25))
+    == [("X9", :close_with("C9")), ("X2", :close_with("C1")), ("X3", :close_with("C2"))]
+}
+
+test "a core that names an exchange gets it, ahead of an earlier one that doesn't" {
+  expect outcomes_on(
+    50,
+    [pump_exchange("X1"), pump_exchange("X2")],
+    [pump_core("C1", 10), pump_core("C2", 40).naming("X1")],
+  ) == [:close_with("C2"), :close_with("C1")]
+}
+
+test "an exchange that takes two models leaves a core for one that takes only that" {
+  narrow = Exchange { ..pump_exchange("X2"), accepted_models: ["P-1"] }
+  other_model = Core {
+    ..pump_core("C2", 25),
+    inspection: Inspection { ..as_promised(), model: "P-2" },
+  }
+
+  expect outcomes_on(95, [pump_exchange("X1"), narrow], [pump_core("C1"), other_model])
+    == [:close_with("C2"), :close_with("C1")]
+}
+
+test "without a core, an exchange is billed outright from the day after its cutoff" {
+  expect outcomes_on(90, [pump_exchange()], []) == [:stay_open]
+  expect outcomes_on(91, [pump_exchange()], []) == [:bill_outright]
+}
+
+test "an exchange waits past its cutoff only for an uninspected core that could be its own" {
+  expect outcomes_on(500, [pump_exchange()], [pump_core("C1", 90).uninspected()]) == [:stay_open]
+  not_its_own = each(pump_core("C1", 91), pump_core("C1", 0), pump_core().naming("X2"))
+  expect outcomes_on(500, [pump_exchange()], [not_its_own.uninspected()]) == [:bill_outright]
+}
+
+test "a late core doesn't close an exchange while one that comes first is uninspected" {
+  first = each(pump_core("C1", 20), pump_core("C1", 45).naming("X1"))
+  expect outcomes_on(50, [pump_exchange()], [first.uninspected(), pump_core("C2", 40)])
+    == [:hold_with("C2")]
+}
+
+test "an uninspected core that wouldn't come first holds nothing up" {
+  waiting = pump_core("C1", 20).uninspected()
+  first = each(pump_core("C2", 19), pump_core("C2", 20), pump_core("C2", 40).naming("X1"))
+  expect outcomes_on(50, [pump_exchange()], [waiting, first]) == [:close_with("C2")]
+}
+
+test "an exchange isn't billed outright while a core that fits it is held for another" {
+  unused: List<Core> = [pump_core("C1"), pump_core("C2").naming("X1").uninspected()]
+  expect outcomes_on(95, [pump_exchange("X1"), pump_exchange("X2")], unused)
+    == [:hold_with("C1"), :stay_open]
+}
