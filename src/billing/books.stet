@@ -1,0 +1,30 @@
+// The exchanges and the cores on record. It may still list those that have been settled.
+
+import ./cores { Core }
+import ./exchanges { Exchange }
+import ./names { CoreId, ExchangeId }
+
+pub type Book {
+  pub readonly exchanges: Map<ExchangeId, Exchange>,
+  pub readonly cores: Map<CoreId, Core>,
+}
+  claim every id, exchange in @exchanges { exchange.id == id }
+  claim every id, core in @cores { core.id == id }
+
+pub type Duplicate = exchange(ExchangeId) | core(CoreId)
+
+// Fails if two exchanges or two cores have the same id.
+pub fn Book.of(take sold: List<Exchange>, take returned: List<Core>) -> Book {
+  var book = Book { exchanges: Map(), cores: Map() }
+  for exchange in take sold {
+    if book.exchanges.has(exchange.id) { fail Duplicate.exchange(exchange.id) }
+    book.exchanges[exchange.id] = exchange
+  }
+
+  for core in take returned {
+    if book.cores.has(core.id) { fail Duplicate.core(core.id) }
+    book.cores[core.id] = core
+  }
+
+  book
+}

@@ -1,0 +1,122 @@
+// The library's entry point: settles all that can be settled on a given day.
+
+import time { Date }
+import ./accounts { Account, Outcome }
+import ./bills { Bill }
+import ./books { Book }
+import ./eligibility
+import ./ledgers { Ledger }
+import ./names { CoreId, ExchangeId, Name }
+
+// Each list is in the book's order.
+pub data Settlement {
+  date: Date,
+  bills: List<Bill>,  // only those that this call issued
+  still_open: List<ExchangeId>,
+}
+
+// Such a date is a mistake, and could get the core's exchange billed outright.
+pub data CoreFromTheFuture { core: CoreId }
+
+// Says that a bill keeps to its contract: it's under that outright price, and either a core of an
+// accepted model closed it, or the cutoff has passed.
+pub spec fn is_justified(bill: Bill, book: Book, today: Date) -> Bool {
+  book.exchanges.get(bill.exchange) is some(exchange)
+    and bills.is_for(bill, exchange)
+    and bill.total <= exchange.outright_price
+    and if bill.core is some(id) {
+      book.cores.get(id) is some(core)
+        and core.inspection is some(inspection)
+        and eligibility.is_delivered_for(exchange, core)
+        and eligibility.is_acceptable(exchange, inspection)
+    } else {
+      today > exchange.cutoff
+    }
+}
+
+// Issues each final bill that's ready, and adds it to the ledger. Exchanges and cores that the
+// ledger already has are passed over.
+pub fn settle(book: Book, edit ledger: Ledger, today: Date) -> Settlement {
+  claim fails == any _, core in book.cores { core.received > today }
+  claim if fails { identical(ledger, old ledger) }
+  claim every id, earlier in (old ledger).bills { ledger.bills.get(id) == earlier }
+  claim if succeeds {
+    every bill in result.bills {
+      is_justified(bill, book, today)
+        and ledger.bills.get(bill.exchange) == bill
+        and not (old ledger).bills.has(bill.exchange)
+    }
+  }
+
+  for id, core in book.cores {
+    if core.received > today { fail CoreFromTheFuture { core: id } }
+  }
+
+  var outcomes = Map<ExchangeId, Outcome>()
+  for account in unsettled_accounts(book, ledger) {
+    for (id, outcome) in account.outcomes(today) { outcomes[id] = outcome }
+  }
+
+  issued = issue_bills(book, outcomes, edit ledger, today)
+  still_open = book.exchanges.keys().filter(id => not ledger.bills.has(id))
+  Settlement { date: today, bills: issued, still_open }
+}
+
+fn unsettled_accounts(book: Book, ledger: Ledger) -> List<Account> {
+  open = book.exchanges.values()
+    .filter(exchange => not ledger.bills.has(exchange.id))
+    .group_by(exchange => exchange.customer)
+  unused = book.cores.values()
+    .filter(core => not ledger.closed_by.has(core.id))
+    .group_by(core => core.customer)
+  customers = Set.of(open.keys() + unused.keys())
+  customers.map(customer => Account.new(open.get(customer) else [], unused.get(customer) else []))
+}
+
+fn issue_bills(
+  book: Book,
+  outcomes: Map<ExchangeId, Outcome>,
+  edit ledger: Ledger,
+  today: Date,
+) -> List<Bill> {
+  claim every id, earlier in (old ledger).bills { ledger.bills.get(id) == earlier }
+  claim every bill in result {
+    is_justified(bill, book, today)
+      and ledger.bills.get(bill.exchange) == bill
+      and not (old ledger).bills.has(bill.exchange)
+  }
+
+  var issued = List<Bill>()
+  for id in book.exchanges.keys() {
+    outcome = outcomes.get(id) else continue
+    bill = final_bill(book, id, outcome, today) else continue
+    ledger.record(bill) catch _ {
+      panic("the matching uses each open exchange and unused core once")
+    }
+
+    issued.push(bill)
+  }
+
+  issued
+}
+
+// The matching only proposes an outcome. It's checked against the contract here.
+fn final_bill(book: Book, id: ExchangeId, outcome: Outcome, today: Date) -> Bill? {
+  claim if result is some(bill) { is_justified(bill, book, today) }
+
+  exchange = book.exchanges[id]
+  match outcome {
+    :close_with(core_id) => {
+      core = book.cores[core_id]
+      inspection = core.inspection else panic("only an inspected core is matched")
+      bills.for_core(exchange, core, inspection, today) catch _ {
+        panic("only an eligible core is matched")
+      }
+    }
+    :bill_outright => {
+      if today <= exchange.cutoff { panic("an exchange is open until its cutoff") }
+      bills.outright(exchange, today)
+    }
+    :hold_with(_) | :stay_open => none
+  }
+}
