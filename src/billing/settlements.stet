@@ -6,12 +6,14 @@ import ./bills { Bill }
 import ./books { Book }
 import ./eligibility
 import ./ledgers { Ledger }
-import ./names { CoreId, ExchangeId, Name }
+import ./names { CoreId, ExchangeId }
+import ./verdicts { Verdict }
 
 // Each list is in the book's order.
 pub data Settlement {
   date: Date,
-  bills: List<Bill>,  // only those that this call issued
+  verdicts: List<Verdict>,  // one for each core that hadn't closed an exchange before
+  bills: List<Bill>,        // only those that this call issued
   still_open: List<ExchangeId>,
 }
 
@@ -52,14 +54,20 @@ pub fn settle(book: Book, edit ledger: Ledger, today: Date) -> Settlement {
     if core.received > today { fail CoreFromTheFuture { core: id } }
   }
 
+  unsettled = unsettled_accounts(book, ledger)
   var outcomes = Map<ExchangeId, Outcome>()
-  for account in unsettled_accounts(book, ledger) {
+  for account in unsettled {
     for (id, outcome) in account.outcomes(today) { outcomes[id] = outcome }
   }
 
   issued = issue_bills(book, outcomes, edit ledger, today)
-  still_open = book.exchanges.keys().filter(id => not ledger.bills.has(id))
-  Settlement { date: today, bills: issued, still_open }
+  decided = verdicts_by_core(unsettled, outcomes, issued)
+  Settlement {
+    date: today,
+    verdicts: book.cores.filter_map((id, _) => decided.get(id)),
+    bills: issued,
+    still_open: book.exchanges.keys().filter(id => not ledger.bills.has(id)),
+  }
 }
 
 fn unsettled_accounts(book: Book, ledger: Ledger) -> List<Account> {
@@ -119,4 +127,29 @@ fn final_bill(book: Book, id: ExchangeId, outcome: Outcome, today: Date) -> Bill
     }
     :hold_with(_) | :stay_open => none
   }
+}
+
+fn verdicts_by_core(
+  unsettled: [Account],
+  outcomes: Map<ExchangeId, Outcome>,
+  issued: [Bill],
+) -> Map<CoreId, Verdict> {
+  var decided = Map<CoreId, Verdict>()
+  for bill in issued {
+    if bill.core is some(core) { decided[core] = verdicts.for_closing(core, bill) }
+  }
+
+  for exchange, outcome in outcomes {
+    if outcome is :hold_with(core) { decided[core] = Verdict { core, exchange, decision: :held } }
+  }
+
+  for account in unsettled {
+    for core in account.cores {
+      if not decided.has(core.id) {
+        decided[core.id] = verdicts.for_unmatched(core, account.exchanges)
+      }
+    }
+  }
+
+  decided
 }
