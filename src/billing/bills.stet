@@ -1,5 +1,6 @@
 // The final bill for an exchange: its charges, limited by the outright price, and its deposit.
 
+import json { Json }
 import time { Date }
 import ./charges { Charge, Reason }
 import ./cores { Core, Inspection }
@@ -33,6 +34,8 @@ pub type Bill {
   // Nobody is asked for money while some of their deposit is left, or given back more than it.
   claim @deposit_released == 0 or @balance_due == 0
   claim @deposit_released <= @deposit
+
+pub Bill is Json
 
 // Says that a bill is for this contract, and has its prices and its deposit.
 pub spec fn is_for(bill: Bill, exchange: Exchange) -> Bool {

@@ -1,0 +1,54 @@
+import ./samples { day }
+import ./settlements
+
+const example: [u8] = embed "../../example/book.json"
+
+// Says why the example is refused once it has this mistake.
+fn complaint(right: Str, wrong: Str) -> Text {
+  _ = read_book(example.replace(right, wrong)) catch json.Error(e) { return "{e}" }
+  "it was read"
+}
+
+fn example_ledger() -> Ledger {
+  var ledger = Ledger.new()
+  _ = settlements.settle(read_book(example), edit ledger, day(8))
+  ledger
+}
+
+test "the example is read and settled" {
+  expect example_ledger().bills.values().map(bill => bill.total) == [13_950, 18_000]
+}
+
+test "a figure that's out of range is refused, with its place" {
+  expect complaint("15000", "-1") == `"exchanges[0].deposit": must be at least 0`
+  expect complaint("15000", "1.005").contains("must have at most 2 digits after the point")
+  expect complaint("1.25", "0").contains(`"exchanges[1].hours_per_cycle": must be more than 0`)
+  expect complaint("3400", "-1").contains("line 32\": must be at least 0")
+  expect complaint("2026-12-07", "2026-02-30").contains(`"cores[0].received": must be a date`)
+}
+
+test "a contract that contradicts itself is refused" {
+  expect complaint("40000", "9999.99").contains("can't be above the outright price")
+  expect complaint("2027-01-31", "2026-12-01").contains("in the order opened, due, cutoff")
+  expect complaint("9000", "12001").contains("can't be worth more than its component")
+  expect complaint(`"hours": 3000, "cycles": 2000,`, "").contains("needs hours, cycles or both")
+  expect complaint(`"FP-20", "FP-20A"`, "").contains("needs at least one model")
+}
+
+test "a slip in a name is refused" {
+  expect complaint("is_documented", "documented").contains("Did you mean is_documented?")
+  expect complaint(`"C-1"`, `"C-1 "`).contains("begin or end with a space")
+  expect complaint(`"cover"`, `"rotor"`).contains("appears twice")
+}
+
+test "a ledger reads back as it was written" {
+  expect read_ledger(write_ledger(example_ledger())).bills.values()
+    == example_ledger().bills.values()
+}
+
+test "a ledger that has been tampered with is refused" {
+  saved = write_ledger(example_ledger())
+  expect read_ledger(saved.replace("11050.00", "11050.01")) fails json.Error { .. }
+  expect read_ledger(saved.replace("X-102", "X-101")) fails ledgers.Conflict.billed_twice("X-101")
+  expect read_ledger("") fails json.Error { .. }
+}
