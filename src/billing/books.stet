@@ -13,6 +13,15 @@ pub type Book {
 
 pub type Duplicate = exchange(ExchangeId) | core(CoreId)
 
+pub Duplicate is Shown {
+  fn text(self) -> LogLine {
+    match self {
+      :exchange(id) => "exchange {id} is listed twice"
+      :core(id) => "core {id} is listed twice"
+    }
+  }
+}
+
 // Fails if two exchanges or two cores have the same id.
 pub fn Book.of(take sold: List<Exchange>, take returned: List<Core>) -> Book {
   var book = Book { exchanges: Map(), cores: Map() }

@@ -1,5 +1,6 @@
 // The library's entry point: settles all that can be settled on a given day.
 
+import json { Json }
 import time { Date }
 import ./accounts { Account, Outcome }
 import ./bills { Bill }
@@ -17,8 +18,14 @@ pub data Settlement {
   still_open: List<ExchangeId>,
 }
 
+pub Settlement is Json
+
 // Such a date is a mistake, and could get the core's exchange billed outright.
 pub data CoreFromTheFuture { core: CoreId }
+
+pub CoreFromTheFuture is Shown {
+  fn text(self) -> LogLine { "core {@core} was received after the day of the settlement" }
+}
 
 // Says that a bill keeps to its contract: it's under that outright price, and either a core of an
 // accepted model closed it, or the cutoff has passed.
