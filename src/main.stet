@@ -7,36 +7,58 @@ import time { Date }
 import ./billing/books { Book }
 import ./billing/formats
 import ./billing/ledgers { Ledger }
-import ./billing/settlements { Settlement }
+import ./billing/settlements
 import ./report
 
 // Settles aircraft part exchanges.
 data Options { command: Command }
 
 type Command =
+  | init(LedgerOption)                // start an empty ledger
   | preview(book: cli.File, Preview)  // show what a settlement would do, and record nothing
+  | settle(book: cli.File, Settle)    // issue the bills that are ready, and record them
+  | bills(LedgerOption)               // print every bill that has been issued
+
+data LedgerOption {
+  ledger: cli.File,  // the bills issued so far
+}
 
 data Preview {
-  on: Date,    // the day of the settlement, such as 2027-01-08
-  json: Bool,  // print JSON
+  on: Date,           // the day of the settlement, such as 2027-01-08
+  ledger: cli.File?,  // the bills issued so far
+  json: Bool,         // print JSON
+}
+
+data Settle {
+  on: Date,          // the day of the settlement, such as 2027-01-08
+  ledger: cli.File,  // the bills issued so far
+  json: Bool,        // print JSON
 }
 
 Options is cli.Cli { command as "COMMAND" }
-Preview is cli.Cli { on as "--on DATE" }
+LedgerOption is cli.Cli { ledger as "--ledger FILE" }
+Preview is cli.Cli { on as "--on DATE", ledger as "--ledger FILE" }
+Settle is cli.Cli { on as "--on DATE", ledger as "--ledger FILE" }
+
+// The input has a mistake, so nothing was settled.
+data Refused { message: LogLine }
 
 fn load_book(file: cli.File) -> Book {
   source = io.read(file.path())
   formats.read_book(source) catch e { fail Refused { message: "{file}: {e}" } }
 }
 
-// The input has a mistake, so nothing was settled.
-data Refused { message: LogLine }
+fn load_ledger(file: cli.File) -> Ledger { parse_ledger(file, io.read(file.path())) }
 
-fn settle(book: Book, edit ledger: Ledger, today: Date) -> Settlement {
-  settlements.settle(book, edit ledger, today) catch e { fail Refused { message: "{e}" } }
+fn parse_ledger(file: cli.File, source: [u8]) -> Ledger {
+  formats.read_ledger(source) catch e { fail Refused { message: "{file}: {e}" } }
 }
 
-fn show(settlement: Settlement, as_json: Bool) -> Text {
+fn settle_and_report(book: Book, edit ledger: Ledger, today: Date, as_json: Bool) -> Text {
+  settlement = settlements.settle(book, edit ledger, today) catch e {
+    fail Refused { message: "{e}" }
+  }
+
   if as_json {
     json.pretty(json.encode(settlement)) + "\n"
   } else {
@@ -44,13 +66,37 @@ fn show(settlement: Settlement, as_json: Bool) -> Text {
   }
 }
 
+fn preview(book: Book, options: Preview) -> Text {
+  claim never uses files except [files.read]
+
+  var ledger = if options.ledger is some(file) { load_ledger(file) } else { Ledger.new() }
+  settle_and_report(book, edit ledger, options.on, options.json)
+}
+
+// Runs take turns at the ledger, and nothing is printed until it has been saved.
+fn settle(book: Book, options: Settle) -> Text {
+  var output = ""
+  io.update(options.ledger.path(), contents => {
+    // Starting afresh after a slip in the file's name would bill everyone again.
+    source = contents else fail io.error(options.ledger.path(), :missing)
+    var ledger = parse_ledger(options.ledger, source)
+    output = settle_and_report(book, edit ledger, options.on, options.json)
+    formats.write_ledger(ledger).into_bytes()
+  })
+
+  output
+}
+
 // Returns what to print.
 fn run(command: Command) -> Text {
   match command {
-    :preview(book, options) => {
-      var ledger = Ledger.new()
-      show(settle(load_book(book), edit ledger, options.on), options.json)
+    :init(options) => {
+      io.save_new(options.ledger.path(), formats.write_ledger(Ledger.new()))
+      ""
     }
+    :preview(book, options) => preview(load_book(book), options)
+    :settle(book, options) => settle(load_book(book), options)
+    :bills(options) => load_ledger(options.ledger).bills.values().map(report.bill_text).join("\n")
   }
 }
 
@@ -63,6 +109,12 @@ fn main() -> u8 {
     }
   }
 
-  io.write_stdout(output) catch e { return io.report(3, "final-bill: the output was lost: {e}") }
+  io.write_stdout(output) catch e {
+    return io.report(
+      3,
+      "final-bill: the output was lost, but `bills` prints all that were issued: {e}",
+    )
+  }
+
   0
 }

@@ -1,6 +1,12 @@
-import server/scenarios { CommandResult, run_command, write_file }
+import server/scenarios {
+  CommandResult, check_all_or_nothing, check_concurrent, read_file, run_command, start_command,
+  write_file,
+}
 
 const example: [u8] = embed "../example/book.json"
+
+const empty_ledger = "\{\n  \"bills\": []\n}\n"
+const settle_example = "settle book --on 2027-01-08 --ledger ledger"
 
 const example_report = """
   Settlement of 2027-01-08: 2 final bills
@@ -33,7 +39,7 @@ const example_report = """
   """
 
 fn with_tool(scene: fn()) {
-  files: [(Str, [u8])] = [("book", example)]
+  files: [(Str, [u8])] = [("book", example), ("ledger", empty_ledger)]
   scenarios.run(main, autostart: false, files: files, scene)
 }
 
@@ -71,4 +77,67 @@ test "a wrong command line or a missing file exits with 2" with scenarios {
     expect run_command("preview none --on 2027-01-08")
       == CommandResult { exit_code: 2, stderr: "final-bill: \"none\": no such file or folder\n" }
   })
+}
+
+test "settle records its bills, so that no later run issues them again" with scenarios {
+  with_tool(() => {
+    expect run_command("preview book --on 2027-01-08 --ledger ledger").stdout == example_report
+    expect read_file("ledger") == empty_ledger
+    expect run_command(settle_example) == CommandResult { stdout: example_report }
+
+    again = run_command("{each("preview", "settle")} book --on 2027-01-09 --ledger ledger")
+    expect again.stdout.starts_with("Settlement of 2027-01-09: 0 final bills\n")
+
+    reprinted = run_command("bills --ledger ledger").stdout
+    expect reprinted.count("Final bill") == 2 and example_report.contains(reprinted)
+  })
+}
+
+test "only init starts a ledger, and it never replaces one" with scenarios {
+  with_tool(() => {
+    expect run_command("settle book --on 2027-01-08 --ledger new")
+      == CommandResult { exit_code: 2, stderr: "final-bill: \"new\": no such file or folder\n" }
+    expect run_command("init --ledger new") == CommandResult {}
+    expect run_command("settle book --on 2027-01-08 --ledger new").stdout == example_report
+
+    saved = read_file("new")
+    expect run_command("init --ledger new").exit_code == 2
+    expect read_file("new") == saved
+  })
+}
+
+test "a damaged ledger, or another file in its place, is refused and left alone" with scenarios {
+  with_tool(() => {
+    contents = each("", "\{}", empty_ledger[..9], example.utf8() else never)
+    write_file("ledger", contents)
+    expect run_command(settle_example).exit_code == 1
+    expect read_file("ledger") == contents
+  })
+}
+
+test "bills whose printing was lost can be printed again" with scenarios {
+  with_tool(() => {
+    process = start_command(settle_example)
+    process.close_output()
+    expect process.wait_for_exit(1m) == 3
+    expect run_command("bills --ledger ledger").stdout.count("Final bill") == 2
+  })
+}
+
+test "whatever fails, the ledger has all of a settlement's bills or none" with scenarios {
+  with_tool(() => check_all_or_nothing(settle_example))
+}
+
+table Concurrent | arguments: Str {
+  settle_today   | "settle book --on 2027-01-08 --ledger ledger"
+  settle_later   | "settle book --on 2027-04-01 --ledger ledger"
+  list_bills     | "bills --ledger ledger"
+  start_another  | "init --ledger new"
+}
+
+test "two commands at once act as if one ran after the other" (
+  first: Concurrent,
+  second: Concurrent,
+) with scenarios {
+  with_tool(() => check_concurrent(first.arguments, second.arguments))
 }

@@ -16,6 +16,15 @@ pub type Ledger {
 
 pub type Conflict = billed_twice(ExchangeId) | used_twice(CoreId)
 
+pub Conflict is Shown {
+  fn text(self) -> LogLine {
+    match self {
+      :billed_twice(id) => "exchange {id} is billed twice"
+      :used_twice(id) => "core {id} closes two exchanges"
+    }
+  }
+}
+
 pub fn Ledger.new() -> Ledger { Ledger { bills: Map(), closed_by: Map() } }
 
 // Rebuilds a ledger from the bills that an earlier run left.
