@@ -1,0 +1,52 @@
+#!/bin/sh
+# Settles large books with the built program, and checks that a second run bills nobody again.
+set -eu
+
+# Writes a book of $1 exchanges, shared among $2 customers. Every other exchange takes only model A,
+# and all of A's cores come first, so the matching has to move the others over. One core in ten
+# never comes.
+write_book() {
+  awk -v count="$1" -v customers="$2" 'BEGIN {
+    print "{\"exchanges\": ["
+    for (n = 0; n < count; n++) {
+      is_wide = int(n / customers) % 2
+      printf "%s{\"id\": \"X%d\", \"customer\": \"K%d\", ", (n ? "," : ""), n, n % customers
+      printf "\"accepted_models\": [\"A\"%s], ", (is_wide ? ", \"B\"" : "")
+      printf "\"opened\": \"2026-01-01\", \"due\": \"2026-02-0%d\", ", 2 - is_wide
+      printf "\"cutoff\": \"2026-04-01\", \"exchange_price\": 1000, \"outright_price\": 4000, "
+      printf "\"deposit\": 1500, \"late_fee_per_day\": 10, \"damage_charge\": 250, "
+      print "\"hours_per_cycle\": 2, \"components\": {\"cover\": {\"price\": 45}}}"
+    }
+    print "], \"cores\": ["
+    for (n = 0; n < count * 0.9; n++) {
+      is_b = int(n / customers) % 2
+      printf "%s{\"id\": \"C%d\", \"customer\": \"K%d\", ", (n ? "," : ""), n, n % customers
+      printf "\"received\": \"2026-01-2%d\", \"inspection\": {", is_b
+      printf "\"model\": \"%s\", \"condition\": \"repairable\", ", (is_b ? "B" : "A")
+      print "\"paperwork\": [], \"components\": {}}}"
+    }
+    print "]}"
+  }' > book
+}
+
+expect_lines() {
+  found=$(grep -c -- "$2" out || true)
+  [ "$found" = "$1" ] || { echo "expected $1 lines with '$2', but found $found"; exit 1; }
+}
+
+settle_twice() {
+  write_book "$1" "$2"
+  rm -f ledger
+  "$PROGRAM" init --ledger ledger
+  start=$(date +%s)
+  "$PROGRAM" settle book --on 2026-05-01 --ledger ledger > out
+  echo "$1 exchanges among $2 customers took $(( $(date +%s) - start )) s"
+  expect_lines $(( $1 * 9 / 10 )) 'closed by core'
+  expect_lines $(( $1 / 10 )) 'billed outright'
+
+  "$PROGRAM" settle book --on 2026-05-02 --ledger ledger > out
+  expect_lines 0 'Final bill'
+}
+
+settle_twice 100000 500
+settle_twice 2000 1
