@@ -49,4 +49,4 @@ settle_twice() {
 }
 
 settle_twice 100000 500
-settle_twice 2000 1
+settle_twice 4000 1

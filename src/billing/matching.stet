@@ -10,6 +10,7 @@
 pub fn assign(choices: [List<Size>], core_count: Size) -> List<Size?> {
   var pairing = Pairing {
     core_of: List.filled(choices.size, none),
+    next_choice: List.filled(choices.size, 0),
     holder_of: List.filled(core_count, none),
     wanted_by: List.filled(core_count, none),
   }
@@ -19,13 +20,16 @@ pub fn assign(choices: [List<Size>], core_count: Size) -> List<Size?> {
 }
 
 type Pairing {
-  core_of: List<Size?>,    // by exchange
-  holder_of: List<Size?>,  // by core
-  wanted_by: List<Size?>,  // by core: the exchange from which a search reached it
+  core_of: List<Size?>,     // by exchange
+  next_choice: List<Size>,  // by exchange: its choices before this one are taken
+  holder_of: List<Size?>,   // by core
+  wanted_by: List<Size?>,   // by core: the exchange from which a search reached it
 }
 
 // Searches breadth first for the shortest chain of moves that frees a core for the newcomer.
 fn Pairing.add(edit self, newcomer: Size, choices: [List<Size>]) {
+  if @move_to_free_core(newcomer, choices[newcomer]) { return }
+
   var movers = Deque<Size>(), reached = List<Size>()
   movers.push_back(newcomer)
   while movers.pop_front() is some(mover) {
@@ -33,8 +37,8 @@ fn Pairing.add(edit self, newcomer: Size, choices: [List<Size>]) {
       if @wanted_by[core] is not none { continue }
       @wanted_by[core] = mover
       reached.push(core)
-      holder = @holder_of[core] else {
-        @shift_into(core)
+      holder = @holder_of[core] else panic("a mover has no free choice")
+      if @move_to_free_core(holder, choices[holder]) {
         for marked in reached { @wanted_by[marked] = none }
         return
       }
@@ -47,12 +51,26 @@ fn Pairing.add(edit self, newcomer: Size, choices: [List<Size>]) {
   // them.
 }
 
-// Moves each exchange in the chain that ends at this free core to the core that it wanted.
-fn Pairing.shift_into(edit self, free_core: Size) {
-  var vacant: Size? = free_core
-  while vacant is some(core) {
-    mover = @wanted_by[core] else panic("the search marked each core in the chain")
+// Gives an exchange its best free choice, or returns false if it has none. A core that's taken is
+// never free again, so each choice is looked at just once.
+fn Pairing.move_to_free_core(edit self, exchange: Size, own_choices: [Size]) -> Bool {
+  while own_choices.get(@next_choice[exchange]) is some(core) {
+    @next_choice[exchange] += 1
+    if @holder_of[core] is none {
+      @shift_into(core, exchange)
+      return true
+    }
+  }
+
+  false
+}
+
+// Moves an exchange to a free core, and then each one in the chain to the core that was vacated.
+fn Pairing.shift_into(edit self, free_core: Size, first_mover: Size) {
+  var core = free_core, mover = first_mover
+  loop {
     @holder_of[core] = mover
-    vacant = replace(edit @core_of[mover], core)
+    core = replace(edit @core_of[mover], core) else return
+    mover = @wanted_by[core] else panic("the search marked each core in the chain")
   }
 }
