@@ -12,6 +12,9 @@ SPEC.md is a brief, so these were decided without the owner.
    contract gives its hours per cycle.
 4. **Does extra life earn a credit?** Taken as no, since the spec speaks only of charging. Nor
    does one component's extra life make up for another's shortfall.
+5. **Which exchange gets a core that names none?** Taken as first due, first served, and not the
+   pairing that's cheapest for the airline. Where its contracts promise different lives or pieces,
+   an airline should name the exchange.
 
 ## Rules that must always hold
 1. One core closes at most one exchange, and no exchange is billed twice.
@@ -19,5 +22,33 @@ SPEC.md is a brief, so these were decided without the owner.
 3. I never pay more in total than the outright price.
 4. Every cent of my deposit either pays a charge or comes back to me.
 5. A component's life ends at the first limit that it will reach, and life without records is none.
-6. If I send back what I promised, on time, I pay nothing more.
+6. If the core for an exchange is on time and as I promised, I pay nothing more.
 7. I'm not billed outright while my core is waiting for your inspectors.
+
+## Other rules
+Matching:
+- A core that names an exchange comes before one that doesn't, and then the earliest received does.
+  Exchanges are served in the order that they're due. Ids, compared as text, break ties.
+- An exchange is moved to another core if that lets one more close, even if the other costs it more.
+- An exchange waits for an uninspected core that could be its own, if it has no other or that one
+  would come first. The core that it would have taken is held, and no exchange that could use a
+  held core is billed outright.
+- A rejected core closes nothing. It's judged again on each run for as long as it's in the book, so
+  a corrected inspection counts until the exchange is billed.
+- Names, models and ids are compared exactly, and can't be empty or begin or end with a space.
+- A core that's dated after the day of the settlement stops the whole run, as does a repeated id or
+  an unknown field.
+
+Charges:
+- Lateness runs in calendar days, from the due date to the day that the core was received.
+- A shortfall in life costs the same share of the life's value, rounded down to a cent.
+- A component's life is undocumented if it lacks a figure for any limit that the contract names.
+  A recorded limit counts even if the contract doesn't name it.
+- A missing component costs its price, which includes its life. So a contract can't value a life
+  above that price.
+- Charges are billed in this order until the outright price is reached: lateness, damage,
+  documents, components. A difference that's assessed at nothing gets no line.
+- A core is "surcharged" if its bill adds anything to the exchange price, and otherwise "accepted".
+- An outright bill has no late fee, since it's already at the limit.
+- There's one currency. To keep the arithmetic in 64 bits, a daily fee is at most 10 billion, cycles
+  at most 1 billion, and hours per cycle at most 1 million.

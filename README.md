@@ -1,4 +1,91 @@
 # Exchange Part Final Bill
 
-A library that settles aircraft part exchanges, with a small command that drives it.
-SPEC.md says what it's for, and NOTES.md has the rules that it keeps.
+A library that settles aircraft part exchanges, and a small command that drives it. It matches
+returned cores to open exchanges, accepts, surcharges or rejects each core, issues the final bills
+and releases what's left of each deposit. NOTES.md has the rules, and the open questions.
+
+## The command
+
+    stet release -o out/final-bill
+
+    out/final-bill preview example/book.json --on 2027-01-08
+    out/final-bill init --ledger ledger.json
+    out/final-bill settle example/book.json --on 2027-01-08 --ledger ledger.json
+    out/final-bill bills --ledger ledger.json
+
+You keep the *book*, which lists exchanges and cores. The command keeps the *ledger*, which holds
+the bills that it has issued, so that a later run passes over their exchanges and cores. Bills are
+final, so try `preview` first. It takes `--ledger` too, and records nothing. Both it and `settle`
+take `--json`. The example's first bill is:
+
+    Final bill for X-101 to Aero, 2027-01-08: closed by core C-1
+      Exchange price, already paid                 10,000.00
+      Late by 5 days                                  500.00
+      Short life: rotor, 2000.00 of 3000.00 hours   3,000.00
+      Missing component: cover                        450.00
+      Total                                        13,950.00
+      Deposit held                                 15,000.00
+      Deposit released                             11,050.00
+      Balance due                                       0.00
+
+It exits with 1 for a mistake in the book or the ledger, 2 for a wrong option or a file that can't
+be read or saved, and 3 if its output was lost. After a 2 or a 3, `bills` shows what was issued.
+
+## The book
+See example/book.json. Amounts and hours have up to two decimal places.
+
+| An exchange has | |
+|-|-|
+| `id`, `customer`, `accepted_models` | |
+| `opened`, `due`, `cutoff` | A core is late after `due`. With none by `cutoff`, the part is billed outright. |
+| `exchange_price`, `outright_price`, `deposit` | |
+| `late_fee_per_day`, `damage_charge` | |
+| `hours_per_cycle` | Turns cycles into hours, to tell which limit comes first. |
+| `paperwork` (optional) | What happens if each document is missing: `"reject"` or `{"charge": 300}`. |
+| `components` (optional) | Each has a `price` if it's missing, and may have a promised `life`: `hours`, `cycles` or both, and the `value` of all that life. |
+
+| A core has | |
+|-|-|
+| `id`, `customer`, `received` | The id is for this one return, and isn't the serial number. |
+| `exchange` (optional) | The only exchange that it may close. |
+| `inspection` (once it's done) | Its `model`, its `condition` (`repairable`, `damaged` or `beyond_repair`), the `paperwork` that came, and the `components` that were found. Each of those may have `hours` and `cycles` left, which count only with `"is_documented": true`. |
+
+## The library
+It's in src/billing/, and uses no files and no clock. Start from `settlements.settle`. `Book.of` and
+`Ledger.of` build its arguments from your own records, and `formats` reads them from JSON.
+
+```stet
+import time { Date }
+import ./billing/formats
+import ./billing/ledgers { Ledger }
+import ./billing/settlements
+
+pub fn print_refunds(book_json: Str, edit ledger: Ledger, today: Date) {
+  settlement = settlements.settle(formats.read_book(book_json), edit ledger, today)
+  for bill in settlement.bills { Console.print("{bill.customer}: {bill.deposit_released}") }
+}
+```
+
+A book of 100,000 exchanges among 500 customers takes under 2 s and 300 MB. Time and memory grow
+with the square of one customer's open exchanges for the same model: 8,000 take 400 MB.
+
+## How sure it is
+**Proved, for every input:**
+- No bill's total is above its contract's outright price. The total is the exchange price and the
+  bill's lines, and the assessed charges are cut only as far as that limit needs.
+- The deposit pays the charges first, the rest of it is released, and only what it doesn't cover is due.
+- A ledger never has two bills for one exchange or one core, and settling never changes an earlier bill.
+- A core can be billed against an exchange exactly when it's that customer's, names no other
+  exchange, came between the opening and the cutoff, is of an accepted model, isn't beyond repair
+  and has the essential documents.
+- A component's life ends at the first limit that it will reach, and undocumented life is none.
+- A core that's on time and as its exchange promised gets the whole deposit back, with nothing due.
+- Returning a worn component is never charged more than keeping it.
+
+**Checked on every call:** the matching only proposes. Before a bill is issued, it's checked that
+the core may close that exchange, that neither has been used, and that an outright bill is past its
+cutoff. If not, the program stops, and saves nothing.
+
+**Only tested:** which core goes to which exchange, waiting for inspections, the amounts on a bill's
+lines, the verdicts, the JSON and the printed report, and that the ledger file survives crashes and
+runs that overlap. Generated histories are checked against a separate, plain reading of the rules.
