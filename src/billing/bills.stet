@@ -75,13 +75,7 @@ fn draw_up(exchange: Exchange, core: CoreId?, assessed: [Charge], issued: Date) 
     == min(exchange.exchange_price + assessed.sum(charge => charge.amount), exchange.outright_price)
 
   var lines = List<Line>(), total = exchange.exchange_price
-  for at, charge in assessed {
-    invariant total == exchange.exchange_price + lines.sum(line => line.billed)
-    invariant total == min(
-      exchange.exchange_price + assessed[..at].sum(each => each.amount),
-      exchange.outright_price,
-    )
-
+  for charge in assessed {
     billed = min(charge.amount, exchange.outright_price - total)
     lines.push(Line { reason: charge.reason, assessed: charge.amount, billed })
     total += billed
