@@ -73,14 +73,15 @@ with the square of one customer's open exchanges for the same model: 8,000 take 
 **Proved, for every input:**
 - No bill's total is above its contract's outright price. The total is the exchange price and the
   bill's lines, and the assessed charges are cut only as far as that limit needs.
-- The deposit pays the charges first, the rest of it is released, and only what it doesn't cover is due.
-- A ledger never has two bills for one exchange or one core, and settling never changes an earlier bill.
+- The deposit pays the charges first, and the rest is released. Only what it doesn't cover is due.
+- A ledger never has two bills for one exchange or one core, and settling changes no earlier bill.
 - A core can be billed against an exchange exactly when it's that customer's, names no other
   exchange, came between the opening and the cutoff, is of an accepted model, isn't beyond repair
   and has the essential documents.
 - A component's life ends at the first limit that it will reach, and undocumented life is none.
 - A core that's on time and as its exchange promised gets the whole deposit back, with nothing due.
-- Returning a worn component is never charged more than keeping it.
+- A worn component is never priced above a missing one. Carrying prices and lives onto a bill's lines
+  is only tested.
 
 **Checked on every call:** the matching only proposes. Before a bill is issued, it's checked that
 the core may close that exchange, that neither has been used, and that an outright bill is past its
