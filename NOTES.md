@@ -1,20 +1,7 @@
 # Notes
 
 ## Open questions
-SPEC.md is a brief, so these were decided without the owner.
-
-1. **Does the exchange price count toward "total charges"?** Taken as yes, which is the safer
-   reading for the airline. It's also taken as paid at the sale, so the deposit covers only
-   what comes on top of it.
-2. **What becomes of an exchange whose core is rejected, or never comes?** It stays open for
-   another core until the contract's cutoff date, and is then billed at the outright price.
-3. **Which limit comes first, hours or cycles?** That depends on how the part is flown, so each
-   contract gives its hours per cycle.
-4. **Does extra life earn a credit?** Taken as no, since the spec speaks only of charging. Nor
-   does one component's extra life make up for another's shortfall.
-5. **Which exchange gets a core that names none?** Taken as first due, first served, and not the
-   pairing that's cheapest for the airline. Where its contracts promise different lives or pieces,
-   an airline should name the exchange.
+None.
 
 ## Rules that must always hold
 1. One core closes at most one exchange, and no exchange is billed twice.
@@ -27,12 +14,16 @@ SPEC.md is a brief, so these were decided without the owner.
 
 ## Other rules
 Matching:
+- Cores that name no exchange go first due, first served, and not to the pairing that's cheapest for
+  the airline. Where its contracts promise different lives or pieces, it should name the exchange.
 - A core that names an exchange comes before one that doesn't, and then the earliest received does.
   Exchanges are served in the order that they're due. Ids, compared as text, break ties.
 - An exchange is moved to another core if that lets one more close, even if the other costs it more.
 - An exchange waits for an uninspected core that could be its own, if it has no other or that one
   would come first. The core that it would have taken is held, and no exchange that could use a
   held core is billed outright.
+- An exchange whose core is rejected, or never comes, stays open for another core until the
+  contract's cutoff date, and is then billed at the outright price.
 - A rejected core closes nothing. It's judged again on each run for as long as it's in the book, so
   a corrected inspection counts until the exchange is billed.
 - Names, models and ids are compared exactly, and can't be empty or begin or end with a space.
@@ -40,7 +31,11 @@ Matching:
   an unknown field.
 
 Charges:
+- The exchange price counts toward the total charges. It was paid at the sale, so the deposit covers
+  only what comes on top of it.
 - Lateness runs in calendar days, from the due date to the day that the core was received.
+- Each contract gives its hours per cycle, which decides whether hours or cycles run out first.
+- Extra life earns no credit, and one component's doesn't make up for another's shortfall.
 - A shortfall in life costs the same share of the life's value, rounded down to a cent.
 - A component's life is undocumented if it lacks a figure for any limit that the contract names.
   A recorded limit counts even if the contract doesn't name it.

@@ -2,7 +2,7 @@
 
 A library that settles aircraft part exchanges, and a small command that drives it. It matches
 returned cores to open exchanges, accepts, surcharges or rejects each core, issues the final bills
-and releases what's left of each deposit. NOTES.md has the rules, and the open questions.
+and releases what's left of each deposit. NOTES.md has the rules.
 
 ## The command
 
