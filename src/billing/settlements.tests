@@ -1,5 +1,6 @@
 import ./cores { Core, Inspection }
 import ./exchanges { Exchange }
+import ./life { Hours, Promise }
 import ./samples { as_promised, day, pump_core, pump_exchange }
 
 fn Settlement.pairs(self) -> List<(ExchangeId, CoreId?)> {
@@ -71,4 +72,83 @@ test "each core gets a verdict, until it has closed an exchange" {
 
   expect settle(book, edit ledger, day(41)).verdicts.map(verdict => verdict.core)
     == ["C1", "C4", "C5", "C6"]
+}
+
+fn Settlement.held(self) -> List<(ExchangeId?, CoreId)> {
+  @verdicts
+    .filter(verdict => verdict.decision is :held)
+    .map(verdict => (verdict.exchange, verdict.core))
+}
+
+fn Core.naming(self, exchange: Str) -> Core { Core { ..self, exchange: ExchangeId(exchange) } }
+fn Core.uninspected(self) -> Core { Core { ..self, inspection: none } }
+
+// X1 is due before X2.
+fn x1() -> Exchange { pump_exchange("X1") }
+fn x2() -> Exchange { Exchange { ..pump_exchange("X2"), due: day(36) } }
+
+// X1 promises a rotor with 3,000 hours, and X2 one with 1,000.
+fn long_and_short_life() -> List<Exchange> {
+  var short = x2()
+  short.components["rotor"].life = Promise { hours: 1000, value: 9000 }
+  [x1(), short]
+}
+
+fn Core.with_rotor_hours(self, hours: Hours) -> Core {
+  var inspection = as_promised()
+  inspection.components["rotor"].hours = hours
+  Core { ..self, inspection }
+}
+
+test "of two cores in one shipment, the second waits for the first one's inspection" {
+  c1 = pump_core("C1", 10)
+  c2 = pump_core("C2", 10).with_rotor_hours(1000)
+  var ledger = Ledger.new()
+
+  first = settle(Book.of(long_and_short_life(), [c1.uninspected(), c2]), edit ledger, day(12))
+  expect first.pairs() == [] and first.held() == [("X1", "C2")]
+
+  later = settle(Book.of(long_and_short_life(), [c1, c2]), edit ledger, day(15))
+  expect later.pairs() == [("X1", "C1"), ("X2", "C2")]
+  expect later.bills.all(bill => bill.total == 10_000)
+}
+
+test "the first core of a shipment, or one that names its exchange, doesn't wait for the other" {
+  c1 = pump_core("C1", 10)
+  c2 = pump_core("C2", 10).with_rotor_hours(1000)
+  var ledger = Ledger.new()
+  expect settle(Book.of(long_and_short_life(), [c1, c2.uninspected()]), edit ledger, day(12))
+      .pairs()
+    == [("X1", "C1")]
+
+  ledger = Ledger.new()
+  book = Book.of(long_and_short_life(), [c1.uninspected(), c2.naming("X2")])
+  expect settle(book, edit ledger, day(12)).pairs() == [("X2", "C2")]
+}
+
+test "an exchange that takes two models waits for a later core that would free its first" {
+  sold: List<Exchange> = [x1(), Exchange { ..x2(), accepted_models: ["P-1"] }]
+  c1 = pump_core("C1", 10)
+  c2 = Core { ..pump_core("C2", 12), inspection: Inspection { ..as_promised(), model: "P-2" } }
+  var ledger = Ledger.new()
+
+  first = settle(Book.of(sold, [c1, c2.uninspected()]), edit ledger, day(15))
+  expect first.pairs() == [] and first.held() == [("X1", "C1")]
+
+  later = settle(Book.of(sold, [c1, c2]), edit ledger, day(91))
+  expect later.pairs() == [("X1", "C2"), ("X2", "C1")]
+  expect later.bills.all(bill => bill.total == 10_000)
+}
+
+test "an uninspected core that names one exchange holds up the next, which may get an earlier core" {
+  returned: List<Core> = [
+    pump_core("C1", 10),
+    pump_core("C2", 41),
+    pump_core("C3", 20).naming("X1").uninspected(),
+  ]
+
+  var ledger = Ledger.new()
+  first = settle(Book.of([x1(), x2()], returned), edit ledger, day(46))
+  expect first.pairs() == [] and first.held() == [("X1", "C1"), ("X2", "C2")]
+  expect first.still_open == ["X1", "X2"]
 }
