@@ -1,0 +1,99 @@
+// Draws small books whose exchanges compete for the same cores, and settles them while some of the
+// cores are uninspected. What's right is what the same book gets with every core inspected.
+
+import random { Rng }
+import ./books { Book }
+import ./cores { Core, Inspection }
+import ./exchanges { Exchange, IfMissing }
+import ./ledgers { Ledger }
+import ./money { Money }
+import ./names { CoreId, ExchangeId, Name }
+import ./samples { as_promised, day, pump_core, pump_exchange }
+import ./settlements { Settlement, settle }
+
+// Few books have the coincidences that matter, so each seed draws many.
+const books_per_seed = 50
+const last_receipt = 8
+const last_cutoff = 14
+
+fn draw_exchanges(edit rng: Rng) -> List<Exchange> {
+  List.filled_by(rng.between(1, 6), at => {
+    opened = rng.between(1, 4)
+    due = opened + rng.below(5)
+    Exchange {
+      ..pump_exchange("X{at}"),
+      accepted_models: match rng.below(4) {
+        0 => ["P-1"]
+        1 => ["P-2"]
+        else => ["P-1", "P-2"]
+      },
+      opened: day(opened),
+      due: day(due),
+      cutoff: day(rng.between(due, last_cutoff)),
+      paperwork: Map.of_pairs([("tag", if rng.chance(0.2) { :reject } else { :charge(300) })]),
+    }
+  })
+}
+
+fn draw_cores(edit rng: Rng) -> List<Core> {
+  List.filled_by(rng.between(1, 7), at => Core {
+    ..pump_core("C{at}", rng.between(1, last_receipt)),
+    exchange: if rng.chance(0.25) { ExchangeId("X{rng.below(4)}") } else { none },
+    inspection: Inspection {
+      ..as_promised(),
+      model: "P-{rng.between(1, 2)}",
+      condition: if rng.chance(0.15) { :beyond_repair } else { :repairable },
+      paperwork: if rng.chance(0.3) { [] } else { ["tag"] },
+    },
+  })
+}
+
+fn uninspected(core: Core) -> Core { Core { ..core, inspection: none } }
+
+// Which core closed each exchange, and what the airline paid.
+fn endings(ledger: Ledger) -> Map<ExchangeId, (CoreId?, Money)> {
+  Map.of(ledger.bills.values(), bill => (bill.exchange, (bill.core, bill.total)))
+}
+
+fn preview(sold: List<Exchange>, returned: List<Core>, ledger: Ledger, today: Int) -> Settlement {
+  var scratch = copy ledger
+  settle(Book.of(sold, returned), edit scratch, day(today))
+}
+
+// The cores that closed an exchange or are held against one.
+fn Settlement.pairs(self) -> List<(CoreId, ExchangeId?)> {
+  @verdicts
+    .filter(verdict => verdict.decision is :accepted | :surcharged | :held)
+    .map(verdict => (verdict.core, verdict.exchange))
+}
+
+fn Settlement.held(self) -> List<CoreId> {
+  @verdicts.filter(verdict => verdict.decision is :held).map(verdict => verdict.core)
+}
+
+test "the order and timing of inspections change no bill" (seed: u64) {
+  var rng = random.new(seed)
+  for _ in 0..books_per_seed {
+    sold = draw_exchanges(edit rng)
+    returned = draw_cores(edit rng)
+    var all_at_once = Ledger.new()
+    _ = settle(Book.of(sold, returned), edit all_at_once, day(last_cutoff + 1))
+
+    var ledger = Ledger.new(), shelf = returned.map(uninspected), today = last_receipt
+    var order = List.filled_by(returned.size, at => at)
+    rng.shuffle(edit order)
+    for at in order {
+      today += rng.below(3)
+      if rng.chance(0.8) {
+        inspected = shelf.filter(core => core.inspection is not none)
+        expected = preview(sold, inspected, ledger, today).pairs()
+        expect settle(Book.of(sold, shelf), edit ledger, day(today)).pairs() == expected
+      }
+
+      shelf[at] = returned[at]
+    }
+
+    expect settle(Book.of(sold, shelf), edit ledger, day(today + last_cutoff)).held() == []
+    expect endings(ledger) == endings(all_at_once)
+  }
+}
