@@ -11,6 +11,9 @@ None.
 5. A component's life ends at the first limit that it will reach, and life without records is none.
 6. If the core for an exchange is on time and as I promised, I pay nothing more.
 7. I'm not billed outright while my core is waiting for your inspectors.
+8. Once my exchanges and cores are in the book, the order and timing of your inspections change
+   neither which core closes which exchange nor what I pay.
+9. Once all my cores are inspected, none is held.
 
 ## Other rules
 Matching:
@@ -19,9 +22,6 @@ Matching:
 - A core that names an exchange comes before one that doesn't, and then the earliest received does.
   Exchanges are served in the order that they're due. Ids, compared as text, break ties.
 - An exchange is moved to another core if that lets one more close, even if the other costs it more.
-- An exchange waits for an uninspected core that could be its own, if it has no other or that one
-  would come first. The core that it would have taken is held, and no exchange that could use a
-  held core is billed outright.
 - An exchange whose core is rejected, or never comes, stays open for another core until the
   contract's cutoff date, and is then billed at the outright price.
 - A rejected core closes nothing. It's judged again on each run for as long as it's in the book, so

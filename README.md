@@ -50,6 +50,34 @@ See example/book.json. Amounts and hours have up to two decimal places.
 | `exchange` (optional) | The only exchange that it may close. |
 | `inspection` (once it's done) | Its `model`, its `condition` (`repairable`, `damaged` or `beyond_repair`), the `paperwork` that came, and the `components` that were found. Each of those may have `hours` and `cycles` left, which count only with `"is_documented": true`. |
 
+## When a bill waits
+No bill is issued, by core or outright, while the inspection of a core in the book could still
+change it. The exchange stays open, and its core is shown as held, against the exchange that it
+would close if the uninspected cores were left out. Once all of a customer's cores are inspected,
+none is held.
+
+Cores that name an exchange come first, then the earliest received, and ids break ties. In that
+order, each is offered to the open exchanges that it could close and that have no core yet. An
+inspected core stays with the one that's due first if:
+- it names that exchange, or
+- that exchange has no earlier offer in doubt, and each of the others takes all of its models, needs
+  no other essential document, and has a cutoff that's no earlier or hasn't passed.
+
+Any other offer is in doubt, and links the exchanges that got it. An exchange waits if it was
+offered an uninspected core, or is linked to one that was, directly or through others. So:
+- An acceptable core that names its exchange closes it at once, unless another that names it comes
+  first.
+- Where a customer's open exchanges all take the same models and essential documents, and no cutoff
+  has passed, an uninspected core that names no exchange holds up no core that comes before it.
+- An uninspected core holds up nothing if its customer, its date or the exchange that it names rules
+  it out for every open exchange.
+
+The rule sometimes waits needlessly. Where exchanges with different terms could use the same cores,
+they can wait for as long as new cores keep arriving uninspected. Naming the exchanges avoids that.
+
+**The limit:** a core or an exchange that isn't in the book yet can't be allowed for. Bills are
+final, so enter each core when it arrives, without waiting for its inspection.
+
 ## The library
 It's in src/billing/, and uses no files and no clock. Start from `settlements.settle`. `Book.of` and
 `Ledger.of` build its arguments from your own records, and `formats` reads them from JSON.

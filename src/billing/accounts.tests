@@ -51,15 +51,15 @@ test "an exchange waits past its cutoff only for an uninspected core that could 
 }
 
 test "a late core doesn't close an exchange while one that comes first is uninspected" {
-  first = each(pump_core("C1", 20), pump_core("C1", 45).naming("X1"))
+  first = each(pump_core("C1", 20), pump_core("C1", 40), pump_core("C1", 45).naming("X1"))
   expect outcomes_on(50, [pump_exchange()], [first.uninspected(), pump_core("C2", 40)])
     == [:hold_with("C2")]
 }
 
 test "an uninspected core that wouldn't come first holds nothing up" {
   waiting = pump_core("C1", 20).uninspected()
-  first = each(pump_core("C2", 19), pump_core("C2", 20), pump_core("C2", 40).naming("X1"))
-  expect outcomes_on(50, [pump_exchange()], [waiting, first]) == [:close_with("C2")]
+  first = each(pump_core("C2", 19), pump_core("C0", 20), pump_core("C2", 40).naming("X1"))
+  expect outcomes_on(50, [pump_exchange()], [waiting, first]) == [:close_with(first.id)]
 }
 
 test "an exchange isn't billed outright while a core that fits it is held for another" {
