@@ -67,3 +67,22 @@ test "an exchange isn't billed outright while a core that fits it is held for an
   expect outcomes_on(95, [pump_exchange("X1"), pump_exchange("X2")], unused)
     == [:hold_with("C1"), :stay_open]
 }
+
+test "an exchange keeps its core from a later one that takes all that it does" {
+  narrow = Exchange { ..pump_exchange("X1"), accepted_models: ["P-1"], cutoff: day(95) }
+  lenient = Exchange { ..pump_exchange("X2"), paperwork: Map.of_pairs([("log", :charge(50))]) }
+  unused: List<Core> = [pump_core("C1"), pump_core("C2", 25).uninspected()]
+  expect outcomes_on(90, [narrow, lenient], unused) == [:close_with("C1"), :stay_open]
+}
+
+test "an exchange waits for a later core that it could take and its rival couldn't" {
+  x2 = pump_exchange("X2")
+  rival = each(
+    Exchange { ..x2, accepted_models: ["P-1"] },
+    Exchange { ..x2, paperwork: Map.of_pairs([("tag", :reject)]) },
+    Exchange { ..x2, cutoff: day(39) },
+  )
+
+  unused: List<Core> = [pump_core("C1"), pump_core("C2", 40).uninspected()]
+  expect outcomes_on(40, [pump_exchange("X1"), rival], unused) == [:hold_with("C1"), :stay_open]
+}

@@ -97,3 +97,72 @@ test "the order and timing of inspections change no bill" (seed: u64) {
     expect endings(ledger) == endings(all_at_once)
   }
 }
+
+// The rest limit how long a bill may wait.
+
+fn leave_some_uninspected(returned: List<Core>, edit rng: Rng) -> List<Core> {
+  returned.map(core => if rng.chance(0.3) { uninspected(core) } else { core })
+}
+
+fn comes_before(core: Core, other: Core) -> Bool {
+  if (core.exchange is none) != (other.exchange is none) { return other.exchange is none }
+  if core.received != other.received { return core.received < other.received }
+  Str(core.id) < Str(other.id)
+}
+
+test "a core that names its exchange is held only behind another that names it" (seed: u64) {
+  var rng = random.new(seed)
+  for _ in 0..books_per_seed {
+    sold = draw_exchanges(edit rng)
+    shelf = leave_some_uninspected(draw_cores(edit rng), edit rng)
+    held = preview(sold, shelf, Ledger.new(), rng.between(last_receipt, last_cutoff + 1)).held()
+    for core in shelf.filter(each => each.exchange is not none and held.has(each.id)) {
+      expect shelf.any(
+        other => other.inspection is none
+          and other.exchange == core.exchange
+          and comes_before(other, core)
+      )
+    }
+  }
+}
+
+test "where the terms are the same, an unnamed core holds up none that comes before it" (
+  seed: u64,
+) {
+  var rng = random.new(seed)
+  for _ in 0..books_per_seed {
+    drawn = draw_exchanges(edit rng)
+    sold = drawn.map(exchange => Exchange {
+      ..exchange,
+      accepted_models: drawn[0].accepted_models,
+      paperwork: drawn[0].paperwork,
+      cutoff: day(rng.between(last_receipt, last_cutoff)),
+    })
+
+    shelf = leave_some_uninspected(draw_cores(edit rng), edit rng)
+    extra = uninspected(pump_core("C3a", rng.between(1, last_receipt)))
+    held_without = preview(sold, shelf, Ledger.new(), last_receipt).held()
+    held_with = preview(sold, shelf + [extra], Ledger.new(), last_receipt).held()
+    for core in shelf.filter(each => comes_before(each, extra)) {
+      expect held_with.has(core.id) == held_without.has(core.id)
+    }
+  }
+}
+
+test "an uninspected core that no open exchange could take holds up nothing" (seed: u64) {
+  var rng = random.new(seed)
+  ruled_out: List<Core> = [
+    Core { ..pump_core("other customer", 5), customer: "Cirrus" },
+    Core { ..pump_core("other exchange", 5), exchange: "X9" },
+    Core { ..pump_core("named too early", 0), exchange: "X0" },
+    pump_core("too early", 0),
+    pump_core("too late", last_cutoff + 1),
+  ]
+
+  for _ in 0..books_per_seed {
+    sold = draw_exchanges(edit rng)
+    shelf = leave_some_uninspected(draw_cores(edit rng), edit rng)
+    expect preview(sold, shelf + ruled_out.map(uninspected), Ledger.new(), last_cutoff + 1).bills
+      == preview(sold, shelf, Ledger.new(), last_cutoff + 1).bills
+  }
+}
