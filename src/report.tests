@@ -31,3 +31,26 @@ test "a settlement with nothing in it says so" {
   expect settlement_text(Settlement { date: day(8), verdicts: [], bills: [], still_open: [] })
     == "Settlement of 2027-01-08: 0 final bills\n"
 }
+
+test "a held core is shown against its exchange, which stays open" {
+  verdicts: List<Verdict> = [
+    Verdict { core: "C1", exchange: none, decision: :awaiting_inspection },
+    Verdict { core: "C2", exchange: "X1", decision: :held },
+  ]
+
+  expect settlement_text(Settlement {
+    date: day(12),
+    verdicts,
+    bills: [],
+    still_open: ["X1", "X2"],
+  }) == """
+    Settlement of 2027-01-12: 0 final bills
+
+    Core  Exchange  Decision
+    C1    -         awaiting inspection
+    C2    X1        held until another core is inspected
+
+    Still open: X1, X2
+
+    """
+}

@@ -86,3 +86,32 @@ test "an exchange waits for a later core that it could take and its rival couldn
   unused: List<Core> = [pump_core("C1"), pump_core("C2", 40).uninspected()]
   expect outcomes_on(40, [pump_exchange("X1"), rival], unused) == [:hold_with("C1"), :stay_open]
 }
+
+test "doubt passes from one exchange to the next, as far as one that shares no core with the first" {
+  open: List<Exchange> = [
+    Exchange { ..pump_exchange("X1"), due: day(10), cutoff: day(10) },
+    pump_exchange("X2"),
+    Exchange { ..pump_exchange("X3"), opened: day(15) },
+  ]
+
+  // If C0 is acceptable, X2 gets C1 and X3 gets C2.
+  unused: List<Core> = [
+    pump_core("C0", 5).naming("X1").uninspected(),
+    pump_core("C1", 10),
+    pump_core("C2", 20),
+    pump_core("C3", 40),
+  ]
+
+  expect outcomes_on(50, open, unused) == [:hold_with("C1"), :hold_with("C2"), :hold_with("C3")]
+}
+
+test "an exchange that's sure of one of the cores that name it holds up no other" {
+  unused: List<Core> = [
+    pump_core("C1").naming("X1").uninspected(),
+    pump_core("C2").naming("X1"),
+    pump_core("C3"),
+  ]
+
+  expect outcomes_on(50, [pump_exchange("X1"), pump_exchange("X2")], unused)
+    == [:hold_with("C2"), :close_with("C3")]
+}
