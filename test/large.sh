@@ -1,12 +1,13 @@
 #!/bin/sh
-# Settles large books with the built program, and checks that a second run bills nobody again.
+# Settles large books with the built program, before and after their last inspections, and checks
+# that one more run bills nobody again.
 set -eu
 
 # Writes a book of $1 exchanges, shared among $2 customers. Every other exchange takes only model A,
 # and all of A's cores come first, so the matching has to move the others over. One core in ten
-# never comes.
+# never comes. The last $3 cores are uninspected.
 write_book() {
-  awk -v count="$1" -v customers="$2" 'BEGIN {
+  awk -v count="$1" -v customers="$2" -v uninspected="$3" 'BEGIN {
     print "{\"exchanges\": ["
     for (n = 0; n < count; n++) {
       is_wide = int(n / customers) % 2
@@ -21,7 +22,9 @@ write_book() {
     for (n = 0; n < count * 0.9; n++) {
       is_b = int(n / customers) % 2
       printf "%s{\"id\": \"C%d\", \"customer\": \"K%d\", ", (n ? "," : ""), n, n % customers
-      printf "\"received\": \"2026-01-2%d\", \"inspection\": {", is_b
+      printf "\"received\": \"2026-01-2%d\"", is_b
+      if (n >= count * 0.9 - uninspected) { print "}"; continue }
+      printf ", \"inspection\": {"
       printf "\"model\": \"%s\", \"condition\": \"repairable\", ", (is_b ? "B" : "A")
       print "\"paperwork\": [], \"components\": {}}}"
     }
@@ -34,10 +37,17 @@ expect_lines() {
   [ "$found" = "$1" ] || { echo "expected $1 lines with '$2', but found $found"; exit 1; }
 }
 
-settle_twice() {
-  write_book "$1" "$2"
+settle_in_turn() {
   rm -f ledger
   "$PROGRAM" init --ledger ledger
+
+  # With one core of each customer uninspected, all of its exchanges wait.
+  write_book "$1" "$2" "$2"
+  "$PROGRAM" settle book --on 2026-04-30 --ledger ledger > out
+  expect_lines 0 'Final bill'
+  expect_lines $(( $1 * 9 / 10 - $2 )) 'held until'
+
+  write_book "$1" "$2" 0
   start=$(date +%s)
   "$PROGRAM" settle book --on 2026-05-01 --ledger ledger > out
   echo "$1 exchanges among $2 customers took $(( $(date +%s) - start )) s"
@@ -48,5 +58,5 @@ settle_twice() {
   expect_lines 0 'Final bill'
 }
 
-settle_twice 100000 500
-settle_twice 4000 1
+settle_in_turn 100000 500
+settle_in_turn 4000 1
