@@ -73,7 +73,8 @@ offered an uninspected core, or is linked to one that was, directly or through o
   it out for every open exchange.
 
 The rule sometimes waits needlessly. Where exchanges with different terms could use the same cores,
-they can wait for as long as new cores keep arriving uninspected. Naming the exchanges avoids that.
+they can wait for as long as the customer always has another core awaiting inspection. An airline
+avoids that by naming each core's exchange.
 
 **The limit:** a core or an exchange that isn't in the book yet can't be allowed for. Bills are
 final, so enter each core when it arrives, without waiting for its inspection.
@@ -118,3 +119,5 @@ cutoff. If not, the program stops, and saves nothing.
 **Only tested:** which core goes to which exchange, waiting for inspections, the amounts on a bill's
 lines, the verdicts, the JSON and the printed report, and that the ledger file survives crashes and
 runs that overlap. Generated histories are checked against a separate, plain reading of the rules.
+Generated books are inspected in random orders, and must end with the bills that they get when every
+core is inspected first. They also test the three bounds on waiting.
