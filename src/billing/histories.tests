@@ -1,15 +1,17 @@
 // Plays generated histories of sales, returns and settlements, and checks each settlement against
-// a plain reading of the rules that shares no code with the library.
+// the plain reading of the rules in plain_rules.tests.
 
 import ./bills { Bill }
 import ./books { Book }
+import ./charges { Reason }
 import ./cores { Condition, Core, Inspection }
-import ./exchanges { Exchange }
+import ./exchanges { Component, Exchange, IfMissing }
 import ./ledgers { Ledger }
-import ./life { Hours, Reading }
+import ./life { Hours, HoursPerCycle, Promise, Reading }
 import ./money { Money }
 import ./names { CoreId, ExchangeId, Name }
-import ./samples { day, pump_exchange }
+import ./plain_rules { charges_owed, could_close }
+import ./samples { day }
 import ./settlements { Settlement, settle }
 
 type Small = Int where 0 <= it <= 7
@@ -21,6 +23,13 @@ data Sale {
   grace: Small,
   margin: Small,
   deposit: Small,
+  prices: Small,
+  late_fee: Small,
+  damage_charge: Small,
+  hours_per_cycle: Small,
+  paperwork: Small,
+  pieces: Small,
+  promise: Small,
 }
 
 data Return {
@@ -42,9 +51,52 @@ fn customer(number: Small) -> Text {
   if number == 5 { "Borealis" } else { "Aero" }
 }
 
+// The odd figures make a shortfall's share come out between two cents.
+const late_fees: List<Money> = [100, 0, 0.01, 37.45, 900, 100, 250, 5000]
+const damage_charges: List<Money> = [2500, 0, 0.01, 999.99, 2500, 40, 7000, 30_000]
+const hours_per_cycle: List<HoursPerCycle> = [2, 0.5, 1.25, 1, 3.33, 0.01, 1.67, 12]
+
+const promises: List<Promise?> = [
+  Promise { hours: 3000, cycles: 2000, value: 9000 },
+  Promise { hours: 3001, value: 8999.99 },
+  Promise { cycles: 1500, value: 7000.01 },
+  none,
+  Promise { hours: 2502, cycles: 700, value: 12_000 },
+  Promise { hours: 0, value: 500 },
+  Promise { hours: 3500.01, cycles: 1801, value: 0.07 },
+  Promise { hours: 1000, cycles: 5000, value: 0 },
+]
+
+fn Sale.documents(self) -> Map<Name, IfMissing> {
+  match @paperwork {
+    1 => Map()
+    2 => Map.of_pairs([("trace", :charge(1200.50)), ("tag", :reject)])
+    3 => Map.of_pairs([("log", :charge(75)), ("tag", :charge(0)), ("trace", :charge(20))])
+    else => Map.of_pairs([("trace", :reject), ("tag", :charge(300))])
+  }
+}
+
+fn Sale.components(self) -> Map<Name, Component> {
+  var promised = Map<Name, Component>()
+  if @pieces % 4 == 1 {
+    promised["seal"] = Component { price: 80, life: Promise { cycles: 900, value: 60.10 } }
+  }
+
+  if @pieces != 2 {
+    promised["rotor"] = Component { price: Money(12_000 + 111 * @prices), life: promises[@promise] }
+  }
+
+  if @pieces != 3 {
+    promised["cover"] = Component { price: Money(450 - 150 * (@prices % 4)) }
+  }
+
+  promised
+}
+
 fn Sale.exchange(self, id: Int, today: Int) -> Exchange {
+  exchange_price = Money.units(1_000_000 - 123_456 * @prices)
   Exchange {
-    ..pump_exchange("X{id}"),
+    id: ExchangeId("X{id}"),
     customer: customer(@customer),
     accepted_models: match @models % 3 {
       0 => ["P-1", "P-2"]
@@ -54,14 +106,24 @@ fn Sale.exchange(self, id: Int, today: Int) -> Exchange {
     opened: day(today),
     due: day(today + @term),
     cutoff: day(today + @term + 2 * @grace),
-    outright_price: Money(10_000 + 3000 * @margin),
+    exchange_price,
+    outright_price: exchange_price + Money(3000 * @margin),
     deposit: Money(2000 * @deposit),
+    late_fee_per_day: late_fees[@late_fee],
+    damage_charge: damage_charges[@damage_charge],
+    hours_per_cycle: hours_per_cycle[@hours_per_cycle],
+    paperwork: @documents(),
+    components: @components(),
   }
 }
 
 fn Return.core(self, id: Int, today: Int) -> Core {
   var components = Map<Name, Reading>()
   if @pieces != 1 { components["cover"] = Reading {} }
+  if @pieces != 4 {
+    components["seal"] = Reading { cycles: 1000 - 99 * @hours, is_documented: @pieces != 5 }
+  }
+
   if @pieces != 2 {
     components["rotor"] = Reading {
       hours: if @hours == 7 { none } else { Hours(3500 - 499 * @hours) },
@@ -88,51 +150,29 @@ fn Return.core(self, id: Int, today: Int) -> Core {
   }
 }
 
-// An uninspected core could turn out to be anything.
-fn could_close(core: Core, exchange: Exchange) -> Bool {
-  if core.customer != exchange.customer or (core.exchange else exchange.id) != exchange.id {
-    return false
-  }
-
-  if core.received < exchange.opened or exchange.cutoff < core.received { return false }
-  found = core.inspection else return true
-  exchange.accepted_models.has(found.model)
-    and found.condition != :beyond_repair
-    and found.paperwork.has("trace")
-}
-
-// The sample contract's charges, in cents. It promises 3,000 hours, and a cycle takes two.
-fn cents_owed(core: Core, exchange: Exchange) -> Int {
-  found = core.inspection else panic("an uninspected core closed an exchange")
-  var cents = 10_000 * max(core.received.day_number() - exchange.due.day_number(), 0)
-  if found.condition == :damaged { cents += 250_000 }
-  if not found.paperwork.has("tag") { cents += 30_000 }
-  if not found.components.has("cover") { cents += 45_000 }
-  rotor = found.components.get("rotor") else return cents + 1_200_000
-  left = if rotor.is_documented {
-    min((rotor.hours else 0).units / 100, 2 * (rotor.cycles else 0))
-  } else {
-    0
-  }
-
-  cents + 300 * max(3000 - left, 0)
-}
-
 fn check_bill(bill: Bill, book: Book, used: Set<CoreId>, today: Int) {
   exchange = book.exchanges[bill.exchange]
-  var total = exchange.outright_price.units
+  margin = exchange.outright_price.units - exchange.exchange_price.units
+  var owed: List<(Reason, Int)> = [(:no_core, margin)]
   if bill.core is some(id) {
     expect could_close(book.cores[id], exchange)
-    total = min(total, 1_000_000 + cents_owed(book.cores[id], exchange))
+    owed = charges_owed(book.cores[id], exchange)
   } else {
     expect day(today) > exchange.cutoff
     expect book.cores.all((id, core) => used.has(id) or not could_close(core, exchange))
   }
 
-  paid = 1_000_000 + exchange.deposit.units
-  expect bill.total.units == total
-  expect bill.deposit_released.units == max(paid - total, 0)
-  expect bill.balance_due.units == max(total - paid, 0)
+  expect bill.lines.map(line => (line.reason, line.assessed.units)) == owed
+  var added = 0
+  for line in bill.lines {
+    expect line.billed.units == min(line.assessed.units, margin - added)
+    added += line.billed.units
+  }
+
+  expect bill.total.units == exchange.exchange_price.units + added
+  expect bill.deposit_released.units == max(exchange.deposit.units - added, 0)
+  expect bill.balance_due.units == max(added - exchange.deposit.units, 0)
+  expect bill.issued == day(today)
 }
 
 // What the airlines have been told so far.
@@ -154,8 +194,10 @@ fn Told.check(edit self, settlement: Settlement, book: Book, today: Int) {
 
   for verdict in settlement.verdicts {
     bill = settlement.bills.first_where(each => each.core == verdict.core)
-    expect (verdict.decision == :accepted) == (bill is some(own) and own.total == 10_000)
-    expect (verdict.decision == :surcharged) == (bill is some(own) and own.total > 10_000)
+    expect (verdict.decision == :accepted)
+      == (bill is some(own) and own.total == own.exchange_price)
+    expect (verdict.decision == :surcharged)
+      == (bill is some(own) and own.total > own.exchange_price)
     expect (verdict.decision == :awaiting_inspection)
       == (book.cores[verdict.core].inspection is none)
   }
