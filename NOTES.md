@@ -22,6 +22,7 @@ Matching:
 - A core that names an exchange comes before one that doesn't, and then the earliest received does.
   Exchanges are served in the order that they're due. Ids, compared as text, break ties.
 - An exchange is moved to another core if that lets one more close, even if the other costs it more.
+  As few are moved as can be, and where there's a choice, each takes the core that comes first.
 - An exchange whose core is rejected, or never comes, stays open for another core until the
   contract's cutoff date, and is then billed at the outright price.
 - A rejected core closes nothing. It's judged again on each run for as long as it's in the book, so

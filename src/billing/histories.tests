@@ -179,8 +179,10 @@ fn check_bill(bill: Bill, book: Book, used: Set<CoreId>, today: Int) {
 type Told { billed: Set<ExchangeId> = Set(), used: Set<CoreId> = Set() }
 
 fn Told.check(edit self, settlement: Settlement, book: Book, today: Int) {
-  expect settlement.verdicts.map(verdict => verdict.core)
-    == book.cores.keys().filter(id => not @used.has(id))
+  open = book.exchanges.values().filter(exchange => not @billed.has(exchange.id))
+  unused = book.cores.values().filter(core => not @used.has(core.id))
+  expect settlement.verdicts.map(verdict => verdict.core) == unused.map(core => core.id)
+  expect plain_rules.reported_pairs(settlement) == plain_rules.pairs(open, unused)
 
   for bill in settlement.bills {
     expect not @billed.has(bill.exchange)

@@ -8,6 +8,7 @@ import ./exchanges { Exchange, IfMissing }
 import ./ledgers { Ledger }
 import ./money { Money }
 import ./names { CoreId, ExchangeId, Name }
+import ./plain_rules { comes_before }
 import ./samples { as_promised, day, pump_core, pump_exchange }
 import ./settlements { Settlement, settle }
 
@@ -71,6 +72,16 @@ fn Settlement.held(self) -> List<CoreId> {
   @verdicts.filter(verdict => verdict.decision is :held).map(verdict => verdict.core)
 }
 
+test "each core goes to the exchange that the plain rules give it" (seed: u64) {
+  var rng = random.new(seed)
+  for _ in 0..books_per_seed {
+    sold = draw_exchanges(edit rng)
+    returned = draw_cores(edit rng)
+    expect plain_rules.reported_pairs(preview(sold, returned, Ledger.new(), last_receipt))
+      == plain_rules.pairs(sold, returned)
+  }
+}
+
 test "the order and timing of inspections change no bill" (seed: u64) {
   var rng = random.new(seed)
   for _ in 0..books_per_seed {
@@ -102,12 +113,6 @@ test "the order and timing of inspections change no bill" (seed: u64) {
 
 fn leave_some_uninspected(returned: List<Core>, edit rng: Rng) -> List<Core> {
   returned.map(core => if rng.chance(0.3) { uninspected(core) } else { core })
-}
-
-fn comes_before(core: Core, other: Core) -> Bool {
-  if (core.exchange is none) != (other.exchange is none) { return other.exchange is none }
-  if core.received != other.received { return core.received < other.received }
-  Str(core.id) < Str(other.id)
 }
 
 test "a core that names its exchange is held only behind another that names it" (seed: u64) {

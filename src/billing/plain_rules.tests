@@ -5,6 +5,8 @@ import ./charges { Reason, Shortfall }
 import ./cores { Core }
 import ./exchanges { Exchange }
 import ./life { Cycles, Hours }
+import ./names { CoreId, ExchangeId }
+import ./settlements { Settlement }
 
 // An uninspected core could turn out to be anything.
 pub fn could_close(core: Core, exchange: Exchange) -> Bool {
@@ -66,4 +68,82 @@ pub fn charges_owed(core: Core, exchange: Exchange) -> List<(Reason, Int)> {
   }
 
   owed.filter(((_, cents)) => cents > 0)
+}
+
+pub fn comes_before(core: Core, other: Core) -> Bool {
+  if (core.exchange is none) != (other.exchange is none) { return other.exchange is none }
+  if core.received != other.received { return core.received < other.received }
+  Str(core.id) < Str(other.id)
+}
+
+fn is_served_before(exchange: Exchange, other: Exchange) -> Bool {
+  if exchange.due != other.due { return exchange.due < other.due }
+  Str(exchange.id) < Str(other.id)
+}
+
+// The inspected cores that an exchange could get, best first.
+fn choices(exchange: Exchange, unused: [Core]) -> List<CoreId> {
+  var usable = unused.filter(core => core.inspection is not none and could_close(core, exchange))
+  if usable.any(core => core.exchange is not none) {
+    usable.retain(core => core.exchange is not none)
+  }
+
+  usable.sort_with((core, other) => comes_before(core, other))
+  usable.map(core => core.id)
+}
+
+type Pairs {
+  choices_of: Map<ExchangeId, List<CoreId>> = Map(),
+  holder_of: Map<CoreId, ExchangeId> = Map(),
+}
+
+// Says how many exchanges would have to move to free each core, and leaves out any that can't be.
+fn Pairs.moves_to_free(self, unused: [Core]) -> Map<CoreId, Int> {
+  var moves = Map.of(unused.filter(core => not @holder_of.has(core.id)), core => (core.id, 0))
+  for count in 0..@holder_of.size {
+    for core, holder in @holder_of {
+      if not moves.has(core) and @choices_of[holder].any(other => moves.get(other) == count) {
+        moves[core] = count + 1
+      }
+    }
+  }
+
+  moves
+}
+
+// Says which exchange each core closes or is held against. Each exchange in turn takes the best of
+// the cores that take the fewest moves to free, and so does any exchange that loses its own.
+pub fn pairs(open: [Exchange], unused: [Core]) -> Map<CoreId, ExchangeId> {
+  var in_turn = copy open, made = Pairs {}
+  in_turn.sort_with((exchange, other) => is_served_before(exchange, other))
+  for exchange in in_turn {
+    made.choices_of[exchange.id] = choices(exchange, unused)
+    moves = made.moves_to_free(unused)
+    var without_core: ExchangeId? = exchange.id
+    while without_core is some(mover) {
+      within_reach = made.choices_of[mover].filter(core => moves.has(core))
+      taken = within_reach.min_by(core => moves[core]) else break
+      loser = made.holder_of.get(taken)
+      made.holder_of[taken] = mover
+      without_core = loser
+    }
+  }
+
+  made.holder_of
+}
+
+// The same, as a settlement reports it.
+pub fn reported_pairs(settlement: Settlement) -> Map<CoreId, ExchangeId> {
+  var reported = Map<CoreId, ExchangeId>()
+  for bill in settlement.bills {
+    if bill.core is some(core) { reported[core] = bill.exchange }
+  }
+
+  for verdict in settlement.verdicts {
+    if verdict.decision is :held {
+      reported[verdict.core] = verdict.exchange else panic("a core is held against an exchange")
+    }
+  }
+
+  reported
 }
