@@ -46,14 +46,63 @@ pub spec fn is_for(bill: Bill, exchange: Exchange) -> Bool {
     and bill.deposit == exchange.deposit
 }
 
+// The charges that a bill's lines show, before the outright price limits them.
+pub spec fn assessed_charges(bill: Bill) -> [Charge] {
+  bill.lines.map(line => Charge { reason: line.reason, amount: line.assessed })
+}
+
+// Says that each line is billed in full, or for all that the earlier ones left under the limit.
+pub spec fn is_cut_in_order(bill: Bill) -> Bool {
+  opaque
+  every at, line in bill.lines {
+    billed_so_far = bill.exchange_price.units + bill.lines[..at].sum(each => each.billed.units)
+    line.billed.units == min(line.assessed.units, bill.outright_price.units - billed_so_far)
+  }
+}
+
+// Says that a bill's lines and its total are what the contract charges for this core.
+pub spec fn is_priced_for_core(
+  bill: Bill,
+  exchange: Exchange,
+  received: Date,
+  inspection: Inspection,
+) -> Bool {
+  owed = charges.cents_owed(exchange, received, inspection)
+  bill.total.units == min(exchange.exchange_price.units + owed, exchange.outright_price.units)
+    and charges.total_cents(assessed_charges(bill)) == owed
+    and charges.are_owed(assessed_charges(bill), exchange, received, inspection)
+    and is_cut_in_order(bill)
+}
+
+// Says that a bill is for the outright price, with one line for all that's above the exchange
+// price.
+pub spec fn is_priced_outright(bill: Bill, exchange: Exchange) -> Bool {
+  bill.total == exchange.outright_price
+    and bill.lines is [line]
+    and line.reason is :no_core
+    and line.assessed == line.billed
+}
+
+// Says that a bill adds nothing to the exchange price, and gives the whole deposit back.
+pub spec fn costs_nothing_more(bill: Bill, exchange: Exchange) -> Bool {
+  bill.deposit_released == exchange.deposit and bill.balance_due == 0
+}
+
 // Bills an exchange that this core closes. Fails with the reason if it may not.
 pub fn for_core(exchange: Exchange, core: Core, inspection: Inspection, issued: Date) -> Bill {
   claim succeeds
     == (eligibility.is_delivered_for(exchange, core)
       and eligibility.is_acceptable(exchange, inspection))
-  claim if succeeds { is_for(result, exchange) and result.core == core.id }
+  claim if succeeds {
+    is_for(result, exchange) and result.core == core.id and result.issued == issued
+  }
+
+  claim if succeeds {
+    is_priced_for_core(result, exchange, core.received, inspection)
+  }
+
   claim if succeeds and charges.keeps_promises(exchange, core.received, inspection) {
-    result.deposit_released == exchange.deposit and result.balance_due == 0
+    costs_nothing_more(result, exchange)
   }
 
   if eligibility.refusal(exchange, core, inspection) is some(reason) { fail reason }
@@ -62,15 +111,17 @@ pub fn for_core(exchange: Exchange, core: Core, inspection: Inspection, issued: 
 
 // Bills an exchange that no core closes, as if the part had been bought outright.
 pub fn outright(exchange: Exchange, issued: Date) -> Bill {
-  claim is_for(result, exchange) and result.core is none
-  claim result.total == exchange.outright_price
+  claim is_for(result, exchange) and result.core is none and result.issued == issued
+  claim is_priced_outright(result, exchange)
 
   amount = exchange.outright_price - exchange.exchange_price
   draw_up(exchange, none, [Charge { reason: :no_core, amount }], issued)
 }
 
 fn draw_up(exchange: Exchange, core: CoreId?, assessed: [Charge], issued: Date) -> Bill {
-  claim is_for(result, exchange) and result.core == core
+  claim is_for(result, exchange) and result.core == core and result.issued == issued
+  claim assessed_charges(result) == assessed
+  claim is_cut_in_order(result)
   claim result.total
     == min(exchange.exchange_price + assessed.sum(charge => charge.amount), exchange.outright_price)
 
