@@ -24,6 +24,14 @@ pub Duplicate is Shown {
 
 // Fails if two exchanges or two cores have the same id.
 pub fn Book.of(take sold: List<Exchange>, take returned: List<Core>) -> Book {
+  claim succeeds
+    == ((old sold).all_distinct(exchange => exchange.id)
+      and (old returned).all_distinct(core => core.id))
+  claim if succeeds {
+    identical(result.exchanges.values(), old sold)
+      and identical(result.cores.values(), old returned)
+  }
+
   var book = Book { exchanges: Map(), cores: Map() }
   for exchange in take sold {
     if book.exchanges.has(exchange.id) { fail Duplicate.exchange(exchange.id) }

@@ -29,6 +29,8 @@ pub fn Ledger.new() -> Ledger { Ledger { bills: Map(), closed_by: Map() } }
 
 // Rebuilds a ledger from the bills that an earlier run left.
 pub fn Ledger.of(take issued: List<Bill>) -> Ledger {
+  claim if succeeds { identical(result.bills.values(), old issued) }
+
   var ledger = Ledger.new()
   for bill in take issued { ledger.record(bill) }
   ledger
@@ -38,6 +40,7 @@ pub fn Ledger.record(edit self, take bill: Bill) {
   claim fails
     == ((old @bills).has(bill.exchange) or (bill.core is some(core) and (old @closed_by).has(core)))
   claim if succeeds { @bills.get(bill.exchange) == bill } else { identical(self, old self) }
+  claim if succeeds { identical(@bills.values(), (old @bills).values() + [bill]) }
 
   // A bill is final.
   claim every id, earlier in old @bills { @bills.get(id) == earlier }

@@ -5,6 +5,7 @@ import time { Date }
 import ./accounts { Account, Outcome }
 import ./bills { Bill }
 import ./books { Book }
+import ./charges
 import ./eligibility
 import ./ledgers { Ledger }
 import ./names { CoreId, ExchangeId }
@@ -27,20 +28,36 @@ pub CoreFromTheFuture is Shown {
   fn text(self) -> LogLine { "core {@core} was received after the day of the settlement" }
 }
 
-// Says that a bill keeps to its contract: it's under that outright price, and either a core of an
-// accepted model closed it, or the cutoff has passed.
+// Says that a bill keeps to its contract. Either a core that the contract takes closed it, and it's
+// for just what that core costs, or the cutoff has passed, and it's for the outright price.
+// A core that's on time and as promised costs nothing.
 pub spec fn is_justified(bill: Bill, book: Book, today: Date) -> Bool {
   book.exchanges.get(bill.exchange) is some(exchange)
     and bills.is_for(bill, exchange)
+    and bill.issued == today
     and bill.total <= exchange.outright_price
     and if bill.core is some(id) {
       book.cores.get(id) is some(core)
         and core.inspection is some(inspection)
         and eligibility.is_delivered_for(exchange, core)
         and eligibility.is_acceptable(exchange, inspection)
+        and bills.is_priced_for_core(bill, exchange, core.received, inspection)
+        and if charges.keeps_promises(exchange, core.received, inspection) {
+          bills.costs_nothing_more(bill, exchange)
+        }
     } else {
-      today > exchange.cutoff
+      today > exchange.cutoff and bills.is_priced_outright(bill, exchange)
     }
+}
+
+// Says that a ledger has gained these bills and no others, and that none was for an exchange or a
+// core that it already had.
+pub spec fn has_gained(after: Ledger, before: Ledger, issued: [Bill]) -> Bool {
+  identical(after.bills.values(), before.bills.values() + issued) and every bill in issued {
+    after.bills.get(bill.exchange) == bill
+      and not before.bills.has(bill.exchange)
+      and if bill.core is some(core) { not before.closed_by.has(core) }
+  }
 }
 
 // Issues each final bill that's ready, and adds it to the ledger. Exchanges and cores that the
@@ -49,11 +66,14 @@ pub fn settle(book: Book, edit ledger: Ledger, today: Date) -> Settlement {
   claim fails == any _, core in book.cores { core.received > today }
   claim if fails { identical(ledger, old ledger) }
   claim every id, earlier in (old ledger).bills { ledger.bills.get(id) == earlier }
+  claim if succeeds { has_gained(ledger, old ledger, result.bills) }
   claim if succeeds {
-    every bill in result.bills {
-      is_justified(bill, book, today)
-        and ledger.bills.get(bill.exchange) == bill
-        and not (old ledger).bills.has(bill.exchange)
+    every bill in result.bills { is_justified(bill, book, today) }
+  }
+
+  claim if succeeds {
+    every id: ExchangeId {
+      result.still_open.has(id) == (book.exchanges.has(id) and not ledger.bills.has(id))
     }
   }
 
@@ -95,14 +115,13 @@ fn issue_bills(
   today: Date,
 ) -> List<Bill> {
   claim every id, earlier in (old ledger).bills { ledger.bills.get(id) == earlier }
-  claim every bill in result {
-    is_justified(bill, book, today)
-      and ledger.bills.get(bill.exchange) == bill
-      and not (old ledger).bills.has(bill.exchange)
-  }
+  claim has_gained(ledger, old ledger, result)
+  claim every bill in result { is_justified(bill, book, today) }
 
   var issued = List<Bill>()
   for id in book.exchanges.keys() {
+    invariant every core, _ in (old ledger).closed_by { ledger.closed_by.has(core) }
+
     outcome = outcomes.get(id) else continue
     bill = final_bill(book, id, outcome, today) else continue
     ledger.record(bill) catch _ {
