@@ -156,19 +156,22 @@ proof fn cannot_free_later(state: State, mover: Size, core: Size, moves: Int) {
 }
 
 // A turn frees no core, and brings none back within reach.
-pub proof fn nothing_is_freed(choices: [List<Size>], turn: Size, core: Size) {
-  require turn < choices.size, choices.size <= 1 << 56
+pub proof fn nothing_is_freed(choices: [List<Size>], turn: Size) {
+  require turn + 1 <= 1 << 56
 
   spec before = after(choices, turn)
   spec later = after(choices, Size(turn + 1))
-  claim if before.holders.has(core) { later.holders.has(core) }
-  claim if later.is_within_reach(core) { before.is_within_reach(core) }
+  claim every core: Size {
+    if before.holders.has(core) { later.holders.has(core) }
+  } by {
+    only_picks_change_hands(before, turn, core)
+  }
 
-  only_picks_change_hands(after(choices, turn), turn, core)
-  if not after(choices, turn).is_within_reach(core) {
-    moves = after(choices, Size(turn + 1)).most_moves()
-    cannot_free_later(after(choices, turn), turn, core, moves)
-    moves_are_fewest(after(choices, Size(turn + 1)), core, moves)
+  claim every core: Size {
+    if later.is_within_reach(core) { before.is_within_reach(core) }
+  } by {
+    cannot_free_later(before, turn, core, later.most_moves())
+    moves_are_fewest(later, core, later.most_moves())
   }
 }
 
