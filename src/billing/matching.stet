@@ -22,6 +22,23 @@ pub spec fn follows_turns(assigned: [Size?], choices: [List<Size>]) -> Bool {
   }
 }
 
+// Says that each exchange has one of its choices or none, and that no two have the same core.
+pub spec fn is_pairing(assigned: [Size?], choices: [List<Size>]) -> Bool {
+  assigned.size == choices.size and every exchange, own in assigned {
+    if own is some(core) {
+      choices[exchange].has(core)
+        and every other, theirs in assigned { theirs != core or other == exchange }
+    }
+  }
+}
+
+// Says that the other pairing has a core for each exchange before this one that has one here.
+pub spec fn serves_as_well(other: [Size?], assigned: [Size?], exchange: Int) -> Bool {
+  other.size == assigned.size and every earlier, own in assigned {
+    if earlier < exchange and own is not none { other[earlier] is not none }
+  }
+}
+
 // Returns the core for each exchange, given the cores that each could take, best first.
 //
 // As many exchanges get a core as can. An exchange may move an earlier one to another of its
@@ -29,6 +46,17 @@ pub spec fn follows_turns(assigned: [Size?], choices: [List<Size>]) -> Bool {
 pub fn assign(choices: [List<Size>], core_count: Size) -> List<Size?> {
   proved require are_in_range(choices, core_count)
   claim follows_turns(result, choices)
+  claim is_pairing(result, choices)
+
+  // An exchange goes without only if, however they were paired, an earlier one would have to.
+  claim every other: List<Size?> {
+    every exchange, own in result {
+      if own is none and is_pairing(other, choices) and serves_as_well(other, result, exchange) {
+        other[exchange] is none
+      }
+    }
+  }
+
   claim never panics
   claim terminates
 
@@ -45,6 +73,9 @@ pub fn assign(choices: [List<Size>], core_count: Size) -> List<Size?> {
     pairing.add(exchange, choices)
   }
 
+  prove follows_turns(pairing.core_of, choices)
+  proof turns.holders_chose_their_cores(choices, choices.size)
+  proof none_is_left_out_needlessly(pairing.core_of, choices)
   pairing.core_of
 }
 

@@ -15,6 +15,10 @@ pub spec fn choices_of(choices: [List<Size>], exchange: Size) -> [Size] {
   if exchange < choices.size { choices[exchange] } else { [] }
 }
 
+pub spec fn State.has_core(self, exchange: Size) -> Bool {
+  any core: Size { @holders.get(core) == exchange }
+}
+
 // Says that a core is free, or would be if at most this many exchanges moved to other cores.
 pub spec fn State.can_free(self, core: Size, moves: Int) -> Bool {
   decreases max(moves, 0)

@@ -220,3 +220,67 @@ proof fn first_free_choice_is_picked(state: State, pairing: Pairing, exchange: S
     turns.is_picked(state, exchange, at)
   }
 }
+
+// The cores that were out of reach on an exchange's turn are all needed by those that held them.
+proof fn is_left_out_for_earlier(
+  assigned: [Size?],
+  other: [Size?],
+  choices: [List<Size>],
+  exchange: Size,
+) {
+  require choices.size <= 1 << 56, follows_turns(assigned, choices), is_pairing(other, choices)
+  require exchange < assigned.size,
+    assigned[exchange] is none,
+    serves_as_well(other, assigned, exchange)
+  claim other[exchange] is none
+
+  state = turns.after(choices, exchange)
+  turns.turn_decides(choices, choices.size, exchange)
+  turns.holders_chose_their_cores(choices, exchange)
+  turns.holders_have_one_core(choices, exchange)
+  stuck = state.holders.keys().filter(core => not state.is_within_reach(core))
+  prove every core: Size { stuck.has(core) == not state.is_within_reach(core) } by {
+    turns.holder_moves_next(state, core)
+  }
+
+  prove every core in stuck {
+    state.holders.get(core) is some(holder)
+      and holder < exchange
+      and other[holder] is some(theirs)
+      and stuck.has(theirs)
+  } by {
+    turns.holder_moves_next(state, core)
+    if state.holders.get(core) is some(holder) {
+      turns.turn_decides(choices, exchange, holder)
+      turns.turn_decides(choices, choices.size, holder)
+    }
+  }
+
+  prove stuck.all_distinct(core => core)
+  pigeonhole(stuck, core => instead(state, other, core), stuck)
+  prove if other[exchange] is some(core) { stuck.has(core) }
+}
+
+// The core that another pairing gives to this core's holder.
+spec fn instead(state: State, other: [Size?], core: Size) -> Size {
+  if state.holders.get(core) is some(holder)
+      and holder < other.size
+      and other[holder] is some(theirs) {
+    theirs
+  } else {
+    core
+  }
+}
+
+proof fn none_is_left_out_needlessly(assigned: [Size?], choices: [List<Size>]) {
+  require choices.size <= 1 << 56, follows_turns(assigned, choices)
+  claim every other: List<Size?> {
+    every exchange, own in assigned {
+      if own is none and is_pairing(other, choices) and serves_as_well(other, assigned, exchange) {
+        other[exchange] is none
+      }
+    }
+  } by {
+    is_left_out_for_earlier(assigned, other, choices, Size(exchange))
+  }
+}

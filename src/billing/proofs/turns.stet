@@ -128,7 +128,7 @@ pub proof fn only_picks_change_hands(state: State, mover: Size, core: Size) {
   claim now == state.holders.get(core)
     or (now is some(taker)
       and state.pick(taker) == core
-      and (taker == mover or any lost: Size { state.holders.get(lost) == taker }))
+      and (taker == mover or state.has_core(taker)))
 
   decreases if state.pick(mover) is some(picked) { state.moves_to_free(picked) } else { 0 }
 
@@ -191,6 +191,115 @@ pub proof fn holders_chose_their_cores(choices: [List<Size>], turns: Size) {
       }
     } by {
       only_picks_change_hands(after(choices, turn), turn, core)
+    }
+  }
+}
+
+proof fn harder_cores_stay(state: State, mover: Size, core: Size) {
+  require state.pick(mover) is some(picked)
+    and state.moves_to_free(picked) < state.moves_to_free(core)
+  claim state.holders_after(mover).get(core) == state.holders.get(core)
+  decreases if state.pick(mover) is some(picked) { state.moves_to_free(picked) } else { 0 }
+
+  if state.pick(mover) is some(picked) and state.holders.get(picked) is some(holder) {
+    holder_moves_next(state, picked)
+    harder_cores_stay(state, holder, core)
+  }
+}
+
+proof fn displaced_gets_another(state: State, mover: Size, exchange: Size) {
+  require state.has_core(exchange)
+  claim State { ..state, holders: state.holders_after(mover) }.has_core(exchange)
+  decreases if state.pick(mover) is some(picked) { state.moves_to_free(picked) } else { 0 }
+
+  if state.pick(mover) is some(picked) and state.holders.get(picked) is some(holder) {
+    holder_moves_next(state, picked)
+    displaced_gets_another(state, holder, exchange)
+    harder_cores_stay(state, holder, picked)
+    prove state.pick(holder) is some(next) and state.holders_after(mover).get(next) == holder
+    prove every core: Size {
+      core == picked
+        or state.holders_after(mover).get(core) == state.holders_after(holder).get(core)
+    }
+  } else {
+    prove every core: Size {
+      if state.holders.has(core) {
+        state.holders_after(mover).get(core) == state.holders.get(core)
+      }
+    }
+  }
+}
+
+// An exchange has a core for good if it could free one on its turn. Otherwise it never could later.
+pub proof fn turn_decides(choices: [List<Size>], turns: Size, exchange: Size) {
+  require exchange < turns
+  claim after(choices, turns).has_core(exchange)
+    == (after(choices, exchange).pick(exchange) is not none)
+  claim if not after(choices, turns).has_core(exchange) {
+    after(choices, turns).pick(exchange) is none
+  }
+
+  decreases turns
+
+  turn = Size(turns - 1)
+  before = after(choices, turn)
+  holders_chose_their_cores(choices, exchange)
+  nothing_is_freed(choices, turn)
+  if exchange < turn {
+    turn_decides(choices, turn, exchange)
+    if before.has_core(exchange) {
+      displaced_gets_another(before, turn, exchange)
+    } else {
+      prove every core: Size { after(choices, turns).holders.get(core) != exchange } by {
+        only_picks_change_hands(before, turn, core)
+      }
+    }
+  } else {
+    prove if before.pick(turn) is some(core) { after(choices, turns).holders.get(core) == turn }
+  }
+}
+
+pub spec fn State.has_no_holder_twice(self) -> Bool {
+  every core: Size {
+    every other: Size {
+      if @holders.has(core) and @holders.get(core) == @holders.get(other) { core == other }
+    }
+  }
+}
+
+// Only the first mover can end up with two cores, since nobody took the one that it had.
+proof fn displaced_has_one_core(state: State, mover: Size, core: Size, other: Size) {
+  require state.has_no_holder_twice(), core != other
+
+  spec now = state.holders_after(mover)
+  claim if now.has(core) and now.get(core) == now.get(other) {
+    state.holders.get(core) == mover or state.holders.get(other) == mover
+  }
+
+  decreases if state.pick(mover) is some(picked) { state.moves_to_free(picked) } else { 0 }
+
+  only_picks_change_hands(state, mover, core)
+  only_picks_change_hands(state, mover, other)
+  if state.pick(mover) is some(picked) and state.holders.get(picked) is some(holder) {
+    holder_moves_next(state, picked)
+    displaced_has_one_core(state, holder, core, other)
+  }
+}
+
+pub proof fn holders_have_one_core(choices: [List<Size>], turns: Size) {
+  claim after(choices, turns).has_no_holder_twice()
+
+  if turns > 0 {
+    turn = Size(turns - 1)
+    now = after(choices, turns).holders
+    holders_have_one_core(choices, turn)
+    holders_chose_their_cores(choices, turn)
+    prove every core: Size {
+      every other: Size {
+        if now.has(core) and now.get(core) == now.get(other) { core == other }
+      }
+    } by {
+      displaced_has_one_core(after(choices, turn), turn, core, other)
     }
   }
 }
