@@ -13,6 +13,26 @@ pub type Account {
   pub readonly exchanges: List<Exchange>,  // the earliest due first
   pub readonly cores: List<Core>,  // those that name an exchange, then the earliest received
 }
+  claim are_exchanges_in_order(@exchanges) and are_cores_in_order(@cores)
+
+pub spec fn is_served_before(exchange: Exchange, other: Exchange) -> Bool {
+  exchange.due < other.due or (exchange.due == other.due and Str(exchange.id) < Str(other.id))
+}
+
+pub spec fn comes_before(core: Core, other: Core) -> Bool {
+  if (core.exchange is none) != (other.exchange is none) { return other.exchange is none }
+  core.received < other.received
+    or (core.received == other.received and Str(core.id) < Str(other.id))
+}
+
+pub spec fn are_exchanges_in_order(exchanges: [Exchange]) -> Bool {
+  exchanges.all_distinct(exchange => exchange.id)
+    and exchanges.strictly_sorted((a, b) => is_served_before(a, b))
+}
+
+pub spec fn are_cores_in_order(cores: [Core]) -> Bool {
+  cores.all_distinct(core => core.id) and cores.strictly_sorted((a, b) => comes_before(a, b))
+}
 
 pub type Outcome =
   | close_with(CoreId)
@@ -21,6 +41,9 @@ pub type Outcome =
   | stay_open
 
 pub fn Account.new(take open: List<Exchange>, take unused: List<Core>) -> Account {
+  proved require open.all_distinct(exchange => exchange.id) and unused.all_distinct(core => core.id)
+  claim is_permutation(result.exchanges, open) and is_permutation(result.cores, unused)
+
   open.sort_by(exchange => (exchange.due.day_number(), Str(exchange.id)))
   unused.sort_by(core => (core.exchange is none, core.received.day_number(), Str(core.id)))
   Account { exchanges: open, cores: unused }

@@ -30,6 +30,20 @@ pub spec fn is_acceptable(exchange: Exchange, inspection: Inspection) -> Bool {
     }
 }
 
+// Says that a core has been inspected, and that this exchange takes it.
+pub spec fn can_close(exchange: Exchange, core: Core) -> Bool {
+  opaque
+  is_delivered_for(exchange, core)
+    and core.inspection is some(inspection)
+    and is_acceptable(exchange, inspection)
+}
+
+// Says that this exchange takes a core, or still might once it has been inspected.
+pub spec fn might_close(exchange: Exchange, core: Core) -> Bool {
+  opaque
+  is_delivered_for(exchange, core) and (core.inspection is none or can_close(exchange, core))
+}
+
 // Returns what rules a core out before anyone has inspected it.
 pub fn delivery_refusal(exchange: Exchange, core: Core) -> Refusal? {
   claim (result is none) == is_delivered_for(exchange, core)

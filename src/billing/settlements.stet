@@ -6,9 +6,11 @@ import ./accounts { Account, Outcome }
 import ./bills { Bill }
 import ./books { Book }
 import ./charges
+import ./cores { Core }
 import ./eligibility
+import ./exchanges { Exchange }
 import ./ledgers { Ledger }
-import ./names { CoreId, ExchangeId }
+import ./names { CoreId, ExchangeId, Name }
 import ./verdicts { Verdict }
 
 // Each list is in the book's order.
@@ -97,6 +99,23 @@ pub fn settle(book: Book, edit ledger: Ledger, today: Date) -> Settlement {
   }
 }
 
+// In the book's order.
+spec fn open_exchanges(book: Book, ledger: Ledger, customer: Name) -> [Exchange] {
+  claim result.all_distinct(exchange => exchange.id)
+
+  open = book.exchanges.values().filter(exchange => not ledger.bills.has(exchange.id))
+  prove open.all_distinct(exchange => exchange.id)
+  open.filter(exchange => exchange.customer == customer)
+}
+
+spec fn unused_cores(book: Book, ledger: Ledger, customer: Name) -> [Core] {
+  claim result.all_distinct(core => core.id)
+
+  unused = book.cores.values().filter(core => not ledger.closed_by.has(core.id))
+  prove unused.all_distinct(core => core.id)
+  unused.filter(core => core.customer == customer)
+}
+
 fn unsettled_accounts(book: Book, ledger: Ledger) -> List<Account> {
   open = book.exchanges.values()
     .filter(exchange => not ledger.bills.has(exchange.id))
@@ -104,6 +123,8 @@ fn unsettled_accounts(book: Book, ledger: Ledger) -> List<Account> {
   unused = book.cores.values()
     .filter(core => not ledger.closed_by.has(core.id))
     .group_by(core => core.customer)
+  prove every customer, group in open { identical(group, open_exchanges(book, ledger, customer)) }
+  prove every customer, group in unused { identical(group, unused_cores(book, ledger, customer)) }
   customers = Set.of(open.keys() + unused.keys())
   customers.map(customer => Account.new(open.get(customer) else [], unused.get(customer) else []))
 }
