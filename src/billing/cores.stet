@@ -12,6 +12,12 @@ pub data Core {
   inspection: Inspection? = none,  // none until the inspectors have seen it
 }
 
+// Says that two records are the same, except that the later may have an inspection that was
+// awaited.
+pub spec fn is_same_return(later: Core, earlier: Core) -> Bool {
+  identical(later, Core { ..earlier, inspection: earlier.inspection else later.inspection })
+}
+
 // The last two fields have no default, since leaving one out would charge for all that it lists.
 pub data Inspection {
   model: Name,

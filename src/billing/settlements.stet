@@ -12,6 +12,9 @@ import ./exchanges { Exchange }
 import ./ledgers { Ledger }
 import ./names { CoreId, ExchangeId, Name }
 import ./verdicts { Verdict }
+import ./waiting
+
+part proofs/settlements
 
 // Each list is in the book's order.
 pub data Settlement {
@@ -62,43 +65,6 @@ pub spec fn has_gained(after: Ledger, before: Ledger, issued: [Bill]) -> Bool {
   }
 }
 
-// Issues each final bill that's ready, and adds it to the ledger. Exchanges and cores that the
-// ledger already has are passed over.
-pub fn settle(book: Book, edit ledger: Ledger, today: Date) -> Settlement {
-  claim fails == any _, core in book.cores { core.received > today }
-  claim if fails { identical(ledger, old ledger) }
-  claim every id, earlier in (old ledger).bills { ledger.bills.get(id) == earlier }
-  claim if succeeds { has_gained(ledger, old ledger, result.bills) }
-  claim if succeeds {
-    every bill in result.bills { is_justified(bill, book, today) }
-  }
-
-  claim if succeeds {
-    every id: ExchangeId {
-      result.still_open.has(id) == (book.exchanges.has(id) and not ledger.bills.has(id))
-    }
-  }
-
-  for id, core in book.cores {
-    if core.received > today { fail CoreFromTheFuture { core: id } }
-  }
-
-  unsettled = unsettled_accounts(book, ledger)
-  var outcomes = Map<ExchangeId, Outcome>()
-  for account in unsettled {
-    for (id, outcome) in account.outcomes(today) { outcomes[id] = outcome }
-  }
-
-  issued = issue_bills(book, outcomes, edit ledger, today)
-  decided = verdicts_by_core(unsettled, outcomes, issued)
-  Settlement {
-    date: today,
-    verdicts: book.cores.filter_map((id, _) => decided.get(id)),
-    bills: issued,
-    still_open: book.exchanges.keys().filter(id => not ledger.bills.has(id)),
-  }
-}
-
 // In the book's order.
 spec fn open_exchanges(book: Book, ledger: Ledger, customer: Name) -> [Exchange] {
   claim result.all_distinct(exchange => exchange.id)
@@ -116,17 +82,166 @@ spec fn unused_cores(book: Book, ledger: Ledger, customer: Name) -> [Core] {
   unused.filter(core => core.customer == customer)
 }
 
-fn unsettled_accounts(book: Book, ledger: Ledger) -> List<Account> {
-  open = book.exchanges.values()
+spec fn account_of(book: Book, ledger: Ledger, customer: Name) -> Account {
+  opaque
+  Account.new(open_exchanges(book, ledger, customer), unused_cores(book, ledger, customer))
+}
+
+// The core that has closed an exchange, or else the one that the matching gives it.
+pub spec fn core_for(book: Book, ledger: Ledger, id: ExchangeId) -> CoreId? {
+  if ledger.bills.get(id) is some(bill) { return bill.core }
+  account = account_of(book, ledger, (try book.exchanges.get(id)).customer)
+  account.core_for(Size(try account.exchanges.find_where(exchange => exchange.id == id)))
+}
+
+// Says that each core that an exchange takes, or might once it's inspected, has closed another.
+pub spec fn has_no_core_left(id: ExchangeId, book: Book, ledger: Ledger) -> Bool {
+  book.exchanges.get(id) is some(exchange) and every core_id, core in book.cores {
+    if eligibility.might_close(exchange, core) { ledger.closed_by.has(core_id) }
+  }
+}
+
+pub spec fn is_all_inspected(customer: Name, book: Book) -> Bool {
+  every _, core in book.cores { core.customer != customer or core.inspection is not none }
+}
+
+// Issues each final bill that's ready, and adds it to the ledger. Exchanges and cores that the
+// ledger already has are passed over.
+pub fn settle(book: Book, edit ledger: Ledger, today: Date) -> Settlement {
+  claim fails == any _, core in book.cores { core.received > today }
+  claim if fails { identical(ledger, old ledger) }
+  claim every id, earlier in (old ledger).bills { ledger.bills.get(id) == earlier }
+  claim if succeeds { has_gained(ledger, old ledger, result.bills) }
+  claim if succeeds {
+    every bill in result.bills { is_justified(bill, book, today) }
+  }
+
+  claim if succeeds {
+    every id: ExchangeId {
+      result.still_open.has(id) == (book.exchanges.has(id) and not ledger.bills.has(id))
+    }
+  }
+
+  claim if succeeds {
+    every bill in result.bills { bill.core == core_for(book, old ledger, bill.exchange) }
+  }
+
+  // Nobody is billed outright while a core of theirs could still close the exchange.
+  claim if succeeds {
+    every bill in result.bills {
+      if bill.core is none { has_no_core_left(bill.exchange, book, ledger) }
+    }
+  }
+
+  // Once a customer's cores are all inspected, its exchanges wait only for cores that may yet come.
+  claim if succeeds {
+    every id, exchange in book.exchanges {
+      if is_all_inspected(exchange.customer, book) and not ledger.bills.has(id) {
+        today <= exchange.cutoff and has_no_core_left(id, book, ledger)
+      }
+    }
+  }
+
+  for id, core in book.cores {
+    if core.received > today { fail CoreFromTheFuture { core: id } }
+  }
+
+  unsettled = unsettled_accounts(book, ledger)
+  proof accounts_are_ready(book, ledger, today, unsettled)
+  outcomes = decide(unsettled, today)
+  proof accounts_are_decided(book, ledger, today, unsettled, outcomes)
+  issued = issue_bills(book, outcomes, edit ledger, today)
+  proof bills_are_due(book, old ledger, ledger, today, outcomes)
+  decided = verdicts_by_core(unsettled, outcomes, issued)
+  Settlement {
+    date: today,
+    verdicts: book.cores.filter_map((id, _) => decided.get(id)),
+    bills: issued,
+    still_open: book.exchanges.keys().filter(id => not ledger.bills.has(id)),
+  }
+}
+
+fn unsettled_accounts(book: Book, ledger: Ledger) -> Map<Name, Account> {
+  claim are_unsettled(result, book, ledger)
+
+  open = open_by_customer(book, ledger)
+  unused = unused_by_customer(book, ledger)
+  customers = Set.of(open.keys() + unused.keys())
+  var unsettled = Map<Name, Account>()
+  for customer in customers {
+    invariant every name, account in unsettled {
+      identical(account, account_of(book, ledger, name))
+    }
+
+    invariant every name in customers { _rest.has(name) or unsettled.has(name) }
+
+    unsettled[customer] = Account.new(open.get(customer) else [], unused.get(customer) else [])
+  }
+
+  prove every name, _ in open { customers.has(name) }
+  prove every name, _ in unused { customers.has(name) }
+  unsettled
+}
+
+fn open_by_customer(book: Book, ledger: Ledger) -> Map<Name, List<Exchange>> {
+  claim every customer: Name {
+    identical(result.get(customer) else [], open_exchanges(book, ledger, customer))
+  }
+
+  claim every id, exchange in book.exchanges {
+    ledger.bills.has(id) or result.has(exchange.customer)
+  }
+
+  book.exchanges.values()
     .filter(exchange => not ledger.bills.has(exchange.id))
     .group_by(exchange => exchange.customer)
-  unused = book.cores.values()
+}
+
+fn unused_by_customer(book: Book, ledger: Ledger) -> Map<Name, List<Core>> {
+  claim every customer: Name {
+    identical(result.get(customer) else [], unused_cores(book, ledger, customer))
+  }
+
+  claim every id, core in book.cores { ledger.closed_by.has(id) or result.has(core.customer) }
+
+  book.cores.values()
     .filter(core => not ledger.closed_by.has(core.id))
     .group_by(core => core.customer)
-  prove every customer, group in open { identical(group, open_exchanges(book, ledger, customer)) }
-  prove every customer, group in unused { identical(group, unused_cores(book, ledger, customer)) }
-  customers = Set.of(open.keys() + unused.keys())
-  customers.map(customer => Account.new(open.get(customer) else [], unused.get(customer) else []))
+}
+
+fn decide(unsettled: Map<Name, Account>, today: Date) -> Map<ExchangeId, Outcome> {
+  proved require are_ready(unsettled, today)
+  claim every _, account in unsettled { is_decided(account, result, today) }
+  claim every id, _ in result {
+    any _, account in unsettled { lists(account, id) }
+  }
+
+  var outcomes = Map<ExchangeId, Outcome>()
+  for _, account in unsettled {
+    invariant every name, each in unsettled { _rest.has(name) or is_decided(each, outcomes, today) }
+    invariant every id, _ in outcomes {
+      any _, each in unsettled { lists(each, id) }
+    }
+
+    spec before = outcomes
+    found = account.outcomes(today)
+    for done, (id, outcome) in found {
+      invariant every at in 0..done { outcomes.get(found[at].0) == found[at].1 }
+      invariant every other: ExchangeId {
+        lists(account, other) or outcomes.get(other) == before.get(other)
+      }
+
+      outcomes[id] = outcome
+    }
+
+    prove identical(outcomes_for(account, outcomes), found.map(each => each.1))
+    prove every _, each in unsettled {
+      identical(each, account)
+        or identical(outcomes_for(each, outcomes), outcomes_for(each, before))
+    }
+  }
+
+  outcomes
 }
 
 fn issue_bills(
@@ -138,9 +253,16 @@ fn issue_bills(
   claim every id, earlier in (old ledger).bills { ledger.bills.get(id) == earlier }
   claim has_gained(ledger, old ledger, result)
   claim every bill in result { is_justified(bill, book, today) }
+  claim every id, _ in book.exchanges { is_carried_out(id, outcomes, ledger, old ledger) }
 
   var issued = List<Bill>()
-  for id in book.exchanges.keys() {
+  ids = book.exchanges.keys()
+  for done, id in ids {
+    invariant every at in 0..done { is_carried_out(ids[at], outcomes, ledger, old ledger) }
+    invariant every at in done..ids.size {
+      ledger.bills.has(ids[at]) == (old ledger).bills.has(ids[at])
+    }
+
     invariant every core, _ in (old ledger).closed_by { ledger.closed_by.has(core) }
 
     outcome = outcomes.get(id) else continue
@@ -157,7 +279,12 @@ fn issue_bills(
 
 // The matching only proposes an outcome. It's checked against the contract here.
 fn final_bill(book: Book, id: ExchangeId, outcome: Outcome, today: Date) -> Bill? {
-  claim if result is some(bill) { is_justified(bill, book, today) }
+  claim if result is some(bill) { is_justified(bill, book, today) and bill.exchange == id }
+  claim match outcome {
+    :close_with(core) => result is some(bill) and bill.core == core
+    :bill_outright => result is some(bill) and bill.core is none
+    :hold_with(_) | :stay_open => result is none
+  }
 
   exchange = book.exchanges[id]
   match outcome {
@@ -177,7 +304,7 @@ fn final_bill(book: Book, id: ExchangeId, outcome: Outcome, today: Date) -> Bill
 }
 
 fn verdicts_by_core(
-  unsettled: [Account],
+  unsettled: Map<Name, Account>,
   outcomes: Map<ExchangeId, Outcome>,
   issued: [Bill],
 ) -> Map<CoreId, Verdict> {
@@ -190,7 +317,7 @@ fn verdicts_by_core(
     if outcome is :hold_with(core) { decided[core] = Verdict { core, exchange, decision: :held } }
   }
 
-  for account in unsettled {
+  for _, account in unsettled {
     for core in account.cores {
       if not decided.has(core.id) {
         decided[core.id] = verdicts.for_unmatched(core, account.exchanges)

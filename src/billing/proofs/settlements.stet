@@ -1,0 +1,246 @@
+// Carries what's proved of each account over to the book and the ledger.
+
+part of settlements
+
+spec fn lists(account: Account, id: ExchangeId) -> Bool {
+  any exchange in account.exchanges { exchange.id == id }
+}
+
+spec fn is_open(id: ExchangeId, book: Book, ledger: Ledger) -> Bool {
+  book.exchanges.has(id) and not ledger.bills.has(id)
+}
+
+// Says that an account has all of this customer's open exchanges and unused cores, and no others.
+spec fn is_account_of(account: Account, book: Book, ledger: Ledger, customer: Name) -> Bool {
+  (every exchange in account.exchanges {
+    identical(book.exchanges.get(exchange.id), some(exchange))
+      and exchange.customer == customer
+      and not ledger.bills.has(exchange.id)
+  })
+    and (every id, exchange in book.exchanges {
+      exchange.customer != customer or ledger.bills.has(id) or lists(account, id)
+    })
+    and (every core in account.cores {
+      identical(book.cores.get(core.id), some(core))
+        and core.customer == customer
+        and not ledger.closed_by.has(core.id)
+    })
+    and every id, core in book.cores {
+      core.customer != customer
+        or ledger.closed_by.has(id)
+        or any listed in account.cores { listed.id == id }
+    }
+}
+
+proof fn account_is_complete(book: Book, ledger: Ledger, customer: Name) {
+  claim is_account_of(account_of(book, ledger, customer), book, ledger, customer)
+
+  unfold account_of(book, ledger, customer)
+  account = account_of(book, ledger, customer)
+  open = open_exchanges(book, ledger, customer)
+  unused = unused_cores(book, ledger, customer)
+  prove is_permutation(account.exchanges, open) and is_permutation(account.cores, unused)
+  prove every exchange in open {
+    identical(book.exchanges.get(exchange.id), some(exchange))
+      and exchange.customer == customer
+      and not ledger.bills.has(exchange.id)
+  }
+
+  prove every id, exchange in book.exchanges {
+    exchange.customer != customer or ledger.bills.has(id) or any listed in open { listed.id == id }
+  }
+
+  prove every core in unused {
+    identical(book.cores.get(core.id), some(core))
+      and core.customer == customer
+      and not ledger.closed_by.has(core.id)
+  }
+
+  prove every id, core in book.cores {
+    core.customer != customer
+      or ledger.closed_by.has(id)
+      or any listed in unused { listed.id == id }
+  }
+}
+
+spec fn are_unsettled(unsettled: Map<Name, Account>, book: Book, ledger: Ledger) -> Bool {
+  (every customer, account in unsettled { identical(account, account_of(book, ledger, customer)) })
+    and (every id, exchange in book.exchanges {
+      ledger.bills.has(id) or unsettled.has(exchange.customer)
+    })
+    and every id, core in book.cores { ledger.closed_by.has(id) or unsettled.has(core.customer) }
+}
+
+// Says that no core is from the future, and that no exchange is in two accounts.
+spec fn are_ready(unsettled: Map<Name, Account>, today: Date) -> Bool {
+  every customer, account in unsettled {
+    (every core in account.cores { core.received <= today }) and every other, theirs in unsettled {
+      other == customer or every exchange in theirs.exchanges { not lists(account, exchange.id) }
+    }
+  }
+}
+
+proof fn accounts_are_complete(book: Book, ledger: Ledger, unsettled: Map<Name, Account>) {
+  require are_unsettled(unsettled, book, ledger)
+  claim every customer, account in unsettled { is_account_of(account, book, ledger, customer) } by {
+    account_is_complete(book, ledger, customer)
+  }
+}
+
+proof fn accounts_are_ready(
+  book: Book,
+  ledger: Ledger,
+  today: Date,
+  unsettled: Map<Name, Account>,
+) {
+  require are_unsettled(unsettled, book, ledger),
+    every _, core in book.cores { core.received <= today }
+  claim are_ready(unsettled, today)
+
+  accounts_are_complete(book, ledger, unsettled)
+}
+
+spec fn outcomes_for(account: Account, outcomes: Map<ExchangeId, Outcome>) -> [Outcome] {
+  account.exchanges.map(exchange => outcomes.get(exchange.id) else :stay_open)
+}
+
+spec fn is_decided(account: Account, outcomes: Map<ExchangeId, Outcome>, today: Date) -> Bool {
+  account.allows(outcomes_for(account, outcomes), today)
+}
+
+spec fn is_book_decided(
+  book: Book,
+  ledger: Ledger,
+  today: Date,
+  outcomes: Map<ExchangeId, Outcome>,
+) -> Bool {
+  opaque
+  (every id, _ in outcomes { is_open(id, book, ledger) }) and every id, exchange in book.exchanges {
+    ledger.bills.has(id) or is_decided(account_of(book, ledger, exchange.customer), outcomes, today)
+  }
+}
+
+proof fn accounts_are_decided(
+  book: Book,
+  ledger: Ledger,
+  today: Date,
+  unsettled: Map<Name, Account>,
+  outcomes: Map<ExchangeId, Outcome>,
+) {
+  require are_unsettled(unsettled, book, ledger),
+    every _, account in unsettled { is_decided(account, outcomes, today) }
+  require every id, _ in outcomes {
+    any _, account in unsettled { lists(account, id) }
+  }
+
+  claim is_book_decided(book, ledger, today, outcomes)
+
+  accounts_are_complete(book, ledger, unsettled)
+}
+
+spec fn is_carried_out(
+  id: ExchangeId,
+  outcomes: Map<ExchangeId, Outcome>,
+  after: Ledger,
+  before: Ledger,
+) -> Bool {
+  match outcomes.get(id) else :stay_open {
+    :close_with(core) => after.bills.get(id) is some(bill) and bill.core == core
+    :bill_outright => after.bills.get(id) is some(bill) and bill.core is none
+    :hold_with(_) | :stay_open => after.bills.has(id) == before.bills.has(id)
+  }
+}
+
+// Says that one ledger came from the other by a settlement with these outcomes.
+spec fn is_settlement(
+  book: Book,
+  before: Ledger,
+  after: Ledger,
+  today: Date,
+  outcomes: Map<ExchangeId, Outcome>,
+) -> Bool {
+  is_book_decided(book, before, today, outcomes)
+    and (every id, _ in book.exchanges { is_carried_out(id, outcomes, after, before) })
+    and (every id, earlier in before.bills { after.bills.get(id) == earlier })
+}
+
+// Says that an exchange that was open got the bill that it was due, or had a reason to stay open.
+spec fn got_its_due(
+  id: ExchangeId,
+  book: Book,
+  before: Ledger,
+  after: Ledger,
+  today: Date,
+) -> Bool {
+  if after.bills.get(id) is some(bill) {
+    bill.core == core_for(book, before, id)
+      and if bill.core is none { has_no_core_left(id, book, after) }
+  } else {
+    if book.exchanges.get(id) is some(exchange) and is_all_inspected(exchange.customer, book) {
+      today <= exchange.cutoff and has_no_core_left(id, book, after)
+    }
+  }
+}
+
+proof fn bill_is_due(
+  book: Book,
+  before: Ledger,
+  after: Ledger,
+  today: Date,
+  outcomes: Map<ExchangeId, Outcome>,
+  id: ExchangeId,
+) {
+  require is_settlement(book, before, after, today, outcomes), is_open(id, book, before)
+  claim got_its_due(id, book, before, after, today)
+
+  exchange = book.exchanges[id]
+  account = account_of(book, before, exchange.customer)
+  listed = outcomes_for(account, outcomes)
+  account_is_complete(book, before, exchange.customer)
+  prove account.allows(listed, today) by { unfold is_book_decided(book, before, today, outcomes) }
+  unfold account.allows(listed, today)
+  prove if is_all_inspected(exchange.customer, book) {
+    not waiting.awaits_inspection(account.exchanges, account.cores)
+  }
+
+  prove every core, _ in before.closed_by { after.closed_by.has(core) }
+  prove every at, outcome in listed {
+    if outcome is :close_with(core) { after.closed_by.has(core) }
+  } by {
+    other = account.exchanges[at].id
+    prove book.exchanges.has(other) and outcome == (outcomes.get(other) else :stay_open)
+    prove is_carried_out(other, outcomes, after, before)
+  }
+
+  prove every _, core in book.cores {
+    if eligibility.might_close(exchange, core) { core.customer == exchange.customer }
+  }
+
+  prove if account.has_no_core_left(exchange, listed) { has_no_core_left(id, book, after) }
+  prove lists(account, id)
+  if account.exchanges.find_where(each => each.id == id) is some(at) {
+    prove identical(account.exchanges[at], exchange) and account.is_due(Size(at), listed[at], today)
+    prove listed[at] == (outcomes.get(id) else :stay_open)
+      and is_carried_out(id, outcomes, after, before)
+    prove core_for(book, before, id) == account.core_for(Size(at))
+    prove if listed[at] is :bill_outright { account.has_no_core_left(exchange, listed) }
+    prove if listed[at] is :stay_open and is_all_inspected(exchange.customer, book) {
+      account.has_no_core_left(exchange, listed)
+    }
+  }
+}
+
+proof fn bills_are_due(
+  book: Book,
+  before: Ledger,
+  after: Ledger,
+  today: Date,
+  outcomes: Map<ExchangeId, Outcome>,
+) {
+  require is_settlement(book, before, after, today, outcomes)
+  claim every id, _ in book.exchanges {
+    before.bills.has(id) or got_its_due(id, book, before, after, today)
+  } by {
+    bill_is_due(book, before, after, today, outcomes, id)
+  }
+}
