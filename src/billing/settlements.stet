@@ -105,6 +105,10 @@ pub spec fn is_all_inspected(customer: Name, book: Book) -> Bool {
   every _, core in book.cores { core.customer != customer or core.inspection is not none }
 }
 
+pub spec fn may_be_held(id: CoreId, book: Book) -> Bool {
+  book.cores.get(id) is some(core) and not is_all_inspected(core.customer, book)
+}
+
 // Issues each final bill that's ready, and adds it to the ledger. Exchanges and cores that the
 // ledger already has are passed over.
 pub fn settle(book: Book, edit ledger: Ledger, today: Date) -> Settlement {
@@ -142,6 +146,13 @@ pub fn settle(book: Book, edit ledger: Ledger, today: Date) -> Settlement {
     }
   }
 
+  // And none of its cores is held.
+  claim if succeeds {
+    every verdict in result.verdicts {
+      if verdict.decision is :held { may_be_held(verdict.core, book) }
+    }
+  }
+
   for id, core in book.cores {
     if core.received > today { fail CoreFromTheFuture { core: id } }
   }
@@ -150,6 +161,7 @@ pub fn settle(book: Book, edit ledger: Ledger, today: Date) -> Settlement {
   proof accounts_are_ready(book, ledger, today, unsettled)
   outcomes = decide(unsettled, today)
   proof accounts_are_decided(book, ledger, today, unsettled, outcomes)
+  proof holds_are_due(book, ledger, today, outcomes)
   issued = issue_bills(book, outcomes, edit ledger, today)
   proof bills_are_due(book, old ledger, ledger, today, outcomes)
   decided = verdicts_by_core(unsettled, outcomes, issued)
@@ -308,6 +320,12 @@ fn verdicts_by_core(
   outcomes: Map<ExchangeId, Outcome>,
   issued: [Bill],
 ) -> Map<CoreId, Verdict> {
+  claim every _, verdict in result {
+    if verdict.decision is :held {
+      any _, outcome in outcomes { outcome == :hold_with(verdict.core) }
+    }
+  }
+
   var decided = Map<CoreId, Verdict>()
   for bill in issued {
     if bill.core is some(core) { decided[core] = verdicts.for_closing(core, bill) }

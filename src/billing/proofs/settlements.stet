@@ -244,3 +244,42 @@ proof fn bills_are_due(
     bill_is_due(book, before, after, today, outcomes, id)
   }
 }
+
+proof fn hold_is_due(
+  book: Book,
+  ledger: Ledger,
+  today: Date,
+  outcomes: Map<ExchangeId, Outcome>,
+  id: ExchangeId,
+  core: CoreId,
+) {
+  require is_book_decided(book, ledger, today, outcomes), outcomes.get(id) == :hold_with(core)
+  claim may_be_held(core, book)
+
+  unfold is_book_decided(book, ledger, today, outcomes)
+  customer = book.exchanges[id].customer
+  account = account_of(book, ledger, customer)
+  listed = outcomes_for(account, outcomes)
+  account_is_complete(book, ledger, customer)
+  prove lists(account, id) and account.allows(listed, today)
+  unfold account.allows(listed, today)
+  if account.exchanges.find_where(each => each.id == id) is some(at) {
+    prove account.is_due(Size(at), listed[at], today) and listed[at] == :hold_with(core)
+    unfold account.core_for(Size(at))
+    prove not is_all_inspected(customer, book)
+  }
+}
+
+proof fn holds_are_due(
+  book: Book,
+  ledger: Ledger,
+  today: Date,
+  outcomes: Map<ExchangeId, Outcome>,
+) {
+  require is_book_decided(book, ledger, today, outcomes)
+  claim every id, outcome in outcomes {
+    if outcome is :hold_with(core) { may_be_held(core, book) }
+  } by {
+    if outcome is :hold_with(core) { hold_is_due(book, ledger, today, outcomes, id, core) }
+  }
+}
