@@ -6,10 +6,10 @@ import ./eligibility
 import ./exchanges { Exchange }
 import ./matching
 import ./names { CoreId, ExchangeId }
-import ./turns
+import ./turns { Side }
 import ./waiting { Offers }
 
-part proofs/accounts
+part proofs/accounts, proofs/inspections
 
 // Both lists are in order of precedence, so the order of the input never changes a bill.
 pub type Account {
@@ -128,11 +128,63 @@ pub spec fn Account.allows(self, outcomes: [Outcome], today: Date) -> Bool {
   }
 }
 
+// Says that this is the same account, except that more of its cores may have been inspected.
+pub spec fn Account.follows(self, earlier: Account) -> Bool {
+  identical(@exchanges, earlier.exchanges)
+    and @cores.size == earlier.cores.size
+    and every at, core in earlier.cores { cores.is_same_return(@cores[at], core) }
+}
+
+pub spec fn is_billed(outcome: Outcome) -> Bool { outcome is :close_with(_) | :bill_outright }
+
+// Says that this is what's left of an account once the bills for these outcomes have been issued.
+pub spec fn Account.is_left_of(self, whole: Account, outcomes: [Outcome]) -> Bool {
+  outcomes.size == whole.exchanges.size
+    and (every left in @exchanges {
+      any exchange in whole.exchanges { identical(left, exchange) }
+    })
+    and (every left in @cores {
+      any core in whole.cores { identical(left, core) }
+    })
+    and (every at, exchange in whole.exchanges {
+      @exchanges.any(left => left.id == exchange.id) == not is_billed(outcomes[at])
+    })
+    and every core in whole.cores {
+      @cores.any(left => left.id == core.id) == not outcomes.has(:close_with(core.id))
+    }
+}
+
+// Says that, whatever the inspectors go on to find, each exchange that's billed now would have got
+// the same core then, and each of the others still gets the core that it would have.
+pub spec fn Account.withstands_inspections(self, outcomes: [Outcome]) -> Bool {
+  opaque
+  every later: Account {
+    if later.follows(self) and outcomes.size == @exchanges.size {
+      (every at, _ in @exchanges {
+        if is_billed(outcomes[at]) { later.core_for(Size(at)) == @core_for(Size(at)) }
+      })
+        and every rest: Account {
+          if rest.is_left_of(later, outcomes) { rest.pairs_as(later) }
+        }
+    }
+  }
+}
+
+// Says that each exchange here gets the same core as it does in the other account.
+pub spec fn Account.pairs_as(self, other: Account) -> Bool {
+  every at, exchange in @exchanges {
+    every there, same in other.exchanges {
+      if same.id == exchange.id { @core_for(Size(at)) == other.core_for(Size(there)) }
+    }
+  }
+}
+
 pub fn Account.outcomes(self, today: Date) -> List<(ExchangeId, Outcome)> {
   proved require every core in @cores { core.received <= today }
   claim result.size == @exchanges.size
     and every at, exchange in @exchanges { result[at].0 == exchange.id }
   claim @allows(result.map(each => each.1), today)
+  claim @withstands_inspections(result.map(each => each.1))
 
   choices = @exchanges.map(exchange => @choices(exchange))
   prove identical(choices, @all_choices()) by { unfold @all_choices() }

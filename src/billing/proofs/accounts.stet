@@ -2,13 +2,6 @@
 
 part of accounts
 
-// Says that this is the same account, except that more of its cores may have been inspected.
-spec fn Account.follows(self, earlier: Account) -> Bool {
-  identical(@exchanges, earlier.exchanges)
-    and @cores.size == earlier.cores.size
-    and every at, core in earlier.cores { cores.is_same_return(@cores[at], core) }
-}
-
 // What `must_wait` found.
 spec data Findings { account: Account, today: Date, kept: List<Size?>, waits: List<Bool> }
 
@@ -21,20 +14,23 @@ spec fn Findings.are_sound(self) -> Bool {
 }
 
 spec fn Findings.goes_ahead(self, exchange: Size) -> Bool {
-  exchange < @waits.size and not @waits[exchange]
+  exchange < min(@account.exchanges.size, @waits.size) and not @waits[exchange]
 }
 
 // The cores that are kept by exchanges that don't wait.
 spec fn Findings.sure(self) -> [Size?] {
   opaque
 
-  require @kept.size <= 1 << 56
   claim every exchange: Size {
     turns.entry(result, exchange)
       == if @goes_ahead(exchange) { turns.entry(@kept, exchange) } else { none }
   }
 
-  List.filled_by(@kept.size, at => if @goes_ahead(Size(at)) { @kept[at] } else { none })
+  List.filled_by(@account.exchanges.size, at => if @goes_ahead(Size(at)) {
+    turns.entry(@kept, Size(at))
+  } else {
+    none
+  })
 }
 
 // Says that a core is in doubt, but only among exchanges that don't wait.
@@ -337,14 +333,15 @@ proof fn outcomes_are_allowed(account: Account, today: Date, waits: [Bool], outc
 
   require if waits.has(true) { waiting.awaits_inspection(account.exchanges, account.cores) }
   require Findings { account, today, kept: [], waits }.lead_to(outcomes)
-  claim account.allows(outcomes, today)
+  claim account.allows(outcomes, today) and account.withstands_inspections(outcomes)
 
   prove every kept: List<Size?> {
     if Offers { exchanges: account.exchanges, cores: account.cores, today, kept }.explains(waits) {
-      account.allows(outcomes, today)
+      account.allows(outcomes, today) and account.withstands_inspections(outcomes)
     }
   } by {
     findings_are_allowed(Findings { account, today, kept, waits }, outcomes)
+    findings_withstand_inspections(Findings { account, today, kept, waits }, outcomes)
   }
 }
 
