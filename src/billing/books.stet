@@ -11,6 +11,16 @@ pub type Book {
   claim every id, exchange in @exchanges { exchange.id == id }
   claim every id, core in @cores { core.id == id }
 
+// Says that this book has the same exchanges and cores as the earlier one, in any order, and
+// differs only in that more of the cores may have been inspected.
+pub spec fn Book.follows(self, earlier: Book) -> Bool {
+  (every id: ExchangeId { identical(@exchanges.get(id), earlier.exchanges.get(id)) })
+    and (every id, _ in @cores { earlier.cores.has(id) })
+    and every id, core in earlier.cores {
+      @cores.get(id) is some(later) and cores.is_same_return(later, core)
+    }
+}
+
 pub type Duplicate = exchange(ExchangeId) | core(CoreId)
 
 pub Duplicate is Shown {

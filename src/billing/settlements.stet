@@ -6,7 +6,7 @@ import ./accounts { Account, Outcome }
 import ./bills { Bill }
 import ./books { Book }
 import ./charges
-import ./cores { Core }
+import ./cores { Core, is_same_return }
 import ./eligibility
 import ./exchanges { Exchange }
 import ./ledgers { Ledger }
@@ -14,7 +14,7 @@ import ./names { CoreId, ExchangeId, Name }
 import ./verdicts { Verdict }
 import ./waiting
 
-part proofs/settlements
+part proofs/settlements, proofs/endings
 
 // Each list is in the book's order.
 pub data Settlement {
@@ -153,6 +153,17 @@ pub fn settle(book: Book, edit ledger: Ledger, today: Date) -> Settlement {
     }
   }
 
+  // Whatever the inspectors go on to find, each exchange ends up with the core that it would have
+  // got if this settlement had never been made. So neither the order nor the timing of inspections
+  // matters.
+  claim every later: Book {
+    if later.follows(book) {
+      every id, _ in book.exchanges {
+        core_for(later, ledger, id) == core_for(later, old ledger, id)
+      }
+    }
+  }
+
   for id, core in book.cores {
     if core.received > today { fail CoreFromTheFuture { core: id } }
   }
@@ -164,6 +175,7 @@ pub fn settle(book: Book, edit ledger: Ledger, today: Date) -> Settlement {
   proof holds_are_due(book, ledger, today, outcomes)
   issued = issue_bills(book, outcomes, edit ledger, today)
   proof bills_are_due(book, old ledger, ledger, today, outcomes)
+  proof endings_stay(book, old ledger, ledger, today, outcomes)
   decided = verdicts_by_core(unsettled, outcomes, issued)
   Settlement {
     date: today,
@@ -265,6 +277,7 @@ fn issue_bills(
   claim every id, earlier in (old ledger).bills { ledger.bills.get(id) == earlier }
   claim has_gained(ledger, old ledger, result)
   claim every bill in result { is_justified(bill, book, today) }
+  claim has_only_own_cores(book, old ledger, ledger)
   claim every id, _ in book.exchanges { is_carried_out(id, outcomes, ledger, old ledger) }
 
   var issued = List<Bill>()
@@ -275,6 +288,7 @@ fn issue_bills(
       ledger.bills.has(ids[at]) == (old ledger).bills.has(ids[at])
     }
 
+    invariant has_only_own_cores(book, old ledger, ledger)
     invariant every core, _ in (old ledger).closed_by { ledger.closed_by.has(core) }
 
     outcome = outcomes.get(id) else continue

@@ -105,7 +105,8 @@ spec fn outcomes_for(account: Account, outcomes: Map<ExchangeId, Outcome>) -> [O
 }
 
 spec fn is_decided(account: Account, outcomes: Map<ExchangeId, Outcome>, today: Date) -> Bool {
-  account.allows(outcomes_for(account, outcomes), today)
+  listed = outcomes_for(account, outcomes)
+  account.allows(listed, today) and account.withstands_inspections(listed)
 }
 
 spec fn is_book_decided(
@@ -151,6 +152,16 @@ spec fn is_carried_out(
   }
 }
 
+// Says that each new bill that has a core is for an exchange of that core's customer.
+spec fn has_only_own_cores(book: Book, before: Ledger, after: Ledger) -> Bool {
+  every id, bill in after.bills {
+    if not before.bills.has(id) and bill.core is some(core) {
+      book.exchanges.get(id) is some(exchange)
+        and book.cores.get(core)?.customer == exchange.customer
+    }
+  }
+}
+
 // Says that one ledger came from the other by a settlement with these outcomes.
 spec fn is_settlement(
   book: Book,
@@ -160,6 +171,7 @@ spec fn is_settlement(
   outcomes: Map<ExchangeId, Outcome>,
 ) -> Bool {
   is_book_decided(book, before, today, outcomes)
+    and has_only_own_cores(book, before, after)
     and (every id, _ in book.exchanges { is_carried_out(id, outcomes, after, before) })
     and (every id, earlier in before.bills { after.bills.get(id) == earlier })
 }

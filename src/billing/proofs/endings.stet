@@ -1,0 +1,202 @@
+// Why the order of inspections changes nothing, for a whole book.
+
+part of settlements
+
+spec fn uninspected(core: Core) -> Core { Core { ..core, inspection: none } }
+
+proof fn account_follows(book: Book, later: Book, ledger: Ledger, customer: Name) {
+  require later.follows(book)
+  claim account_of(later, ledger, customer).follows(account_of(book, ledger, customer))
+
+  now = account_of(book, ledger, customer)
+  then = account_of(later, ledger, customer)
+  account_is_complete(book, ledger, customer)
+  account_is_complete(later, ledger, customer)
+  prove every exchange in now.exchanges {
+    any same in then.exchanges { identical(exchange, same) }
+  } by {
+    prove lists(then, exchange.id)
+  }
+
+  prove every exchange in then.exchanges {
+    any same in now.exchanges { identical(exchange, same) }
+  } by {
+    prove lists(now, exchange.id)
+  }
+
+  same_members_sorted(now.exchanges, then.exchanges, (a, b) => accounts.is_served_before(a, b))
+
+  prove every core in now.cores {
+    any same in then.cores { is_same_return(same, core) }
+  }
+
+  prove every same in then.cores {
+    any core in now.cores { is_same_return(same, core) }
+  }
+
+  returns_line_up(now.cores, then.cores)
+}
+
+proof fn returns_line_up(now: [Core], then: [Core]) {
+  require accounts.are_cores_in_order(now), accounts.are_cores_in_order(then)
+  require every core in now {
+    any same in then { is_same_return(same, core) }
+  }
+
+  require every same in then {
+    any core in now { is_same_return(same, core) }
+  }
+
+  claim now.size == then.size and every at, core in now { is_same_return(then[at], core) }
+
+  same_members_sorted(
+    now.map(core => uninspected(core)),
+    then.map(core => uninspected(core)),
+    (a, b) => accounts.comes_before(a, b),
+  )
+  prove every at, core in now { identical(uninspected(core), uninspected(then[at])) }
+}
+
+// A core has closed an exchange just if it had before, or its own account's outcomes say so.
+proof fn used_core_is_listed(
+  book: Book,
+  before: Ledger,
+  after: Ledger,
+  today: Date,
+  outcomes: Map<ExchangeId, Outcome>,
+  core: CoreId,
+) {
+  require is_settlement(book, before, after, today, outcomes),
+    book.cores.has(core),
+    not before.closed_by.has(core)
+  claim after.closed_by.has(core)
+    == outcomes_for(account_of(book, before, book.cores[core].customer), outcomes)
+      .has(:close_with(core))
+
+  account = account_of(book, before, book.cores[core].customer)
+  listed = outcomes_for(account, outcomes)
+  account_is_complete(book, before, book.cores[core].customer)
+  if after.closed_by.get(core) is some(id) {
+    prove after.bills.get(id) is some(bill) and bill.core == core
+    prove not before.bills.has(id)
+    prove book.exchanges.get(id)?.customer == book.cores[core].customer
+    prove lists(account, id)
+    prove is_carried_out(id, outcomes, after, before)
+    if account.exchanges.find_where(each => each.id == id) is some(at) {
+      prove listed[at] == :close_with(core)
+    }
+  } else if listed.find_where(outcome => outcome == :close_with(core)) is some(at) {
+    prove is_carried_out(account.exchanges[at].id, outcomes, after, before)
+  }
+}
+
+proof fn account_is_left(
+  book: Book,
+  later: Book,
+  before: Ledger,
+  after: Ledger,
+  today: Date,
+  outcomes: Map<ExchangeId, Outcome>,
+  customer: Name,
+) {
+  require is_settlement(book, before, after, today, outcomes), later.follows(book)
+  claim account_of(later, after, customer).is_left_of(
+    account_of(later, before, customer),
+    outcomes_for(account_of(book, before, customer), outcomes),
+  )
+
+  whole = account_of(later, before, customer)
+  rest = account_of(later, after, customer)
+  listed = outcomes_for(account_of(book, before, customer), outcomes)
+  account_follows(book, later, before, customer)
+  account_is_complete(later, before, customer)
+  account_is_complete(later, after, customer)
+  prove every core, _ in before.closed_by { after.closed_by.has(core) }
+  prove every left in rest.exchanges {
+    any exchange in whole.exchanges { identical(left, exchange) }
+  } by {
+    prove lists(whole, left.id)
+  }
+
+  prove every left in rest.cores {
+    any core in whole.cores { identical(left, core) }
+  }
+
+  prove every at, exchange in whole.exchanges {
+    lists(rest, exchange.id) == not accounts.is_billed(listed[at])
+  } by {
+    prove book.exchanges.has(exchange.id)
+      and listed[at] == (outcomes.get(exchange.id) else :stay_open)
+    prove is_carried_out(exchange.id, outcomes, after, before)
+  }
+
+  prove every core in whole.cores {
+    rest.cores.any(left => left.id == core.id) == not listed.has(:close_with(core.id))
+  } by {
+    prove book.cores.has(core.id) and book.cores[core.id].customer == customer
+    used_core_is_listed(book, before, after, today, outcomes, core.id)
+  }
+}
+
+proof fn ending_stays(
+  book: Book,
+  later: Book,
+  before: Ledger,
+  after: Ledger,
+  today: Date,
+  outcomes: Map<ExchangeId, Outcome>,
+  id: ExchangeId,
+) {
+  require is_settlement(book, before, after, today, outcomes),
+    later.follows(book),
+    is_open(id, book, before)
+  claim core_for(later, after, id) == core_for(later, before, id)
+
+  customer = book.exchanges[id].customer
+  account = account_of(book, before, customer)
+  whole = account_of(later, before, customer)
+  rest = account_of(later, after, customer)
+  listed = outcomes_for(account, outcomes)
+  account_is_complete(book, before, customer)
+  account_follows(book, later, before, customer)
+  prove account.withstands_inspections(listed) by {
+    unfold is_book_decided(book, before, today, outcomes)
+  }
+
+  unfold account.withstands_inspections(listed)
+  prove later.exchanges.get(id)?.customer == customer and lists(account, id)
+  if account.exchanges.find_where(each => each.id == id) is some(at) {
+    prove core_for(later, before, id) == whole.core_for(Size(at))
+    prove listed[at] == (outcomes.get(id) else :stay_open)
+      and is_carried_out(id, outcomes, after, before)
+    if after.bills.has(id) {
+      bill_is_due(book, before, after, today, outcomes, id)
+      prove core_for(book, before, id) == account.core_for(Size(at))
+        and accounts.is_billed(listed[at])
+      prove whole.core_for(Size(at)) == account.core_for(Size(at))
+    } else {
+      account_is_left(book, later, before, after, today, outcomes, customer)
+      account_is_complete(later, after, customer)
+      prove rest.pairs_as(whole) and lists(rest, id)
+    }
+  }
+}
+
+proof fn endings_stay(
+  book: Book,
+  before: Ledger,
+  after: Ledger,
+  today: Date,
+  outcomes: Map<ExchangeId, Outcome>,
+) {
+  require is_settlement(book, before, after, today, outcomes)
+  claim every later: Book {
+    every id, _ in book.exchanges {
+      if later.follows(book) { core_for(later, after, id) == core_for(later, before, id) }
+    }
+  } by {
+    if not before.bills.has(id) {
+      ending_stays(book, later, before, after, today, outcomes, id)
+    }
+  }
+}
