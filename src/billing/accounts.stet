@@ -180,7 +180,8 @@ pub spec fn Account.pairs_as(self, other: Account) -> Bool {
 }
 
 pub fn Account.outcomes(self, today: Date) -> List<(ExchangeId, Outcome)> {
-  proved require every core in @cores { core.received <= today }
+  proved require @exchanges.size < 1 << 32 and every core in @cores { core.received <= today }
+  claim never panics
   claim result.size == @exchanges.size
     and every at, exchange in @exchanges { result[at].0 == exchange.id }
   claim @allows(result.map(each => each.1), today)

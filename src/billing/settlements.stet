@@ -114,6 +114,8 @@ pub spec fn may_be_held(id: CoreId, book: Book) -> Bool {
 pub fn settle(book: Book, edit ledger: Ledger, today: Date) -> Settlement {
   claim fails == any _, core in book.cores { core.received > today }
   claim if fails { identical(ledger, old ledger) }
+  claim never panics
+  claim terminates
   claim every id, earlier in (old ledger).bills { ledger.bills.get(id) == earlier }
   claim if succeeds { has_gained(ledger, old ledger, result.bills) }
   claim if succeeds {
@@ -172,7 +174,7 @@ pub fn settle(book: Book, edit ledger: Ledger, today: Date) -> Settlement {
   proof accounts_are_ready(book, ledger, today, unsettled)
   outcomes = decide(unsettled, today)
   proof accounts_are_decided(book, ledger, today, unsettled, outcomes)
-  proof holds_are_due(book, ledger, today, outcomes)
+  proof outcomes_are_sound(book, ledger, today, outcomes)
   issued = issue_bills(book, outcomes, edit ledger, today)
   proof bills_are_due(book, old ledger, ledger, today, outcomes)
   proof endings_stay(book, old ledger, ledger, today, outcomes)
@@ -235,6 +237,7 @@ fn unused_by_customer(book: Book, ledger: Ledger) -> Map<Name, List<Core>> {
 
 fn decide(unsettled: Map<Name, Account>, today: Date) -> Map<ExchangeId, Outcome> {
   proved require are_ready(unsettled, today)
+  claim never panics
   claim every _, account in unsettled { is_decided(account, result, today) }
   claim every id, _ in result {
     any _, account in unsettled { lists(account, id) }
@@ -274,6 +277,8 @@ fn issue_bills(
   edit ledger: Ledger,
   today: Date,
 ) -> List<Bill> {
+  proved require are_sound(outcomes, book, ledger, today)
+  claim never panics
   claim every id, earlier in (old ledger).bills { ledger.bills.get(id) == earlier }
   claim has_gained(ledger, old ledger, result)
   claim every bill in result { is_justified(bill, book, today) }
@@ -289,6 +294,10 @@ fn issue_bills(
     }
 
     invariant has_only_own_cores(book, old ledger, ledger)
+    invariant every core, closed in ledger.closed_by {
+      (old ledger).closed_by.has(core) or outcomes.get(closed) == :close_with(core)
+    }
+
     invariant every core, _ in (old ledger).closed_by { ledger.closed_by.has(core) }
 
     outcome = outcomes.get(id) else continue
@@ -303,8 +312,9 @@ fn issue_bills(
   issued
 }
 
-// The matching only proposes an outcome. It's checked against the contract here.
 fn final_bill(book: Book, id: ExchangeId, outcome: Outcome, today: Date) -> Bill? {
+  proved require is_sound(id, outcome, book, today)
+  claim never panics
   claim if result is some(bill) { is_justified(bill, book, today) and bill.exchange == id }
   claim match outcome {
     :close_with(core) => result is some(bill) and bill.core == core

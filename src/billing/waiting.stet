@@ -105,6 +105,8 @@ pub spec fn awaits_inspection(exchanges: [Exchange], cores: [Core]) -> Bool {
 // on what another does. A group of rivals waits if any of them was offered an uninspected core.
 pub fn must_wait(exchanges: [Exchange], cores: [Core], today: Date) -> List<Bool> {
   proved require exchanges.all_distinct(exchange => exchange.id) and are_named_first(cores)
+  proved require exchanges.size < 1 << 32  // UnionFind needs that, and a book's Map holds no more.
+  claim never panics
   claim result.size == exchanges.size
   claim any kept: List<Size?> { Offers { exchanges, cores, today, kept }.explains(result) }
   claim if result.has(true) { awaits_inspection(exchanges, cores) }
@@ -154,6 +156,8 @@ pub fn must_wait(exchanges: [Exchange], cores: [Core], today: Date) -> List<Bool
 }
 
 fn link(edit rivals: UnionFind, edit is_contested: List<Bool>, takers: [Size]) {
+  proved require every at in takers { at < min(is_contested.size, 1 << 32) }
+  claim never panics
   claim is_contested.size == old is_contested.size
   claim every at, contested in is_contested {
     contested == ((old is_contested)[at] or takers.has(at))

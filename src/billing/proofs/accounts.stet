@@ -231,6 +231,19 @@ proof fn core_for_is_held(account: Account, at: Size, core: Size) {
   prove if core < account.cores.size { range_list(0, account.cores.size)[core] == core }
 }
 
+pub proof fn core_for_is_its_own(account: Account, at: Size, other: Size) {
+  claim if account.core_for(at) is some(id) {
+    at < account.exchanges.size
+      and (any core in account.cores {
+        core.id == id and eligibility.can_close(account.exchanges[at], core)
+      })
+      and (other == at or account.core_for(other) != id)
+  }
+
+  cores_for_are_held(account, at)
+  cores_for_are_held(account, other)
+}
+
 // If an exchange has no core and doesn't wait, each core that it might take closes another.
 proof fn missed_core_is_used(found: Findings, exchange: Size, core: Size) {
   spec account = found.account

@@ -115,7 +115,12 @@ proof fn account_is_left(
   prove every left in rest.exchanges {
     any exchange in whole.exchanges { identical(left, exchange) }
   } by {
+    prove identical(later.exchanges.get(left.id), some(left)) and left.customer == customer
+    prove not before.bills.has(left.id)
     prove lists(whole, left.id)
+    if whole.exchanges.find_where(each => each.id == left.id) is some(at) {
+      prove identical(left, whole.exchanges[at])
+    }
   }
 
   prove every left in rest.cores {

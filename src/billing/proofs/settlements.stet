@@ -12,11 +12,12 @@ spec fn is_open(id: ExchangeId, book: Book, ledger: Ledger) -> Bool {
 
 // Says that an account has all of this customer's open exchanges and unused cores, and no others.
 spec fn is_account_of(account: Account, book: Book, ledger: Ledger, customer: Name) -> Bool {
-  (every exchange in account.exchanges {
-    identical(book.exchanges.get(exchange.id), some(exchange))
-      and exchange.customer == customer
-      and not ledger.bills.has(exchange.id)
-  })
+  account.exchanges.size <= book.exchanges.size
+    and (every exchange in account.exchanges {
+      identical(book.exchanges.get(exchange.id), some(exchange))
+        and exchange.customer == customer
+        and not ledger.bills.has(exchange.id)
+    })
     and (every id, exchange in book.exchanges {
       exchange.customer != customer or ledger.bills.has(id) or lists(account, id)
     })
@@ -74,9 +75,11 @@ spec fn are_unsettled(unsettled: Map<Name, Account>, book: Book, ledger: Ledger)
 // Says that no core is from the future, and that no exchange is in two accounts.
 spec fn are_ready(unsettled: Map<Name, Account>, today: Date) -> Bool {
   every customer, account in unsettled {
-    (every core in account.cores { core.received <= today }) and every other, theirs in unsettled {
-      other == customer or every exchange in theirs.exchanges { not lists(account, exchange.id) }
-    }
+    account.exchanges.size < 1 << 32
+      and (every core in account.cores { core.received <= today })
+      and every other, theirs in unsettled {
+        other == customer or every exchange in theirs.exchanges { not lists(account, exchange.id) }
+      }
   }
 }
 
@@ -257,16 +260,45 @@ proof fn bills_are_due(
   }
 }
 
-proof fn hold_is_due(
+spec fn is_sound(id: ExchangeId, outcome: Outcome, book: Book, today: Date) -> Bool {
+  book.exchanges.get(id) is some(exchange) and match outcome {
+    :close_with(core) =>
+      book.cores.get(core) is some(found) and eligibility.can_close(exchange, found)
+    :hold_with(core) => may_be_held(core, book)
+    :bill_outright => today > exchange.cutoff
+    :stay_open => true
+  }
+}
+
+// Says that each outcome keeps to its contract, and that they can all go in the ledger.
+spec fn are_sound(
+  outcomes: Map<ExchangeId, Outcome>,
+  book: Book,
+  ledger: Ledger,
+  today: Date,
+) -> Bool {
+  every id, outcome in outcomes {
+    is_sound(id, outcome, book, today)
+      and not ledger.bills.has(id)
+      and if outcome is :close_with(core) {
+        not ledger.closed_by.has(core)
+          and every other, theirs in outcomes { theirs != outcome or other == id }
+      }
+  }
+}
+
+proof fn outcome_is_sound(
   book: Book,
   ledger: Ledger,
   today: Date,
   outcomes: Map<ExchangeId, Outcome>,
   id: ExchangeId,
-  core: CoreId,
 ) {
-  require is_book_decided(book, ledger, today, outcomes), outcomes.get(id) == :hold_with(core)
-  claim may_be_held(core, book)
+  require is_book_decided(book, ledger, today, outcomes), outcomes.has(id)
+  claim is_open(id, book, ledger) and is_sound(id, outcomes[id], book, today)
+  claim if outcomes[id] is :close_with(core) {
+    not ledger.closed_by.has(core) and core_for(book, ledger, id) == core
+  }
 
   unfold is_book_decided(book, ledger, today, outcomes)
   customer = book.exchanges[id].customer
@@ -276,22 +308,63 @@ proof fn hold_is_due(
   prove lists(account, id) and account.allows(listed, today)
   unfold account.allows(listed, today)
   if account.exchanges.find_where(each => each.id == id) is some(at) {
-    prove account.is_due(Size(at), listed[at], today) and listed[at] == :hold_with(core)
-    unfold account.core_for(Size(at))
-    prove not is_all_inspected(customer, book)
+    prove account.is_due(Size(at), listed[at], today) and listed[at] == outcomes[id]
+    prove identical(account.exchanges[at], book.exchanges[id])
+    prove if outcomes[id] is :hold_with(_) { not is_all_inspected(customer, book) }
+    accounts.core_for_is_its_own(account, Size(at), Size(at))
+    prove if account.core_for(Size(at)) is some(core) {
+      book.cores.get(core) is some(found)
+        and found.customer == customer
+        and eligibility.can_close(book.exchanges[id], found)
+        and not ledger.closed_by.has(core)
+    }
   }
 }
 
-proof fn holds_are_due(
+proof fn core_closes_one_exchange(
+  book: Book,
+  ledger: Ledger,
+  today: Date,
+  outcomes: Map<ExchangeId, Outcome>,
+  id: ExchangeId,
+  other: ExchangeId,
+) {
+  require is_book_decided(book, ledger, today, outcomes)
+  require outcomes.get(id) is some(:close_with(_)), outcomes.get(other) == outcomes.get(id)
+  claim other == id
+
+  outcome_is_sound(book, ledger, today, outcomes, id)
+  outcome_is_sound(book, ledger, today, outcomes, other)
+  prove book.exchanges[other].customer == book.exchanges[id].customer
+  account = account_of(book, ledger, book.exchanges[id].customer)
+  if account.exchanges.find_where(each => each.id == id) is some(at)
+      and account.exchanges.find_where(each => each.id == other) is some(there) {
+    accounts.core_for_is_its_own(account, Size(at), Size(there))
+  }
+}
+
+proof fn outcomes_are_sound(
   book: Book,
   ledger: Ledger,
   today: Date,
   outcomes: Map<ExchangeId, Outcome>,
 ) {
   require is_book_decided(book, ledger, today, outcomes)
-  claim every id, outcome in outcomes {
-    if outcome is :hold_with(core) { may_be_held(core, book) }
+  claim are_sound(outcomes, book, ledger, today)
+
+  prove every id, outcome in outcomes {
+    is_sound(id, outcome, book, today)
+      and not ledger.bills.has(id)
+      and if outcome is :close_with(core) { not ledger.closed_by.has(core) }
   } by {
-    if outcome is :hold_with(core) { hold_is_due(book, ledger, today, outcomes, id, core) }
+    outcome_is_sound(book, ledger, today, outcomes, id)
+  }
+
+  prove every id, outcome in outcomes {
+    every other, theirs in outcomes {
+      if outcome is :close_with(_) and theirs == outcome { other == id }
+    }
+  } by {
+    core_closes_one_exchange(book, ledger, today, outcomes, id, other)
   }
 }
