@@ -6,6 +6,7 @@ import ./books { Book }
 import ./charges { Reason }
 import ./cores { Condition, Core, Inspection }
 import ./exchanges { Component, Exchange, IfMissing }
+import ./formats
 import ./ledgers { Ledger }
 import ./life { Hours, HoursPerCycle, Promise, Reading }
 import ./money { Money }
@@ -243,4 +244,7 @@ test "every settlement in a history keeps the rules" (rounds: [Round; 12]) {
   book = Book.of(sold, returned.map(((core, _)) => core))
   told.check(settle(book, edit ledger, day(today + 30)), book, today + 30)
   expect told.billed.size == sold.size
+
+  // The next run reads the ledger from its file.
+  expect formats.read_ledger(formats.write_ledger(ledger)).bills.values() == ledger.bills.values()
 }
