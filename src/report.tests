@@ -1,5 +1,6 @@
 import ./billing/cores { Inspection }
 import ./billing/exchanges { Exchange }
+import ./billing/names { ExchangeId }
 import ./billing/samples { as_promised, day, pump_core, pump_exchange }
 
 test "a bill shows each charge, and where the outright price cut it short" {
@@ -53,4 +54,24 @@ test "a held core is shown against its exchange, which stays open" {
     Still open: X1, X2
 
     """
+}
+
+fn worded(decision: Decision, exchange: ExchangeId? = "X1") -> Text {
+  decision_text(Verdict { core: "C1", exchange, decision })
+}
+
+fn refused(refusal: Refusal) -> Text { worded(:rejected(:ineligible(refusal))) }
+
+test "a verdict says whether the core was taken, and if not, why" {
+  expect worded(:accepted) == "accepted"
+  expect worded(:rejected(:surplus)) == "rejected: another core comes first"
+  expect worded(:rejected(:no_open_exchange)) == "rejected: the customer has no such open exchange"
+  expect worded(:rejected(:no_open_exchange), none)
+    == "rejected: the customer has no open exchange for this model"
+  expect refused(:other_customer) == "rejected: it's from another customer"
+  expect refused(:other_exchange) == "rejected: it's for another exchange"
+  expect refused(:before_opening) == "rejected: it came before the exchange was opened"
+  expect refused(:after_cutoff) == "rejected: it came after the cutoff"
+  expect refused(:beyond_repair) == "rejected: it's beyond repair"
+  expect refused(:missing_document("trace")) == "rejected: missing document: trace"
 }
