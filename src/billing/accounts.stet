@@ -188,7 +188,6 @@ pub fn Account.outcomes(self, today: Date) -> List<(ExchangeId, Outcome)> {
   claim @withstands_inspections(result.map(each => each.1))
 
   choices = @exchanges.map(exchange => @choices(exchange))
-  prove identical(choices, @all_choices()) by { unfold @all_choices() }
   assigned = matching.assign(choices, @cores.size)
   proof assigned_are_cores_for(self, assigned)
   must_wait = waiting.must_wait(@exchanges, @cores, today)

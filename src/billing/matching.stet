@@ -68,12 +68,12 @@ pub fn assign(choices: [List<Size>], core_count: Size) -> List<Size?> {
   }
 
   for exchange in 0..choices.size {
+    // Each call of `add` is one turn of the definition.
     invariant pairing.is_between_turns(turns.after(choices, exchange))
 
     pairing.add(exchange, choices)
   }
 
-  prove follows_turns(pairing.core_of, choices)
   proof turns.holders_chose_their_cores(choices, choices.size)
   proof none_is_left_out_needlessly(pairing.core_of, choices)
   pairing.core_of
@@ -164,7 +164,6 @@ fn Pairing.free_choice(edit self, exchange: Size, choices: [List<Size>]) -> Size
   claim never panics
 
   while choices[exchange].get(@next_choice[exchange]) is some(core) {
-    invariant @fits(choices) and @skips_only_taken(choices)
     decreases max(choices[exchange].size - @next_choice[exchange], 0)
 
     if @holder_of[core] is none { return core }

@@ -77,8 +77,6 @@ proof fn named_core_suffices(
     inspection_only_narrows(later, found.account, exchange, own)
     inspection_only_narrows(later, found.account, exchange, core)
     prove eligibility.can_close(later.exchanges[exchange], later.cores[own])
-    prove later.cores[core].exchange == later.exchanges[exchange].id
-    prove later.cores[core].exchange == later.exchanges[other].id
   }
 }
 
@@ -87,12 +85,6 @@ proof fn better_core_is_sure(found: Findings, exchange: Size, own: Size, better:
   require found.are_sound(), found.goes_ahead(exchange), turns.entry(found.kept, exchange) == own
   require better < own, found.offers().is_offered(better, exchange)
   claim found.account.cores[better].exchange is none and turns.is_sure_core(found.sure(), better)
-
-  prove found.offers().is_kept(better)
-
-  if found.kept.find_where(each => each == better) is some(keeper) {
-    prove turns.entry(found.sure(), Size(keeper)) == better
-  }
 }
 
 proof fn rival_takes_later_cores(
@@ -111,14 +103,9 @@ proof fn rival_takes_later_cores(
   inspection_only_narrows(later, found.account, rival, own)
   prove waiting.takes_later_cores(later.exchanges[rival], later.exchanges[exchange], found.today)
   prove comes_before(later.cores[own], later.cores[worse])
-  prove later.cores[worse].exchange is none
-    and later.cores[own].received <= later.cores[worse].received
-  prove later.cores[worse].received <= found.today
   prove eligibility.can_close(later.exchanges[exchange], later.cores[worse])
   prove eligibility.is_delivered_for(later.exchanges[rival], later.cores[own])
   prove eligibility.is_delivered_for(later.exchanges[exchange], later.cores[own])
-  prove eligibility.is_delivered_for(later.exchanges[exchange], later.cores[worse])
-  prove eligibility.can_close(later.exchanges[rival], later.cores[worse])
 }
 
 proof fn kept_core_is_sure(found: Findings, later: Account, exchange: Size, own: Size) {
@@ -135,7 +122,6 @@ proof fn kept_core_is_sure(found: Findings, later: Account, exchange: Size, own:
     }
   } by {
     if better < own and eligibility.can_close(terms, later.cores[better]) {
-      inspection_only_narrows(later, found.account, exchange, better)
       better_core_is_sure(found, exchange, own, better)
     }
   }
@@ -197,17 +183,12 @@ proof fn waiters_want_other_cores(found: Findings, later: Account, exchange: Siz
   inspection_only_narrows(later, found.account, exchange, core)
   if found.goes_ahead(exchange) {
     prove found.offers().is_offered(core, exchange)
-    if found.kept.find_where(each => each == core) is some(keeper) {
-      prove turns.entry(found.sure(), Size(keeper)) == core
-    }
   } else if turns.entry(found.kept, exchange) is not none {
     prove every other: Size {
       other == exchange or not found.offers().is_offered(core, other)
     } by {
       named_core_suffices(found, later, exchange, core, other)
     }
-  } else {
-    prove found.offers().is_offered(core, exchange)
   }
 }
 
@@ -227,8 +208,6 @@ proof fn core_for_is_held(account: Account, at: Size, core: Size) {
 
   turns.holders_chose_their_cores(account.all_choices(), account.exchanges.size)
   turns.holders_have_one_core(account.all_choices(), account.exchanges.size)
-  unfold account.core_for(at)
-  prove if core < account.cores.size { range_list(0, account.cores.size)[core] == core }
 }
 
 pub proof fn core_for_is_its_own(account: Account, at: Size, other: Size) {
@@ -241,7 +220,6 @@ pub proof fn core_for_is_its_own(account: Account, at: Size, other: Size) {
   }
 
   cores_for_are_held(account, at)
-  cores_for_are_held(account, other)
 }
 
 // If an exchange has no core and doesn't wait, each core that it might take closes another.
@@ -258,7 +236,6 @@ proof fn missed_core_is_used(found: Findings, exchange: Size, core: Size) {
   count = found.account.exchanges.size
   state = turns.after(choices, count)
   terms = found.account.exchanges[exchange]
-  prove found.account.follows(found.account)
   kept_cores_are_sure(found, found.account)
   turns.sure_cores_stay(choices, found.sure(), count)
   turns.holders_chose_their_cores(choices, count)
@@ -277,19 +254,14 @@ proof fn missed_core_is_used(found: Findings, exchange: Size, core: Size) {
   prove every at, named in found.account.cores {
     named.exchange is none or not eligibility.can_close(terms, named)
   } by {
-    prove found.account.wants(exchange, Size(at))
     if state.holders.get(Size(at)) is some(holder) {
       prove eligibility.can_close(found.account.exchanges[holder], named)
-      prove found.account.exchanges[holder].id == terms.id
     }
   }
 
-  prove turns.entry(found.sure(), exchange) is none
-  prove found.offers().is_offered(core, exchange)
   prove found.account.cores[core].inspection is not none
   prove found.account.wants(exchange, core)
   if state.holders.get(core) is some(holder) and not turns.is_sure_core(found.sure(), core) {
-    waiters_want_other_cores(found, found.account, exchange, core)
     waiters_want_other_cores(found, found.account, holder, core)
   }
 }
@@ -331,11 +303,8 @@ proof fn findings_are_allowed(found: Findings, outcomes: [Outcome]) {
     missed_core_is_used(found, Size(at), Size(position))
     if account.holder_of(Size(position)) is some(holder) {
       core_for_is_held(account, holder, Size(position))
-      prove outcomes[holder] == :close_with(core.id)
     }
   }
-
-  unfold account.allows(outcomes, found.today)
 }
 
 proof fn outcomes_are_allowed(account: Account, today: Date, waits: [Bool], outcomes: [Outcome]) {

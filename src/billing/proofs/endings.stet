@@ -54,7 +54,6 @@ proof fn returns_line_up(now: [Core], then: [Core]) {
     then.map(core => uninspected(core)),
     (a, b) => accounts.comes_before(a, b),
   )
-  prove every at, core in now { identical(uninspected(core), uninspected(then[at])) }
 }
 
 // A core has closed an exchange just if it had before, or its own account's outcomes say so.
@@ -80,11 +79,7 @@ proof fn used_core_is_listed(
     prove after.bills.get(id) is some(bill) and bill.core == core
     prove not before.bills.has(id)
     prove book.exchanges.get(id)?.customer == book.cores[core].customer
-    prove lists(account, id)
     prove is_carried_out(id, outcomes, after, before)
-    if account.exchanges.find_where(each => each.id == id) is some(at) {
-      prove listed[at] == :close_with(core)
-    }
   } else if listed.find_where(outcome => outcome == :close_with(core)) is some(at) {
     prove is_carried_out(account.exchanges[at].id, outcomes, after, before)
   }
@@ -117,10 +112,6 @@ proof fn account_is_left(
   } by {
     prove identical(later.exchanges.get(left.id), some(left)) and left.customer == customer
     prove not before.bills.has(left.id)
-    prove lists(whole, left.id)
-    if whole.exchanges.find_where(each => each.id == left.id) is some(at) {
-      prove identical(left, whole.exchanges[at])
-    }
   }
 
   prove every left in rest.cores {
@@ -162,13 +153,9 @@ proof fn ending_stays(
   whole = account_of(later, before, customer)
   rest = account_of(later, after, customer)
   listed = outcomes_for(account, outcomes)
-  account_is_complete(book, before, customer)
   account_follows(book, later, before, customer)
-  prove account.withstands_inspections(listed) by {
-    unfold is_book_decided(book, before, today, outcomes)
-  }
+  prove account.withstands_inspections(listed)
 
-  unfold account.withstands_inspections(listed)
   prove later.exchanges.get(id)?.customer == customer and lists(account, id)
   if account.exchanges.find_where(each => each.id == id) is some(at) {
     prove core_for(later, before, id) == whole.core_for(Size(at))

@@ -68,12 +68,6 @@ proof fn choices_stay(found: Findings, later: Account, exchange: Size, core: Siz
   prove every at, each in found.account.cores {
     eligibility.can_close(terms, later.cores[at]) == eligibility.can_close(terms, each)
       and later.cores[at].exchange == each.exchange
-  } by {
-    inspection_only_narrows(later, found.account, exchange, Size(at))
-    if eligibility.might_close(terms, each) {
-      prove found.offers().is_offered(at, exchange)
-      prove each.inspection is not none
-    }
   }
 }
 
@@ -85,9 +79,7 @@ proof fn holders_going_ahead_stay(found: Findings, later: Account, exchange: Siz
   count = account.exchanges.size
   now = found.going_ahead(account)
   then = found.going_ahead(later)
-  prove account.follows(account)
   going_ahead_is_apart(found, account)
-  going_ahead_is_apart(found, later)
   turns.sure_cores_stay(now.choices, found.sure(), count)
   turns.sure_cores_stay(then.choices, found.sure(), count)
   if turns.entry(found.sure(), exchange) is none {
@@ -135,9 +127,6 @@ proof fn cores_going_ahead_stay(found: Findings, later: Account, exchange: Size)
   } by {
     holders_going_ahead_stay(found, later, exchange, core)
   }
-
-  cores_for_are_held(later, exchange)
-  cores_for_are_held(found.account, exchange)
 }
 
 proof fn cores_for_are_held(account: Account, at: Size) {
@@ -151,9 +140,7 @@ proof fn cores_for_are_held(account: Account, at: Size) {
     core_for_is_held(account, at, core)
   }
 
-  claim account.core_for(at) is none or any core: Size { account.holder_of(core) == at } by {
-    core_for_is_held(account, at, 0)
-  }
+  claim account.core_for(at) is none or any core: Size { account.holder_of(core) == at }
 }
 
 spec fn Findings.is_waited_for(self, core: Size) -> Bool {
@@ -209,21 +196,11 @@ proof fn exchange_is_left(sequel: Sequel, at: Size) {
     sequel.exchange_was(left) == at
       and identical(sequel.rest.exchanges[left], sequel.later.exchanges[at])
   }
-
-  if sequel.rest.exchanges.find_where(left => left.id == sequel.later.exchanges[at].id)
-      is some(left) {
-    prove sequel.exchange_left(at) == Size(left)
-  }
 }
 
 proof fn exchange_was_there(sequel: Sequel, left: Size) {
   require sequel.is_sound(), left < sequel.rest.exchanges.size
   claim sequel.exchange_was(left) is some(at) and sequel.exchange_left(at) == left
-
-  if sequel.later.exchanges.find_where(each => each.id == sequel.rest.exchanges[left].id)
-      is some(at) {
-    prove sequel.exchange_was(left) == Size(at)
-  }
 }
 
 // A core is used today just if the exchange that would get it later goes ahead.
@@ -235,12 +212,8 @@ proof fn core_is_used(sequel: Sequel, core: Size) {
   id = sequel.later.cores[core].id
   if sequel.later.holder_of(core) is some(holder) and sequel.found.goes_ahead(holder) {
     core_for_is_held(sequel.later, holder, core)
-    cores_going_ahead_stay(sequel.found, sequel.later, holder)
-    prove sequel.outcomes[holder] == :close_with(id)
   } else if sequel.outcomes.find_where(outcome => outcome == :close_with(id)) is some(at) {
-    prove sequel.found.goes_ahead(Size(at)) and sequel.found.account.core_for(Size(at)) == id
     cores_going_ahead_stay(sequel.found, sequel.later, Size(at))
-    core_for_is_held(sequel.later, Size(at), core)
   }
 }
 
@@ -253,18 +226,6 @@ proof fn core_is_left(sequel: Sequel, core: Size) {
   }
 
   core_is_used(sequel, core)
-  if sequel.rest.cores.find_where(left => left.id == sequel.later.cores[core].id) is some(left) {
-    prove sequel.core_left(core) == Size(left)
-  }
-}
-
-proof fn core_was_there(sequel: Sequel, left: Size) {
-  require sequel.is_sound(), left < sequel.rest.cores.size
-  claim sequel.core_was(left) is some(core) and sequel.core_left(core) == left
-
-  if sequel.later.cores.find_where(each => each.id == sequel.rest.cores[left].id) is some(core) {
-    prove sequel.core_was(left) == Size(core)
-  }
 }
 
 // A core that names an exchange that's left can't have closed another.
@@ -273,8 +234,6 @@ proof fn choices_are_left(sequel: Sequel, at: Size, left: Size, core: Size, core
   claim sequel.rest.wants(left, core_left) == sequel.later.wants(at, core)
 
   terms = sequel.later.exchanges[at]
-  exchange_is_left(sequel, at)
-  core_is_left(sequel, core)
   prove every position, named in sequel.later.cores {
     if named.exchange is not none and eligibility.can_close(terms, named) {
       sequel.core_left(Size(position)) is some(its) and identical(sequel.rest.cores[its], named)
@@ -285,7 +244,6 @@ proof fn choices_are_left(sequel: Sequel, at: Size, left: Size, core: Size, core
       core_for_is_held(sequel.later, holder, Size(position))
       cores_going_ahead_stay(sequel.found, sequel.later, holder)
       prove eligibility.can_close(sequel.later.exchanges[holder], named)
-      prove sequel.later.exchanges[holder].id == terms.id
     }
   }
 
@@ -300,7 +258,6 @@ proof fn only_waiters_have_choices(sequel: Sequel, left: Size, core_left: Size) 
   claim sequel.core_was(core_left) is some(core) and sequel.found.is_waited_for(core)
 
   exchange_was_there(sequel, left)
-  core_was_there(sequel, core_left)
   if sequel.exchange_was(left) is some(at) and sequel.core_was(core_left) is some(core) {
     choices = sequel.later.all_choices()
     count = sequel.later.exchanges.size
@@ -308,7 +265,6 @@ proof fn only_waiters_have_choices(sequel: Sequel, left: Size, core_left: Size) 
     exchange_is_left(sequel, at)
     core_is_left(sequel, core)
     held_core_goes_ahead(sequel.found, sequel.later, core)
-    prove not turns.is_sure_core(sequel.found.sure(), core)
     if sequel.found.goes_ahead(at) {
       cores_going_ahead_stay(sequel.found, sequel.later, at)
       cores_for_are_held(sequel.later, at)
@@ -383,7 +339,6 @@ proof fn waiters_are_apart(sequel: Sequel) {
   found = sequel.found
   whole = sequel.waiting_in_later()
   left = sequel.waiting_in_rest()
-  kept_cores_are_sure(found, sequel.later)
   prove every exchange: Size {
     every core in turns.choices_of(whole.choices, exchange) {
       if turns.entry(found.sure(), exchange) is none
@@ -429,10 +384,7 @@ proof fn cores_keep_their_order(sequel: Sequel, first: Size, second: Size) {
   }
 
   if sequel.core_left(first) is some(a) and sequel.core_left(second) is some(b) {
-    core_is_left(sequel, first)
-    core_is_left(sequel, second)
     prove (first < second) == comes_before(sequel.later.cores[first], sequel.later.cores[second])
-    prove (a < b) == comes_before(sequel.rest.cores[a], sequel.rest.cores[b])
   }
 }
 
@@ -520,8 +472,6 @@ proof fn rest_gets_the_same_core(sequel: Sequel, at: Size, left: Size) {
       }
     } by {
       held_core_goes_ahead(sequel.found, sequel.later, core)
-      core_is_left(sequel, core)
-      prove sequel.waiting_in_later().core_twin(core) is not none
     }
 
     prove every core: Size {
@@ -570,6 +520,4 @@ proof fn findings_withstand_inspections(found: Findings, outcomes: [Outcome]) {
   } by {
     rest_pairs_as_later(Sequel { found, outcomes, later, rest })
   }
-
-  unfold found.account.withstands_inspections(outcomes)
 }

@@ -124,9 +124,6 @@ proof fn scan_begins(search: Search, mover: Size, queue: [Size]) {
   require search.has_queued([mover] + queue)
   claim mover < search.state.choices.size
   claim Search { ..search, ahead: search.ahead - 1 }.has_scanned(mover, 0, queue)
-
-  prove ([mover] + queue)[0] == mover
-  prove every at, exchange in queue { ([mover] + queue)[at + 1] == exchange }
 }
 
 proof fn scan_ends(search: Search, mover: Size, queue: [Size]) {
@@ -212,12 +209,6 @@ proof fn first_free_choice_is_picked(state: State, pairing: Pairing, exchange: S
   own = state.choices[exchange]
   prove every core in own {
     (state.moves_to_free(core) == 0) == (pairing.holder(core) is none)
-  } by {
-    turns.holder_moves_next(state, core)
-  }
-
-  if own.find_where(core => pairing.holder_of[core] is none) is some(at) {
-    turns.is_picked(state, exchange, at)
   }
 }
 
@@ -239,9 +230,7 @@ proof fn is_left_out_for_earlier(
   turns.holders_chose_their_cores(choices, exchange)
   turns.holders_have_one_core(choices, exchange)
   stuck = state.holders.keys().filter(core => not state.is_within_reach(core))
-  prove every core: Size { stuck.has(core) == not state.is_within_reach(core) } by {
-    turns.holder_moves_next(state, core)
-  }
+  prove every core: Size { stuck.has(core) == not state.is_within_reach(core) }
 
   prove every core in stuck {
     state.holders.get(core) is some(holder)
@@ -256,7 +245,6 @@ proof fn is_left_out_for_earlier(
     }
   }
 
-  prove stuck.all_distinct(core => core)
   pigeonhole(stuck, core => instead(state, other, core), stuck)
   prove if other[exchange] is some(core) { stuck.has(core) }
 }

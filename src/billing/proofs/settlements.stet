@@ -212,8 +212,7 @@ proof fn bill_is_due(
   account = account_of(book, before, exchange.customer)
   listed = outcomes_for(account, outcomes)
   account_is_complete(book, before, exchange.customer)
-  prove account.allows(listed, today) by { unfold is_book_decided(book, before, today, outcomes) }
-  unfold account.allows(listed, today)
+  prove account.allows(listed, today)
   prove if is_all_inspected(exchange.customer, book) {
     not waiting.awaits_inspection(account.exchanges, account.cores)
   }
@@ -223,25 +222,14 @@ proof fn bill_is_due(
     if outcome is :close_with(core) { after.closed_by.has(core) }
   } by {
     other = account.exchanges[at].id
-    prove book.exchanges.has(other) and outcome == (outcomes.get(other) else :stay_open)
     prove is_carried_out(other, outcomes, after, before)
   }
 
-  prove every _, core in book.cores {
-    if eligibility.might_close(exchange, core) { core.customer == exchange.customer }
-  }
-
   prove if account.has_no_core_left(exchange, listed) { has_no_core_left(id, book, after) }
-  prove lists(account, id)
   if account.exchanges.find_where(each => each.id == id) is some(at) {
     prove identical(account.exchanges[at], exchange) and account.is_due(Size(at), listed[at], today)
     prove listed[at] == (outcomes.get(id) else :stay_open)
       and is_carried_out(id, outcomes, after, before)
-    prove core_for(book, before, id) == account.core_for(Size(at))
-    prove if listed[at] is :bill_outright { account.has_no_core_left(exchange, listed) }
-    prove if listed[at] is :stay_open and is_all_inspected(exchange.customer, book) {
-      account.has_no_core_left(exchange, listed)
-    }
   }
 }
 
@@ -300,13 +288,11 @@ proof fn outcome_is_sound(
     not ledger.closed_by.has(core) and core_for(book, ledger, id) == core
   }
 
-  unfold is_book_decided(book, ledger, today, outcomes)
   customer = book.exchanges[id].customer
   account = account_of(book, ledger, customer)
   listed = outcomes_for(account, outcomes)
   account_is_complete(book, ledger, customer)
   prove lists(account, id) and account.allows(listed, today)
-  unfold account.allows(listed, today)
   if account.exchanges.find_where(each => each.id == id) is some(at) {
     prove account.is_due(Size(at), listed[at], today) and listed[at] == outcomes[id]
     prove identical(account.exchanges[at], book.exchanges[id])

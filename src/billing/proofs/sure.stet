@@ -69,7 +69,6 @@ proof fn sure_core_is_not_picked(
 
   holder_moves_next(state, core)
   if state.pick(other) == core and state.pick(holder) is some(next) and next < core {
-    prove is_sure_core(sure, next)
     prove every owner: Size { entry(sure, owner) != next } by {
       if entry(sure, owner) == next {
         sure_core_is_not_picked(state, sure, turns, owner, next, holder)
@@ -116,24 +115,11 @@ proof fn moves_stay_within(state: State, mover: Size, core: Size, is_member: fn(
   }
 }
 
-// Of two choices that take the same moves to free, an exchange picks the lower.
-proof fn tie_goes_to_the_first(state: State, exchange: Size, core: Size) {
-  require are_ascending(state.choices), choices_of(state.choices, exchange).has(core)
-  claim if state.pick(exchange) is some(picked) {
-    picked <= core or state.moves_to_free(picked) < state.moves_to_free(core)
-  }
-
-  unfold state.pick(exchange)
-}
-
 proof fn sure_core_is_picked(state: State, sure: [Size?], exchange: Size, core: Size) {
   require are_sure(state.choices, sure), state.honors(sure, exchange), entry(sure, exchange) == core
   claim identical(state.holders_after(exchange), state.holders.with_entry(core, exchange))
 
   holder_moves_next(state, core)
-  tie_goes_to_the_first(state, exchange, core)
-  if state.pick(exchange) is some(picked) { holder_moves_next(state, picked) }
-  prove state.pick(exchange) == core
 }
 
 pub proof fn sure_cores_stay(choices: [List<Size>], sure: [Size?], turns: Size) {

@@ -20,7 +20,6 @@ proof fn each_move_frees_a_core(state: State, core: Size, moves: Int) {
   decreases moves
 
   keys = state.holders.keys()
-  prove keys.has(core)
   if moves > 1 and state.holders.get(core) is some(holder) {
     if choices_of(state.choices, holder).first_where(other => state.can_free(other, moves - 1))
         is some(other) {
@@ -30,23 +29,8 @@ proof fn each_move_frees_a_core(state: State, core: Size, moves: Int) {
       } by {
         more_moves_do_too(state, held, moves - 1, moves)
       }
-
-      count_grows(
-        keys,
-        held => state.can_free(held, moves - 1),
-        held => state.can_free(held, moves),
-      )
     }
   }
-}
-
-proof fn count_grows(cores: [Size], was: fn(Size) -> Bool, now: fn(Size) -> Bool) {
-  require every core in cores {
-    if was(core) { now(core) }
-  }
-
-  claim cores.count(now) >= cores.count(was)
-  claim if any core in cores { now(core) and not was(core) } { cores.count(now) > cores.count(was) }
 }
 
 proof fn most_moves_are_enough(state: State, core: Size, moves: Int) {
@@ -68,12 +52,8 @@ proof fn moves_are_fewest(state: State, core: Size, moves: Int) {
   claim state.can_free(core, moves)
     == (state.is_within_reach(core) and state.moves_to_free(core) <= moves)
 
-  unfold state.moves_to_free(core)
   if state.can_free(core, moves) {
     most_moves_are_enough(state, core, moves)
-    tried = range_list(0, state.most_moves() + 1)
-    prove tried[state.most_moves()] == state.most_moves()
-    prove if moves <= state.most_moves() { tried[moves] == moves }
   } else if state.is_within_reach(core) and state.moves_to_free(core) <= moves {
     more_moves_do_too(state, core, state.moves_to_free(core), moves)
   }
@@ -92,11 +72,8 @@ pub proof fn holder_moves_next(state: State, core: Size) {
   }
 
   moves = state.moves_to_free(core)
-  moves_are_fewest(state, core, 0)
-  moves_are_fewest(state, core, moves)
   if state.holders.get(core) is some(holder) {
     if state.pick(holder) is some(next) {
-      moves_are_fewest(state, next, state.moves_to_free(next))
       moves_are_fewest(state, core, state.moves_to_free(next) + 1)
     }
 
@@ -118,8 +95,6 @@ pub proof fn is_picked(state: State, exchange: Size, at: Int) {
   }
 
   claim state.pick(exchange) == own[at]
-
-  unfold state.pick(exchange)
 }
 
 // A core changes hands only by being picked, and only by the first mover or one that had another.
@@ -216,17 +191,6 @@ proof fn displaced_gets_another(state: State, mover: Size, exchange: Size) {
     holder_moves_next(state, picked)
     displaced_gets_another(state, holder, exchange)
     harder_cores_stay(state, holder, picked)
-    prove state.pick(holder) is some(next) and state.holders_after(mover).get(next) == holder
-    prove every core: Size {
-      core == picked
-        or state.holders_after(mover).get(core) == state.holders_after(holder).get(core)
-    }
-  } else {
-    prove every core: Size {
-      if state.holders.has(core) {
-        state.holders_after(mover).get(core) == state.holders.get(core)
-      }
-    }
   }
 }
 
@@ -254,8 +218,6 @@ pub proof fn turn_decides(choices: [List<Size>], turns: Size, exchange: Size) {
         only_picks_change_hands(before, turn, core)
       }
     }
-  } else {
-    prove if before.pick(turn) is some(core) { after(choices, turns).holders.get(core) == turn }
   }
 }
 

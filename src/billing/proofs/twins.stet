@@ -124,7 +124,6 @@ proof fn twin_is_as_easy_to_free(a: Stage, b: Stage, core: Size, twin: Size) {
     and b.state().moves_to_free(twin) <= a.state().moves_to_free(core)
   decreases a.state().moves_to_free(core)
 
-  holder_moves_next(a.state(), core)
   holder_moves_next(b.state(), twin)
   if a.state().holders.get(core) is some(holder) {
     holders_chose_their_cores(a.side.choices, a.turns)
@@ -150,12 +149,9 @@ proof fn twin_picks_twin(a: Stage, b: Stage, mover: Size, twin: Size) {
   if a.state().pick(mover) is some(core) and a.side.core_twin(core) is some(its) {
     twin_is_as_easy_to_free(a, b, core, its)
     prove choices_of(b.side.choices, twin).has(its)
-    tie_goes_to_the_first(b.state(), twin, its)
     if b.state().pick(twin) is some(theirs) and b.side.core_twin(theirs) is some(back) {
       twin_is_as_easy_to_free(b, a, theirs, back)
       prove choices_of(a.side.choices, mover).has(back)
-      tie_goes_to_the_first(a.state(), mover, back)
-      prove core <= back and theirs <= its
     }
   }
 }
@@ -224,7 +220,6 @@ pub proof fn twins_get_twins(a: Side, a_turns: Size, b: Side, b_turns: Size) {
     twins_get_twins(a, a_turns, b, b_last.turns)
     outsider_changes_nothing(b_last)
   } else if a_turns > 0 or b_turns > 0 {
-    prove a_turns > 0 and b_turns > 0 and a.exchange_twin(a_last.turns) == b_last.turns
     twins_get_twins(a, a_last.turns, b, b_last.turns)
     twins_move_alike(a_last, b_last, a_last.turns, b_last.turns)
     twins_move_alike(b_last, a_last, b_last.turns, a_last.turns)

@@ -111,24 +111,6 @@ proof fn core_is_kept(
   claim offers.keeping(core, first)
     .has_kept(core + 1, without_core.filter(at => at != first), is_contested)
   claim offers.keeping(core, first).has_linked(core + 1, rivals, offered_uninspected)
-
-  later = offers.keeping(core, takers[0])
-  prove later.is_kept(core) by { prove later.kept[takers[0]] == core }
-  prove every earlier in 0..core { later.is_kept(earlier) == offers.is_kept(earlier) } by {
-    prove every at, own in offers.kept { at == takers[0] or later.kept[at] == own }
-  }
-
-  prove every earlier in 0..core + 1 {
-    every exchange in 0..offers.exchanges.size {
-      later.is_offered(earlier, exchange) == offers.is_offered(earlier, exchange)
-    }
-  }
-
-  prove every taker in takers {
-    offers.cores[core].exchange is none or offers.cores[core].exchange == offers.exchanges[taker].id
-  }
-
-  prove later.keeps_safely()
 }
 
 proof fn doubt_has_spread(
