@@ -99,25 +99,53 @@ A book of 100,000 exchanges among 500 customers takes under 2 s and 300 MB. Time
 with the square of one customer's open exchanges for the same model: 8,000 take 400 MB.
 
 ## How sure it is
-**Proved, for every input:**
-- No bill's total is above its contract's outright price. The total is the exchange price and the
-  bill's lines, and the assessed charges are cut only as far as that limit needs.
-- The deposit pays the charges first, and the rest is released. Only what it doesn't cover is due.
-- A ledger never has two bills for one exchange or one core, and settling changes no earlier bill.
-- A core can be billed against an exchange exactly when it's that customer's, names no other
-  exchange, came between the opening and the cutoff, is of an accepted model, isn't beyond repair
-  and has the essential documents.
-- A component's life ends at the first limit that it will reach, and undocumented life is none.
-- A core that's on time and as its exchange promised gets the whole deposit back, with nothing due.
-- A worn component is never priced above a missing one. Carrying prices and lives onto a bill's lines
-  is only tested.
+The numbers are those of the rules in NOTES.md.
 
-**Checked on every call:** the matching only proposes. Before a bill is issued, it's checked that
-the core may close that exchange, that neither has been used, and that an outright bill is past its
-cutoff. If not, the program stops, and saves nothing.
+**Proved of `settle`, for every book, ledger and day:**
+- It always ends, and never crashes unless memory runs out. It refuses a book just when a core is
+  dated after the settlement, and then changes nothing.
+- No exchange is billed twice, no core closes two, and no earlier bill changes (1). The bills that
+  it adds to the ledger are exactly those that it returns.
+- A core closes an exchange only if it's that customer's, names no other exchange, came between the
+  opening and the cutoff, is of an accepted model, isn't beyond repair and has the essential
+  documents (2).
+- Each line of a core's bill has a true reason and the contract's amount, and none is missing or
+  repeated. A component's life ends at the first limit that it will reach, and undocumented life is
+  none (5). A worn component never costs more than a missing one.
+- The total is the exchange price and those charges, cut in their order, and only as far as the
+  outright price needs (3). The deposit pays the charges first, and the rest is released. Only what
+  it doesn't cover is due (4).
+- If the core that closes an exchange is on time and as promised, the whole deposit comes back, and
+  nothing is due (6).
+- An exchange is billed outright only after its cutoff, and only once every core in the book that it
+  takes, or might take when inspected, has closed another (7).
+- Each bill has the core that the rules of precedence give its exchange, as src/billing/turns.stet
+  and accounts.stet define them. The matching leaves an exchange without a core only if no other
+  pairing of their choices could serve it as well as the earlier ones that have one.
+- Whatever the inspectors go on to find, a settlement changes no exchange's final core. So no series
+  of settlements does, and since the core and the contract fix the price, neither the order nor the
+  timing of inspections changes what anyone pays (8). Nor does the order of the book.
+- Once a customer's cores are all inspected, none is held (9). Each of its exchanges is then billed,
+  unless its cutoff hasn't passed and no core is left that it takes.
 
-**Only tested:** which core goes to which exchange, waiting for inspections, the amounts on a bill's
-lines, the verdicts, the JSON and the printed report, and that the ledger file survives crashes and
-runs that overlap. Generated histories are checked against a separate, plain reading of the rules.
-Generated books are inspected in random orders, and must end with the bills that they get when every
-core is inspected first. They also test the three bounds on waiting.
+**Where the proofs stop:**
+- Rule 8 is about cores and exchanges that are in the book. It doesn't cover one that's entered or
+  changed later, or an inspection that's corrected.
+- While a customer has an uninspected core, the proofs say which bills must wait, and not which must
+  go ahead. The three bounds under "When a bill waits" are only tested.
+- They begin at `Book.of` and `Ledger.of`, which are proved to keep all that they're given, and end
+  at the `Settlement`. Reading, saving and printing are only tested.
+
+**Checked as it runs:** a book's names, ranges and dates, when it's read, and that each bill in a
+ledger file adds up and repeats no exchange or core. The compiler checks that `preview` writes no
+file.
+
+**Only tested:** the verdicts, apart from rule 9; how soon a bill is issued while inspections are
+pending; the JSON and the printed report; and that the ledger file survives crashes and runs that
+overlap. Generated histories, with varied contracts, are also checked against a separate, plain
+reading of the rules, for each line of each bill and for which core goes where. Generated books are
+inspected in random orders, and must end with the bills that they get when every core is inspected
+first.
+
+Each claim is at the top of its function or below its type, so start from `settle`'s. The lemmas
+are in src/billing/proofs/.
