@@ -100,12 +100,12 @@ pub spec fn is_owed(
       not inspection.components.has(name) and exchange.components.get(name)?.price == charge.amount
     :undocumented_life(name) => exchange.components.get(name)?.life is some(promise)
       and inspection.components.get(name) is some(reading)
-      and not reading.documents(promise)
+      and life.is_undocumented(reading, promise)
       and charge.amount == promise.value
     :short_life(short) => exchange.components.get(short.component) is some(component)
       and component.life is some(promise)
       and inspection.components.get(short.component) is some(reading)
-      and reading.documents(promise)
+      and not life.is_undocumented(reading, promise)
       and short.promised_hours == promise.life(per_cycle)
       and short.hours_left == reading.life(promise, per_cycle)
       and charge.amount.units == cents_for_component(component, reading, per_cycle)

@@ -44,8 +44,17 @@ pub fn Promise.life(self, per_cycle: HoursPerCycle) -> Hours {
   first_limit(@hours, @cycles, per_cycle)
 }
 
+// Says that a reading has no records behind it, or lacks a figure for a limit that was promised.
+pub spec fn is_undocumented(reading: Reading, promise: Promise) -> Bool {
+  not reading.is_documented
+    or (promise.hours is not none and reading.hours is none)
+    or (promise.cycles is not none and reading.cycles is none)
+}
+
 // A limit that the contract names could be used up, for all anyone knows, unless it has a record.
 pub fn Reading.documents(self, promise: Promise) -> Bool {
+  claim result != is_undocumented(self, promise)
+
   @is_documented
     and (promise.hours is none or @hours is not none)
     and (promise.cycles is none or @cycles is not none)
@@ -53,11 +62,7 @@ pub fn Reading.documents(self, promise: Promise) -> Bool {
 
 // The life that's left, as hours of flying.
 pub fn Reading.life(self, promise: Promise, per_cycle: HoursPerCycle) -> Hours {
-  spec is_undocumented = not @is_documented
-    or (promise.hours is not none and @hours is none)
-    or (promise.cycles is not none and @cycles is none)
-
-  claim if is_undocumented {
+  claim if is_undocumented(self, promise) {
     result == 0
   } else {
     ends_at_first_limit(result, @hours, @cycles, per_cycle)
