@@ -41,6 +41,19 @@ test "a slip in a name is refused" {
   expect complaint(`"cover"`, `"rotor"`).contains("appears twice")
 }
 
+test "so is any space or invisible mark at either end of a name, as pasted text often has" {
+  stray =
+    each("\u{a0}", "\u{b}", "\u{85}", "\u{2009}", "\u{3000}", "\u{200b}", "\u{200e}", "\u{feff}")
+  name = each("X-101", "C-1", "Aero", "FP-20A", "trace", "cover")
+  slip = each(name + stray, stray + name)
+  expect complaint(json.quote(name), json.quote(slip)).contains("begin or end with a space")
+}
+
+test "a name may be in any script, and have spaces inside it" {
+  name = each("Aéro Côte", "Aero\u{a0}Ltd", "全日空", "葛\u{e0100}", "هما\u{200c}ایر", "A")
+  expect read_book(example.replace("Aero", name)).exchanges["X-101"].customer == name
+}
+
 test "a ledger reads back as it was written" {
   expect read_ledger(write_ledger(example_ledger())).bills.values()
     == example_ledger().bills.values()
