@@ -5,7 +5,7 @@ const example: [u8] = embed "../../example/book.json"
 
 // Says why the example is refused once it has this mistake.
 fn complaint(right: Str, wrong: Str) -> Text {
-  _ = read_book(example.replace(right, wrong)) catch json.Error(e) { return "{e}" }
+  _ = read_book(example.replace(right, wrong)) catch e { return "{e}" }
   "it was read"
 }
 
@@ -47,6 +47,20 @@ test "so is any space or invisible mark at either end of a name, as pasted text 
   name = each("X-101", "C-1", "Aero", "FP-20A", "trace", "cover")
   slip = each(name + stray, stray + name)
   expect complaint(json.quote(name), json.quote(slip)).contains("begin or end with a space")
+}
+
+// It tries every text, and not a list of fields, so that it covers a field that's added later.
+test "wherever a book has a text, a stray character at either end of it stops the run" {
+  pieces = example.split('"').list().map(piece => copy piece)
+  for at in 1..pieces.size by 2 {
+    for stray in [" ", "\u{a0}", "\u{200b}"] {
+      for slip in [concat([stray, pieces[at]]), concat([pieces[at], stray])] {
+        var changed = copy pieces
+        changed[at] = slip
+        expect read_book(changed.join(`"`.bytes)) fails _
+      }
+    }
+  }
 }
 
 test "a name may be in any script, and have spaces inside it" {
