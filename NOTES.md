@@ -27,7 +27,8 @@ Matching:
   contract's cutoff date, and is then billed at the outright price.
 - A rejected core closes nothing. It's judged again on each run for as long as it's in the book, so
   a corrected inspection counts until the exchange is billed.
-- Names, models and ids are compared exactly, and can't be empty or begin or end with a space.
+- Names, models and ids are compared exactly, and can't be empty, or begin or end with a space of
+  any kind or an invisible mark. An id in an older ledger that has one is read without it.
 - A core that's dated after the day of the settlement stops the whole run, as does a repeated id or
   an unknown field.
 

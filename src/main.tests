@@ -61,10 +61,14 @@ test "a mistake in the book exits with 1" with scenarios {
   with_tool(() => {
     write_file("negative", example.replace("15000", "-1"))
     write_file("twice", example.replace("C-2", "C-1"))
+    write_file("pasted", example.replace("C-2", "C-2\u{a0}"))
     expect run_command("preview negative --on 2027-01-08")
       == refused(`negative: "exchanges[0].deposit": must be at least 0`)
     expect run_command("preview twice --on 2027-01-08")
       == refused("twice: core C-1 is listed twice")
+    expect run_command("preview pasted --on 2027-01-08") == refused(
+      "pasted: the name \"C-2\u{a0}\" can't begin or end with a space or an invisible character (U+00A0)"
+    )
     expect run_command("preview book --on 2027-01-05")
       == refused("core C-3 was received after the day of the settlement")
   })

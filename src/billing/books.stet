@@ -2,7 +2,7 @@
 
 import ./cores { Core }
 import ./exchanges { Exchange }
-import ./names { CoreId, ExchangeId }
+import ./names { CoreId, ExchangeId, StrayCharacter }
 
 pub type Book {
   pub readonly exchanges: Map<ExchangeId, Exchange>,
@@ -32,15 +32,18 @@ pub Duplicate is Shown {
   }
 }
 
-// Fails if two exchanges or two cores have the same id.
+// Fails if two exchanges or two cores have the same id, or a name has a stray character at one end.
 pub fn Book.of(take sold: List<Exchange>, take returned: List<Core>) -> Book {
   claim succeeds
     == ((old sold).all_distinct(exchange => exchange.id)
-      and (old returned).all_distinct(core => core.id))
+      and (old returned).all_distinct(core => core.id)
+      and first_stray(old sold, old returned) is none)
   claim if succeeds {
     identical(result.exchanges.values(), old sold)
       and identical(result.cores.values(), old returned)
   }
+
+  if first_stray(sold, returned) is some(stray) { fail stray }
 
   var book = Book { exchanges: Map(), cores: Map() }
   for exchange in take sold {
@@ -54,4 +57,16 @@ pub fn Book.of(take sold: List<Exchange>, take returned: List<Core>) -> Book {
   }
 
   book
+}
+
+fn first_stray(sold: [Exchange], returned: [Core]) -> StrayCharacter? {
+  for exchange in sold {
+    if names.first_stray(exchange.names()) is some(stray) { return stray }
+  }
+
+  for core in returned {
+    if names.first_stray(core.names()) is some(stray) { return stray }
+  }
+
+  none
 }

@@ -12,6 +12,18 @@ pub data Core {
   inspection: Inspection? = none,  // none until the inspectors have seen it
 }
 
+// Every id and name in the record.
+pub fn Core.names(self) -> List<Text> {
+  var all: List<Text> = [Text(@id), @customer]
+  if @exchange is some(named) { all.push(Text(named)) }
+  if @inspection is some(found) {
+    all.push(found.model)
+    for name in found.paperwork + found.components.keys() { all.push(name) }
+  }
+
+  all
+}
+
 // Says that two records are the same, except that the later may have an inspection that was
 // awaited.
 pub spec fn is_same_return(later: Core, earlier: Core) -> Bool {

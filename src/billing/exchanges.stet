@@ -27,6 +27,13 @@ pub data Exchange {
   where opened <= due and due <= cutoff, "the dates must be in the order opened, due, cutoff",
     exchange_price <= outright_price, "the exchange price can't be above the outright price"
 
+// Every id and name in the contract.
+pub fn Exchange.names(self) -> List<Text> {
+  var all: List<Text> = [Text(@id), @customer]
+  for name in @accepted_models + @paperwork.keys() + @components.keys() { all.push(name) }
+  all
+}
+
 pub type Models = List<Name> where it.size > 0, "needs at least one model"
 
 // What happens to a core that comes without one of the promised documents.

@@ -21,7 +21,7 @@ pub fn read_book(source: [u8]) -> Book {
 
 // Fails if a bill doesn't add up, or if an exchange or a core is in two of them.
 pub fn read_ledger(source: [u8]) -> Ledger {
-  Ledger.of(json.decode_strict<LedgerFile>(source).bills)
+  Ledger.of(json.decode_strict<LedgerFile>(source).bills.map(bill => bill.with_trimmed_ids()))
 }
 
 pub fn write_ledger(ledger: Ledger) -> Text {

@@ -73,6 +73,15 @@ test "a ledger reads back as it was written" {
     == example_ledger().bills.values()
 }
 
+test "an id that was billed with a stray character is still billed once the book is put right" {
+  id = each("X-101", "X-102", "C-1")
+  saved = write_ledger(example_ledger()).replace(id, "{id}\u{a0}").replace("Aero", "Aero\u{a0}")
+  var ledger = read_ledger(saved)
+  again = settlements.settle(read_book(example), edit ledger, day(9))
+  expect again.bills == [] and again.still_open == ["X-103"]
+  expect again.verdicts.map(verdict => verdict.core) == ["C-2", "C-3"]
+}
+
 test "a ledger that has been tampered with is refused" {
   saved = write_ledger(example_ledger())
   expect read_ledger(saved.replace("11050.00", "11050.01")) fails json.Error { .. }

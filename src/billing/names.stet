@@ -1,6 +1,9 @@
 // The names that tie a contract to an inspection. All are compared exactly.
 
+import unicode
+
 // A stray space would make two names differ that look the same, and cost someone a charge.
+// Saved ledgers have these types, which refuse only ASCII spaces. `Book.of` refuses the others.
 pub type Name = Text where is_name(it), "can't be empty, or begin or end with a space"
 
 pub type ExchangeId = distinct Text
@@ -12,3 +15,27 @@ pub type CoreId = distinct Text
   where is_name(Str(it)), "can't be empty, or begin or end with a space"
 
 fn is_name(text: Str) -> Bool { not text.is_empty() and text.trim().size == text.size }
+
+// Pasted text often has a no-break space at one end, or a mark that takes up no room at all.
+fn is_invisible(c: Char) -> Bool { c.is_space() or unicode.category(c) is :format }
+
+pub fn trim(name: Str) -> Str { unicode.trim_where(name, is_invisible) }
+
+pub data StrayCharacter { name: Text, character: Char }
+
+pub StrayCharacter is Shown {
+  fn text(self) -> LogLine {
+    code = Int(@character).hex(4).upper_ascii()
+    "the name {@name} can't begin or end with a space or an invisible character (U+{code})"
+  }
+}
+
+// Finds the first of these names that has an invisible character at either end.
+pub fn first_stray(names: [Text]) -> StrayCharacter? {
+  name = try names.first_where(each => trim(each).size != each.size)
+  chars = name.char_list()
+  StrayCharacter {
+    name,
+    character: if is_invisible(chars[0]) { chars[0] } else { chars[chars.size - 1] },
+  }
+}
