@@ -97,6 +97,34 @@ test "settle records its bills, so that no later run issues them again" with sce
   })
 }
 
+// Once the example's bills are issued, its settled exchanges and cores may leave the book.
+const later_book = `
+  {
+    "exchanges": [{
+      "id": "X-200", "customer": "Aero", "accepted_models": ["FP-20"],
+      "opened": "2027-02-01", "due": "2027-03-01", "cutoff": "2027-04-01",
+      "exchange_price": 10000, "outright_price": 40000, "deposit": 15000,
+      "late_fee_per_day": 100, "damage_charge": 2500, "hours_per_cycle": 2
+    }],
+    "cores": [{ "id": "C-200", "customer": "Aero", "received": "2027-02-20" }]
+  }
+  `
+
+test "a new core or exchange with the id of one that was settled stops the run" with scenarios {
+  with_tool(() => {
+    expect run_command(settle_example).exit_code == 0
+    saved = read_file("ledger")
+    write_file("core", later_book.replace("C-200", "C-1"))
+    write_file("exchange", later_book.replace("X-200", "X-101"))
+    expect run_command("settle core --on 2027-04-02 --ledger ledger")
+      == refused("core C-1 was received after the bill that has its id, so the id was used before")
+    expect run_command("settle exchange --on 2027-04-02 --ledger ledger") == refused(
+      "exchange X-101 was opened after the bill that has its id, so the id was used before"
+    )
+    expect read_file("ledger") == saved
+  })
+}
+
 test "only init starts a ledger, and it never replaces one" with scenarios {
   with_tool(() => {
     expect run_command("settle book --on 2027-01-08 --ledger new")
