@@ -109,6 +109,16 @@ pub spec fn may_be_held(id: CoreId, book: Book) -> Bool {
   book.cores.get(id) is some(core) and not is_all_inspected(core.customer, book)
 }
 
+// Says that each exchange and core in the book was there by the day of the bill that has its id.
+pub spec fn predates_its_bills(book: Book, ledger: Ledger) -> Bool {
+  (every id, exchange in book.exchanges {
+    if ledger.bills.get(id) is some(bill) { exchange.opened <= bill.issued }
+  })
+    and every id, core in book.cores {
+      if ledger.closed_by.get(id) is some(closed) { core.received <= ledger.bills[closed].issued }
+    }
+}
+
 // Issues each final bill that's ready, and adds it to the ledger. Exchanges and cores that the
 // ledger already has are passed over.
 pub fn settle(book: Book, edit ledger: Ledger, today: Date) -> Settlement {
@@ -131,6 +141,9 @@ pub fn settle(book: Book, edit ledger: Ledger, today: Date) -> Settlement {
   claim if succeeds {
     every bill in result.bills { bill.core == core_for(book, old ledger, bill.exchange) }
   }
+
+  // Nothing counts as settled by a bill from before it existed.
+  claim if succeeds { predates_its_bills(book, ledger) }
 
   // Nobody is billed outright while a core of theirs could still close the exchange.
   claim if succeeds {
