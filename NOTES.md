@@ -31,6 +31,8 @@ Matching:
   any kind or an invisible mark. An id in an older ledger that has one is read without it.
 - A core that's dated after the day of the settlement stops the whole run, as does a repeated id or
   an unknown field.
+- An id is never used again, even once it has left the book. A core or an exchange that's dated
+  after the bill that has its id stops the run.
 
 Charges:
 - The exchange price counts toward the total charges. It was paid at the sale, so the deposit covers

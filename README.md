@@ -103,7 +103,8 @@ The numbers are those of the rules in NOTES.md.
 
 **Proved of `settle`, for every book, ledger and day:**
 - It always ends, and never crashes unless memory runs out. It refuses a book just when a core is
-  dated after the settlement, and then changes nothing.
+  dated after the settlement, or a core or an exchange is dated after the bill that has its id. It
+  then changes nothing.
 - No exchange is billed twice, no core closes two, and no earlier bill changes (1). The bills that
   it adds to the ledger are exactly those that it returns.
 - A core closes an exchange only if it's that customer's, names no other exchange, came between the

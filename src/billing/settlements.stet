@@ -33,6 +33,20 @@ pub CoreFromTheFuture is Shown {
   fn text(self) -> LogLine { "core {@core} was received after the day of the settlement" }
 }
 
+// The ledger would make this one look settled, though its bill was for an earlier one.
+pub type ReusedId = exchange(ExchangeId) | core(CoreId)
+
+pub ReusedId is Shown {
+  fn text(self) -> LogLine {
+    match self {
+      :exchange(id) =>
+        "exchange {id} was opened after the bill that has its id, so the id was used before"
+      :core(id) =>
+        "core {id} was received after the bill that has its id, so the id was used before"
+    }
+  }
+}
+
 // Says that a bill keeps to its contract. Either a core that the contract takes closed it, and it's
 // for just what that core costs, or the cutoff has passed, and it's for the outright price.
 // A core that's on time and as promised costs nothing.
@@ -122,7 +136,9 @@ pub spec fn predates_its_bills(book: Book, ledger: Ledger) -> Bool {
 // Issues each final bill that's ready, and adds it to the ledger. Exchanges and cores that the
 // ledger already has are passed over.
 pub fn settle(book: Book, edit ledger: Ledger, today: Date) -> Settlement {
-  claim fails == any _, core in book.cores { core.received > today }
+  claim fails
+    == ((any _, core in book.cores { core.received > today })
+      or not predates_its_bills(book, old ledger))
   claim if fails { identical(ledger, old ledger) }
   claim never panics
   claim terminates
@@ -183,6 +199,8 @@ pub fn settle(book: Book, edit ledger: Ledger, today: Date) -> Settlement {
     if core.received > today { fail CoreFromTheFuture { core: id } }
   }
 
+  if reused_id(book, ledger) is some(reused) { fail reused }
+
   unsettled = unsettled_accounts(book, ledger)
   proof accounts_are_ready(book, ledger, today, unsettled)
   outcomes = decide(unsettled, today)
@@ -191,6 +209,7 @@ pub fn settle(book: Book, edit ledger: Ledger, today: Date) -> Settlement {
   issued = issue_bills(book, outcomes, edit ledger, today)
   proof bills_are_due(book, old ledger, ledger, today, outcomes)
   proof endings_stay(book, old ledger, ledger, today, outcomes)
+  proof new_bills_come_after(book, old ledger, ledger, today, issued)
   decided = verdicts_by_core(unsettled, outcomes, issued)
   Settlement {
     date: today,
@@ -198,6 +217,22 @@ pub fn settle(book: Book, edit ledger: Ledger, today: Date) -> Settlement {
     bills: issued,
     still_open: book.exchanges.keys().filter(id => not ledger.bills.has(id)),
   }
+}
+
+fn reused_id(book: Book, ledger: Ledger) -> ReusedId? {
+  claim (result is none) == predates_its_bills(book, ledger)
+  claim never panics
+
+  for id, exchange in book.exchanges {
+    if ledger.bills.get(id) is some(bill) and exchange.opened > bill.issued { return :exchange(id) }
+  }
+
+  for id, core in book.cores {
+    closed = ledger.closed_by.get(id) else continue
+    if core.received > ledger.bills[closed].issued { return :core(id) }
+  }
+
+  none
 }
 
 fn unsettled_accounts(book: Book, ledger: Ledger) -> Map<Name, Account> {

@@ -46,6 +46,20 @@ test "a core that's dated after the settlement stops it" {
   expect settle(book, edit ledger, day(26)).bills.size == 1
 }
 
+test "an id is taken to be reused only from the day after its bill" {
+  sold = Exchange { ..pump_exchange(), opened: day(20) }
+  var ledger = Ledger.new()
+  expect settle(Book.of([sold], [pump_core()]), edit ledger, day(20)).pairs() == [("X1", "C1")]
+  expect settle(Book.of([sold], [pump_core()]), edit ledger, day(21)).verdicts == []
+
+  expect settle(
+    Book.of([Exchange { ..sold, opened: day(21) }], []),
+    edit ledger,
+    day(21),
+  ) fails ReusedId.exchange("X1")
+  expect settle(Book.of([], [pump_core("C1", 21)]), edit ledger, day(21)) fails ReusedId.core("C1")
+}
+
 test "each core gets a verdict, until it has closed an exchange" {
   scrap = Inspection { ..as_promised(), condition: :beyond_repair }
   book = Book.of(

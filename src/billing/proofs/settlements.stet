@@ -354,3 +354,24 @@ proof fn outcomes_are_sound(
     core_closes_one_exchange(book, ledger, today, outcomes, id, other)
   }
 }
+
+proof fn new_bills_come_after(
+  book: Book,
+  before: Ledger,
+  after: Ledger,
+  today: Date,
+  issued: [Bill],
+) {
+  require predates_its_bills(book, before), every _, core in book.cores { core.received <= today }
+  require has_gained(after, before, issued),
+    every bill in issued { is_justified(bill, book, today) }
+  require every id, earlier in before.bills { after.bills.get(id) == earlier }
+  claim predates_its_bills(book, after)
+
+  prove every _, bill in after.bills { after.bills.values().has(bill) }
+  prove every _, bill in after.bills { before.bills.values().has(bill) or issued.has(bill) }
+  prove every id, bill in after.bills { before.bills.has(id) or is_justified(bill, book, today) }
+  prove every id, exchange in book.exchanges {
+    if after.bills.get(id) is some(bill) { exchange.opened <= bill.issued }
+  }
+}
