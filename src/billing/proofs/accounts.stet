@@ -182,6 +182,7 @@ proof fn waiters_want_other_cores(found: Findings, later: Account, exchange: Siz
 
   inspection_only_narrows(later, found.account, exchange, core)
   if found.goes_ahead(exchange) {
+    // So the core is no more in doubt than the exchange is.
     prove found.offers().is_offered(core, exchange)
   } else if turns.entry(found.kept, exchange) is not none {
     prove every other: Size {
@@ -259,7 +260,6 @@ proof fn missed_core_is_used(found: Findings, exchange: Size, core: Size) {
     }
   }
 
-  prove found.account.cores[core].inspection is not none
   prove found.account.wants(exchange, core)
   if state.holders.get(core) is some(holder) and not turns.is_sure_core(found.sure(), core) {
     waiters_want_other_cores(found, found.account, holder, core)

@@ -349,7 +349,6 @@ proof fn waiters_are_apart(sequel: Sequel) {
   } by {
     waiters_want_other_cores(found, sequel.later, exchange, core)
     held_core_goes_ahead(found, sequel.later, core)
-    exchange_is_left(sequel, exchange)
     core_is_left(sequel, core)
   }
 
@@ -381,10 +380,6 @@ proof fn cores_keep_their_order(sequel: Sequel, first: Size, second: Size) {
   require sequel.is_sound()
   claim if sequel.core_left(first) is some(a) and sequel.core_left(second) is some(b) {
     (first < second) == (a < b)
-  }
-
-  if sequel.core_left(first) is some(a) and sequel.core_left(second) is some(b) {
-    prove (first < second) == comes_before(sequel.later.cores[first], sequel.later.cores[second])
   }
 }
 

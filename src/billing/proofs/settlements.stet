@@ -298,12 +298,6 @@ proof fn outcome_is_sound(
     prove identical(account.exchanges[at], book.exchanges[id])
     prove if outcomes[id] is :hold_with(_) { not is_all_inspected(customer, book) }
     accounts.core_for_is_its_own(account, Size(at), Size(at))
-    prove if account.core_for(Size(at)) is some(core) {
-      book.cores.get(core) is some(found)
-        and found.customer == customer
-        and eligibility.can_close(book.exchanges[id], found)
-        and not ledger.closed_by.has(core)
-    }
   }
 }
 
