@@ -42,8 +42,17 @@ test "a slip in a name is refused" {
 }
 
 test "so is any space or invisible mark at either end of a name, as pasted text often has" {
-  stray =
-    each("\u{a0}", "\u{b}", "\u{85}", "\u{2009}", "\u{3000}", "\u{200b}", "\u{200e}", "\u{feff}")
+  stray = each(
+    "\u{a0}",
+    "\u{b}",
+    "\u{7f}",
+    "\u{85}",
+    "\u{2009}",
+    "\u{3000}",
+    "\u{200b}",
+    "\u{200e}",
+    "\u{feff}",
+  )
   name = each("X-101", "C-1", "Aero", "FP-20A", "trace", "cover")
   slip = each(name + stray, stray + name)
   expect complaint(json.quote(name), json.quote(slip)).contains("begin or end with a space")

@@ -17,7 +17,7 @@ pub type CoreId = distinct Text
 fn is_name(text: Str) -> Bool { not text.is_empty() and text.trim().size == text.size }
 
 // Pasted text often has a no-break space at one end, or a mark that takes up no room at all.
-fn is_invisible(c: Char) -> Bool { c.is_space() or unicode.category(c) is :format }
+fn is_invisible(c: Char) -> Bool { c.is_space() or unicode.category(c) is :format | :control }
 
 pub fn trim(name: Str) -> Str { unicode.trim_where(name, is_invisible) }
 
