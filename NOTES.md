@@ -1,7 +1,33 @@
 # Notes
 
 ## Open questions
-None.
+The spec doesn't settle these. Each was tried, on exchanges that cost 10,000, or 40,000 outright.
+1. **May a deposit wait for ever?** An airline opens one exchange a week, taking models A or B one
+   week and only A the next. It returns each core on time without naming its exchange, and each
+   inspection takes ten days. After a year it has no bill, and 49 cores are held. That's within the
+   bounds in README.md. The alternative is a limit on the wait, such as the cutoff, which would give
+   up rule 8 for those bills.
+2. **May an early bill cost an airline a later exchange?** X1 and X2 are open, and a core that names
+   neither closes X1. The second core then comes on time but names X1, or is of a model that only X1
+   takes. It's rejected, and X2 is billed outright. Had both cores come before the first bill, both
+   would have closed. The alternative is to hold a core that names no exchange until the due date
+   if it could close several, or to let a core that names a closed exchange close another.
+3. **Should a slip in a name stop the run?** A core for "X01" in place of "X1", or for a misspelled
+   customer, doesn't stop X1 from being billed outright, even while it awaits inspection. A "Rotor"
+   in place of "rotor" is billed as a missing rotor. The alternative is to refuse an exchange,
+   customer or component that no contract or bill has, so that each stray core would stop the run.
+4. **Should a wrong `--on` be caught, or a bill be voidable?** With 2072 for 2027, `settle` bills
+   outright every open exchange that has no core, for good. The alternative is to refuse a day that
+   hasn't come yet, unless an option allows it.
+5. **Should the matching avoid a late fee?** X1 takes A or B, and X2, due later, only A. An A and a
+   B come on time, and another A comes 45 days late, all before a settlement. X2 gets the late A and
+   pays 4,500, and the B is rejected. The alternative is to move X1 to the B.
+6. **Should a spare core be held while inspections are pending?** Rarely, one that's rejected because
+   "another core comes first" closes an exchange once another is inspected. The alternative is to
+   show it as held until then.
+7. **Should a customer that differs from the bill's stop the run?** A reused id is noticed only by
+   its date, so a core that's dated by the day of the old bill is still passed over. Comparing
+   customers too would catch more, but would refuse a book in which a customer was renamed.
 
 ## Rules that must always hold
 1. One core closes at most one exchange, and no exchange is billed twice.

@@ -77,7 +77,8 @@ they can wait for as long as the customer always has another core awaiting inspe
 avoids that by naming each core's exchange.
 
 **The limit:** a core or an exchange that isn't in the book yet can't be allowed for. Bills are
-final, so enter each core when it arrives, without waiting for its inspection.
+final, so enter each core when it arrives, without waiting for its inspection. Keep a rejected core
+in the book until its customer's cores are all inspected, since it may yet be needed.
 
 ## The library
 It's in src/billing/, and uses no files and no clock. Start from `settlements.settle`. `Book.of` and
@@ -95,8 +96,10 @@ pub fn print_refunds(book_json: Str, edit ledger: Ledger, today: Date) {
 }
 ```
 
-A book of 100,000 exchanges among 500 customers takes under 2 s and 300 MB. Time and memory grow
-with the square of one customer's open exchanges for the same model: 8,000 take 400 MB.
+A book of 100,000 exchanges among 500 customers takes under 2 s and about 300 MB. Time grows with
+the square of one customer's open exchanges, whatever their models: 40,000 take 9 s. So does memory
+if they take the same model: 8,000 take 500 MB. If their models overlap in a chain (A, A or B, B or
+C), time can grow with the cube: 2,000 take 0.1 s, and 8,000 take 9 s.
 
 ## How sure it is
 The numbers are those of the rules in NOTES.md.
@@ -134,19 +137,21 @@ The numbers are those of the rules in NOTES.md.
   changed later, or an inspection that's corrected.
 - While a customer has an uninspected core, the proofs say which bills must wait, and not which must
   go ahead. The three bounds under "When a bill waits" are only tested.
-- They begin at `Book.of` and `Ledger.of`, which are proved to keep all that they're given, and end
-  at the `Settlement`. Reading, saving and printing are only tested.
+- They know a core or an exchange only by its id. One that's given a new id after its bill can be
+  used or billed again. A new one with an old id counts as settled, unless its date gives it away.
+- They begin at `Book.of` and `Ledger.of`, which are proved to lose nothing from a list that they
+  accept, and end at the `Settlement`. Reading, saving and printing are only tested.
 
 **Checked as it runs:** a book's names, ranges and dates, when it's read, and that each bill in a
-ledger file adds up and repeats no exchange or core. The compiler checks that `preview` writes no
-file.
+ledger file adds up and repeats no exchange or core. That won't notice every edit to a ledger. The
+compiler checks that `preview` writes no file.
 
-**Only tested:** the verdicts, apart from rule 9; how soon a bill is issued while inspections are
-pending; the JSON and the printed report; and that the ledger file survives crashes and runs that
-overlap. Generated histories, with varied contracts, are also checked against a separate, plain
-reading of the rules, for each line of each bill and for which core goes where. Generated books are
-inspected in random orders, and must end with the bills that they get when every core is inspected
-first.
+**Only tested:** the verdicts, apart from rule 9; finding an invisible character at the end of a
+name; how soon a bill is issued while inspections are pending; the JSON and the printed report; and
+that the ledger file survives crashes and runs that overlap. Generated histories, with varied
+contracts, are also checked against a separate, plain reading of the rules, for each line of each
+bill and for which core goes where. Generated books are inspected in random orders, and must end
+with the bills that they get when every core is inspected first.
 
 Each claim is at the top of its function or below its type, so start from `settle`'s. The lemmas
 are in src/billing/proofs/.
