@@ -46,16 +46,22 @@ pub fn Book.of(take sold: List<Exchange>, take returned: List<Core>) -> Book {
   if first_stray(sold, returned) is some(stray) { fail stray }
 
   var book = Book { exchanges: Map(), cores: Map() }
-  for exchange in take sold {
+  for done, exchange in take sold {
+    invariant identical(book.exchanges.values(), (old sold)[..done]) and book.cores.is_empty()
+
     if book.exchanges.has(exchange.id) { fail Duplicate.exchange(exchange.id) }
     book.exchanges[exchange.id] = exchange
   }
 
-  for core in take returned {
+  for done, core in take returned {
+    invariant identical(book.cores.values(), (old returned)[..done])
+
     if book.cores.has(core.id) { fail Duplicate.core(core.id) }
     book.cores[core.id] = core
   }
 
+  prove book.exchanges.values().all_distinct(exchange => exchange.id)
+  prove book.cores.values().all_distinct(core => core.id)
   book
 }
 
