@@ -173,3 +173,52 @@ test "two commands at once act as if one ran after the other" (
 ) with scenarios {
   with_tool(() => check_concurrent(first.arguments, second.arguments))
 }
+
+// The rest use books of exchanges that open on 2027-01-01, and cores that come on 2027-01-10.
+
+fn exchange_json(id: Str, customer: Str = "Aero", model: Str = "A") -> Text {
+  """
+    \{
+      "id": "{id}", "customer": "{customer}", "accepted_models": ["{model}"],
+      "opened": "2027-01-01", "due": "2027-01-31", "cutoff": "2027-03-01",
+      "exchange_price": 10000, "outright_price": 40000, "deposit": 15000,
+      "late_fee_per_day": 100, "damage_charge": 2500, "hours_per_cycle": 2
+    }
+    """
+}
+
+// A core with a condition has been inspected, and is of model A.
+fn core_json(id: Str, customer: Str, exchange: Str? = none, condition: Str? = none) -> Text {
+  var fields: Text = "\"id\": \"{id}\", \"customer\": \"{customer}\", \"received\": \"2027-01-10\""
+  if exchange is some(named) { fields.add(", \"exchange\": \"{named}\"") }
+  if condition is some(found) {
+    fields.add(", \"inspection\": \{\"model\": \"A\", \"condition\": \"{found}\", ")
+    fields.add(`"paperwork": [], "components": {}}`)
+  }
+
+  "\{{fields}}"
+}
+
+fn write_book(exchanges: List<Text>, cores: List<Text>) {
+  write_file("book", "\{\"exchanges\": [{exchanges.join(", ")}], \"cores\": [{cores.join(", ")}]}")
+}
+
+test "a slip in a core's exchange or customer stops the run" with scenarios {
+  with_tool(() => {
+    command = "{each("preview", "settle")} book --on 2027-03-02 --ledger ledger"
+    condition: Str? = each(none, "repairable")
+    sold: List<Text> = [exchange_json("X1"), exchange_json("X2", "Borealis")]
+
+    write_book(sold, [core_json("C1", "Aero", "X01", condition)])
+    expect run_command(command)
+      == refused("core C1 names exchange X01, which is in neither the book nor the ledger")
+
+    write_book(sold, [core_json("C1", "Aero", "X2", condition)])
+    expect run_command(command) == refused("core C1 names exchange X2, which is another customer's")
+
+    write_book(sold, [core_json("C1", "Areo", none, condition)])
+    expect run_command(command)
+      == refused("core C1 is from Areo, who has no exchange in the book and no bill in the ledger")
+    expect read_file("ledger") == empty_ledger
+  })
+}
