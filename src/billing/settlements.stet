@@ -9,6 +9,7 @@ import ./charges
 import ./cores { Core, is_same_return }
 import ./eligibility
 import ./exchanges { Exchange }
+import ./filing
 import ./ledgers { Ledger }
 import ./names { CoreId, ExchangeId, Name }
 import ./verdicts { Verdict }
@@ -160,6 +161,14 @@ pub fn settle(book: Book, edit ledger: Ledger, today: Date) -> Settlement {
 
   // Nothing counts as settled by a bill from before it existed.
   claim if succeeds { predates_its_bills(book, ledger) }
+
+  // Nothing is settled while an unbilled core is entered for a customer or an exchange that isn't
+  // on record, or for another customer's exchange.
+  claim if succeeds {
+    every id, core in book.cores {
+      (old ledger).closed_by.has(id) or filing.is_well_filed(core, book, old ledger)
+    }
+  }
 
   // Nobody is billed outright while a core of theirs could still close the exchange.
   claim if succeeds {
