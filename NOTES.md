@@ -12,20 +12,16 @@ The spec doesn't settle these. Each was tried, on exchanges that cost 10,000, or
    takes. It's rejected, and X2 is billed outright. Had both cores come before the first bill, both
    would have closed. The alternative is to hold a core that names no exchange until the due date
    if it could close several, or to let a core that names a closed exchange close another.
-3. **Should a slip in a name stop the run?** A core for "X01" in place of "X1", or for a misspelled
-   customer, doesn't stop X1 from being billed outright, even while it awaits inspection. A "Rotor"
-   in place of "rotor" is billed as a missing rotor. The alternative is to refuse an exchange,
-   customer or component that no contract or bill has, so that each stray core would stop the run.
-4. **Should a wrong `--on` be caught, or a bill be voidable?** With 2072 for 2027, `settle` bills
+3. **Should a wrong `--on` be caught, or a bill be voidable?** With 2072 for 2027, `settle` bills
    outright every open exchange that has no core, for good. The alternative is to refuse a day that
    hasn't come yet, unless an option allows it.
-5. **Should the matching avoid a late fee?** X1 takes A or B, and X2, due later, only A. An A and a
+4. **Should the matching avoid a late fee?** X1 takes A or B, and X2, due later, only A. An A and a
    B come on time, and another A comes 45 days late, all before a settlement. X2 gets the late A and
    pays 4,500, and the B is rejected. The alternative is to move X1 to the B.
-6. **Should a spare core be held while inspections are pending?** Rarely, one that's rejected because
+5. **Should a spare core be held while inspections are pending?** Rarely, one that's rejected because
    "another core comes first" closes an exchange once another is inspected. The alternative is to
    show it as held until then.
-7. **Should a customer that differs from the bill's stop the run?** A reused id is noticed only by
+6. **Should a customer that differs from the bill's stop the run?** A reused id is noticed only by
    its date, so a core that's dated by the day of the old bill is still passed over. Comparing
    customers too would catch more, but would refuse a book in which a customer was renamed.
 
@@ -40,6 +36,8 @@ The spec doesn't settle these. Each was tried, on exchanges that cost 10,000, or
 8. Once my exchanges and cores are in the book, the order and timing of your inspections change
    neither which core closes which exchange nor what I pay.
 9. Once all my cores are inspected, none is held.
+10. No bill is issued while an unbilled core is entered for an exchange or a customer that neither
+    the book nor the ledger has.
 
 ## Other rules
 Matching:
@@ -59,6 +57,7 @@ Matching:
   an unknown field.
 - An id is never used again, even once it has left the book. A core or an exchange that's dated
   after the bill that has its id stops the run.
+- A customer in an older ledger whose name has an invisible mark at one end is on record without it.
 
 Charges:
 - The exchange price counts toward the total charges. It was paid at the sale, so the deposit covers

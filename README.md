@@ -50,6 +50,17 @@ See example/book.json. Amounts and hours have up to two decimal places.
 | `exchange` (optional) | The only exchange that it may close. |
 | `inspection` (once it's done) | Its `model`, its `condition` (`repairable`, `damaged` or `beyond_repair`), the `paperwork` that came, and the `components` that were found. Each of those may have `hours` and `cycles` left, which count only with `"is_documented": true`. |
 
+## Slips that stop the run
+The command then exits with 1, prints only an error, and leaves the ledger as it was.
+
+**A core's exchange or customer.** `preview`, `settle` and the library stop at the first core in the
+book that no bill has, inspected or not, if:
+- it names an exchange that's in neither the book nor the ledger,
+- it names an exchange that the book gives to another customer, or
+- its customer has no exchange in the book and no bill in the ledger.
+
+So give `preview` the ledger too, once billed exchanges have left the book.
+
 ## When a bill waits
 No bill is issued, by core or outright, while the inspection of a core in the book could still
 change it. The exchange stays open, and its core is shown as held, against the exchange that it
@@ -106,8 +117,8 @@ The numbers are those of the rules in NOTES.md.
 
 **Proved of `settle`, for every book, ledger and day:**
 - It always ends, and never crashes unless memory runs out. It refuses a book just when a core is
-  dated after the settlement, or a core or an exchange is dated after the bill that has its id. It
-  then changes nothing.
+  dated after the settlement, a core or an exchange is dated after the bill that has its id, or an
+  unbilled core has one of the three slips in its exchange or customer (10). It then changes nothing.
 - No exchange is billed twice, no core closes two, and no earlier bill changes (1). The bills that
   it adds to the ledger are exactly those that it returns.
 - A core closes an exchange only if it's that customer's, names no other exchange, came between the

@@ -217,8 +217,7 @@ test "a slip in a core's exchange or customer stops the run" with scenarios {
     expect run_command(command) == refused("core C1 names exchange X2, which is another customer's")
 
     write_book(sold, [core_json("C1", "Areo", none, condition)])
-    expect run_command(command)
-      == refused("core C1 is from Areo, who has no exchange in the book and no bill in the ledger")
+    expect run_command(command) == refused("core C1 is from Areo, who has no exchange and no bill")
     expect read_file("ledger") == empty_ledger
   })
 }

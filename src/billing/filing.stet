@@ -4,7 +4,27 @@
 import ./books { Book }
 import ./cores { Core }
 import ./ledgers { Ledger }
-import ./names
+import ./names { CoreId, ExchangeId, Name }
+
+pub data MisfiledCore { core: CoreId, customer: Name, exchange: ExchangeId?, slip: Slip }
+
+pub type Slip = unknown_exchange | other_customers_exchange | unknown_customer
+
+pub MisfiledCore is Shown {
+  fn text(self) -> LogLine {
+    named =
+      @exchange else return "core {@core} is from {@customer}, who has no exchange and no bill"
+
+    match @slip {
+      :unknown_exchange =>
+        "core {@core} names exchange {named}, which is in neither the book nor the ledger"
+      :other_customers_exchange =>
+        "core {@core} names exchange {named}, which is another customer's"
+      :unknown_customer =>
+        "core {@core} for {named} is from {@customer}, who has no exchange and no bill"
+    }
+  }
+}
 
 // An older ledger may have a name with an invisible character at one end, which a book can't.
 pub spec fn is_on_record(customer: Str, book: Book, ledger: Ledger) -> Bool {
@@ -23,4 +43,47 @@ pub spec fn is_well_filed(core: Core, book: Book, ledger: Ledger) -> Bool {
         ledger.bills.has(named)
       }
     }
+}
+
+// Says that each core that no bill has is well filed.
+pub spec fn are_well_filed(book: Book, ledger: Ledger) -> Bool {
+  every id, core in book.cores {
+    ledger.closed_by.has(id) or is_well_filed(core, book, ledger)
+  }
+}
+
+// Finds the first core in the book that has a slip, of those that no bill has.
+pub fn first_misfiled(book: Book, ledger: Ledger) -> MisfiledCore? {
+  claim (result is none) == are_well_filed(book, ledger)
+  claim never panics
+
+  customers = customers_on_record(book, ledger)
+  for id, core in book.cores {
+    if ledger.closed_by.has(id) { continue }
+    slip = slip_in(core, book, ledger, customers) else continue
+    return MisfiledCore { core: id, customer: core.customer, exchange: core.exchange, slip }
+  }
+
+  none
+}
+
+fn customers_on_record(book: Book, ledger: Ledger) -> Set<Text> {
+  claim every customer: Text { result.has(customer) == is_on_record(customer, book, ledger) }
+
+  var customers = Set<Text>()
+  for _, exchange in book.exchanges { customers.add(exchange.customer) }
+  for _, bill in ledger.bills { customers.add(names.trim(bill.customer)) }
+  customers
+}
+
+fn slip_in(core: Core, book: Book, ledger: Ledger, customers: Set<Text>) -> Slip? {
+  if core.exchange is some(named) {
+    if book.exchanges.get(named) is some(exchange) {
+      if exchange.customer != core.customer { return :other_customers_exchange }
+    } else if not ledger.bills.has(named) {
+      return :unknown_exchange
+    }
+  }
+
+  if customers.has(core.customer) { none } else { :unknown_customer }
 }

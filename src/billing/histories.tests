@@ -6,12 +6,13 @@ import ./books { Book }
 import ./charges { Reason }
 import ./cores { Condition, Core, Inspection }
 import ./exchanges { Component, Exchange, IfMissing }
+import ./filing { MisfiledCore }
 import ./formats
 import ./ledgers { Ledger }
 import ./life { Hours, HoursPerCycle, Promise, Reading }
 import ./money { Money }
 import ./names { CoreId, ExchangeId, Name }
-import ./plain_rules { charges_owed, could_close }
+import ./plain_rules { charges_owed, could_close, has_slip }
 import ./samples { day }
 import ./settlements { Settlement, settle }
 
@@ -215,6 +216,24 @@ fn Told.check(edit self, settlement: Settlement, book: Book, today: Int) {
   }
 }
 
+// Each core with a slip stops the run in its turn, and is then taken out of the book.
+fn clear_slips(
+  sold: List<Exchange>,
+  edit returned: List<(Core, Int)>,
+  edit ledger: Ledger,
+  today: Int,
+) {
+  while returned.find_where(((core, _)) => has_slip(core, sold)) is some(at) {
+    book = Book.of(sold, returned.map(((core, _)) => core))
+    _ = settle(book, edit ledger, day(today)) catch MisfiledCore(misfiled) {
+      expect misfiled.core == returned.remove(at).0.id
+      continue
+    }
+
+    panic("a slip didn't stop the run")
+  }
+}
+
 test "every settlement in a history keeps the rules" (rounds: [Round; 12]) {
   var sold = List<Exchange>(), returned = List<(Core, Int)>()
   var ledger = Ledger.new(), told = Told {}, today = 1
@@ -226,6 +245,7 @@ test "every settlement in a history keeps the rules" (rounds: [Round; 12]) {
     )
     if not round.is_settled { continue }
 
+    clear_slips(sold, edit returned, edit ledger, today)
     shelf = returned.map(((core, inspected)) => if inspected <= today {
       core
     } else {
@@ -241,6 +261,7 @@ test "every settlement in a history keeps the rules" (rounds: [Round; 12]) {
     expect reversed_ledger.bills == ledger.bills
   }
 
+  clear_slips(sold, edit returned, edit ledger, today)
   book = Book.of(sold, returned.map(((core, _)) => core))
   told.check(settle(book, edit ledger, day(today + 30)), book, today + 30)
   expect told.billed.size == sold.size

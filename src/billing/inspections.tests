@@ -9,7 +9,7 @@ import ./ledgers { Ledger }
 import ./money { Money }
 import ./names { CoreId, ExchangeId, Name }
 import ./plain_rules { comes_before }
-import ./samples { as_promised, day, pump_core, pump_exchange }
+import ./samples { as_promised, day, past_bill, pump_core, pump_exchange }
 import ./settlements { Settlement, settle }
 
 // Few books have the coincidences that matter, so each seed draws many.
@@ -49,6 +49,13 @@ fn draw_cores(edit rng: Rng) -> List<Core> {
   })
 }
 
+// A core may name an exchange, or come from a customer, that's only in the ledger.
+fn past_bills(sold: [Exchange]) -> Ledger {
+  var ledger = Ledger.of([past_bill("X8", "Cirrus"), past_bill("X9")])
+  for at in sold.size..4 { ledger.record(past_bill("X{at}")) }
+  ledger
+}
+
 fn uninspected(core: Core) -> Core { Core { ..core, inspection: none } }
 
 // Which core closed each exchange, and what the airline paid.
@@ -77,7 +84,7 @@ test "each core goes to the exchange that the plain rules give it" (seed: u64) {
   for _ in 0..books_per_seed {
     sold = draw_exchanges(edit rng)
     returned = draw_cores(edit rng)
-    expect plain_rules.reported_pairs(preview(sold, returned, Ledger.new(), last_receipt))
+    expect plain_rules.reported_pairs(preview(sold, returned, past_bills(sold), last_receipt))
       == plain_rules.pairs(sold, returned)
   }
 }
@@ -87,10 +94,10 @@ test "the order and timing of inspections change no bill" (seed: u64) {
   for _ in 0..books_per_seed {
     sold = draw_exchanges(edit rng)
     returned = draw_cores(edit rng)
-    var all_at_once = Ledger.new()
+    var all_at_once = past_bills(sold)
     _ = settle(Book.of(sold, returned), edit all_at_once, day(last_cutoff + 1))
 
-    var ledger = Ledger.new(), shelf = returned.map(uninspected), today = last_receipt
+    var ledger = past_bills(sold), shelf = returned.map(uninspected), today = last_receipt
     var order = List.filled_by(returned.size, at => at)
     rng.shuffle(edit order)
     for at in order {
@@ -120,7 +127,7 @@ test "a core that names its exchange is held only behind another that names it" 
   for _ in 0..books_per_seed {
     sold = draw_exchanges(edit rng)
     shelf = leave_some_uninspected(draw_cores(edit rng), edit rng)
-    held = preview(sold, shelf, Ledger.new(), rng.between(last_receipt, last_cutoff + 1)).held()
+    held = preview(sold, shelf, past_bills(sold), rng.between(last_receipt, last_cutoff + 1)).held()
     for core in shelf.filter(each => each.exchange is not none and held.has(each.id)) {
       expect shelf.any(
         other => other.inspection is none
@@ -146,8 +153,8 @@ test "where the terms are the same, an unnamed core holds up none that comes bef
 
     shelf = leave_some_uninspected(draw_cores(edit rng), edit rng)
     extra = uninspected(pump_core("C3a", rng.between(1, last_receipt)))
-    held_without = preview(sold, shelf, Ledger.new(), last_receipt).held()
-    held_with = preview(sold, shelf + [extra], Ledger.new(), last_receipt).held()
+    held_without = preview(sold, shelf, past_bills(sold), last_receipt).held()
+    held_with = preview(sold, shelf + [extra], past_bills(sold), last_receipt).held()
     for core in shelf.filter(each => comes_before(each, extra)) {
       expect held_with.has(core.id) == held_without.has(core.id)
     }
@@ -167,7 +174,11 @@ test "an uninspected core that no open exchange could take holds up nothing" (se
   for _ in 0..books_per_seed {
     sold = draw_exchanges(edit rng)
     shelf = leave_some_uninspected(draw_cores(edit rng), edit rng)
-    expect preview(sold, shelf + ruled_out.map(uninspected), Ledger.new(), last_cutoff + 1).bills
-      == preview(sold, shelf, Ledger.new(), last_cutoff + 1).bills
+    expect preview(
+      sold,
+      shelf + ruled_out.map(uninspected),
+      past_bills(sold),
+      last_cutoff + 1,
+    ).bills == preview(sold, shelf, past_bills(sold), last_cutoff + 1).bills
   }
 }

@@ -21,6 +21,14 @@ pub fn could_close(core: Core, exchange: Exchange) -> Bool {
     and exchange.paperwork.all((name, rule) => rule != :reject or found.paperwork.has(name))
 }
 
+// For a book that still has every exchange that was billed.
+pub fn has_slip(core: Core, sold: [Exchange]) -> Bool {
+  not sold.any(
+    exchange => exchange.customer == core.customer
+      and (core.exchange else exchange.id) == exchange.id
+  )
+}
+
 // In hundredths of an hour.
 fn flying_time(hours: Hours?, cycles: Cycles?, exchange: Exchange) -> Int {
   var limits = List<Int>()

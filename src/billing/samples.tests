@@ -1,6 +1,7 @@
 // A contract and a core that keeps its promises, for tests to vary.
 
 import time { Date }
+import ./bills { Bill }
 import ./cores { Core, Inspection }
 import ./exchanges { Component, Exchange, IfMissing }
 import ./life { Promise, Reading }
@@ -50,4 +51,9 @@ pub fn as_promised() -> Inspection {
 
 pub fn pump_core(id: Str = "C1", received: Int = 20) -> Core {
   Core { id: CoreId(id), customer: "Aero", received: day(received), inspection: as_promised() }
+}
+
+// An outright bill for an exchange that has since left the book.
+pub fn past_bill(id: Str, customer: Name = "Aero") -> Bill {
+  bills.outright(Exchange { ..pump_exchange(id), customer }, day(91))
 }

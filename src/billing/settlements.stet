@@ -139,7 +139,8 @@ pub spec fn predates_its_bills(book: Book, ledger: Ledger) -> Bool {
 pub fn settle(book: Book, edit ledger: Ledger, today: Date) -> Settlement {
   claim fails
     == ((any _, core in book.cores { core.received > today })
-      or not predates_its_bills(book, old ledger))
+      or not predates_its_bills(book, old ledger)
+      or not filing.are_well_filed(book, old ledger))
   claim if fails { identical(ledger, old ledger) }
   claim never panics
   claim terminates
@@ -164,11 +165,7 @@ pub fn settle(book: Book, edit ledger: Ledger, today: Date) -> Settlement {
 
   // Nothing is settled while an unbilled core is entered for a customer or an exchange that isn't
   // on record, or for another customer's exchange.
-  claim if succeeds {
-    every id, core in book.cores {
-      (old ledger).closed_by.has(id) or filing.is_well_filed(core, book, old ledger)
-    }
-  }
+  claim if succeeds { filing.are_well_filed(book, old ledger) }
 
   // Nobody is billed outright while a core of theirs could still close the exchange.
   claim if succeeds {
@@ -209,6 +206,7 @@ pub fn settle(book: Book, edit ledger: Ledger, today: Date) -> Settlement {
   }
 
   if reused_id(book, ledger) is some(reused) { fail reused }
+  if filing.first_misfiled(book, ledger) is some(misfiled) { fail misfiled }
 
   unsettled = unsettled_accounts(book, ledger)
   proof accounts_are_ready(book, ledger, today, unsettled)

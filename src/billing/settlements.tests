@@ -1,7 +1,7 @@
 import ./cores { Core, Inspection }
 import ./exchanges { Exchange }
 import ./life { Hours, Promise }
-import ./samples { as_promised, day, pump_core, pump_exchange }
+import ./samples { as_promised, day, past_bill, pump_core, pump_exchange }
 
 fn Settlement.pairs(self) -> List<(ExchangeId, CoreId?)> {
   @bills.map(bill => (bill.exchange, bill.core))
@@ -32,7 +32,7 @@ test "a core that's entered after the final bill doesn't change it" {
 test "customers don't share cores" {
   other = Exchange { ..pump_exchange("X0"), customer: "Borealis" }
   stranger = Core { ..pump_core("C0"), customer: "Cirrus" }
-  var ledger = Ledger.new()
+  var ledger = Ledger.of([past_bill("X9", "Cirrus")])
   expect settle(Book.of([other, pump_exchange()], [stranger, pump_core()]), edit ledger, day(25))
       .pairs()
     == [("X1", "C1")]
@@ -74,7 +74,7 @@ test "each core gets a verdict, until it has closed an exchange" {
     ],
   )
 
-  var ledger = Ledger.new()
+  var ledger = Ledger.of([past_bill("X9", "Cirrus")])
   expect settle(book, edit ledger, day(40)).verdicts == [
     Verdict { core: "C1", exchange: "X1", decision: :rejected(:ineligible(:beyond_repair)) },
     Verdict { core: "C2", exchange: "X1", decision: :accepted },

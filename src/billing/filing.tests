@@ -1,0 +1,50 @@
+import ./bills
+import ./exchanges { Exchange }
+import ./samples { as_promised, day, past_bill, pump_core, pump_exchange }
+
+// The book has Aero's X1 and Borealis's X2. The ledger has X2, and Cirrus's X0.
+fn complaint(returned: List<Core>) -> Text? {
+  sold: List<Exchange> = [pump_exchange(), Exchange { ..pump_exchange("X2"), customer: "Borealis" }]
+  ledger = Ledger.of([past_bill("X0", "Cirrus"), past_bill("X2", "Borealis")])
+  first_misfiled(Book.of(sold, returned), ledger).map(misfiled => "{misfiled}")
+}
+
+fn entered(customer: Name, exchange: ExchangeId?, id: Str = "C1") -> Core {
+  Core { ..pump_core(id), customer, exchange }
+}
+
+test "a core may be for a customer or an exchange that's only in the ledger" {
+  expect complaint([entered("Cirrus", each(none, "X0"))]) is none
+}
+
+test "a billed exchange's customer is checked against the book, and not against the bill" {
+  expect complaint([entered("Borealis", "X2")]) is none
+  expect complaint([entered("Aero", "X2")])
+    == "core C1 names exchange X2, which is another customer's"
+  expect complaint([entered("Aero", "X0")]) is none
+}
+
+test "a misspelled customer is a slip, whichever exchange its core names" {
+  expect complaint([entered("Areo", "X1")])
+    == "core C1 names exchange X1, which is another customer's"
+  expect complaint([entered("Cirus", "X0")])
+    == "core C1 for X0 is from Cirus, who has no exchange and no bill"
+}
+
+test "of several slips, the first in the book is given" {
+  expect complaint([
+    entered("Aero", "X1", "C2"),
+    entered("Areo", none, "C3"),
+    entered("Aero", "X01"),
+  ]) == "core C3 is from Areo, who has no exchange and no bill"
+}
+
+test "a core that a bill has is passed over, whatever it's entered for" {
+  ledger = Ledger.of([bills.for_core(pump_exchange(), pump_core(), as_promised(), day(25))])
+  expect first_misfiled(Book.of([], [entered("Areo", each(none, "X01"))]), ledger) is none
+}
+
+test "a customer that was billed with a stray character is still on record" {
+  ledger = Ledger.of([past_bill("X0", "Aero\u{a0}")])
+  expect first_misfiled(Book.of([], [pump_core()]), ledger) is none
+}
