@@ -221,3 +221,14 @@ test "a slip in a core's exchange or customer stops the run" with scenarios {
     expect read_file("ledger") == empty_ledger
   })
 }
+
+test "settle stops on a day that's 365 days past all that's in the book" with scenarios {
+  with_tool(() => {
+    write_book([exchange_json("X1")], [])
+    today = each("2028-01-01", "2028-01-12", "9999-12-31")
+    expect run_command("settle book --on {today} --ledger ledger") == refused(
+      "{today} is 365 days or more after 2027-01-01, when the book last had an exchange opened or a core received. If that's right, add --confirm-date"
+    )
+    expect read_file("ledger") == empty_ledger
+  })
+}
