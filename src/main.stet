@@ -30,9 +30,10 @@ data Preview {
 }
 
 data Settle {
-  on: Date,          // the day of the settlement, such as 2027-01-08
-  ledger: cli.File,  // the bills issued so far
-  json: Bool,        // print JSON
+  on: Date,            // the day of the settlement, such as 2027-01-08
+  ledger: cli.File,    // the bills issued so far
+  json: Bool,          // print JSON
+  confirm_date: Bool,  // settle even if the day is 365 days or more past all that's in the book
 }
 
 Options is cli.Cli { command as "COMMAND" }
@@ -73,8 +74,21 @@ fn preview(book: Book, options: Preview) -> Text {
   settle_and_report(book, edit ledger, options.on, options.json)
 }
 
+// Says that the book is empty, or has something that was opened or received less than 365 days
+// before this day.
+spec fn is_current(book: Book, today: Date) -> Bool {
+  (book.exchanges.is_empty() and book.cores.is_empty())
+    or (any _, exchange in book.exchanges { time.days_between(exchange.opened, today) < 365 })
+    or any _, core in book.cores { time.days_between(core.received, today) < 365 }
+}
+
 // Runs take turns at the ledger, and nothing is printed until it has been saved.
 fn settle(book: Book, options: Settle) -> Text {
+  // A day that may be in the wrong year never reaches the ledger unless it has been confirmed, and
+  // any other day does.
+  claim (io.update called) == (options.confirm_date or is_current(book, options.on))
+  claim never uses files except [io.update]
+
   var output = ""
   io.update(options.ledger.path(), contents => {
     // Starting afresh after a slip in the file's name would bill everyone again.
