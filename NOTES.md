@@ -12,16 +12,13 @@ The spec doesn't settle these. Each was tried, on exchanges that cost 10,000, or
    takes. It's rejected, and X2 is billed outright. Had both cores come before the first bill, both
    would have closed. The alternative is to hold a core that names no exchange until the due date
    if it could close several, or to let a core that names a closed exchange close another.
-3. **Should a wrong `--on` be caught, or a bill be voidable?** With 2072 for 2027, `settle` bills
-   outright every open exchange that has no core, for good. The alternative is to refuse a day that
-   hasn't come yet, unless an option allows it.
-4. **Should the matching avoid a late fee?** X1 takes A or B, and X2, due later, only A. An A and a
+3. **Should the matching avoid a late fee?** X1 takes A or B, and X2, due later, only A. An A and a
    B come on time, and another A comes 45 days late, all before a settlement. X2 gets the late A and
    pays 4,500, and the B is rejected. The alternative is to move X1 to the B.
-5. **Should a spare core be held while inspections are pending?** Rarely, one that's rejected because
+4. **Should a spare core be held while inspections are pending?** Rarely, one that's rejected because
    "another core comes first" closes an exchange once another is inspected. The alternative is to
    show it as held until then.
-6. **Should a customer that differs from the bill's stop the run?** A reused id is noticed only by
+5. **Should a customer that differs from the bill's stop the run?** A reused id is noticed only by
    its date, so a core that's dated by the day of the old bill is still passed over. Comparing
    customers too would catch more, but would refuse a book in which a customer was renamed.
 

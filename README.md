@@ -28,8 +28,9 @@ take `--json`. The example's first bill is:
       Deposit released                             11,050.00
       Balance due                                       0.00
 
-It exits with 1 for a mistake in the book or the ledger, 2 for a wrong option or a file that can't
-be read or saved, and 3 if its output was lost. After a 2 or a 3, `bills` shows what was issued.
+It exits with 1 for a mistake in the book, the ledger or the year, 2 for a wrong option or a file
+that can't be read or saved, and 3 if its output was lost. After a 2 or a 3, `bills` shows what was
+issued.
 
 ## The book
 See example/book.json. Amounts and hours have up to two decimal places.
@@ -60,6 +61,10 @@ book that no bill has, inspected or not, if:
 - its customer has no exchange in the book and no bill in the ledger.
 
 So give `preview` the ledger too, once billed exchanges have left the book.
+
+**A wrong year.** `settle` stops if `--on` is 365 days or more after the latest `opened` or
+`received` date in the book, unless you add `--confirm-date`. It reads no clock. `preview`, the
+library and an empty book never stop for this.
 
 ## When a bill waits
 No bill is issued, by core or outright, while the inspection of a core in the book could still
@@ -115,7 +120,7 @@ C), time can grow with the cube: 2,000 take 0.1 s, and 8,000 take 9 s.
 ## How sure it is
 The numbers are those of the rules in NOTES.md.
 
-**Proved of `settle`, for every book, ledger and day:**
+**Proved of the library's `settle`, for every book, ledger and day:**
 - It always ends, and never crashes unless memory runs out. It refuses a book just when a core is
   dated after the settlement, a core or an exchange is dated after the bill that has its id, or an
   unbilled core has one of the three slips in its exchange or customer (10). It then changes nothing.
@@ -142,6 +147,9 @@ The numbers are those of the rules in NOTES.md.
   timing of inspections changes what anyone pays (8). Nor does the order of the book.
 - Once a customer's cores are all inspected, none is held (9). Each of its exchanges is then billed,
   unless its cutoff hasn't passed and no core is left that it takes.
+
+**Proved of the command:** `settle` goes on to the ledger just when the book is empty, has an
+`opened` or `received` date that's less than 365 days before `--on`, or `--confirm-date` is given.
 
 **Where the proofs stop:**
 - Rule 8 is about cores and exchanges that are in the book. It doesn't cover one that's entered or

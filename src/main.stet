@@ -82,12 +82,26 @@ spec fn is_current(book: Book, today: Date) -> Bool {
     or any _, core in book.cores { time.days_between(core.received, today) < 365 }
 }
 
+// A wrong year would get every exchange that's still waiting for its core billed outright.
+fn check_year(book: Book, today: Date) {
+  claim succeeds == is_current(book, today)
+
+  latest = book.latest_date() else return
+  if time.days_between(latest, today) >= 365 {
+    fail Refused {
+      message: "--on {today} is 365 days or more after {latest}, when the book last had an exchange opened or a core received. If that's right, add --confirm-date",
+    }
+  }
+}
+
 // Runs take turns at the ledger, and nothing is printed until it has been saved.
 fn settle(book: Book, options: Settle) -> Text {
   // A day that may be in the wrong year never reaches the ledger unless it has been confirmed, and
   // any other day does.
   claim (io.update called) == (options.confirm_date or is_current(book, options.on))
   claim never uses files except [io.update]
+
+  if not options.confirm_date { check_year(book, options.on) }
 
   var output = ""
   io.update(options.ledger.path(), contents => {

@@ -227,8 +227,52 @@ test "settle stops on a day that's 365 days past all that's in the book" with sc
     write_book([exchange_json("X1")], [])
     today = each("2028-01-01", "2028-01-12", "9999-12-31")
     expect run_command("settle book --on {today} --ledger ledger") == refused(
-      "{today} is 365 days or more after 2027-01-01, when the book last had an exchange opened or a core received. If that's right, add --confirm-date"
+      "--on {today} is 365 days or more after 2027-01-01, when the book last had an exchange opened or a core received. If that's right, add --confirm-date"
     )
     expect read_file("ledger") == empty_ledger
+  })
+}
+
+const billed_outright = """
+  Settlement of 2028-01-01: 1 final bill
+
+  Final bill for X1 to Aero, 2028-01-01: billed outright
+    Exchange price, already paid      10,000.00
+    No acceptable core by the cutoff  30,000.00
+    Total                             40,000.00
+    Deposit held                      15,000.00
+    Deposit released                       0.00
+    Balance due                       15,000.00
+
+  """
+
+test "such a day can be previewed, or confirmed" with scenarios {
+  with_tool(() => {
+    write_book([exchange_json("X1")], [])
+    expect run_command("preview book --on 2028-01-01 --ledger ledger")
+      == CommandResult { stdout: billed_outright }
+    expect run_command("settle book --on 2028-01-01 --ledger ledger --confirm-date")
+      == CommandResult { stdout: billed_outright }
+    expect billed_outright.ends_with(run_command("bills --ledger ledger").stdout)
+    expect read_file("ledger") != empty_ledger
+  })
+}
+
+test "the 365 days run from the book's latest date, even once that has been billed" with scenarios {
+  with_tool(() => {
+    write_book([exchange_json("X1")], [core_json("C1", "Aero", none, "repairable")])
+    expect run_command("settle book --on 2028-01-09 --ledger ledger").stdout
+      .contains("1 final bill")
+    expect run_command("settle book --on 2028-01-09 --ledger ledger").exit_code == 0
+    expect run_command("settle book --on 2028-01-10 --ledger ledger").stderr
+      .starts_with("final-bill: --on 2028-01-10 is 365 days or more after 2027-01-10,")
+  })
+}
+
+test "an empty book can be settled on any day" with scenarios {
+  with_tool(() => {
+    write_book([], [])
+    expect run_command("settle book --on 9999-12-31 --ledger ledger")
+      == CommandResult { stdout: "Settlement of 9999-12-31: 0 final bills\n" }
   })
 }

@@ -1,5 +1,6 @@
 // The exchanges and the cores on record. It may still list those that have been settled.
 
+import time { Date }
 import ./cores { Core }
 import ./exchanges { Exchange }
 import ./names { CoreId, ExchangeId, StrayCharacter }
@@ -19,6 +20,14 @@ pub spec fn Book.follows(self, earlier: Book) -> Bool {
     and every id, core in earlier.cores {
       @cores.get(id) is some(later) and cores.is_same_return(later, core)
     }
+}
+
+// The last day on which an exchange was opened or a core was received, or none if the book is
+// empty.
+pub fn Book.latest_date(self) -> Date? {
+  opened = @exchanges.map((_, exchange) => exchange.opened)
+  received = @cores.map((_, core) => core.received)
+  (opened + received).max()
 }
 
 pub type Duplicate = exchange(ExchangeId) | core(CoreId)
