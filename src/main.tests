@@ -276,3 +276,21 @@ test "an empty book can be settled on any day" with scenarios {
       == CommandResult { stdout: "Settlement of 9999-12-31: 0 final bills\n" }
   })
 }
+
+test "a ledger whose bill has lost its core is refused by every command" with scenarios {
+  with_tool(() => {
+    write_book(
+      [exchange_json("X1"), exchange_json("X2")],
+      [core_json("C1", "Aero", none, "repairable")],
+    )
+    expect run_command("settle book --on 2027-01-12 --ledger ledger").exit_code == 0
+    edited = (read_file("ledger") else "").replace(`"core": "C1",`, "")
+    write_file("ledger", edited)
+
+    command = each("settle book --on 2027-01-13", "preview book --on 2027-01-13", "bills")
+    result = run_command("{command} --ledger ledger")
+    expect result.exit_code == 1 and result.stdout == ""
+    expect result.stderr.starts_with("final-bill: ledger: ")
+    expect read_file("ledger") == edited
+  })
+}
