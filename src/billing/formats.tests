@@ -97,3 +97,52 @@ test "a ledger that has been tampered with is refused" {
   expect read_ledger(saved.replace("X-102", "X-101")) fails ledgers.Conflict.billed_twice("X-101")
   expect read_ledger("") fails json.Error { .. }
 }
+
+// A line's reason, and what's assessed and billed.
+data SavedLine { reason: Str, assessed: Int, billed: Int }
+
+// The bill always adds up. Its exchange price is 100, and it has no deposit.
+fn ledger_with_bill(has_core: Bool, outright_price: Int, lines: [SavedLine]) -> Text {
+  added = lines.sum(line => line.billed)
+  saved_lines = lines.map(
+    line => "\{\"reason\": \"{line.reason}\", \"assessed\": {line.assessed}, \"billed\": {line.billed}}"
+  )
+
+  """
+    \{"bills": [\{
+      "exchange": "X1", "customer": "Aero", {if has_core { `"core": "C1",` } else { "" }}
+      "issued": "2027-03-02", "exchange_price": 100, "outright_price": {outright_price},
+      "lines": [{saved_lines.join(", ")}], "total": {100 + added},
+      "deposit": 0, "deposit_released": 0, "balance_due": {added}
+    }]}
+    """
+}
+
+test "a ledger opens just when its bill has either a core or the one outright line" {
+  has_core = each(false, true)
+  margin = each(0, 300)
+  var lines = List<SavedLine>(), left = margin
+  for _ in 0..each(0..=2) {
+    assessed = each(0, 100, 300, 400)
+    lines.push(SavedLine {
+      reason: each("no_core", "damaged"),
+      assessed,
+      billed: min(assessed, left),
+    })
+
+    left -= min(assessed, left)
+  }
+
+  is_right = if has_core {
+    lines.all(line => line.reason != "no_core")
+  } else {
+    lines == [SavedLine { reason: "no_core", assessed: margin, billed: margin }]
+  }
+
+  saved = ledger_with_bill(has_core, 100 + margin, lines)
+  if is_right {
+    expect read_ledger(saved).bills.size == 1
+  } else {
+    expect read_ledger(saved) fails json.Error { .. }
+  }
+}
