@@ -35,6 +35,7 @@ The spec doesn't settle these. Each was tried, on exchanges that cost 10,000, or
 9. Once all my cores are inspected, none is held.
 10. No bill is issued while an unbilled core is entered for an exchange or a customer that neither
     the book nor the ledger has.
+11. A bill in the ledger has no core just when it's an outright bill.
 
 ## Other rules
 Matching:

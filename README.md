@@ -66,6 +66,10 @@ So give `preview` the ledger too, once billed exchanges have left the book.
 `received` date in the book, unless you add `--confirm-date`. It reads no clock. `preview`, the
 library and an empty book never stop for this.
 
+**An edited bill.** Any command stops on a ledger where a bill without a core isn't the one-line
+bill for the outright price, or a bill with a core has that line. The message gives the bill's
+place, counting from 0, as in `"bills[0]": breaks a rule on "core", ...`.
+
 ## When a bill waits
 No bill is issued, by core or outright, while the inspection of a core in the book could still
 change it. The exchange stays open, and its core is shown as held, against the exchange that it
@@ -126,6 +130,7 @@ The numbers are those of the rules in NOTES.md.
   unbilled core has one of the three slips in its exchange or customer (10). It then changes nothing.
 - No exchange is billed twice, no core closes two, and no earlier bill changes (1). The bills that
   it adds to the ledger are exactly those that it returns.
+- A bill has no core just when it's the one-line bill for the outright price (11).
 - A core closes an exchange only if it's that customer's, names no other exchange, came between the
   opening and the cutoff, is of an accepted model, isn't beyond repair and has the essential
   documents (2).
@@ -162,8 +167,8 @@ The numbers are those of the rules in NOTES.md.
   accept, and end at the `Settlement`. Reading, saving and printing are only tested.
 
 **Checked as it runs:** a book's names, ranges and dates, when it's read, and that each bill in a
-ledger file adds up and repeats no exchange or core. That won't notice every edit to a ledger. The
-compiler checks that `preview` writes no file.
+ledger file adds up, keeps rule 11 and repeats no exchange or core. That won't notice every edit to a
+ledger. The compiler checks that `preview` writes no file.
 
 **Only tested:** the verdicts, apart from rule 9; finding an invisible character at the end of a
 name; how soon a bill is issued while inspections are pending; the JSON and the printed report; and

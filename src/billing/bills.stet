@@ -35,6 +35,18 @@ pub type Bill {
   claim @deposit_released == 0 or @balance_due == 0
   claim @deposit_released <= @deposit
 
+  // A bill has no core just when it's an outright bill. One that lost its core would free it to
+  // close another exchange.
+  claim if @core is none {
+    @total == @outright_price
+      and @lines is [line]
+      and line.reason is :no_core
+      and line.assessed == line.billed
+  }
+  claim if @core is not none {
+    every line in @lines { line.reason is not :no_core }
+  }
+
 pub Bill is Json
 
 // Says that a bill is for this contract, and has its prices and its deposit.
@@ -119,6 +131,14 @@ pub fn outright(exchange: Exchange, issued: Date) -> Bill {
 }
 
 fn draw_up(exchange: Exchange, core: CoreId?, assessed: [Charge], issued: Date) -> Bill {
+  proved require if core is none {
+    assessed is [charge]
+      and charge.reason is :no_core
+      and charge.amount == exchange.outright_price - exchange.exchange_price
+  } else {
+    every charge in assessed { charge.reason is not :no_core }
+  }
+
   claim is_for(result, exchange) and result.core == core and result.issued == issued
   claim assessed_charges(result) == assessed
   claim is_cut_in_order(result)
