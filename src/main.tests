@@ -294,3 +294,20 @@ test "a ledger whose bill has lost its core is refused by every command" with sc
     expect read_file("ledger") == edited
   })
 }
+
+test "a core that awaits inspection is shown against the exchange that it names" with scenarios {
+  with_tool(() => {
+    write_book([exchange_json("X1")], [core_json("C1", "Aero", "X1")])
+    expect run_command("settle book --on 2027-03-02 --ledger ledger") == CommandResult {
+      stdout: """
+        Settlement of 2027-03-02: 0 final bills
+
+        Core  Exchange  Decision
+        C1    X1        awaiting inspection
+
+        Still open: X1
+
+        """,
+    }
+  })
+}

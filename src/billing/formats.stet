@@ -19,8 +19,8 @@ pub fn read_book(source: [u8]) -> Book {
   Book.of(exchanges, cores)
 }
 
-// Fails if a bill doesn't add up or its lines don't agree with its core, or if an exchange or a core
-// is in two bills.
+// Fails if a bill doesn't add up or its lines don't agree with its core, or if an exchange or a
+// core is in two bills.
 pub fn read_ledger(source: [u8]) -> Ledger {
   Ledger.of(json.decode_strict<LedgerFile>(source).bills.map(bill => bill.with_trimmed_ids()))
 }

@@ -31,6 +31,12 @@ pub fn for_closing(core: CoreId, bill: Bill) -> Verdict {
 
 // Explains a core that none of its customer's open exchanges took.
 pub fn for_unmatched(core: Core, open: [Exchange]) -> Verdict {
+  claim result.core == core.id
+
+  // A core that awaits inspection is shown against the exchange that it names, if any.
+  claim (result.decision is :awaiting_inspection) == (core.inspection is none)
+  claim if core.inspection is none or core.exchange is not none { result.exchange == core.exchange }
+
   inspection = core.inspection
     else return Verdict { core: core.id, exchange: core.exchange, decision: :awaiting_inspection }
   nearest = nearest_exchange(core, inspection, open) else return Verdict {
