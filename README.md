@@ -156,6 +156,11 @@ The numbers are those of the rules in NOTES.md.
 **Proved of the command:** `settle` goes on to the ledger just when the book is empty, has an
 `opened` or `received` date that's less than 365 days before `--on`, or `--confirm-date` is given.
 
+**Proved of the verdict on a core that no exchange took:** it's awaiting inspection just when it has
+none, and is shown against any exchange that it names. If it's rejected and names none, its reason
+comes from an open exchange that takes its model, if there is one. That `settle` reports this
+verdict, from its customer's open exchanges, is only tested.
+
 **Where the proofs stop:**
 - Rule 8 is about cores and exchanges that are in the book. It doesn't cover one that's entered or
   changed later, or an inspection that's corrected.
@@ -170,12 +175,13 @@ The numbers are those of the rules in NOTES.md.
 ledger file adds up, keeps rule 11 and repeats no exchange or core. That won't notice every edit to a
 ledger. The compiler checks that `preview` writes no file.
 
-**Only tested:** the verdicts, apart from rule 9; finding an invisible character at the end of a
-name; how soon a bill is issued while inspections are pending; the JSON and the printed report; and
-that the ledger file survives crashes and runs that overlap. Generated histories, with varied
-contracts, are also checked against a separate, plain reading of the rules, for each line of each
-bill and for which core goes where. Generated books are inspected in random orders, and must end
-with the bills that they get when every core is inspected first.
+**Only tested:** the rest of the verdicts, apart from rule 9; which core a slip's message gives;
+finding an invisible character at the end of a name; how soon a bill is issued while inspections are
+pending; the JSON and the printed report; and that the ledger file survives crashes and runs that
+overlap. Generated histories, with varied contracts, are also checked against a separate, plain
+reading of the rules, for each line of each bill and for which core goes where. Generated books are
+inspected in random orders, and must end with the bills that they get when every core is inspected
+first.
 
 Each claim is at the top of its function or below its type, so start from `settle`'s. The lemmas
 are in src/billing/proofs/.

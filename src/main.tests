@@ -311,3 +311,40 @@ test "a core that awaits inspection is shown against the exchange that it names"
     }
   })
 }
+
+const ledger_with_x0 = `
+  {"bills": [{
+    "exchange": "X0", "customer": "Cirrus", "core": "C0", "issued": "2027-01-05",
+    "exchange_price": 10000, "outright_price": 40000, "lines": [], "total": 10000,
+    "deposit": 15000, "deposit_released": 15000, "balance_due": 0
+  }]}
+  `
+
+test "a rejected core is shown against an exchange that takes its model, if it can be"
+    with scenarios {
+  with_tool(() => {
+    write_file("ledger", ledger_with_x0)
+    write_book(
+      [exchange_json("X1", model: "B"), exchange_json("X2")],
+      [
+        core_json("C1", "Aero", none, "beyond_repair"),
+        core_json("C2", "Cirrus", "X0", "repairable"),
+        core_json("C3", "Cirrus", none, "repairable"),
+      ],
+    )
+
+    expect run_command("settle book --on 2027-01-12 --ledger ledger") == CommandResult {
+      stdout: """
+        Settlement of 2027-01-12: 0 final bills
+
+        Core  Exchange  Decision
+        C1    X2        rejected: it's beyond repair
+        C2    X0        rejected: the customer has no such open exchange
+        C3    -         rejected: the customer has no open exchange for this model
+
+        Still open: X1, X2
+
+        """,
+    }
+  })
+}

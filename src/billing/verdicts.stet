@@ -37,6 +37,20 @@ pub fn for_unmatched(core: Core, open: [Exchange]) -> Verdict {
   claim (result.decision is :awaiting_inspection) == (core.inspection is none)
   claim if core.inspection is none or core.exchange is not none { result.exchange == core.exchange }
 
+  // The reason for rejecting one that names none comes from an exchange that takes its model, if
+  // there is one.
+  claim if core.exchange is none and core.inspection is some(found) {
+    if any exchange in open { exchange.accepted_models.has(found.model) } {
+      any exchange in open {
+        exchange.accepted_models.has(found.model)
+          and result.exchange == exchange.id
+          and result.decision == :rejected(rejection_by(exchange, core, found))
+      }
+    } else {
+      result.exchange is none and result.decision == :rejected(:no_open_exchange)
+    }
+  }
+
   inspection = core.inspection
     else return Verdict { core: core.id, exchange: core.exchange, decision: :awaiting_inspection }
   nearest = nearest_exchange(core, inspection, open) else return Verdict {
@@ -45,12 +59,15 @@ pub fn for_unmatched(core: Core, open: [Exchange]) -> Verdict {
     decision: :rejected(:no_open_exchange),
   }
 
-  rejection: Rejection = match eligibility.refusal(nearest, core, inspection) {
+  rejection = rejection_by(nearest, core, inspection)
+  Verdict { core: core.id, exchange: nearest.id, decision: :rejected(rejection) }
+}
+
+fn rejection_by(exchange: Exchange, core: Core, inspection: Inspection) -> Rejection {
+  match eligibility.refusal(exchange, core, inspection) {
     some(refusal) => :ineligible(refusal)
     none => :surplus
   }
-
-  Verdict { core: core.id, exchange: nearest.id, decision: :rejected(rejection) }
 }
 
 // Finds the exchange that a core came closest to closing, since its reason is the most useful one.

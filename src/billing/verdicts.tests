@@ -27,3 +27,10 @@ test "the reason comes from the exchange that the core came closest to closing" 
     == rejected("X2", :ineligible(:missing_document("trace")))
   expect for_unmatched(core, [expired, strict, lenient]) == rejected("X3", :surplus)
 }
+
+test "an exchange that takes the core's model gives the reason, though another is nearer otherwise" {
+  other_model = Exchange { ..pump_exchange("X1"), accepted_models: ["Q-1"] }
+  expired = Exchange { ..pump_exchange("X2"), due: day(5), cutoff: day(10) }
+  expect for_unmatched(pump_core(), [other_model, expired])
+    == rejected("X2", :ineligible(:after_cutoff))
+}
