@@ -1,26 +1,9 @@
 # Notes
 
 ## Open questions
-The spec doesn't settle these. Each was tried, on exchanges that cost 10,000, or 40,000 outright.
-1. **May a deposit wait for ever?** An airline opens one exchange a week, taking models A or B one
-   week and only A the next. It returns each core on time without naming its exchange, and each
-   inspection takes ten days. After a year it has no bill, and 49 cores are held. That's within the
-   bounds in README.md. The alternative is a limit on the wait, such as the cutoff, which would give
-   up rule 8 for those bills.
-2. **May an early bill cost an airline a later exchange?** X1 and X2 are open, and a core that names
-   neither closes X1. The second core then comes on time but names X1, or is of a model that only X1
-   takes. It's rejected, and X2 is billed outright. Had both cores come before the first bill, both
-   would have closed. The alternative is to hold a core that names no exchange until the due date
-   if it could close several, or to let a core that names a closed exchange close another.
-3. **Should the matching avoid a late fee?** X1 takes A or B, and X2, due later, only A. An A and a
-   B come on time, and another A comes 45 days late, all before a settlement. X2 gets the late A and
-   pays 4,500, and the B is rejected. The alternative is to move X1 to the B.
-4. **Should a spare core be held while inspections are pending?** Rarely, one that's rejected because
-   "another core comes first" closes an exchange once another is inspected. The alternative is to
-   show it as held until then.
-5. **Should a customer that differs from the bill's stop the run?** A reused id is noticed only by
-   its date, so a core that's dated by the day of the old bill is still passed over. Comparing
-   customers too would catch more, but would refuse a book in which a customer was renamed.
+1. **Should a core from an unknown customer stop the run if it names a billed exchange that has left
+   the book?** It does, since rule 10 says so, though it can close nothing and the ticket's three
+   slips leave it out. The alternative is to reject that core and go on.
 
 ## Rules that must always hold
 1. One core closes at most one exchange, and no exchange is billed twice.
@@ -45,6 +28,13 @@ Matching:
   Exchanges are served in the order that they're due. Ids, compared as text, break ties.
 - An exchange is moved to another core if that lets one more close, even if the other costs it more.
   As few are moved as can be, and where there's a choice, each takes the core that comes first.
+- The matching doesn't weigh late fees. An exchange may get a late core while one that came on time
+  is rejected, though another pairing would have avoided the fee.
+- Rule 8 outranks any limit on waiting, so a core may be held past the cutoff, and without end.
+- An early bill stands, even if a later core could have closed only that exchange, and another is
+  billed outright as a result.
+- A spare core is rejected, and not held, even while inspections are pending that could give it a
+  use.
 - An exchange whose core is rejected, or never comes, stays open for another core until the
   contract's cutoff date, and is then billed at the outright price.
 - A rejected core closes nothing. It's judged again on each run for as long as it's in the book, so
@@ -55,6 +45,8 @@ Matching:
   an unknown field.
 - An id is never used again, even once it has left the book. A core or an exchange that's dated
   after the bill that has its id stops the run.
+- A bill's customer isn't compared with the book's, so a customer can be renamed. A reused id is
+  noticed only by its date.
 - A customer in an older ledger whose name has an invisible mark at one end is on record without it.
 
 Charges:

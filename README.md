@@ -70,6 +70,13 @@ library and an empty book never stop for this.
 bill for the outright price, or a bill with a core has that line. The message gives the bill's
 place, counting from 0, as in `"bills[0]": breaks a rule on "core", ...`.
 
+**These aren't noticed:**
+- A wrong month. Nor is a wrong year, if a date in the book has the same slip.
+- A misspelled model, document or component. The core is rejected or charged for, as if it had come
+  that way.
+- A hard-linked copy of the ledger. Saving splits it from the one that you named, so a run on the
+  copy would bill again.
+
 ## When a bill waits
 No bill is issued, by core or outright, while the inspection of a core in the book could still
 change it. The exchange stays open, and its core is shown as held, against the exchange that it
@@ -90,11 +97,16 @@ offered an uninspected core, or is linked to one that was, directly or through o
 - Where a customer's open exchanges all take the same models and essential documents, and no cutoff
   has passed, an uninspected core that names no exchange holds up no core that comes before it.
 - An uninspected core holds up nothing if its customer, its date or the exchange that it names rules
-  it out for every open exchange.
+  it out for every open exchange, unless that's a slip that stops the run.
 
 The rule sometimes waits needlessly. Where exchanges with different terms could use the same cores,
 they can wait for as long as the customer always has another core awaiting inspection. An airline
 avoids that by naming each core's exchange.
+
+**To release a held core,** name its exchange in the book. It then closes that exchange, unless
+another core that names it comes first. This may leave another exchange without a core. Say that X1
+takes A or B, X2 takes only A, and you release an A to X1. If the uninspected core turns out to be a
+B, X2 is billed outright unless another A comes by its cutoff.
 
 **The limit:** a core or an exchange that isn't in the book yet can't be allowed for. Bills are
 final, so enter each core when it arrives, without waiting for its inspection. Keep a rejected core
@@ -127,7 +139,8 @@ The numbers are those of the rules in NOTES.md.
 **Proved of the library's `settle`, for every book, ledger and day:**
 - It always ends, and never crashes unless memory runs out. It refuses a book just when a core is
   dated after the settlement, a core or an exchange is dated after the bill that has its id, or an
-  unbilled core has one of the three slips in its exchange or customer (10). It then changes nothing.
+  unbilled core has one of the three slips in its exchange or customer (10). It then changes
+  nothing.
 - No exchange is billed twice, no core closes two, and no earlier bill changes (1). The bills that
   it adds to the ledger are exactly those that it returns.
 - A bill has no core just when it's the one-line bill for the outright price (11).
@@ -156,10 +169,10 @@ The numbers are those of the rules in NOTES.md.
 **Proved of the command:** `settle` goes on to the ledger just when the book is empty, has an
 `opened` or `received` date that's less than 365 days before `--on`, or `--confirm-date` is given.
 
-**Proved of the verdict on a core that no exchange took:** it's awaiting inspection just when it has
-none, and is shown against any exchange that it names. If it's rejected and names none, its reason
-comes from an open exchange that takes its model, if there is one. That `settle` reports this
-verdict, from its customer's open exchanges, is only tested.
+**Proved of the verdict on a core that no exchange took:** it says "awaiting inspection" just when
+the core is uninspected, and is shown against any exchange that the core names. If a rejected core
+names none, its reason comes from an open exchange that takes its model, if there is one. That
+`settle` reports this verdict, from the customer's open exchanges, is only tested.
 
 **Where the proofs stop:**
 - Rule 8 is about cores and exchanges that are in the book. It doesn't cover one that's entered or
@@ -172,8 +185,8 @@ verdict, from its customer's open exchanges, is only tested.
   accept, and end at the `Settlement`. Reading, saving and printing are only tested.
 
 **Checked as it runs:** a book's names, ranges and dates, when it's read, and that each bill in a
-ledger file adds up, keeps rule 11 and repeats no exchange or core. That won't notice every edit to a
-ledger. The compiler checks that `preview` writes no file.
+ledger file adds up, keeps rule 11 and repeats no exchange or core. That won't notice every edit to
+a ledger. The compiler checks that `preview` writes no file.
 
 **Only tested:** the rest of the verdicts, apart from rule 9; which core a slip's message gives;
 finding an invisible character at the end of a name; how soon a bill is issued while inspections are

@@ -154,6 +154,16 @@ test "an exchange that takes two models waits for a later core that would free i
   expect later.bills.all(bill => bill.total == 10_000)
 }
 
+test "naming a held core's exchange releases it, and may leave another exchange without a core" {
+  sold: List<Exchange> = [x1(), Exchange { ..x2(), accepted_models: ["P-1"] }]
+  c1 = pump_core("C1", 10).naming("X1")
+  c2 = Core { ..pump_core("C2", 12), inspection: Inspection { ..as_promised(), model: "P-2" } }
+  var ledger = Ledger.new()
+  expect settle(Book.of(sold, [c1, c2.uninspected()]), edit ledger, day(15)).pairs()
+    == [("X1", "C1")]
+  expect settle(Book.of(sold, [c1, c2]), edit ledger, day(91)).pairs() == [("X2", none)]
+}
+
 test "an uninspected core that names one exchange holds up the next, which may get an earlier core" {
   returned: List<Core> = [
     pump_core("C1", 10),
