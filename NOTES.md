@@ -1,12 +1,17 @@
 # Notes
 
 ## Open questions
-1. **Should a core from an unknown customer stop the run if it names a billed exchange that has left
-   the book?** It does, since rule 10 says so, though it can close nothing and the ticket's three
-   slips leave it out. The alternative is to reject that core and go on.
+1. **Should a run stop if an exchange leaves the book between its credit note and its next bill?**
+   It doesn't, since the ticket asks for that only in the run that cancels. What the note held as
+   deposit again then stays held until the exchange is put back, and no settlement mentions it.
+2. **If an exchange is billed again to another customer, should what was released to the first still
+   count?** It does, since what was released stays released. That's right for a customer that was
+   renamed. If the money went to the wrong airline, you have to get it back yourself.
 
 ## Rules that must always hold
-1. One core closes at most one exchange, and no exchange is billed twice.
+A bill *stands* until a credit note cancels it. Its exchange is then open, and its core unbilled.
+
+1. No exchange has two standing bills, and no core is in two.
 2. A core closes an exchange only if that contract accepts its model.
 3. I never pay more in total than the outright price.
 4. Every cent of my deposit either pays a charge or comes back to me.
@@ -19,6 +24,10 @@
 10. No bill is issued while an unbilled core is entered for an exchange or a customer that neither
     the book nor the ledger has.
 11. A bill in the ledger has no core just when it's an outright bill.
+12. However often my exchange is billed again, its exchange price, deposit and balances due, less
+    all releases and balances credited, come to its standing bill's total.
+13. No cent of my deposit is released twice.
+14. No bill or note that has been issued is lost, or has an amount changed.
 
 ## Other rules
 Matching:
@@ -31,8 +40,8 @@ Matching:
 - The matching doesn't weigh late fees. An exchange may get a late core while one that came on time
   is rejected, though another pairing would have avoided the fee.
 - Rule 8 outranks any limit on waiting, so a core may be held past the cutoff, and without end.
-- An early bill stands, even if a later core could have closed only that exchange, and another is
-  billed outright as a result.
+- An early bill isn't undone, even if a later core could have closed only that exchange, and another
+  is billed outright as a result.
 - A spare core is rejected, and not held, even while inspections are pending that could give it a
   use.
 - An exchange whose core is rejected, or never comes, stays open for another core until the
@@ -44,10 +53,13 @@ Matching:
 - A core that's dated after the day of the settlement stops the whole run, as does a repeated id or
   an unknown field.
 - An id is never used again, even once it has left the book. A core or an exchange that's dated
-  after the bill that has its id stops the run.
+  after any bill that has its id, standing or cancelled, stops the run.
+- A core from an unknown customer stops the run, even if it names a billed exchange that has left
+  the book.
 - A bill's customer isn't compared with the book's, so a customer can be renamed. A reused id is
   noticed only by its date.
-- A customer in an older ledger whose name has an invisible mark at one end is on record without it.
+- A customer in an older ledger whose name has an invisible mark at one end is on record without it,
+  and is the same customer when a bill is replaced.
 
 Charges:
 - The exchange price counts toward the total charges. It was paid at the sale, so the deposit covers
@@ -66,3 +78,16 @@ Charges:
 - An outright bill has no late fee, since it's already at the limit.
 - There's one currency. To keep the arithmetic in 64 bits, a daily fee is at most 10 billion, cycles
   at most 1 billion, and hours per cycle at most 1 million.
+
+Cancelling:
+- A run issues its credit notes in the order given, and then settles as usual, from the book as it
+  now is. If it stops for any reason, it cancels nothing.
+- Notes are numbered from 1 through the ledger. Each goes to the bill's customer, and is dated the
+  day of the run, even if that's before the bill's.
+- What was released stays released. The next bill holds the book's deposit less all that the
+  exchange's cancelled bills released. Any run stops if an open exchange's deposit is below that.
+- A bill is cancelled only if it stands, is given once, and its exchange and core are in the book.
+- A run stops if it would replace a bill with one for the same customer, core, prices, lines and
+  contract deposit. Lines in another order count as different. A later run may issue the same bill.
+- A reason is blank if it has only spaces and invisible marks. Any other is kept as it was given.
+- A cancelled bill still puts its customer and its exchange on record for rule 10.
