@@ -62,11 +62,22 @@ fn refusal_text(refusal: Refusal) -> Text {
 }
 
 pub fn bill_text(bill: Bill) -> Text {
-  ending: Text = if bill.core is some(core) { "closed by core {core}" } else { "billed outright" }
+  var ending: Text = if bill.core is some(core) {
+    "closed by core {core}"
+  } else {
+    "billed outright"
+  }
+
+  if bill.after_credit_note is some(number) { ending.add(", after credit note {number}") }
+
   var rows: List<List<Text>> = [row("Exchange price, already paid", bill.exchange_price)]
   for line in bill.lines { rows.push(row(line_text(line), line.billed)) }
+  rows.push(row("Total", bill.total))
+  if bill.deposit_released_earlier is some(earlier) {
+    rows.push(row("Deposit released earlier", earlier))
+  }
+
   rows.append([
-    row("Total", bill.total),
     row("Deposit held", bill.deposit),
     row("Deposit released", bill.deposit_released),
     row("Balance due", bill.balance_due),

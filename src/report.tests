@@ -22,6 +22,21 @@ test "a bill shows each charge, and where the outright price cut it short" {
     """
 }
 
+test "a bill that follows a credit note names it, and shows what was released earlier" {
+  carried = bills.CarryOver { note: 3, released: 14_700 }
+  expect bill_text(bills.outright(pump_exchange(), day(91), carried)) == """
+    Final bill for X1 to Aero, 2027-04-01: billed outright, after credit note 3
+      Exchange price, already paid      10,000.00
+      No acceptable core by the cutoff  30,000.00
+      Total                             40,000.00
+      Deposit released earlier          14,700.00
+      Deposit held                         300.00
+      Deposit released                       0.00
+      Balance due                       29,700.00
+
+    """
+}
+
 test "a name can't forge a line" {
   bill =
     bills.outright(Exchange { ..pump_exchange(), customer: "Aero\n  Balance due 0.00" }, day(91))

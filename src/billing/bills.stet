@@ -7,10 +7,14 @@ import ./cores { Core, Inspection }
 import ./eligibility
 import ./exchanges { Exchange }
 import ./money { Money }
-import ./names { CoreId, ExchangeId, Name }
+import ./names { CoreId, ExchangeId, Name, NoteNumber }
 
 // `billed` is less than `assessed` only where the rest would have passed the outright price.
 pub data Line { reason: Reason, assessed: Money, billed: Money } where billed <= assessed
+
+// What an exchange's cancelled bills leave to its next: the latest of their credit notes, and all
+// that they released.
+pub data CarryOver { note: NoteNumber, released: Money }
 
 pub type Bill {
   pub readonly exchange: ExchangeId,
@@ -21,7 +25,9 @@ pub type Bill {
   pub readonly outright_price: Money,
   pub readonly lines: List<Line>,
   pub readonly total: Money,  // the exchange price and the lines
-  pub readonly deposit: Money,
+  pub readonly after_credit_note: NoteNumber?,
+  pub readonly deposit_released_earlier: Money?,
+  pub readonly deposit: Money,  // what's held, which is the contract's less any released earlier
   pub readonly deposit_released: Money,
   pub readonly balance_due: Money,  // what the deposit didn't cover
 }
@@ -34,6 +40,13 @@ pub type Bill {
   // Nobody is asked for money while some of their deposit is left, or given back more than it.
   claim @deposit_released == 0 or @balance_due == 0
   claim @deposit_released <= @deposit
+
+  // A bill shows an earlier release just when it follows a note. With what's held, that makes up
+  // the contract's deposit.
+  claim (@after_credit_note is none) == (@deposit_released_earlier is none)
+  claim if @deposit_released_earlier is some(earlier) {
+    earlier.units <= Int.max_value() - @deposit.units
+  }
 
   // A bill has no core just when it's an outright bill. One that lost its core would free it to
   // close another exchange.
@@ -55,7 +68,7 @@ pub spec fn is_for(bill: Bill, exchange: Exchange) -> Bool {
     and bill.customer == exchange.customer
     and bill.exchange_price == exchange.exchange_price
     and bill.outright_price == exchange.outright_price
-    and bill.deposit == exchange.deposit
+    and bill.contract_deposit() == exchange.deposit
 }
 
 // The charges that a bill's lines show, before the outright price limits them.
@@ -95,13 +108,21 @@ pub spec fn is_priced_outright(bill: Bill, exchange: Exchange) -> Bool {
     and line.assessed == line.billed
 }
 
-// Says that a bill adds nothing to the exchange price, and gives the whole deposit back.
+// Says that a bill adds nothing to the exchange price, and gives back all of the deposit that
+// hasn't come back already.
 pub spec fn costs_nothing_more(bill: Bill, exchange: Exchange) -> Bool {
-  bill.deposit_released == exchange.deposit and bill.balance_due == 0
+  bill.released_earlier() + bill.deposit_released == exchange.deposit and bill.balance_due == 0
 }
 
 // Bills an exchange that this core closes. Fails with the reason if it may not.
-pub fn for_core(exchange: Exchange, core: Core, inspection: Inspection, issued: Date) -> Bill {
+pub fn for_core(
+  exchange: Exchange,
+  core: Core,
+  inspection: Inspection,
+  issued: Date,
+  carried: CarryOver? = none,
+) -> Bill {
+  require (carried?.released else 0) <= exchange.deposit
   claim succeeds
     == (eligibility.is_delivered_for(exchange, core)
       and eligibility.is_acceptable(exchange, inspection))
@@ -109,6 +130,7 @@ pub fn for_core(exchange: Exchange, core: Core, inspection: Inspection, issued: 
     is_for(result, exchange) and result.core == core.id and result.issued == issued
   }
 
+  claim if succeeds { result.carried_over() == carried }
   claim if succeeds {
     is_priced_for_core(result, exchange, core.received, inspection)
   }
@@ -118,19 +140,28 @@ pub fn for_core(exchange: Exchange, core: Core, inspection: Inspection, issued: 
   }
 
   if eligibility.refusal(exchange, core, inspection) is some(reason) { fail reason }
-  draw_up(exchange, core.id, charges.assess(exchange, core.received, inspection), issued)
+  draw_up(exchange, core.id, charges.assess(exchange, core.received, inspection), issued, carried)
 }
 
 // Bills an exchange that no core closes, as if the part had been bought outright.
-pub fn outright(exchange: Exchange, issued: Date) -> Bill {
+pub fn outright(exchange: Exchange, issued: Date, carried: CarryOver? = none) -> Bill {
+  require (carried?.released else 0) <= exchange.deposit
   claim is_for(result, exchange) and result.core is none and result.issued == issued
+  claim result.carried_over() == carried
   claim is_priced_outright(result, exchange)
 
   amount = exchange.outright_price - exchange.exchange_price
-  draw_up(exchange, none, [Charge { reason: :no_core, amount }], issued)
+  draw_up(exchange, none, [Charge { reason: :no_core, amount }], issued, carried)
 }
 
-fn draw_up(exchange: Exchange, core: CoreId?, assessed: [Charge], issued: Date) -> Bill {
+fn draw_up(
+  exchange: Exchange,
+  core: CoreId?,
+  assessed: [Charge],
+  issued: Date,
+  carried: CarryOver?,
+) -> Bill {
+  proved require (carried?.released else 0) <= exchange.deposit
   proved require if core is none {
     assessed is [charge]
       and charge.reason is :no_core
@@ -140,6 +171,7 @@ fn draw_up(exchange: Exchange, core: CoreId?, assessed: [Charge], issued: Date) 
   }
 
   claim is_for(result, exchange) and result.core == core and result.issued == issued
+  claim result.carried_over() == carried
   claim assessed_charges(result) == assessed
   claim is_cut_in_order(result)
   claim result.total
@@ -153,7 +185,8 @@ fn draw_up(exchange: Exchange, core: CoreId?, assessed: [Charge], issued: Date) 
   }
 
   owed = total - exchange.exchange_price
-  from_deposit = min(owed, exchange.deposit)
+  held = exchange.deposit - (carried?.released else 0)
+  from_deposit = min(owed, held)
   Bill {
     exchange: exchange.id,
     customer: exchange.customer,
@@ -163,8 +196,10 @@ fn draw_up(exchange: Exchange, core: CoreId?, assessed: [Charge], issued: Date) 
     outright_price: exchange.outright_price,
     lines,
     total,
-    deposit: exchange.deposit,
-    deposit_released: exchange.deposit - from_deposit,
+    after_credit_note: carried?.note,
+    deposit_released_earlier: carried?.released,
+    deposit: held,
+    deposit_released: held - from_deposit,
     balance_due: owed - from_deposit,
   }
 }
@@ -179,3 +214,11 @@ pub fn Bill.with_trimmed_ids(take self) -> Bill {
 
 // What the bill adds to the exchange price.
 pub fn Bill.surcharge(self) -> Money { @total - @exchange_price }
+
+pub fn Bill.carried_over(self) -> CarryOver? {
+  CarryOver { note: try @after_credit_note, released: try @deposit_released_earlier }
+}
+
+pub fn Bill.released_earlier(self) -> Money { @deposit_released_earlier else 0 }
+
+pub fn Bill.contract_deposit(self) -> Money { @released_earlier() + @deposit }

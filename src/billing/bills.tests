@@ -51,3 +51,32 @@ test "charges that couldn't be added up still stop at the outright price" {
   bill = for_core(exchange, pump_core(), Inspection { ..stripped(), condition: :damaged }, day(95))
   expect bill.amounts() == (most, 10_000, 0)
 }
+
+fn after_releasing(released: Money) -> CarryOver { CarryOver { note: 2, released } }
+
+test "a bill that follows a credit note holds only what wasn't released earlier" {
+  kept = for_core(pump_exchange(), pump_core(), as_promised(), day(95), after_releasing(14_700))
+  expect kept.deposit == 300 and kept.amounts() == (10_000, 300, 0)
+  expect kept.carried_over() == after_releasing(14_700) and kept.contract_deposit() == 15_000
+
+  expect for_core(pump_exchange(), pump_core(), stripped(), day(95), after_releasing(14_700))
+      .amounts()
+    == (22_450, 0, 12_150)
+  expect outright(pump_exchange(), day(95), after_releasing(15_000)).amounts()
+    == (40_000, 0, 30_000)
+}
+
+test "only a bill that follows a credit note says so in JSON" {
+  expect not json.encode(outright(pump_exchange(), day(95))).contains("earlier")
+
+  saved = json.encode(outright(pump_exchange(), day(95), after_releasing(0)))
+  expect saved.contains(`"after_credit_note":2,"deposit_released_earlier":0.00,"deposit":15000.00`)
+  half = each(`"after_credit_note":2,`, `"deposit_released_earlier":0.00,`)
+  expect json.decode<Bill>(saved.replace(half, "")) fails json.Error { .. }
+}
+
+test "a saved bill is refused if no contract could have had its deposit" {
+  saved = json.encode(outright(pump_exchange(), day(95), after_releasing(1)))
+  too_much = saved.replace(`_earlier":1.00`, `_earlier":92233720368547758.07`)
+  expect json.decode<Bill>(too_much) fails json.Error { .. }
+}

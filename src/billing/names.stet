@@ -14,6 +14,9 @@ pub type ExchangeId = distinct Text
 pub type CoreId = distinct Text
   where is_name(Str(it)), "can't be empty, or begin or end with a space"
 
+// Credit notes are numbered through the ledger.
+pub type NoteNumber = Int where it >= 1
+
 fn is_name(text: Str) -> Bool { not text.is_empty() and text.trim().size == text.size }
 
 // Pasted text often has a no-break space at one end, or a mark that takes up no room at all.
