@@ -1,31 +1,44 @@
-// The bills issued so far. It's what stops a later run from billing an exchange or using a core
-// again.
+// The bills and credit notes issued so far. It's what stops a later run from billing an exchange,
+// using a core or releasing a deposit again.
 
-import ./bills { Bill }
+import time { Date }
+import ./bills { Bill, CarryOver }
+import ./credit_notes { CreditNote, Explanation }
+import ./money { Money }
 import ./names { CoreId, ExchangeId }
 
+pub type Entry = bill(Bill) | note(CreditNote)
+
+// The other fields follow from `history`.
 pub type Ledger {
-  pub readonly bills: Map<ExchangeId, Bill>,  // in the order that they were issued
-  pub readonly closed_by: Map<CoreId, ExchangeId>,
+  pub readonly history: List<Entry>,                 // all that was issued, in order
+  pub readonly bills: Map<ExchangeId, Bill>,         // only those that stand
+  pub readonly closed_by: Map<CoreId, ExchangeId>,   // the cores of those
+  pub readonly cancelled: List<Bill>,                // in the order of their notes
+  pub readonly carried: Map<ExchangeId, CarryOver>,  // for each exchange that has had a note
 }
   claim every id, bill in @bills { bill.exchange == id }
   claim every id, bill in @bills {
     if bill.core is some(core) { @closed_by.get(core) == id }
   }
   claim every core, id in @closed_by { @bills.get(id) is some(bill) and bill.core == core }
+  claim every id, bill in @bills { bill.carried_over() == @carried.get(id) }
 
-pub type Conflict = billed_twice(ExchangeId) | used_twice(CoreId)
+pub type Conflict = billed_twice(ExchangeId) | used_twice(CoreId) | wrong_carry_over(ExchangeId)
 
 pub Conflict is Shown {
   fn text(self) -> LogLine {
     match self {
       :billed_twice(id) => "exchange {id} is billed twice"
       :used_twice(id) => "core {id} closes two exchanges"
+      :wrong_carry_over(id) => "a bill for {id} doesn't agree with the bills and notes before it"
     }
   }
 }
 
-pub fn Ledger.new() -> Ledger { Ledger { bills: Map(), closed_by: Map() } }
+pub fn Ledger.new() -> Ledger {
+  Ledger { history: [], bills: Map(), closed_by: Map(), cancelled: [], carried: Map() }
+}
 
 // Rebuilds a ledger from the bills that an earlier run left.
 pub fn Ledger.of(take issued: List<Bill>) -> Ledger {
@@ -38,22 +51,60 @@ pub fn Ledger.of(take issued: List<Bill>) -> Ledger {
 
 pub fn Ledger.record(edit self, take bill: Bill) {
   claim fails
-    == ((old @bills).has(bill.exchange) or (bill.core is some(core) and (old @closed_by).has(core)))
+    == ((old @bills).has(bill.exchange)
+      or (bill.core is some(core) and (old @closed_by).has(core))
+      or bill.carried_over() != (old @carried).get(bill.exchange))
   claim if succeeds { @bills.get(bill.exchange) == bill } else { identical(self, old self) }
   claim if succeeds { identical(@bills.values(), (old @bills).values() + [bill]) }
+  claim if succeeds { identical(@history, old @history + [:bill(bill)]) }
+  claim identical(@cancelled, old @cancelled) and identical(@carried, old @carried)
 
-  // A bill is final.
+  // No other bill changes.
   claim every id, earlier in old @bills { @bills.get(id) == earlier }
   claim every id, _ in @bills { id == bill.exchange or (old @bills).has(id) }
 
   if @bills.has(bill.exchange) { fail Conflict.billed_twice(bill.exchange) }
+  if bill.carried_over() != @carried.get(bill.exchange) {
+    fail Conflict.wrong_carry_over(bill.exchange)
+  }
+
   if bill.core is some(core) {
     if @closed_by.has(core) { fail Conflict.used_twice(core) }
     @closed_by[core] = bill.exchange
   }
 
+  @history.push(:bill(bill))
   @bills[bill.exchange] = bill
 }
+
+// Issues the next credit note, for an exchange's standing bill. The exchange is then open, and its
+// core unbilled.
+pub fn Ledger.cancel(edit self, id: ExchangeId, today: Date, reason: Explanation) -> CreditNote {
+  require @bills.has(id)
+  claim credit_notes.cancels(result, (old @bills)[id])
+  claim result.number == @cancelled.size and result.issued == today and result.reason == reason
+  claim identical(@history, old @history + [:note(result)])
+  claim identical(@cancelled, old @cancelled + [(old @bills)[id]])
+  claim @carried.get(id)?.note == result.number
+  claim not @bills.has(id)
+  claim every other: ExchangeId { other == id or @bills.get(other) == (old @bills).get(other) }
+
+  bill = @bills.swap_remove(id) else never
+  if bill.core is some(core) { @closed_by.swap_remove(core) }
+
+  note = credit_notes.for_bill(bill, @cancelled.size + 1, today, reason)
+  @carried[id] = CarryOver {
+    note: note.number,
+    released: bill.released_earlier() + bill.deposit_released,
+  }
+
+  @cancelled.push(bill)
+  @history.push(:note(note))
+  note
+}
+
+// All that an exchange's cancelled bills released.
+pub fn Ledger.released_earlier(self, id: ExchangeId) -> Money { @carried.get(id)?.released else 0 }
 
 pub proof fn one_core_closes_one_exchange(
   ledger: Ledger,

@@ -20,3 +20,38 @@ test "an exchange isn't billed twice, and the core that was offered stays free" 
 test "a core doesn't close a second exchange" {
   expect Ledger.of([closed("X1", "C1"), closed("X2", "C1")]) fails :used_twice("C1")
 }
+
+test "cancelling a bill opens its exchange and frees its core, and loses nothing" {
+  var ledger = Ledger.of([closed("X1", "C1"), outright("X2")])
+  note = ledger.cancel("X1", day(26), "Wrong core")
+  expect ledger.bills.keys() == ["X2"] and ledger.cancelled == [closed("X1", "C1")]
+
+  ledger.record(closed("X3", "C1"))
+  expect ledger.history
+    == [:bill(closed("X1", "C1")), :bill(outright("X2")), :note(note), :bill(closed("X3", "C1"))]
+}
+
+test "notes are numbered through the ledger" {
+  var ledger = Ledger.of([outright("X1"), outright("X2")])
+  expect ledger.cancel("X2", day(26), "Wrong month").number == 1
+  expect ledger.cancel("X1", day(26), "Wrong month").number == 2
+}
+
+test "the next bill has to name the latest note, and all that was released" {
+  var ledger = Ledger.of([closed("X1", "C1")])
+  _ = ledger.cancel("X1", day(26), "Wrong core")
+  ledger.record(bills.outright(pump_exchange(), day(95), CarryOver { note: 1, released: 15_000 }))
+  _ = ledger.cancel("X1", day(96), "Wrong month")
+  expect ledger.carried["X1"] == CarryOver { note: 2, released: 15_000 }
+
+  wrong: CarryOver? =
+    each(none, CarryOver { note: 1, released: 15_000 }, CarryOver { note: 2, released: 0 })
+  expect ledger.record(bills.outright(pump_exchange(), day(97), wrong)) fails :wrong_carry_over(
+    "X1"
+  )
+}
+
+test "a bill can't follow a note that was never issued" {
+  bill = bills.outright(pump_exchange(), day(95), CarryOver { note: 1, released: 0 })
+  expect Ledger.of([bill]) fails :wrong_carry_over("X1")
+}

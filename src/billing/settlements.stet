@@ -3,14 +3,15 @@
 import json { Json }
 import time { Date }
 import ./accounts { Account, Outcome }
-import ./bills { Bill }
+import ./bills { Bill, CarryOver }
 import ./books { Book }
 import ./charges
 import ./cores { Core, is_same_return }
 import ./eligibility
 import ./exchanges { Exchange }
 import ./filing
-import ./ledgers { Ledger }
+import ./ledgers { Entry, Ledger }
+import ./money { Money }
 import ./names { CoreId, ExchangeId, Name }
 import ./verdicts { Verdict }
 import ./waiting
@@ -48,6 +49,15 @@ pub ReusedId is Shown {
   }
 }
 
+// An open exchange's deposit is less than its cancelled bills released.
+pub data DepositTooSmall { exchange: ExchangeId, deposit: Money, released: Money }
+
+pub DepositTooSmall is Shown {
+  fn text(self) -> LogLine {
+    "exchange {@exchange} has a deposit of {@deposit}, but {@released} was released earlier"
+  }
+}
+
 // Says that a bill keeps to its contract. Either a core that the contract takes closed it, and it's
 // for just what that core costs, or the cutoff has passed, and it's for the outright price.
 // A core that's on time and as promised costs nothing.
@@ -71,13 +81,17 @@ pub spec fn is_justified(bill: Bill, book: Book, today: Date) -> Bool {
 }
 
 // Says that a ledger has gained these bills and no others, and that none was for an exchange or a
-// core that it already had.
+// core that already had a standing bill.
 pub spec fn has_gained(after: Ledger, before: Ledger, issued: [Bill]) -> Bool {
-  identical(after.bills.values(), before.bills.values() + issued) and every bill in issued {
-    after.bills.get(bill.exchange) == bill
-      and not before.bills.has(bill.exchange)
-      and if bill.core is some(core) { not before.closed_by.has(core) }
-  }
+  identical(after.history, before.history + issued.map(bill => Entry.bill(bill)))
+    and identical(after.cancelled, before.cancelled)
+    and identical(after.carried, before.carried)
+    and identical(after.bills.values(), before.bills.values() + issued)
+    and every bill in issued {
+      after.bills.get(bill.exchange) == bill
+        and not before.bills.has(bill.exchange)
+        and if bill.core is some(core) { not before.closed_by.has(core) }
+    }
 }
 
 // In the book's order.
@@ -134,13 +148,21 @@ pub spec fn predates_its_bills(book: Book, ledger: Ledger) -> Bool {
     }
 }
 
-// Issues each final bill that's ready, and adds it to the ledger. Exchanges and cores that the
-// ledger already has are passed over.
+// Says that each open exchange's deposit is at least what its cancelled bills released.
+pub spec fn covers_earlier_releases(book: Book, ledger: Ledger) -> Bool {
+  every id, exchange in book.exchanges {
+    ledger.bills.has(id) or ledger.released_earlier(id) <= exchange.deposit
+  }
+}
+
+// Issues each final bill that's ready, and adds it to the ledger. Exchanges and cores that have a
+// standing bill are passed over.
 pub fn settle(book: Book, edit ledger: Ledger, today: Date) -> Settlement {
   claim fails
     == ((any _, core in book.cores { core.received > today })
       or not predates_its_bills(book, old ledger)
-      or not filing.are_well_filed(book, old ledger))
+      or not filing.are_well_filed(book, old ledger)
+      or not covers_earlier_releases(book, old ledger))
   claim if fails { identical(ledger, old ledger) }
   claim never panics
   claim terminates
@@ -207,6 +229,7 @@ pub fn settle(book: Book, edit ledger: Ledger, today: Date) -> Settlement {
 
   if reused_id(book, ledger) is some(reused) { fail reused }
   if filing.first_misfiled(book, ledger) is some(misfiled) { fail misfiled }
+  if deposit_too_small(book, ledger) is some(too_small) { fail too_small }
 
   unsettled = unsettled_accounts(book, ledger)
   proof accounts_are_ready(book, ledger, today, unsettled)
@@ -237,6 +260,20 @@ fn reused_id(book: Book, ledger: Ledger) -> ReusedId? {
   for id, core in book.cores {
     closed = ledger.closed_by.get(id) else continue
     if core.received > ledger.bills[closed].issued { return :core(id) }
+  }
+
+  none
+}
+
+fn deposit_too_small(book: Book, ledger: Ledger) -> DepositTooSmall? {
+  claim (result is none) == covers_earlier_releases(book, ledger)
+  claim never panics
+
+  for id, exchange in book.exchanges {
+    released = ledger.released_earlier(id)
+    if exchange.deposit < released and not ledger.bills.has(id) {
+      return DepositTooSmall { exchange: id, deposit: exchange.deposit, released }
+    }
   }
 
   none
@@ -332,7 +369,7 @@ fn issue_bills(
   edit ledger: Ledger,
   today: Date,
 ) -> List<Bill> {
-  proved require are_sound(outcomes, book, ledger, today)
+  proved require are_sound(outcomes, book, ledger, today), covers_earlier_releases(book, ledger)
   claim never panics
   claim every id, earlier in (old ledger).bills { ledger.bills.get(id) == earlier }
   claim has_gained(ledger, old ledger, result)
@@ -356,7 +393,7 @@ fn issue_bills(
     invariant every core, _ in (old ledger).closed_by { ledger.closed_by.has(core) }
 
     outcome = outcomes.get(id) else continue
-    bill = final_bill(book, id, outcome, today) else continue
+    bill = final_bill(book, id, outcome, today, ledger.carried.get(id)) else continue
     ledger.record(bill) catch _ {
       panic("the matching uses each open exchange and unused core once")
     }
@@ -367,9 +404,17 @@ fn issue_bills(
   issued
 }
 
-fn final_bill(book: Book, id: ExchangeId, outcome: Outcome, today: Date) -> Bill? {
+fn final_bill(
+  book: Book,
+  id: ExchangeId,
+  outcome: Outcome,
+  today: Date,
+  carried: CarryOver?,
+) -> Bill? {
   proved require is_sound(id, outcome, book, today)
+  proved require (carried?.released else 0) <= book.exchanges[id].deposit
   claim never panics
+  claim if result is some(bill) { bill.carried_over() == carried }
   claim if result is some(bill) { is_justified(bill, book, today) and bill.exchange == id }
   claim match outcome {
     :close_with(core) => result is some(bill) and bill.core == core
@@ -382,13 +427,13 @@ fn final_bill(book: Book, id: ExchangeId, outcome: Outcome, today: Date) -> Bill
     :close_with(core_id) => {
       core = book.cores[core_id]
       inspection = core.inspection else panic("only an inspected core is matched")
-      bills.for_core(exchange, core, inspection, today) catch _ {
+      bills.for_core(exchange, core, inspection, today, carried) catch _ {
         panic("only an eligible core is matched")
       }
     }
     :bill_outright => {
       if today <= exchange.cutoff { panic("an exchange is open until its cutoff") }
-      bills.outright(exchange, today)
+      bills.outright(exchange, today, carried)
     }
     :hold_with(_) | :stay_open => none
   }

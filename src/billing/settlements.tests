@@ -176,3 +176,38 @@ test "an uninspected core that names one exchange holds up the next, which may g
   expect first.pairs() == [] and first.held() == [("X1", "C1"), ("X2", "C2")]
   expect first.still_open == ["X1", "X2"]
 }
+
+// C1 closed X1 on day 25, which released all 15,000. That bill was cancelled.
+fn with_cancelled_bill() -> Ledger {
+  var ledger = Ledger.new()
+  _ = settle(Book.of([x1()], [pump_core()]), edit ledger, day(25))
+  _ = ledger.cancel("X1", day(26), "Wrong core")
+  ledger
+}
+
+test "a cancelled bill's core may close another exchange, and its own is billed in a later run" {
+  book = Book.of([x1(), x2()], [pump_core().naming("X2")])
+  var ledger = with_cancelled_bill()
+  first = settle(book, edit ledger, day(26))
+  expect first.pairs() == [("X2", "C1")] and first.still_open == ["X1"]
+  expect first.bills[0].carried_over() is none and first.bills[0].deposit_released == 15_000
+
+  last = settle(book, edit ledger, day(91)).bills[0]
+  expect last.carried_over() == CarryOver { note: 1, released: 15_000 }
+  expect last.deposit == 0 and last.balance_due == 30_000
+}
+
+test "an open exchange's deposit can't be less than was released, even if no bill is ready" {
+  returned: List<Core> = if each(true, false) { [pump_core()] } else { [] }
+  lowered = Book.of([Exchange { ..x1(), deposit: 14_999.99 }], returned)
+  var ledger = with_cancelled_bill()
+  expect settle(lowered, edit ledger, day(26)) fails DepositTooSmall {
+    exchange: "X1",
+    deposit: 14_999.99,
+    released: 15_000,
+  }
+
+  // Once it's billed again, its deposit in the book no longer matters.
+  expect settle(Book.of([x1()], [pump_core()]), edit ledger, day(26)).bills.size == 1
+  expect settle(lowered, edit ledger, day(27)).bills == []
+}
