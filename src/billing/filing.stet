@@ -29,7 +29,8 @@ pub MisfiledCore is Shown {
 // An older ledger may have a name with an invisible character at one end, which a book can't.
 pub spec fn is_on_record(customer: Str, book: Book, ledger: Ledger) -> Bool {
   (any _, exchange in book.exchanges { exchange.customer == customer })
-    or any _, bill in ledger.bills { names.trim(bill.customer) == customer }
+    or (any _, bill in ledger.bills { names.trim(bill.customer) == customer })
+    or any bill in ledger.cancelled { names.trim(bill.customer) == customer }
 }
 
 // Says that a core's customer is on record, and that any exchange that it names is that customer's
@@ -40,19 +41,19 @@ pub spec fn is_well_filed(core: Core, book: Book, ledger: Ledger) -> Bool {
       if book.exchanges.get(named) is some(exchange) {
         exchange.customer == core.customer
       } else {
-        ledger.bills.has(named)
+        ledger.bills.has(named) or ledger.carried.has(named)
       }
     }
 }
 
-// Says that each core that no bill has is well filed.
+// Says that each core that no standing bill has is well filed.
 pub spec fn are_well_filed(book: Book, ledger: Ledger) -> Bool {
   every id, core in book.cores {
     ledger.closed_by.has(id) or is_well_filed(core, book, ledger)
   }
 }
 
-// Finds the first core in the book that has a slip, of those that no bill has.
+// Finds the first core in the book that has a slip, of those that no standing bill has.
 pub fn first_misfiled(book: Book, ledger: Ledger) -> MisfiledCore? {
   claim (result is none) == are_well_filed(book, ledger)
   claim never panics
@@ -73,6 +74,7 @@ fn customers_on_record(book: Book, ledger: Ledger) -> Set<Text> {
   var customers = Set<Text>()
   for _, exchange in book.exchanges { customers.add(exchange.customer) }
   for _, bill in ledger.bills { customers.add(names.trim(bill.customer)) }
+  for bill in ledger.cancelled { customers.add(names.trim(bill.customer)) }
   customers
 }
 
@@ -80,7 +82,7 @@ fn slip_in(core: Core, book: Book, ledger: Ledger, customers: Set<Text>) -> Slip
   if core.exchange is some(named) {
     if book.exchanges.get(named) is some(exchange) {
       if exchange.customer != core.customer { return :other_customers_exchange }
-    } else if not ledger.bills.has(named) {
+    } else if not ledger.bills.has(named) and not ledger.carried.has(named) {
       return :unknown_exchange
     }
   }

@@ -48,3 +48,10 @@ test "a customer that was billed with a stray character is still on record" {
   ledger = Ledger.of([past_bill("X0", "Aero\u{a0}")])
   expect first_misfiled(Book.of([], [pump_core()]), ledger) is none
 }
+
+test "a cancelled bill keeps its customer and its exchange on record, but its core is checked again" {
+  var ledger = Ledger.of([bills.for_core(pump_exchange(), pump_core(), as_promised(), day(25))])
+  _ = ledger.cancel("X1", day(26), "Wrong core")
+  expect first_misfiled(Book.of([], [entered("Aero", each(none, "X1"))]), ledger) is none
+  expect first_misfiled(Book.of([], [entered("Areo", none)]), ledger)?.slip == :unknown_customer
+}

@@ -138,13 +138,20 @@ pub spec fn may_be_held(id: CoreId, book: Book) -> Bool {
   book.cores.get(id) is some(core) and not is_all_inspected(core.customer, book)
 }
 
-// Says that each exchange and core in the book was there by the day of the bill that has its id.
+// Says that each exchange and core in the book was there by the day of each bill that has its id,
+// whether that stands or was cancelled.
 pub spec fn predates_its_bills(book: Book, ledger: Ledger) -> Bool {
   (every id, exchange in book.exchanges {
     if ledger.bills.get(id) is some(bill) { exchange.opened <= bill.issued }
   })
-    and every id, core in book.cores {
+    and (every id, core in book.cores {
       if ledger.closed_by.get(id) is some(closed) { core.received <= ledger.bills[closed].issued }
+    })
+    and every bill in ledger.cancelled {
+      (if book.exchanges.get(bill.exchange) is some(exchange) { exchange.opened <= bill.issued })
+        and if bill.core is some(id) and book.cores.get(id) is some(core) {
+          core.received <= bill.issued
+        }
     }
 }
 
@@ -260,6 +267,15 @@ fn reused_id(book: Book, ledger: Ledger) -> ReusedId? {
   for id, core in book.cores {
     closed = ledger.closed_by.get(id) else continue
     if core.received > ledger.bills[closed].issued { return :core(id) }
+  }
+
+  for bill in ledger.cancelled {
+    if book.exchanges.get(bill.exchange) is some(exchange) and exchange.opened > bill.issued {
+      return :exchange(bill.exchange)
+    }
+
+    id = bill.core else continue
+    if book.cores.get(id) is some(core) and core.received > bill.issued { return :core(id) }
   }
 
   none

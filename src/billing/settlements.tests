@@ -211,3 +211,19 @@ test "an open exchange's deposit can't be less than was released, even if no bil
   expect settle(Book.of([x1()], [pump_core()]), edit ledger, day(26)).bills.size == 1
   expect settle(lowered, edit ledger, day(27)).bills == []
 }
+
+test "a cancelled bill's ids can't be reused, even once they're in a later bill" {
+  var ledger = with_cancelled_bill()
+  if each(false, true) {
+    _ = settle(Book.of([x1()], [pump_core()]), edit ledger, day(28))
+  }
+
+  reopened = Book.of([Exchange { ..x1(), opened: day(26) }], [])
+  expect settle(reopened, edit ledger, day(29)) fails ReusedId.exchange("X1")
+  expect settle(Book.of([x2()], [pump_core("C1", 26)]), edit ledger, day(29)) fails ReusedId.core(
+    "C1"
+  )
+
+  same_day = Book.of([Exchange { ..x1(), opened: day(25) }], [pump_core("C1", 25)])
+  expect settle(same_day, edit ledger, day(29)).still_open == []
+}
