@@ -146,3 +146,72 @@ test "a ledger opens just when its bill has either a core or the one outright li
     expect read_ledger(saved) fails json.Error { .. }
   }
 }
+
+// Has bills for X-101 and X-102, a note for X-101, its second bill, and then a note for X-102.
+fn ledger_with_notes() -> Ledger {
+  var ledger = example_ledger()
+  _ = ledger.cancel("X-101", day(9), "Wrong price")
+  _ = settlements.settle(read_book(example.replace("450", "400")), edit ledger, day(9))
+  _ = ledger.cancel("X-102", day(7), "Wrong month")
+  ledger
+}
+
+test "a ledger's bills and notes read back in the order that they were issued" {
+  expect ledger_with_notes().history.size == 5
+  expect read_ledger(write_ledger(ledger_with_notes())) == ledger_with_notes()
+}
+
+test "a ledger in which nothing was cancelled doesn't mention credit notes" {
+  expect not write_ledger(example_ledger()).contains("credit_note")
+}
+
+// Says why the ledger with notes is refused once it has this edit.
+fn ledger_complaint(right: Str, wrong: Str) -> Text {
+  saved = write_ledger(ledger_with_notes()).words().list().join(" ")
+  expect saved.count(right) == 1
+  _ = read_ledger(saved.replace(right, wrong)) catch e { return "{e}" }
+  "it was read"
+}
+
+test "a note that doesn't agree with its bill is refused" {
+  (right, wrong) = each(
+    (
+      `"exchange": "X-102", "customer": "Borealis", "issued": "2027-01-07"`,
+      `"exchange": "X-103", "customer": "Borealis", "issued": "2027-01-07"`,
+    ),
+    (`"Borealis", "issued": "2027-01-07"`, `"Aero", "issued": "2027-01-07"`),
+    (`month", "bill_issued": "2027-01-08"`, `month", "bill_issued": "2027-01-09"`),
+    (`"charges_cancelled": 14000.00`, `"charges_cancelled": 14000.01`),
+    (`"deposit_held_again": 6000.00`, `"deposit_held_again": 6000.01`),
+    (`"balance_credited": 8000.00`, `"balance_credited": 0`),
+    (`"bills_before": 3`, `"bills_before": 1`),
+    (`"bills_before": 3`, `"bills_before": 4`),
+  )
+
+  expect ledger_complaint(right, wrong)
+    == "credit note 2 doesn't agree with the bills and notes before it"
+}
+
+test "so is a note that's out of turn, or has no reason" {
+  expect ledger_complaint(`"number": 2`, `"number": 3`).starts_with("credit note 3 doesn't agree")
+  expect ledger_complaint(`"bills_before": 2`, `"bills_before": 0`)
+    .starts_with("credit note 1 doesn't agree")
+  expect ledger_complaint(`"bills_before": 2`, `"bills_before": 3`)
+    == "exchange X-101 is billed twice"
+  expect ledger_complaint("Wrong month", " ").contains("can't be blank")
+}
+
+test "so is a bill that doesn't agree with the notes and the releases before it" {
+  (right, wrong) = each(
+    (`"deposit_released_earlier": 11050.00`, `"deposit_released_earlier": 11049.99`),
+    (`"after_credit_note": 1`, `"after_credit_note": 2`),
+    (`"after_credit_note": 1, "deposit_released_earlier": 11050.00,`, ""),
+    (
+      `"deposit": 15000.00, "deposit_released": 11050.00`,
+      `"deposit": 15001.00, "deposit_released": 11051.00`,
+    ),
+  )
+
+  expect ledger_complaint(right, wrong)
+    == "a bill for X-101 doesn't agree with the bills and notes before it"
+}

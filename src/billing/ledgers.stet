@@ -5,7 +5,7 @@ import time { Date }
 import ./bills { Bill, CarryOver }
 import ./credit_notes { CreditNote, Explanation }
 import ./money { Money }
-import ./names { CoreId, ExchangeId }
+import ./names { CoreId, ExchangeId, NoteNumber }
 
 pub type Entry = bill(Bill) | note(CreditNote)
 
@@ -24,7 +24,11 @@ pub type Ledger {
   claim every core, id in @closed_by { @bills.get(id) is some(bill) and bill.core == core }
   claim every id, bill in @bills { bill.carried_over() == @carried.get(id) }
 
-pub type Conflict = billed_twice(ExchangeId) | used_twice(CoreId) | wrong_carry_over(ExchangeId)
+pub type Conflict =
+  | billed_twice(ExchangeId)
+  | used_twice(CoreId)
+  | wrong_carry_over(ExchangeId)
+  | wrong_note(NoteNumber)
 
 pub Conflict is Shown {
   fn text(self) -> LogLine {
@@ -32,6 +36,7 @@ pub Conflict is Shown {
       :billed_twice(id) => "exchange {id} is billed twice"
       :used_twice(id) => "core {id} closes two exchanges"
       :wrong_carry_over(id) => "a bill for {id} doesn't agree with the bills and notes before it"
+      :wrong_note(number) => "credit note {number} doesn't agree with the bills and notes before it"
     }
   }
 }
@@ -40,12 +45,31 @@ pub fn Ledger.new() -> Ledger {
   Ledger { history: [], bills: Map(), closed_by: Map(), cancelled: [], carried: Map() }
 }
 
-// Rebuilds a ledger from the bills that an earlier run left.
+// Rebuilds a ledger in which nothing has been cancelled, from the bills that an earlier run left.
 pub fn Ledger.of(take issued: List<Bill>) -> Ledger {
   claim if succeeds { identical(result.bills.values(), old issued) }
 
   var ledger = Ledger.new()
   for bill in take issued { ledger.record(bill) }
+  ledger
+}
+
+// Rebuilds any ledger from its history. Fails unless each entry could have been issued in its turn.
+pub fn Ledger.of_history(take history: List<Entry>) -> Ledger {
+  claim if succeeds { identical(result.history, old history) }
+
+  var ledger = Ledger.new()
+  for entry in take history {
+    match take entry {
+      :bill(bill) => ledger.record(bill)
+      :note(note) => {
+        is_right = ledger.bills.has(note.exchange)
+          and ledger.cancel(note.exchange, note.issued, note.reason) == note
+        if not is_right { fail Conflict.wrong_note(note.number) }
+      }
+    }
+  }
+
   ledger
 }
 
