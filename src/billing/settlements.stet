@@ -7,6 +7,7 @@ import ./bills { Bill, CarryOver }
 import ./books { Book }
 import ./charges
 import ./cores { Core, is_same_return }
+import ./credit_notes { CreditNote }
 import ./eligibility
 import ./exchanges { Exchange }
 import ./filing
@@ -18,11 +19,12 @@ import ./waiting
 
 part proofs/settlements, proofs/endings
 
-// Each list is in the book's order.
+// The notes are in the order that they were asked for, and each other list is in the book's.
 pub data Settlement {
   date: Date,
-  verdicts: List<Verdict>,  // one for each core that hadn't closed an exchange before
-  bills: List<Bill>,        // only those that this call issued
+  verdicts: List<Verdict>,                 // one for each core that no standing bill had
+  credit_notes: List<CreditNote>? = none,  // none unless this call cancelled a bill
+  bills: List<Bill>,                       // only those that this call issued
   still_open: List<ExchangeId>,
 }
 

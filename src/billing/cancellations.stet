@@ -1,0 +1,178 @@
+// Cancels wrong bills with credit notes, and settles again.
+
+import time { Date }
+import ./bills { Bill }
+import ./books { Book }
+import ./credit_notes { CreditNote, Explanation }
+import ./ledgers { Entry, Ledger }
+import ./names { CoreId, ExchangeId }
+import ./settlements { Settlement }
+
+pub data Cancellation { exchanges: List<ExchangeId>, reason: Explanation }
+
+pub data CannotCancel { exchange: ExchangeId, obstacle: Obstacle }
+
+pub type Obstacle = no_standing_bill | given_twice | not_in_book | core_not_in_book(CoreId)
+
+pub CannotCancel is Shown {
+  fn text(self) -> LogLine {
+    match @obstacle {
+      :no_standing_bill => "exchange {@exchange} has no standing bill to cancel"
+      :given_twice => "exchange {@exchange} is given twice to be cancelled"
+      :not_in_book => "exchange {@exchange} has to be in the book for its bill to be cancelled"
+      :core_not_in_book(core) =>
+        "core {core} has to be in the book for the bill for {@exchange} to be cancelled"
+    }
+  }
+}
+
+// The run would replace this exchange's bill with one that's the same.
+pub data NothingCorrected { exchange: ExchangeId }
+
+pub NothingCorrected is Shown {
+  fn text(self) -> LogLine {
+    "exchange {@exchange} would get the same bill again, so correct the book before you cancel it"
+  }
+}
+
+// Says that an exchange has a standing bill, and that the book has both it and that bill's core.
+pub spec fn can_cancel(id: ExchangeId, book: Book, ledger: Ledger) -> Bool {
+  book.exchanges.has(id)
+    and ledger.bills.get(id) is some(bill)
+    and if bill.core is some(core) { book.cores.has(core) }
+}
+
+pub spec fn can_cancel_all(ids: [ExchangeId], book: Book, ledger: Ledger) -> Bool {
+  ids.all_distinct(id => id) and every id in ids { can_cancel(id, book, ledger) }
+}
+
+// Says that these are the ledger's next notes: one for each exchange's bill, in the order given.
+pub spec fn are_notes_for(
+  notes: [CreditNote],
+  asked: Cancellation,
+  ledger: Ledger,
+  today: Date,
+) -> Bool {
+  notes.size == asked.exchanges.size and every at, note in notes {
+    ledger.bills.get(asked.exchanges[at]) is some(bill)
+      and credit_notes.cancels(note, bill)
+      and note.number == ledger.cancelled.size + at + 1
+      and note.issued == today
+      and note.reason == asked.reason
+  }
+}
+
+// An older ledger may have a customer with an invisible character at one end, which a book can't.
+pub spec fn is_same_bill(bill: Bill, earlier: Bill) -> Bool {
+  bill.customer == names.trim(earlier.customer)
+    and bill.core == earlier.core
+    and bill.exchange_price == earlier.exchange_price
+    and bill.outright_price == earlier.outright_price
+    and bill.lines == earlier.lines
+    and bill.contract_deposit() == earlier.contract_deposit()
+}
+
+// Issues a credit note for each exchange's standing bill, and then does what `settle` does.
+pub fn cancel_and_settle(
+  book: Book,
+  edit ledger: Ledger,
+  today: Date,
+  asked: Cancellation,
+) -> Settlement {
+  claim (fails CannotCancel) == not can_cancel_all(asked.exchanges, book, old ledger)
+  claim if fails { identical(ledger, old ledger) }
+  claim never panics
+  claim terminates
+  claim if succeeds {
+    are_notes_for(result.credit_notes else [], asked, old ledger, today)
+  }
+
+  // Nothing that was issued is lost or changed, and the ledger gains just what's returned.
+  claim if succeeds {
+    identical(
+      ledger.history,
+      (old ledger).history
+        + (result.credit_notes else []).map(note => Entry.note(note))
+        + result.bills.map(bill => Entry.bill(bill)),
+    )
+  }
+
+  // Any other bill still stands.
+  claim every id, earlier in (old ledger).bills {
+    asked.exchanges.has(id) or ledger.bills.get(id) == earlier
+  }
+
+  claim if succeeds {
+    every bill in result.bills {
+      settlements.is_justified(bill, book, today)
+        and if (old ledger).bills.get(bill.exchange) is some(earlier) {
+          not is_same_bill(bill, earlier)
+        }
+    }
+  }
+
+  // The work is done on a copy, so that a run that stops cancels nothing.
+  var draft = copy ledger
+  notes = issue_notes(book, edit draft, today, asked)
+  settlement = settlements.settle(book, edit draft, today)
+  for bill in settlement.bills {
+    if ledger.bills.get(bill.exchange) is some(earlier) and repeats(bill, earlier) {
+      fail NothingCorrected { exchange: bill.exchange }
+    }
+  }
+
+  ledger = draft
+  Settlement { ..settlement, credit_notes: if notes.is_empty() { none } else { notes } }
+}
+
+fn issue_notes(
+  book: Book,
+  edit ledger: Ledger,
+  today: Date,
+  asked: Cancellation,
+) -> List<CreditNote> {
+  claim succeeds == can_cancel_all(asked.exchanges, book, old ledger)
+  claim never panics
+  claim if succeeds { are_notes_for(result, asked, old ledger, today) }
+  claim if succeeds {
+    identical(ledger.history, (old ledger).history + result.map(note => Entry.note(note)))
+  }
+
+  claim if succeeds {
+    every id: ExchangeId {
+      ledger.bills.get(id)
+        == if asked.exchanges.has(id) { none } else { (old ledger).bills.get(id) }
+    }
+  }
+
+  var notes = List<CreditNote>()
+  for done, id in asked.exchanges {
+    if obstacle_to(id, asked.exchanges[..done], book, ledger) is some(obstacle) {
+      fail CannotCancel { exchange: id, obstacle }
+    }
+
+    notes.push(ledger.cancel(id, today, asked.reason))
+  }
+
+  notes
+}
+
+// `done` lists the exchanges whose bills this run has just cancelled.
+fn obstacle_to(id: ExchangeId, done: [ExchangeId], book: Book, ledger: Ledger) -> Obstacle? {
+  bill = ledger.bills.get(id)
+    else return if done.has(id) { :given_twice } else { :no_standing_bill }
+  if not book.exchanges.has(id) { return :not_in_book }
+  if bill.core is some(core) and not book.cores.has(core) { return :core_not_in_book(core) }
+  none
+}
+
+fn repeats(bill: Bill, earlier: Bill) -> Bool {
+  claim result == is_same_bill(bill, earlier)
+
+  bill.customer == names.trim(earlier.customer)
+    and bill.core == earlier.core
+    and bill.exchange_price == earlier.exchange_price
+    and bill.outright_price == earlier.outright_price
+    and bill.lines == earlier.lines
+    and bill.contract_deposit() == earlier.contract_deposit()
+}
