@@ -17,7 +17,7 @@ type Command =
   | init(LedgerOption)                // start an empty ledger
   | preview(book: cli.File, Preview)  // show what a settlement would do, and record nothing
   | settle(book: cli.File, Settle)    // issue the bills that are ready, and record them
-  | bills(LedgerOption)               // print every bill that has been issued
+  | bills(LedgerOption)               // print every bill and credit note that has been issued
 
 data LedgerOption {
   ledger: cli.File,  // the bills issued so far
@@ -124,7 +124,7 @@ fn run(command: Command) -> Text {
     }
     :preview(book, options) => preview(load_book(book), options)
     :settle(book, options) => settle(load_book(book), options)
-    :bills(options) => load_ledger(options.ledger).bills.values().map(report.bill_text).join("\n")
+    :bills(options) => report.ledger_text(load_ledger(options.ledger))
   }
 }
 

@@ -4,21 +4,47 @@ import printf
 import unicode
 import ./billing/bills { Bill, Line }
 import ./billing/charges { Reason }
+import ./billing/credit_notes { CreditNote }
 import ./billing/eligibility { Refusal }
+import ./billing/ledgers { Ledger }
 import ./billing/money { Money }
+import ./billing/names { ExchangeId, NoteNumber }
 import ./billing/settlements { Settlement }
 import ./billing/verdicts { Decision, Rejection, Verdict }
 
 pub fn settlement_text(settlement: Settlement) -> Text {
-  var sections: List<Text> = [
-    "Settlement of {settlement.date}: {settlement.bills.size.with_noun("final bill", "final bills")}\n",
-  ]
+  notes = settlement.credit_notes else []
+  var counts = settlement.bills.size.with_noun("final bill", "final bills")
+  if not notes.is_empty() {
+    counts.add(", {notes.size.with_noun("credit note", "credit notes")}")
+  }
+
+  var sections: List<Text> = ["Settlement of {settlement.date}: {counts}\n"]
   if not settlement.verdicts.is_empty() { sections.push(verdicts_text(settlement.verdicts)) }
+  for note in notes { sections.push(note_text(note)) }
   for bill in settlement.bills { sections.push(bill_text(bill)) }
   if not settlement.still_open.is_empty() {
     sections.push(safe_line("Still open: {settlement.still_open.map(id => Text(id)).join(", ")}"))
   }
 
+  sections.join("\n")
+}
+
+// Every bill and note, in the order issued.
+pub fn ledger_text(ledger: Ledger) -> Text {
+  // A bill was cancelled by its exchange's next note, so this works back from the end.
+  var sections = List<Text>(), next_note = Map<ExchangeId, NoteNumber>()
+  for entry in reverse ledger.history {
+    match entry {
+      :bill(bill) => sections.push(bill_text(bill, next_note.get(bill.exchange)))
+      :note(note) => {
+        next_note[note.exchange] = note.number
+        sections.push(note_text(note))
+      }
+    }
+  }
+
+  sections.reverse()
   sections.join("\n")
 }
 
@@ -61,7 +87,7 @@ fn refusal_text(refusal: Refusal) -> Text {
   }
 }
 
-pub fn bill_text(bill: Bill) -> Text {
+fn bill_text(bill: Bill, cancelled_by: NoteNumber? = none) -> Text {
   var ending: Text = if bill.core is some(core) {
     "closed by core {core}"
   } else {
@@ -69,6 +95,7 @@ pub fn bill_text(bill: Bill) -> Text {
   }
 
   if bill.after_credit_note is some(number) { ending.add(", after credit note {number}") }
+  if cancelled_by is some(number) { ending.add(", cancelled by credit note {number}") }
 
   var rows: List<List<Text>> = [row("Exchange price, already paid", bill.exchange_price)]
   for line in bill.lines { rows.push(row(line_text(line), line.billed)) }
@@ -84,6 +111,19 @@ pub fn bill_text(bill: Bill) -> Text {
   ])
 
   safe_line("Final bill for {bill.exchange} to {bill.customer}, {bill.issued}: {ending}")
+    + unicode.format_table(rows, [:left, :right])
+}
+
+fn note_text(note: CreditNote) -> Text {
+  rows: List<List<Text>> = [
+    row("Charges cancelled", note.charges_cancelled),
+    row("Held as deposit again", note.deposit_held_again),
+    row("Balance credited", note.balance_credited),
+  ]
+
+  title = "Credit note {note.number} for {note.exchange} to {note.customer}, {note.issued}"
+  safe_line("{title}: cancels the bill of {note.bill_issued}")
+    + safe_line("Reason: {note.reason}")
     + unicode.format_table(rows, [:left, :right])
 }
 

@@ -1,7 +1,6 @@
 import ./billing/cores { Inspection }
 import ./billing/exchanges { Exchange }
-import ./billing/names { ExchangeId }
-import ./billing/samples { as_promised, day, pump_core, pump_exchange }
+import ./billing/samples { as_promised, day, past_bill, pump_core, pump_exchange }
 
 test "a bill shows each charge, and where the outright price cut it short" {
   var inspection = Inspection { ..as_promised(), condition: :damaged, paperwork: ["trace"] }
@@ -41,6 +40,53 @@ test "a name can't forge a line" {
   bill =
     bills.outright(Exchange { ..pump_exchange(), customer: "Aero\n  Balance due 0.00" }, day(91))
   expect bill_text(bill).lines().size == 7
+}
+
+test "nor can a credit note's customer or reason" {
+  forged = "Aero\n  Balance credited 9.00"
+  note = credit_notes.for_bill(past_bill("X1", forged), 1, day(92), forged)
+  expect note_text(note).lines().size == 5
+}
+
+test "a ledger's bills and notes are in the order issued, and name each other" {
+  var ledger = Ledger.of([past_bill("X1"), past_bill("X2"), past_bill("X3")])
+  _ = ledger.cancel("X2", day(40), "Wrong month")
+  ledger.record(bills.outright(pump_exchange("X2"), day(92), ledger.carried["X2"]))
+  _ = ledger.cancel("X1", day(93), "Wrong price")
+  _ = ledger.cancel("X2", day(93), "Wrong price")
+  ledger.record(bills.outright(pump_exchange("X1"), day(93), ledger.carried["X1"]))
+  expect ledger_text(ledger).lines().filter(line => line.contains(" to Aero")) == [
+    "Final bill for X1 to Aero, 2027-04-01: billed outright, cancelled by credit note 2",
+    "Final bill for X2 to Aero, 2027-04-01: billed outright, cancelled by credit note 1",
+    "Final bill for X3 to Aero, 2027-04-01: billed outright",
+    "Credit note 1 for X2 to Aero, 2027-02-09: cancels the bill of 2027-04-01",
+    "Final bill for X2 to Aero, 2027-04-02: billed outright, after credit note 1, cancelled by credit note 3",
+    "Credit note 2 for X1 to Aero, 2027-04-03: cancels the bill of 2027-04-01",
+    "Credit note 3 for X2 to Aero, 2027-04-03: cancels the bill of 2027-04-02",
+    "Final bill for X1 to Aero, 2027-04-03: billed outright, after credit note 2",
+  ]
+}
+
+test "a settlement counts its credit notes, and shows each" {
+  note = credit_notes.for_bill(past_bill("X1"), 4, day(13), "Wrong month")
+  expect settlement_text(Settlement {
+    date: day(13),
+    verdicts: [],
+    credit_notes: [note],
+    bills: [],
+    still_open: ["X1"],
+  }) == """
+    Settlement of 2027-01-13: 0 final bills, 1 credit note
+
+    Credit note 4 for X1 to Aero, 2027-01-13: cancels the bill of 2027-04-01
+    Reason: Wrong month
+      Charges cancelled      30,000.00
+      Held as deposit again  15,000.00
+      Balance credited       15,000.00
+
+    Still open: X1
+
+    """
 }
 
 test "a settlement with nothing in it says so" {
