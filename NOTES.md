@@ -90,4 +90,5 @@ Cancelling:
 - A run stops if it would replace a bill with one for the same customer, core, prices, lines and
   contract deposit. Lines in another order count as different. A later run may issue the same bill.
 - A reason is blank if it has only spaces and invisible marks. Any other is kept as it was given.
+  Two different reasons in one run are a wrong option.
 - A cancelled bill still puts its customer and its exchange on record for rule 10.

@@ -5,8 +5,11 @@ import io
 import json
 import time { Date }
 import ./billing/books { Book }
+import ./billing/cancellations { Cancellation }
+import ./billing/credit_notes { Explanation }
 import ./billing/formats
 import ./billing/ledgers { Ledger }
+import ./billing/names { ExchangeId }
 import ./billing/settlements
 import ./report
 
@@ -14,10 +17,11 @@ import ./report
 data Options { command: Command }
 
 type Command =
-  | init(LedgerOption)                // start an empty ledger
-  | preview(book: cli.File, Preview)  // show what a settlement would do, and record nothing
-  | settle(book: cli.File, Settle)    // issue the bills that are ready, and record them
-  | bills(LedgerOption)               // print every bill and credit note that has been issued
+  | init(LedgerOption)  // start an empty ledger
+  // show what a settlement would do, and record nothing
+  | preview(book: cli.File, Preview, Cancelling)
+  | settle(book: cli.File, Settle, Cancelling)  // issue the bills that are ready, and record them
+  | bills(LedgerOption)  // print every bill and credit note that has been issued
 
 data LedgerOption {
   ledger: cli.File,  // the bills issued so far
@@ -36,10 +40,19 @@ data Settle {
   confirm_date: Bool,  // settle even if the day is 365 days or more past all that's in the book
 }
 
+// `reason` is a list so that a second, different one is refused, and doesn't replace the first.
+data Cancelling {
+  cancel: List<ExchangeId>,   // first cancel this exchange's bill with a credit note
+  reason: List<Explanation>,  // why, which is the same for every --cancel
+}
+  where cancel.is_empty() == reason.is_empty(), "--cancel and --reason need each other",
+    reason.all(text => text == reason[0]), "a run can have only one --reason"
+
 Options is cli.Cli { command as "COMMAND" }
 LedgerOption is cli.Cli { ledger as "--ledger FILE" }
 Preview is cli.Cli { on as "--on DATE", ledger as "--ledger FILE" }
 Settle is cli.Cli { on as "--on DATE", ledger as "--ledger FILE" }
+Cancelling is cli.Cli { cancel as "--cancel EXCHANGE", reason as "--reason TEXT" }
 
 // The input has a mistake, so nothing was settled.
 data Refused { message: LogLine }
@@ -55,8 +68,20 @@ fn parse_ledger(file: cli.File, source: [u8]) -> Ledger {
   formats.read_ledger(source) catch e { fail Refused { message: "{file}: {e}" } }
 }
 
-fn settle_and_report(book: Book, edit ledger: Ledger, today: Date, as_json: Bool) -> Text {
-  settlement = settlements.settle(book, edit ledger, today) catch e {
+fn settle_and_report(
+  book: Book,
+  edit ledger: Ledger,
+  today: Date,
+  asked: Cancelling,
+  as_json: Bool,
+) -> Text {
+  settlement = match asked.reason.first() {
+    some(reason) => cancellations.cancel_and_settle(book, edit ledger, today, Cancellation {
+      exchanges: asked.cancel,
+      reason,
+    })
+    none => settlements.settle(book, edit ledger, today)
+  } catch e {
     fail Refused { message: "{e}" }
   }
 
@@ -67,11 +92,11 @@ fn settle_and_report(book: Book, edit ledger: Ledger, today: Date, as_json: Bool
   }
 }
 
-fn preview(book: Book, options: Preview) -> Text {
+fn preview(book: Book, options: Preview, asked: Cancelling) -> Text {
   claim never uses files except [files.read]
 
   var ledger = if options.ledger is some(file) { load_ledger(file) } else { Ledger.new() }
-  settle_and_report(book, edit ledger, options.on, options.json)
+  settle_and_report(book, edit ledger, options.on, asked, options.json)
 }
 
 // Says that the book is empty, or has something that was opened or received less than 365 days
@@ -95,7 +120,7 @@ fn check_year(book: Book, today: Date) {
 }
 
 // Runs take turns at the ledger, and nothing is printed until it has been saved.
-fn settle(book: Book, options: Settle) -> Text {
+fn settle(book: Book, options: Settle, asked: Cancelling) -> Text {
   // A day that may be in the wrong year never reaches the ledger unless it has been confirmed, and
   // any other day does.
   claim (io.update called) == (options.confirm_date or is_current(book, options.on))
@@ -108,7 +133,7 @@ fn settle(book: Book, options: Settle) -> Text {
     // Starting afresh after a slip in the file's name would bill everyone again.
     source = contents else fail io.error(options.ledger.path(), :missing)
     var ledger = parse_ledger(options.ledger, source)
-    output = settle_and_report(book, edit ledger, options.on, options.json)
+    output = settle_and_report(book, edit ledger, options.on, asked, options.json)
     formats.write_ledger(ledger).into_bytes()
   })
 
@@ -122,8 +147,8 @@ fn run(command: Command) -> Text {
       io.save_new(options.ledger.path(), formats.write_ledger(Ledger.new()))
       ""
     }
-    :preview(book, options) => preview(load_book(book), options)
-    :settle(book, options) => settle(load_book(book), options)
+    :preview(book, options, asked) => preview(load_book(book), options, asked)
+    :settle(book, options, asked) => settle(load_book(book), options, asked)
     :bills(options) => report.ledger_text(load_ledger(options.ledger))
   }
 }

@@ -348,3 +348,170 @@ test "a rejected core is shown against an exchange that takes its model, if it c
     }
   })
 }
+
+// X1 charges 300 for a missing removal tag. C1 came with the tag, and is in this condition.
+fn write_book_with_tag(condition: Str) {
+  write_book(
+    [exchange_json("X1").replace("\n}", `, "paperwork": {"removal tag": {"charge": 300}}}`)],
+    [core_json("C1", "Aero", none, condition).replace("[]", `["removal tag"]`)],
+  )
+}
+
+const billed_for_tag = `
+  {"bills": [{
+    "exchange": "X1", "customer": "Aero", "core": "C1", "issued": "2027-01-12",
+    "exchange_price": 10000.0, "outright_price": 40000.0,
+    "lines": [{"reason": {"missing_document": "removal tag"}, "assessed": 300.0, "billed": 300.0}],
+    "total": 10300.0, "deposit": 15000.0, "deposit_released": 14700.0, "balance_due": 0.0
+  }]}
+  `
+
+fn with_wrong_bill(scene: fn()) {
+  with_tool(() => {
+    write_file("ledger", billed_for_tag)
+    write_book_with_tag("repairable")
+    scene()
+  })
+}
+
+const tag_arrived =
+  `book --on 2027-01-19 --cancel X1 --reason "The removal tag arrived" --ledger ledger`
+
+test "a bill is cancelled and issued again, and then so is the new one" with scenarios {
+  with_wrong_bill(() => {
+    expect run_command("settle {tag_arrived}") == CommandResult {
+      stdout: """
+        Settlement of 2027-01-19: 1 final bill, 1 credit note
+
+        Core  Exchange  Decision
+        C1    X1        accepted
+
+        Credit note 1 for X1 to Aero, 2027-01-19: cancels the bill of 2027-01-12
+        Reason: The removal tag arrived
+          Charges cancelled      300.00
+          Held as deposit again  300.00
+          Balance credited         0.00
+
+        Final bill for X1 to Aero, 2027-01-19: closed by core C1, after credit note 1
+          Exchange price, already paid  10,000.00
+          Total                         10,000.00
+          Deposit released earlier      14,700.00
+          Deposit held                     300.00
+          Deposit released                 300.00
+          Balance due                        0.00
+
+        """,
+    }
+
+    saved = read_file("ledger")
+    expect run_command("settle {tag_arrived}") == refused(
+      "exchange X1 would get the same bill again, so correct the book before you cancel it"
+    )
+    expect read_file("ledger") == saved
+
+    write_book_with_tag("damaged")
+    expect run_command(
+      `settle book --on 2027-02-02 --cancel X1 --reason "Damage found at teardown" --ledger ledger`
+    )
+      == CommandResult {
+        stdout: """
+          Settlement of 2027-02-02: 1 final bill, 1 credit note
+
+          Core  Exchange  Decision
+          C1    X1        surcharged
+
+          Credit note 2 for X1 to Aero, 2027-02-02: cancels the bill of 2027-01-19
+          Reason: Damage found at teardown
+            Charges cancelled      0.00
+            Held as deposit again  0.00
+            Balance credited       0.00
+
+          Final bill for X1 to Aero, 2027-02-02: closed by core C1, after credit note 2
+            Exchange price, already paid  10,000.00
+            Damage                         2,500.00
+            Total                         12,500.00
+            Deposit released earlier      15,000.00
+            Deposit held                       0.00
+            Deposit released                   0.00
+            Balance due                    2,500.00
+
+          """,
+      }
+
+    expect run_command("bills --ledger ledger") == CommandResult {
+      stdout: """
+        Final bill for X1 to Aero, 2027-01-12: closed by core C1, cancelled by credit note 1
+          Exchange price, already paid   10,000.00
+          Missing document: removal tag     300.00
+          Total                          10,300.00
+          Deposit held                   15,000.00
+          Deposit released               14,700.00
+          Balance due                         0.00
+
+        Credit note 1 for X1 to Aero, 2027-01-19: cancels the bill of 2027-01-12
+        Reason: The removal tag arrived
+          Charges cancelled      300.00
+          Held as deposit again  300.00
+          Balance credited         0.00
+
+        Final bill for X1 to Aero, 2027-01-19: closed by core C1, after credit note 1, cancelled by credit note 2
+          Exchange price, already paid  10,000.00
+          Total                         10,000.00
+          Deposit released earlier      14,700.00
+          Deposit held                     300.00
+          Deposit released                 300.00
+          Balance due                        0.00
+
+        Credit note 2 for X1 to Aero, 2027-02-02: cancels the bill of 2027-01-19
+        Reason: Damage found at teardown
+          Charges cancelled      0.00
+          Held as deposit again  0.00
+          Balance credited       0.00
+
+        Final bill for X1 to Aero, 2027-02-02: closed by core C1, after credit note 2
+          Exchange price, already paid  10,000.00
+          Damage                         2,500.00
+          Total                         12,500.00
+          Deposit released earlier      15,000.00
+          Deposit held                       0.00
+          Deposit released                   0.00
+          Balance due                    2,500.00
+
+        """,
+    }
+  })
+}
+
+test "--cancel needs one --reason that isn't blank, and --reason needs --cancel" with scenarios {
+  with_wrong_bill(() => {
+    options = each(
+      "--cancel X1",
+      "--reason Slip",
+      "--cancel X1 --reason ''",
+      "--cancel X1 --reason ' \u{a0}'",
+      "--cancel X1 --reason Slip --reason Other",
+    )
+
+    result =
+      run_command("{each("preview", "settle")} book --on 2027-01-19 --ledger ledger {options}")
+    expect result.exit_code == 2 and result.stdout == "" and result.stderr.contains("--reason")
+    expect read_file("ledger") == billed_for_tag
+  })
+}
+
+test "JSON has credit notes only in a run that issues them" with scenarios {
+  with_wrong_bill(() => {
+    printed = run_command("settle {tag_arrived} --json").stdout.words().list().join(" ")
+    expect printed.contains(
+      `"credit_notes": [ { "number": 1, "exchange": "X1", "customer": "Aero", "issued": "2027-01-19", `
+        + `"reason": "The removal tag arrived", "bill_issued": "2027-01-12", `
+        + `"charges_cancelled": 300.00, "deposit_held_again": 300.00, "balance_credited": 0.00 } ]`
+    )
+    expect printed.contains(
+      `"after_credit_note": 1, "deposit_released_earlier": 14700.00, "deposit": 300.00,`
+    )
+
+    later = run_command("settle book --on 2027-01-20 --ledger ledger --json")
+    expect later.exit_code == 0 and not later.stdout.contains("credit_note")
+  })
+}
