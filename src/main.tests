@@ -515,3 +515,160 @@ test "JSON has credit notes only in a run that issues them" with scenarios {
     expect later.exit_code == 0 and not later.stdout.contains("credit_note")
   })
 }
+
+fn outright_bill_json(exchange: Str, issued: Str) -> Text {
+  """
+    \{
+      "exchange": "{exchange}", "customer": "Aero", "issued": "{issued}",
+      "exchange_price": 10000.0, "outright_price": 40000.0,
+      "lines": [\{"reason": "no_core", "assessed": 30000.0, "billed": 30000.0}],
+      "total": 40000.0, "deposit": 15000.0, "deposit_released": 0.0, "balance_due": 15000.0
+    }
+    """
+}
+
+fn write_ledger(bills: List<Text>) { write_file("ledger", "\{\"bills\": [{bills.join(", ")}]}") }
+
+test "a bill from the wrong month is cancelled, and the new one comes in a later run"
+    with scenarios {
+  with_tool(() => {
+    write_ledger([outright_bill_json("X1", "2027-03-12")])
+    write_book([exchange_json("X1")], [])
+    expect run_command(
+      `settle book --on 2027-01-13 --cancel X1 --reason "Settled with the wrong month" --ledger ledger`
+    )
+      == CommandResult {
+        stdout: """
+          Settlement of 2027-01-13: 0 final bills, 1 credit note
+
+          Credit note 1 for X1 to Aero, 2027-01-13: cancels the bill of 2027-03-12
+          Reason: Settled with the wrong month
+            Charges cancelled      30,000.00
+            Held as deposit again  15,000.00
+            Balance credited       15,000.00
+
+          Still open: X1
+
+          """,
+      }
+
+    late = core_json("C1", "Aero", none, "repairable").replace("2027-01-10", "2027-02-05")
+    write_book([exchange_json("X1")], [late])
+    expect run_command("settle book --on 2027-02-06 --ledger ledger") == CommandResult {
+      stdout: """
+        Settlement of 2027-02-06: 1 final bill
+
+        Core  Exchange  Decision
+        C1    X1        surcharged
+
+        Final bill for X1 to Aero, 2027-02-06: closed by core C1, after credit note 1
+          Exchange price, already paid  10,000.00
+          Late by 5 days                   500.00
+          Total                         10,500.00
+          Deposit released earlier           0.00
+          Deposit held                  15,000.00
+          Deposit released              14,500.00
+          Balance due                        0.00
+
+        """,
+    }
+  })
+}
+
+const x1_closed_by_c1 = `
+  {
+    "exchange": "X1", "customer": "Aero", "core": "C1", "issued": "2027-01-12",
+    "exchange_price": 10000.0, "outright_price": 40000.0, "lines": [], "total": 10000.0,
+    "deposit": 15000.0, "deposit_released": 15000.0, "balance_due": 0.0
+  }
+  `
+
+test "two bills are cancelled so that a core can move, if it's still in the book" with scenarios {
+  with_tool(() => {
+    write_ledger([x1_closed_by_c1, outright_bill_json("X2", "2027-03-02")])
+    saved = read_file("ledger")
+    sold: List<Text> = [exchange_json("X1").replace(`"A"`, `"A", "B"`), exchange_json("X2")]
+    c1 = core_json("C1", "Aero", none, "repairable")
+    c2 = c1.replace("C1", "C2").replace("2027-01-10", "2027-01-20").replace(`"A"`, `"B"`)
+    options = `--cancel X2 --cancel X1 --reason "Both cores came on time" --ledger ledger`
+
+    write_book(sold, [c1, c2])
+    expect run_command("preview book --on 2027-03-05 {options}") == CommandResult {
+      stdout: """
+        Settlement of 2027-03-05: 2 final bills, 2 credit notes
+
+        Core  Exchange  Decision
+        C1    X2        accepted
+        C2    X1        accepted
+
+        Credit note 1 for X2 to Aero, 2027-03-05: cancels the bill of 2027-03-02
+        Reason: Both cores came on time
+          Charges cancelled      30,000.00
+          Held as deposit again  15,000.00
+          Balance credited       15,000.00
+
+        Credit note 2 for X1 to Aero, 2027-03-05: cancels the bill of 2027-01-12
+        Reason: Both cores came on time
+          Charges cancelled      0.00
+          Held as deposit again  0.00
+          Balance credited       0.00
+
+        Final bill for X1 to Aero, 2027-03-05: closed by core C2, after credit note 2
+          Exchange price, already paid  10,000.00
+          Total                         10,000.00
+          Deposit released earlier      15,000.00
+          Deposit held                       0.00
+          Deposit released                   0.00
+          Balance due                        0.00
+
+        Final bill for X2 to Aero, 2027-03-05: closed by core C1, after credit note 1
+          Exchange price, already paid  10,000.00
+          Total                         10,000.00
+          Deposit released earlier           0.00
+          Deposit held                  15,000.00
+          Deposit released              15,000.00
+          Balance due                        0.00
+
+        """,
+    }
+
+    write_book(sold, [c2])
+    expect run_command("settle book --on 2027-03-05 {options}")
+      == refused("core C1 has to be in the book for the bill for X1 to be cancelled")
+    expect read_file("ledger") == saved
+  })
+}
+
+test "a ledger whose note or earlier release was edited is refused by every command"
+    with scenarios {
+  with_wrong_bill(() => {
+    expect run_command("settle {tag_arrived}").exit_code == 0
+    field = each(`"charges_cancelled": `, `"deposit_released_earlier": `)
+    edited = (read_file("ledger") else "").replace(field, "{field}1")
+    write_file("ledger", edited)
+
+    command = each("settle book --on 2027-01-20", "preview book --on 2027-01-20", "bills")
+    result = run_command("{command} --ledger ledger")
+    expect result.exit_code == 1 and result.stdout == ""
+    expect result.stderr.contains("doesn't agree with the bills and notes before it")
+    expect read_file("ledger") == edited
+  })
+}
+
+test "whatever fails, the ledger has both a note and its new bill, or neither" with scenarios {
+  with_wrong_bill(() => check_all_or_nothing("settle {tag_arrived}"))
+}
+
+test "a cancellation and another command at once act as if one ran after the other" with scenarios {
+  with_wrong_bill(() => {
+    write_file("dearer", (read_file("book") else "").replace("40000", "41000"))
+    other = each(
+      "settle {tag_arrived}",
+      "settle dearer --on 2027-01-20 --cancel X1 --reason Price --ledger ledger",
+      "settle book --on 2027-01-20 --ledger ledger",
+      "bills --ledger ledger",
+    )
+
+    check_concurrent("settle {tag_arrived}", other)
+  })
+}
