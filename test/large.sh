@@ -1,6 +1,6 @@
 #!/bin/sh
 # Settles large books with the built program, before and after their last inspections, and checks
-# that one more run bills nobody again.
+# that one more run bills nobody again. Then cancels many of the bills at once.
 set -eu
 
 # Writes a book of $1 exchanges, shared among $2 customers. Every other exchange takes only model A,
@@ -58,5 +58,24 @@ settle_in_turn() {
   expect_lines 0 'Final bill'
 }
 
+# Lowers every outright price, and cancels the bills of the last $2 of the $1 exchanges.
+cancel_many() {
+  sed 's/"outright_price": 4000/"outright_price": 3900/' book > corrected
+  options=$(awk -v count="$1" -v last="$2" 'BEGIN {
+    for (n = count - last; n < count; n++) print "--cancel=X" n
+  }')
+
+  start=$(date +%s)
+  "$PROGRAM" settle corrected --on 2026-05-03 --ledger ledger --reason 'Wrong price' $options > out
+  echo "cancelling $2 of $1 bills took $(( $(date +%s) - start )) s"
+  expect_lines "$2" '^Credit note'
+  expect_lines "$2" 'after credit note'
+
+  "$PROGRAM" bills --ledger ledger > out
+  expect_lines $(( $1 + $2 )) '^Final bill'
+  expect_lines "$2" 'cancelled by credit note'
+}
+
 settle_in_turn 100000 500
+cancel_many 100000 20000
 settle_in_turn 4000 1

@@ -1,20 +1,22 @@
-// Plays generated histories of sales, returns and settlements, and checks each settlement against
-// the plain reading of the rules in plain_rules.tests.
+// Plays generated histories of sales, returns, settlements and corrections, and checks each
+// settlement against the plain reading of the rules in plain_rules.tests.
 
 import ./bills { Bill }
 import ./books { Book }
+import ./cancellations { CannotCancel, Cancellation, NothingCorrected, cancel_and_settle }
 import ./charges { Reason }
 import ./cores { Condition, Core, Inspection }
+import ./credit_notes { CreditNote }
 import ./exchanges { Component, Exchange, IfMissing }
 import ./filing { MisfiledCore }
 import ./formats
-import ./ledgers { Ledger }
+import ./ledgers { Entry, Ledger }
 import ./life { Hours, HoursPerCycle, Promise, Reading }
 import ./money { Money }
 import ./names { CoreId, ExchangeId, Name }
 import ./plain_rules { charges_owed, could_close, has_slip }
 import ./samples { day }
-import ./settlements { Settlement, settle }
+import ./settlements { DepositTooSmall, Settlement, settle }
 
 type Small = Int where 0 <= it <= 7
 
@@ -152,7 +154,8 @@ fn Return.core(self, id: Int, today: Int) -> Core {
   }
 }
 
-fn check_bill(bill: Bill, book: Book, used: Set<CoreId>, today: Int) {
+// `released` is what the exchange's earlier bills released, in cents.
+fn check_bill(bill: Bill, book: Book, used: Set<CoreId>, released: Int, today: Int) {
   exchange = book.exchanges[bill.exchange]
   margin = exchange.outright_price.units - exchange.exchange_price.units
   var owed: List<(Reason, Int)> = [(:no_core, margin)]
@@ -172,13 +175,48 @@ fn check_bill(bill: Bill, book: Book, used: Set<CoreId>, today: Int) {
   }
 
   expect bill.total.units == exchange.exchange_price.units + added
-  expect bill.deposit_released.units == max(exchange.deposit.units - added, 0)
-  expect bill.balance_due.units == max(added - exchange.deposit.units, 0)
+  held = exchange.deposit.units - released
+  expect bill.deposit.units == held
+  expect bill.deposit_released.units == max(held - added, 0)
+  expect bill.balance_due.units == max(added - held, 0)
   expect bill.issued == day(today)
 }
 
-// What the airlines have been told so far.
-type Told { billed: Set<ExchangeId> = Set(), used: Set<CoreId> = Set() }
+// What the airlines have been told so far. The two sets are of standing bills.
+type Told { billed: Set<ExchangeId> = Set(), used: Set<CoreId> = Set(), sent: List<Entry> = [] }
+
+fn Told.bills_for(self, id: ExchangeId) -> List<Bill> {
+  @sent.filter_map(entry => if entry is :bill(bill) and bill.exchange == id { bill } else { none })
+}
+
+fn Told.notes_for(self, id: ExchangeId) -> List<CreditNote> {
+  @sent.filter_map(entry => if entry is :note(note) and note.exchange == id { note } else { none })
+}
+
+fn Told.last_bill(self, id: ExchangeId) -> Bill {
+  @bills_for(id).last() else panic("the exchange was never billed")
+}
+
+// In cents.
+fn Told.released(self, id: ExchangeId) -> Int {
+  @bills_for(id).sum(bill => bill.deposit_released.units)
+}
+
+fn Told.check_new_bill(edit self, bill: Bill, book: Book, today: Int) {
+  id = bill.exchange
+  check_bill(bill, book, @used, @released(id), today)
+  expect bill.after_credit_note == @notes_for(id).last()?.number
+  expect bill.deposit_released_earlier?.units
+    == if @notes_for(id).is_empty() { none } else { @released(id) }
+
+  @sent.push(:bill(bill))
+  exchange = book.exchanges[id]
+  due = @bills_for(id).sum(each => each.balance_due.units)
+  credited = @notes_for(id).sum(note => note.balance_credited.units)
+  expect exchange.exchange_price.units + exchange.deposit.units + due - @released(id) - credited
+    == bill.total.units
+  expect @released(id) <= exchange.deposit.units
+}
 
 fn Told.check(edit self, settlement: Settlement, book: Book, today: Int) {
   open = book.exchanges.values().filter(exchange => not @billed.has(exchange.id))
@@ -194,7 +232,7 @@ fn Told.check(edit self, settlement: Settlement, book: Book, today: Int) {
     @used.add(core)
   }
 
-  for bill in settlement.bills { check_bill(bill, book, @used, today) }
+  for bill in settlement.bills { @check_new_bill(bill, book, today) }
 
   for verdict in settlement.verdicts {
     bill = settlement.bills.first_where(each => each.core == verdict.core)
@@ -268,4 +306,130 @@ test "every settlement in a history keeps the rules" (rounds: [Round; 12]) {
 
   // The next run reads the ledger from its file.
   expect formats.read_ledger(formats.write_ledger(ledger)).bills.values() == ledger.bills.values()
+}
+
+// Changes one contract or one inspection, and then cancels the bills of up to two exchanges.
+data Correction {
+  at: Small,
+  kind: Small,
+  sale: Sale,
+  returned: Return,
+  other: Small,
+  days_later: Small,
+}
+
+fn Correction.apply(self, edit sold: List<Exchange>, edit returned: List<Core>) {
+  edit exchange = sold[@at % sold.size]
+  if @kind < 3 {
+    exchange = Exchange { ..@sale.exchange(@at % sold.size, 1), customer: exchange.customer }
+  } else if @kind < 7 and not returned.is_empty() {
+    returned[@at % returned.size].inspection = @returned.core(0, 1).inspection
+  }
+}
+
+fn Correction.exchanges(self, count: Int) -> List<ExchangeId> {
+  first = ExchangeId("X{@at % count}")
+  if @other < count { [first, ExchangeId("X{@other}")] } else { [first] }
+}
+
+fn Told.cancel(edit self, id: ExchangeId, today: Int) -> CreditNote {
+  bill = @last_bill(id)
+  @billed.swap_remove(id)
+  if bill.core is some(core) { @used.swap_remove(core) }
+
+  charged = bill.total - bill.exchange_price
+  note = CreditNote {
+    number: @sent.count(entry => entry is :note(_)) + 1,
+    exchange: id,
+    customer: bill.customer,
+    issued: day(today),
+    reason: "A slip",
+    bill_issued: bill.issued,
+    charges_cancelled: charged,
+    deposit_held_again: min(charged, bill.deposit),
+    balance_credited: bill.balance_due,
+  }
+
+  @sent.push(:note(note))
+  note
+}
+
+// Says whether an open exchange would now get the bill that it had last, if all cores are
+// inspected.
+fn Told.would_repeat(self, id: ExchangeId, book: Book, today: Int) -> Bool {
+  open = book.exchanges.values().filter(each => not @billed.has(each.id))
+  unused = book.cores.values().filter(core => not @used.has(core.id))
+  paired = plain_rules.pairs(open, unused)
+  core = unused.first_where(each => paired.get(each.id) == id)
+  exchange = book.exchanges[id]
+  last = @last_bill(id)
+  released_before_last = @released(id) - last.deposit_released.units
+  last.core == core?.id
+    and last.exchange_price == exchange.exchange_price
+    and last.outright_price == exchange.outright_price
+    and last.deposit.units + released_before_last == exchange.deposit.units
+    and if core is some(found) {
+      last.lines.map(line => (line.reason, line.assessed.units)) == charges_owed(found, exchange)
+    } else {
+      day(today) > exchange.cutoff
+    }
+}
+
+// Cancels these bills, and checks that the run is refused just when it should be.
+fn Told.check_cancelling(
+  edit self,
+  ids: List<ExchangeId>,
+  book: Book,
+  edit ledger: Ledger,
+  today: Int,
+) {
+  asked = Cancellation { exchanges: ids, reason: "A slip" }
+  var next = copy self, notes = List<CreditNote>()
+  for id in ids {
+    if not next.billed.has(id) {
+      expect cancel_and_settle(book, edit ledger, day(today), asked) fails CannotCancel { .. }
+      return
+    }
+
+    notes.push(next.cancel(id, today))
+  }
+
+  if book.exchanges.any(
+    (id, sold) => not next.billed.has(id) and sold.deposit.units < next.released(id)
+  ) {
+    expect cancel_and_settle(book, edit ledger, day(today), asked) fails DepositTooSmall { .. }
+  } else if ids.any(id => next.would_repeat(id, book, today)) {
+    expect cancel_and_settle(book, edit ledger, day(today), asked) fails NothingCorrected { .. }
+  } else {
+    settlement = cancel_and_settle(book, edit ledger, day(today), asked)
+    expect (settlement.credit_notes else []) == notes
+    next.check(settlement, book, today)
+    self = next
+  }
+}
+
+test "however often bills are cancelled, the money adds up and nothing is lost" (
+  rounds: [Round; 4],
+  corrections: [Correction; 10],
+) {
+  var sold = List<Exchange>(), returned = List<Core>()
+  for at, round in rounds {
+    sold.push(round.sale.exchange(at, 1))
+    returned.push(round.returned.core(at, 1 + round.days_later))
+  }
+
+  returned.retain(core => not has_slip(core, sold))
+  var ledger = Ledger.new(), told = Told {}, today = 8
+  told.check_cancelling([], Book.of(sold, returned), edit ledger, today)
+  for correction in corrections {
+    correction.apply(edit sold, edit returned)
+    today += correction.days_later
+    book = Book.of(sold, returned)
+    told.check_cancelling(correction.exchanges(sold.size), book, edit ledger, today)
+    if correction.days_later % 2 == 1 { told.check_cancelling([], book, edit ledger, today) }
+
+    // The next run reads the ledger from its file.
+    ledger = formats.read_ledger(formats.write_ledger(ledger))
+    expect ledger.history == told.sent
+  }
 }
