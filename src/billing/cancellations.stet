@@ -111,6 +111,13 @@ pub fn cancel_and_settle(
     }
   }
 
+  // Nobody is billed outright while a core of theirs could still close the exchange.
+  claim if succeeds {
+    every bill in result.bills {
+      if bill.core is none { settlements.has_no_core_left(bill.exchange, book, ledger) }
+    }
+  }
+
   // The work is done on a copy, so that a run that stops cancels nothing.
   var draft = copy ledger
   notes = issue_notes(book, edit draft, today, asked)
@@ -147,6 +154,19 @@ fn issue_notes(
 
   var notes = List<CreditNote>()
   for done, id in asked.exchanges {
+    invariant can_cancel_all(asked.exchanges[..done], book, old ledger)
+    invariant notes.size == done and ledger.cancelled.size == (old ledger).cancelled.size + done
+    invariant every at, note in notes {
+      (old ledger).bills.get(asked.exchanges[at]) is some(bill)
+        and credit_notes.cancels(note, bill)
+        and note.number == (old ledger).cancelled.size + at + 1
+    }
+
+    invariant every other: ExchangeId {
+      ledger.bills.get(other)
+        == if asked.exchanges[..done].has(other) { none } else { (old ledger).bills.get(other) }
+    }
+
     if obstacle_to(id, asked.exchanges[..done], book, ledger) is some(obstacle) {
       fail CannotCancel { exchange: id, obstacle }
     }

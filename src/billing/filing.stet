@@ -74,7 +74,17 @@ fn customers_on_record(book: Book, ledger: Ledger) -> Set<Text> {
   var customers = Set<Text>()
   for _, exchange in book.exchanges { customers.add(exchange.customer) }
   for _, bill in ledger.bills { customers.add(names.trim(bill.customer)) }
-  for bill in ledger.cancelled { customers.add(names.trim(bill.customer)) }
+  spec known = customers
+  for done, bill in ledger.cancelled {
+    invariant every customer: Text {
+      customers.has(customer)
+        == (known.has(customer)
+          or any at in 0..done { names.trim(ledger.cancelled[at].customer) == customer })
+    }
+
+    customers.add(names.trim(bill.customer))
+  }
+
   customers
 }
 

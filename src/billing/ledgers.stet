@@ -23,6 +23,52 @@ pub type Ledger {
   }
   claim every core, id in @closed_by { @bills.get(id) is some(bill) and bill.core == core }
   claim every id, bill in @bills { bill.carried_over() == @carried.get(id) }
+  claim @cancelled.size == @history.count(entry => entry is :note(_))
+
+  // Each bill that was issued stands or was cancelled, and each that stands was issued.
+  claim every entry in @history {
+    if entry is :bill(bill) { @bills.get(bill.exchange) == bill or @cancelled.has(bill) }
+  }
+  claim every _, bill in @bills { @history.has(:bill(bill)) }
+
+  // An exchange has had a note for each of its bills, apart from one that stands.
+  claim every id: ExchangeId {
+    bills_less_notes(@history, id) == if @bills.has(id) { 1 } else { 0 }
+  }
+
+  // All that was released is carried over, and only a standing bill leaves anything to pay.
+  claim every id: ExchangeId {
+    all_released(@history, id)
+      == (@carried.get(id)?.released else 0).units + (@bills.get(id)?.deposit_released else 0).units
+  }
+  claim every id: ExchangeId {
+    due_less_credited(@history, id) == (@bills.get(id)?.balance_due else 0).units
+  }
+
+spec fn bills_less_notes(history: [Entry], id: ExchangeId) -> Int {
+  history.sum(entry => match entry {
+    :bill(bill) if bill.exchange == id => 1
+    :note(note) if note.exchange == id => -1
+    else => 0
+  })
+}
+
+// What all of an exchange's bills have released, in cents.
+pub spec fn all_released(history: [Entry], id: ExchangeId) -> Int {
+  history.sum(entry => match entry {
+    :bill(bill) if bill.exchange == id => bill.deposit_released.units
+    else => 0
+  })
+}
+
+// The balances due on all of an exchange's bills, less those that its notes credited, in cents.
+pub spec fn due_less_credited(history: [Entry], id: ExchangeId) -> Int {
+  history.sum(entry => match entry {
+    :bill(bill) if bill.exchange == id => bill.balance_due.units
+    :note(note) if note.exchange == id => -note.balance_credited.units
+    else => 0
+  })
+}
 
 pub type Conflict =
   | billed_twice(ExchangeId)
@@ -140,4 +186,19 @@ pub proof fn one_core_closes_one_exchange(
   require ledger.bills.get(b) is some(bill) and bill.core == core
 
   claim a == b
+}
+
+// However often an exchange has been billed, the airline has paid just its standing bill's total,
+// and has had no more back than its deposit.
+pub proof fn money_adds_up(ledger: Ledger, id: ExchangeId) {
+  require ledger.bills.has(id)
+
+  spec bill = ledger.bills[id]
+  spec released = all_released(ledger.history, id)
+  claim bill.exchange_price.units
+      + bill.contract_deposit().units
+      - released
+      + due_less_credited(ledger.history, id)
+    == bill.total.units
+  claim released <= bill.contract_deposit().units
 }
