@@ -111,9 +111,9 @@ proof fn account_is_left(
     any exchange in whole.exchanges { identical(left, exchange) }
   } by {
     prove identical(later.exchanges.get(left.id), some(left)) and left.customer == customer
-    prove not before.bills.has(left.id)
   }
 
+  // With the step above and the two below, this makes up the four parts of `is_left_of`.
   prove every left in rest.cores {
     any core in whole.cores { identical(left, core) }
   }
@@ -123,13 +123,11 @@ proof fn account_is_left(
   } by {
     prove book.exchanges.has(exchange.id)
       and listed[at] == (outcomes.get(exchange.id) else :stay_open)
-    prove is_carried_out(exchange.id, outcomes, after, before)
   }
 
   prove every core in whole.cores {
     rest.cores.any(left => left.id == core.id) == not listed.has(:close_with(core.id))
   } by {
-    prove book.cores.has(core.id) and book.cores[core.id].customer == customer
     used_core_is_listed(book, before, after, today, outcomes, core.id)
   }
 }

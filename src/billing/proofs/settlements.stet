@@ -295,7 +295,6 @@ proof fn outcome_is_sound(
   prove lists(account, id) and account.allows(listed, today)
   if account.exchanges.find_where(each => each.id == id) is some(at) {
     prove account.is_due(Size(at), listed[at], today) and listed[at] == outcomes[id]
-    prove identical(account.exchanges[at], book.exchanges[id])
     prove if outcomes[id] is :hold_with(_) { not is_all_inspected(customer, book) }
     accounts.core_for_is_its_own(account, Size(at), Size(at))
   }
