@@ -1,6 +1,7 @@
 // Checks the customer and the exchange that each core is entered for. A core with a slip in either
 // would match nothing, and its own exchange would be billed outright.
 
+import ./bills { Bill }
 import ./books { Book }
 import ./cores { Core }
 import ./ledgers { Ledger }
@@ -74,17 +75,17 @@ fn customers_on_record(book: Book, ledger: Ledger) -> Set<Text> {
   var customers = Set<Text>()
   for _, exchange in book.exchanges { customers.add(exchange.customer) }
   for _, bill in ledger.bills { customers.add(names.trim(bill.customer)) }
-  spec known = customers
-  for done, bill in ledger.cancelled {
-    invariant every customer: Text {
-      customers.has(customer)
-        == (known.has(customer)
-          or any at in 0..done { names.trim(ledger.cancelled[at].customer) == customer })
-    }
+  customers.add_all(customers_of(ledger.cancelled))
+  customers
+}
 
-    customers.add(names.trim(bill.customer))
+fn customers_of(issued: [Bill]) -> Set<Text> {
+  claim every customer: Text {
+    result.has(customer) == any bill in issued { names.trim(bill.customer) == customer }
   }
 
+  var customers = Set<Text>()
+  for bill in issued { customers.add(names.trim(bill.customer)) }
   customers
 }
 
