@@ -14,9 +14,9 @@ and releases what's left of each deposit. NOTES.md has the rules.
     out/final-bill bills --ledger ledger.json
 
 You keep the *book*, which lists exchanges and cores. The command keeps the *ledger*, which holds
-the bills that it has issued, so that a later run passes over their exchanges and cores. Bills are
-final, so try `preview` first. It takes `--ledger` too, and records nothing. Both it and `settle`
-take `--json`. The example's first bill is:
+the bills and credit notes that it has issued, so that a later run passes over what's billed. Only a
+credit note undoes a bill, so try `preview` first. It takes `--ledger` too, and records nothing.
+Both it and `settle` take `--json`. The example's first bill is:
 
     Final bill for X-101 to Aero, 2027-01-08: closed by core C-1
       Exchange price, already paid                 10,000.00
@@ -28,9 +28,9 @@ take `--json`. The example's first bill is:
       Deposit released                             11,050.00
       Balance due                                       0.00
 
-It exits with 1 for a mistake in the book, the ledger or the year, 2 for a wrong option or a file
-that can't be read or saved, and 3 if its output was lost. After a 2 or a 3, `bills` shows what was
-issued.
+It exits with 1 for a mistake in the book, the ledger, the year or the bills to cancel, 2 for a
+wrong option or a file that can't be read or saved, and 3 if its output was lost. After a 2 or a 3,
+`bills` shows what was issued.
 
 ## The book
 See example/book.json. Amounts and hours have up to two decimal places.
@@ -51,11 +51,55 @@ See example/book.json. Amounts and hours have up to two decimal places.
 | `exchange` (optional) | The only exchange that it may close. |
 | `inspection` (once it's done) | Its `model`, its `condition` (`repairable`, `damaged` or `beyond_repair`), the `paperwork` that came, and the `components` that were found. Each of those may have `hours` and `cycles` left, which count only with `"is_documented": true`. |
 
+## Cancelling a wrong bill
+Correct the book first. Then give `preview` or `settle` a `--cancel` for each exchange, and one
+`--reason`. Say that the example's cover turns up, and you add it to C-1's inspection:
+
+    out/final-bill settle example/book.json --on 2027-01-15 --ledger ledger.json \
+      --cancel X-101 --reason "The cover was found"
+
+The run issues a credit note for each, in the order given, and then settles as usual:
+
+    Credit note 1 for X-101 to Aero, 2027-01-15: cancels the bill of 2027-01-08
+    Reason: The cover was found
+      Charges cancelled      3,950.00
+      Held as deposit again  3,950.00
+      Balance credited           0.00
+
+    Final bill for X-101 to Aero, 2027-01-15: closed by core C-1, after credit note 1
+      Exchange price, already paid                 10,000.00
+      Late by 5 days                                  500.00
+      Short life: rotor, 2000.00 of 3000.00 hours   3,000.00
+      Total                                        13,500.00
+      Deposit released earlier                     11,050.00
+      Deposit held                                  3,950.00
+      Deposit released                                450.00
+      Balance due                                       0.00
+
+A bill *stands* until it's cancelled. Its exchange is then open and its core unbilled, so the core
+may close another exchange, and the new bill may cost more, or come in a later run. Keep the
+exchange in the book until it does. What was released stays released, so leave the contract's whole
+`deposit` in the book. `bills` prints all bills and notes in the order issued, and a cancelled
+bill's heading names its note.
+
+The run exits with 1, and cancels nothing, if:
+- an exchange to cancel has no standing bill, or is given twice,
+- it, or its bill's core, isn't in the book,
+- the same run would bill it with the same customer, core, prices, lines and contract deposit, or
+- it stops for any of the slips below.
+
+With `--json`, a run that issues notes has `credit_notes`, each with `number`, `exchange`,
+`customer`, `issued`, `reason`, `bill_issued`, `charges_cancelled`, `deposit_held_again` and
+`balance_credited`. A bill that follows a note has `after_credit_note` and
+`deposit_released_earlier`, and its `deposit` is what's held.
+
+Older ledgers open as before. Once a ledger has a note, older releases refuse it.
+
 ## Slips that stop the run
 The command then exits with 1, prints only an error, and leaves the ledger as it was.
 
 **A core's exchange or customer.** `preview`, `settle` and the library stop at the first core in the
-book that no bill has, inspected or not, if:
+book that no standing bill has, inspected or not, if:
 - it names an exchange that's in neither the book nor the ledger,
 - it names an exchange that the book gives to another customer, or
 - its customer has no exchange in the book and no bill in the ledger.
@@ -70,7 +114,15 @@ library and an empty book never stop for this.
 bill for the outright price, or a bill with a core has that line. The message gives the bill's
 place, counting from 0, as in `"bills[0]": breaks a rule on "core", ...`.
 
+**An edited note.** Any command stops on a ledger whose notes or earlier releases don't agree with
+its bills. The message gives the note's number or the bill's exchange.
+
+**A lowered deposit.** `preview`, `settle` and the library stop if an open exchange's deposit in the
+book is less than its cancelled bills released.
+
 **These aren't noticed:**
+- A note's date or reason that's edited in the ledger, or the last note if it's deleted before its
+  exchange or core is billed again.
 - A wrong month. Nor is a wrong year, if a date in the book has the same slip.
 - A misspelled model, document or component. The core is rejected or charged for, as if it had come
   that way.
@@ -108,13 +160,17 @@ another core that names it comes first. This may leave another exchange without 
 takes A or B, X2 takes only A, and you release an A to X1. If the uninspected core turns out to be a
 B, X2 is billed outright unless another A comes by its cutoff.
 
-**The limit:** a core or an exchange that isn't in the book yet can't be allowed for. Bills are
-final, so enter each core when it arrives, without waiting for its inspection. Keep a rejected core
-in the book until its customer's cores are all inspected, since it may yet be needed.
+**The limit:** a core or an exchange that isn't in the book yet can't be allowed for. A bill
+stands until you cancel it, so enter each core when it arrives, without waiting for its inspection.
+Keep a rejected core in the book until its customer's cores are all inspected, since it may yet be
+needed.
 
 ## The library
 It's in src/billing/, and uses no files and no clock. Start from `settlements.settle`. `Book.of` and
 `Ledger.of` build its arguments from your own records, and `formats` reads them from JSON.
+`cancellations.cancel_and_settle` also takes the exchanges to cancel and the reason. A ledger's
+`bills` are only those that stand, so once you cancel any, keep its `history`, and rebuild it with
+`Ledger.of_history`.
 
 ```stet
 import time { Date }
@@ -128,7 +184,7 @@ pub fn print_refunds(book_json: Str, edit ledger: Ledger, today: Date) {
 }
 ```
 
-A book of 100,000 exchanges among 500 customers takes under 2 s and about 300 MB. Time grows with
+A book of 100,000 exchanges among 500 customers takes under 2 s and about 350 MB. Time grows with
 the square of one customer's open exchanges, whatever their models: 40,000 take 9 s. So does memory
 if they take the same model: 8,000 take 500 MB. If their models overlap in a chain (A, A or B, B or
 C), time can grow with the cube: 2,000 take 0.1 s, and 8,000 take 9 s.
@@ -138,11 +194,11 @@ The numbers are those of the rules in NOTES.md.
 
 **Proved of the library's `settle`, for every book, ledger and day:**
 - It always ends, and never crashes unless memory runs out. It refuses a book just when a core is
-  dated after the settlement, a core or an exchange is dated after the bill that has its id, or an
-  unbilled core has one of the three slips in its exchange or customer (10). It then changes
-  nothing.
-- No exchange is billed twice, no core closes two, and no earlier bill changes (1). The bills that
-  it adds to the ledger are exactly those that it returns.
+  dated after the settlement, a core or an exchange is dated after a bill that has its id, an
+  unbilled core has one of the three slips in its exchange or customer (10), or an open exchange's
+  deposit is less than was released earlier. It then changes nothing.
+- No exchange has two standing bills, and no core is in two (1). No earlier bill or note is lost or
+  changed (14). The bills that it adds to the ledger are exactly those that it returns.
 - A bill has no core just when it's the one-line bill for the outright price (11).
 - A core closes an exchange only if it's that customer's, names no other exchange, came between the
   opening and the cutoff, is of an accepted model, isn't beyond repair and has the essential
@@ -151,10 +207,11 @@ The numbers are those of the rules in NOTES.md.
   repeated. A component's life ends at the first limit that it will reach, and undocumented life is
   none (5). A worn component never costs more than a missing one.
 - The total is the exchange price and those charges, cut in their order, and only as far as the
-  outright price needs (3). The deposit pays the charges first, and the rest is released. Only what
-  it doesn't cover is due (4).
-- If the core that closes an exchange is on time and as promised, the whole deposit comes back, and
-  nothing is due (6).
+  outright price needs (3). The deposit that's held is the book's, less all that the exchange's
+  cancelled bills released. It pays the charges first, and the rest is released. Only what it
+  doesn't cover is due (4).
+- If the core that closes an exchange is on time and as promised, all of the deposit has then come
+  back, and nothing is due (6).
 - An exchange is billed outright only after its cutoff, and only once every core in the book that it
   takes, or might take when inspected, has closed another (7).
 - Each bill has the core that the rules of precedence give its exchange, as src/billing/turns.stet
@@ -166,6 +223,22 @@ The numbers are those of the rules in NOTES.md.
 - Once a customer's cores are all inspected, none is held (9). Each of its exchanges is then billed,
   unless its cutoff hasn't passed and no core is left that it takes.
 
+**Proved of every ledger, however often an exchange is billed again:** its standing bill's exchange
+price and contract deposit, and all its balances due, less all its releases and balances credited,
+come to that bill's total (12). Its releases come to no more than that deposit (13).
+
+**Proved of `cancel_and_settle`:**
+- It always ends, and never crashes unless memory runs out. If it stops, it changes nothing.
+- It says that a bill can't be cancelled just when an exchange has no standing bill, is given twice,
+  or it or its bill's core isn't in the book.
+- It issues one note for each exchange, in the order given, with the next number, the day of the
+  run, the reason, and the bill's customer, date and amounts. Every other bill still stands.
+- The ledger gains just the notes and then the bills that it returns, and loses nothing (14).
+- Each new bill keeps to its contract, as one of `settle`'s does, and rule 7 holds. That the rest of
+  its answer is `settle`'s is only tested.
+- That no bill is replaced by the same one is checked on every call. That a corrected one isn't
+  refused is only tested.
+
 **Proved of the command:** `settle` goes on to the ledger just when the book is empty, has an
 `opened` or `received` date that's less than 365 days before `--on`, or `--confirm-date` is given.
 
@@ -176,17 +249,19 @@ names none, its reason comes from an open exchange that takes its model, if ther
 
 **Where the proofs stop:**
 - Rule 8 is about cores and exchanges that are in the book. It doesn't cover one that's entered or
-  changed later, or an inspection that's corrected.
+  changed later, an inspection that's corrected, or a bill that's cancelled.
 - While a customer has an uninspected core, the proofs say which bills must wait, and not which must
   go ahead. The three bounds under "When a bill waits" are only tested.
 - They know a core or an exchange only by its id. One that's given a new id after its bill can be
   used or billed again. A new one with an old id counts as settled, unless its date gives it away.
-- They begin at `Book.of` and `Ledger.of`, which are proved to lose nothing from a list that they
-  accept, and end at the `Settlement`. Reading, saving and printing are only tested.
+- They begin at `Book.of`, `Ledger.of` and `Ledger.of_history`, which are proved to lose nothing
+  from a list that they accept, and end at the `Settlement`. Reading, saving and printing are only
+  tested.
 
 **Checked as it runs:** a book's names, ranges and dates, when it's read, and that each bill in a
-ledger file adds up, keeps rule 11 and repeats no exchange or core. That won't notice every edit to
-a ledger. The compiler checks that `preview` writes no file.
+ledger file adds up, keeps rule 11 and repeats no standing bill's exchange or core, and that each
+note and earlier release agrees with the bills before it. That won't notice every edit to a ledger.
+The compiler checks that `preview` writes no file.
 
 **Only tested:** the rest of the verdicts, apart from rule 9; which core a slip's message gives;
 finding an invisible character at the end of a name; how soon a bill is issued while inspections are
@@ -194,7 +269,8 @@ pending; the JSON and the printed report; and that the ledger file survives cras
 overlap. Generated histories, with varied contracts, are also checked against a separate, plain
 reading of the rules, for each line of each bill and for which core goes where. Generated books are
 inspected in random orders, and must end with the bills that they get when every core is inspected
-first.
+first. Generated corrections are checked against a plain model too, for each note, each new bill,
+the note that it names, and when a run is refused.
 
 Each claim is at the top of its function or below its type, so start from `settle`'s. The lemmas
 are in src/billing/proofs/.
