@@ -75,6 +75,14 @@ fn customers_on_record(book: Book, ledger: Ledger) -> Set<Text> {
   var customers = Set<Text>()
   for _, exchange in book.exchanges { customers.add(exchange.customer) }
   for _, bill in ledger.bills { customers.add(names.trim(bill.customer)) }
+
+  // This step isn't needed, but it saves the prover a long search.
+  prove every customer: Text {
+    customers.has(customer)
+      == ((any _, exchange in book.exchanges { exchange.customer == customer })
+        or any _, bill in ledger.bills { names.trim(bill.customer) == customer })
+  }
+
   customers.add_all(customers_of(ledger.cancelled))
   customers
 }
