@@ -1,12 +1,7 @@
 # Notes
 
 ## Open questions
-1. **Should a run stop if an exchange leaves the book between its credit note and its next bill?**
-   It doesn't, since the ticket asks for that only in the run that cancels. What the note held as
-   deposit again then stays held until the exchange is put back, and no settlement mentions it.
-2. **If an exchange is billed again to another customer, should what was released to the first still
-   count?** It does, since what was released stays released. That's right for a customer that was
-   renamed. If the money went to the wrong airline, you have to get it back yourself.
+None.
 
 ## Rules that must always hold
 A bill *stands* until a credit note cancels it. Its exchange is then open, and its core unbilled.

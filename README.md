@@ -77,10 +77,15 @@ The run issues a credit note for each, in the order given, and then settles as u
       Balance due                                       0.00
 
 A bill *stands* until it's cancelled. Its exchange is then open and its core unbilled, so the core
-may close another exchange, and the new bill may cost more, or come in a later run. Keep the
-exchange in the book until it does. What was released stays released, so leave the contract's whole
-`deposit` in the book. `bills` prints all bills and notes in the order issued, and a cancelled
-bill's heading names its note.
+may close another exchange, and the new bill may cost more, or come in a later run. `bills` prints
+all bills and notes in the order issued, and a cancelled bill's heading names its note.
+
+An exchange may leave the book after its credit note, and later runs go on without it. What the note
+held as deposit again then stays held until the exchange is put back, and no settlement mentions it.
+
+What was released stays released, so leave the contract's whole `deposit` in the book. It counts
+even if the exchange is billed again to another customer. If the money went to the wrong airline,
+you have to get it back yourself.
 
 The run exits with 1, and cancels nothing, if:
 - an exchange to cancel has no standing bill, or is given twice,
