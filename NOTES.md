@@ -1,7 +1,12 @@
 # Notes
 
 ## Open questions
-None.
+1. **Should `--outright` go ahead while a pending inspection could still give the exchange a core?**
+   It doesn't: the run stops, and names the exchange and the core. The ticket's list of refusals
+   leaves this case out, but the bill would break rule 7 or 8, and the ticket lifts neither. So an
+   uninspected core that names no exchange blocks a request for any exchange that it could close,
+   until it's inspected or you name its exchange. The alternative is to except requests from both
+   rules.
 
 ## Rules that must always hold
 A bill *stands* until a credit note cancels it. Its exchange is then open, and its core unbilled.
@@ -23,6 +28,8 @@ A bill *stands* until a credit note cancels it. Its exchange is then open, and i
     all releases and balances credited, come to its standing bill's total.
 13. No cent of my deposit is released twice.
 14. No bill or note that has been issued is lost, or has an amount changed.
+15. No exchange is billed outright on or before its cutoff unless that run asks for it by its id.
+16. A bill on request comes to exactly the outright price, and the deposit that's held pays it first.
 
 ## Other rules
 Matching:
@@ -40,7 +47,7 @@ Matching:
 - A spare core is rejected, and not held, even while inspections are pending that could give it a
   use.
 - An exchange whose core is rejected, or never comes, stays open for another core until the
-  contract's cutoff date, and is then billed at the outright price.
+  contract's cutoff date, and is then billed at the outright price. A request bills it sooner.
 - A rejected core closes nothing. It's judged again on each run for as long as it's in the book, so
   a corrected inspection counts until the exchange is billed.
 - Names, models and ids are compared exactly, and can't be empty, or begin or end with a space of
@@ -87,3 +94,15 @@ Cancelling:
 - A reason is blank if it has only spaces and invisible marks. Any other is kept as it was given.
   Two different reasons in one run are a wrong option.
 - A cancelled bill still puts its customer and its exchange on record for rule 10.
+
+Billing outright on request:
+- A run issues its credit notes, settles as usual, and then bills the exchanges that it was asked
+  to, in the order given. If it stops for any reason, it records nothing.
+- A request changes no core's verdict, and no other bill in the run. An exchange that the usual
+  settlement bills outright gets that bill, in its usual place.
+- A request stops the run if its exchange isn't in the book, is given twice, was opened after the
+  day of the run, has a standing bill that the run doesn't cancel, or is closed by a core in the run.
+- So does one whose exchange takes, or might take once it's inspected, a core that the usual
+  settlement leaves unbilled. That's the same wait as after the cutoff.
+- A bill on request and one for a missed cutoff have different lines, so either may replace the
+  other.
