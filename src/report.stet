@@ -144,6 +144,7 @@ fn reason_text(reason: Reason) -> Text {
     :short_life(short) =>
       "Short life: {short.component}, {short.hours_left} of {short.promised_hours} hours"
     :no_core => "No acceptable core by the cutoff"
+    :on_request => "Bought outright on request"
   }
 }
 

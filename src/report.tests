@@ -36,6 +36,19 @@ test "a bill that follows a credit note names it, and shows what was released ea
     """
 }
 
+test "a bill on request says so in its line" {
+  expect bill_text(bills.outright(pump_exchange(), day(20), reason: :on_request)) == """
+    Final bill for X1 to Aero, 2027-01-20: billed outright
+      Exchange price, already paid  10,000.00
+      Bought outright on request    30,000.00
+      Total                         40,000.00
+      Deposit held                  15,000.00
+      Deposit released                   0.00
+      Balance due                   15,000.00
+
+    """
+}
+
 test "a name can't forge a line" {
   bill =
     bills.outright(Exchange { ..pump_exchange(), customer: "Aero\n  Balance due 0.00" }, day(91))

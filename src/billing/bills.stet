@@ -53,11 +53,11 @@ pub type Bill {
   claim if @core is none {
     @total == @outright_price
       and @lines is [line]
-      and line.reason is :no_core
+      and line.reason is :no_core | :on_request
       and line.assessed == line.billed
   }
   claim if @core is not none {
-    every line in @lines { line.reason is not :no_core }
+    every line in @lines { line.reason is not :no_core | :on_request }
   }
 
 pub Bill is Json
@@ -101,10 +101,10 @@ pub spec fn is_priced_for_core(
 
 // Says that a bill is for the outright price, with one line for all that's above the exchange
 // price.
-pub spec fn is_priced_outright(bill: Bill, exchange: Exchange) -> Bool {
+pub spec fn is_priced_outright(bill: Bill, exchange: Exchange, reason: Reason) -> Bool {
   bill.total == exchange.outright_price
     and bill.lines is [line]
-    and line.reason is :no_core
+    and line.reason == reason
     and line.assessed == line.billed
 }
 
@@ -144,14 +144,19 @@ pub fn for_core(
 }
 
 // Bills an exchange that no core closes, as if the part had been bought outright.
-pub fn outright(exchange: Exchange, issued: Date, carried: CarryOver? = none) -> Bill {
-  require (carried?.released else 0) <= exchange.deposit
+pub fn outright(
+  exchange: Exchange,
+  issued: Date,
+  carried: CarryOver? = none,
+  reason: Reason = :no_core,
+) -> Bill {
+  require (carried?.released else 0) <= exchange.deposit, reason is :no_core | :on_request
   claim is_for(result, exchange) and result.core is none and result.issued == issued
   claim result.carried_over() == carried
-  claim is_priced_outright(result, exchange)
+  claim is_priced_outright(result, exchange, reason)
 
   amount = exchange.outright_price - exchange.exchange_price
-  draw_up(exchange, none, [Charge { reason: :no_core, amount }], issued, carried)
+  draw_up(exchange, none, [Charge { reason, amount }], issued, carried)
 }
 
 fn draw_up(
@@ -164,10 +169,10 @@ fn draw_up(
   proved require (carried?.released else 0) <= exchange.deposit
   proved require if core is none {
     assessed is [charge]
-      and charge.reason is :no_core
+      and charge.reason is :no_core | :on_request
       and charge.amount == exchange.outright_price - exchange.exchange_price
   } else {
-    every charge in assessed { charge.reason is not :no_core }
+    every charge in assessed { charge.reason is not :no_core | :on_request }
   }
 
   claim is_for(result, exchange) and result.core == core and result.issued == issued

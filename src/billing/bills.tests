@@ -34,6 +34,13 @@ test "without a core the part is billed outright" {
     == (40_000, 5000, 0)
 }
 
+test "a bill on request differs only in its line's reason" {
+  usual = json.encode(outright(pump_exchange(), day(20)))
+  asked = json.encode(outright(pump_exchange(), day(20), reason: :on_request))
+  expect asked.contains(`"lines":[{"reason":"on_request","assessed":30000.00,"billed":30000.00}]`)
+  expect asked == usual.replace("no_core", "on_request")
+}
+
 test "no bill is drawn up for a core of another model" {
   other = Inspection { ..as_promised(), model: "Q-1" }
   expect for_core(pump_exchange(), pump_core(), other, day(95)) fails :wrong_model

@@ -16,7 +16,8 @@ pub type Reason =
   | missing_component(Name)
   | undocumented_life(Name)
   | short_life(Shortfall)
-  | no_core
+  | no_core     // billed outright, since the cutoff has passed
+  | on_request  // billed outright, since the airline asked
 
 pub data Shortfall { component: Name, promised_hours: Hours, hours_left: Hours }
 
@@ -109,13 +110,13 @@ pub spec fn is_owed(
       and short.promised_hours == promise.life(per_cycle)
       and short.hours_left == reading.life(promise, per_cycle)
       and charge.amount.units == cents_for_component(component, reading, per_cycle)
-    :no_core => false
+    :no_core | :on_request => false
   }
 }
 
 pub spec fn billing_order(reason: Reason) -> Int {
   match reason {
-    :late(_) | :no_core => 1
+    :late(_) | :no_core | :on_request => 1
     :damaged => 2
     :missing_document(_) => 3
     :missing_component(_) | :undocumented_life(_) | :short_life(_) => 4
@@ -190,7 +191,7 @@ spec fn component_of(reason: Reason) -> Name? {
   match reason {
     :missing_component(name) | :undocumented_life(name) => name
     :short_life(short) => short.component
-    :late(_) | :damaged | :missing_document(_) | :no_core => none
+    :late(_) | :damaged | :missing_document(_) | :no_core | :on_request => none
   }
 }
 

@@ -125,7 +125,7 @@ test "a ledger opens just when its bill has either a core or the one outright li
   for _ in 0..each(0..=2) {
     assessed = each(0, 100, 300, 400)
     lines.push(SavedLine {
-      reason: each("no_core", "damaged"),
+      reason: each("no_core", "on_request", "damaged"),
       assessed,
       billed: min(assessed, left),
     })
@@ -134,9 +134,10 @@ test "a ledger opens just when its bill has either a core or the one outright li
   }
 
   is_right = if has_core {
-    lines.all(line => line.reason != "no_core")
+    lines.all(line => line.reason == "damaged")
   } else {
     lines == [SavedLine { reason: "no_core", assessed: margin, billed: margin }]
+      or lines == [SavedLine { reason: "on_request", assessed: margin, billed: margin }]
   }
 
   saved = ledger_with_bill(has_core, 100 + margin, lines)

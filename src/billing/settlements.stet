@@ -78,7 +78,7 @@ pub spec fn is_justified(bill: Bill, book: Book, today: Date) -> Bool {
           bills.costs_nothing_more(bill, exchange)
         }
     } else {
-      today > exchange.cutoff and bills.is_priced_outright(bill, exchange)
+      today > exchange.cutoff and bills.is_priced_outright(bill, exchange, :no_core)
     }
 }
 
