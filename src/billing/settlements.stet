@@ -19,7 +19,8 @@ import ./waiting
 
 part proofs/settlements, proofs/endings
 
-// The notes are in the order that they were asked for, and each other list is in the book's.
+// The notes are in the order that they were asked for, and so are any bills on request, which come
+// last. All else is in the book's order.
 pub data Settlement {
   date: Date,
   verdicts: List<Verdict>,                 // one for each core that no standing bill had
@@ -333,7 +334,7 @@ fn open_by_customer(book: Book, ledger: Ledger) -> Map<Name, List<Exchange>> {
     .group_by(exchange => exchange.customer)
 }
 
-fn unused_by_customer(book: Book, ledger: Ledger) -> Map<Name, List<Core>> {
+internal fn unused_by_customer(book: Book, ledger: Ledger) -> Map<Name, List<Core>> {
   claim every customer: Name {
     identical(result.get(customer) else [], unused_cores(book, ledger, customer))
   }

@@ -174,7 +174,7 @@ fn link(edit rivals: UnionFind, edit is_contested: List<Bool>, takers: [Size]) {
 }
 
 // An uninspected core could turn out to be anything.
-fn could_close(core: Core, exchange: Exchange) -> Bool {
+internal fn could_close(core: Core, exchange: Exchange) -> Bool {
   claim result == eligibility.might_close(exchange, core)
 
   match core.inspection {
