@@ -6,6 +6,7 @@ import ./books { Book }
 import ./credit_notes { CreditNote, Explanation }
 import ./ledgers { Entry, Ledger }
 import ./names { CoreId, ExchangeId }
+import ./requests
 import ./settlements { Settlement }
 
 pub data Cancellation { exchanges: List<ExchangeId>, reason: Explanation }
@@ -72,12 +73,14 @@ pub spec fn is_same_bill(bill: Bill, earlier: Bill) -> Bool {
     and bill.contract_deposit() == earlier.contract_deposit()
 }
 
-// Issues a credit note for each exchange's standing bill, and then does what `settle` does.
+// Issues a credit note for each exchange's standing bill, and then does what `settle` does. Last,
+// it bills each exchange in `outright` as `settle_and_bill_outright` does.
 pub fn cancel_and_settle(
   book: Book,
   edit ledger: Ledger,
   today: Date,
   asked: Cancellation,
+  outright: [ExchangeId] = [],
 ) -> Settlement {
   claim (fails CannotCancel) == not can_cancel_all(asked.exchanges, book, old ledger)
   claim if fails { identical(ledger, old ledger) }
@@ -121,7 +124,7 @@ pub fn cancel_and_settle(
   // The work is done on a copy, so that a run that stops cancels nothing.
   var draft = copy ledger
   notes = issue_notes(book, edit draft, today, asked)
-  settlement = settlements.settle(book, edit draft, today)
+  settlement = requests.settle_and_bill_outright(book, edit draft, today, outright)
   for bill in settlement.bills {
     if ledger.bills.get(bill.exchange) is some(earlier) and repeats(bill, earlier) {
       fail NothingCorrected { exchange: bill.exchange }

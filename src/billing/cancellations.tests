@@ -1,5 +1,6 @@
 import ./cores { Core, Inspection }
 import ./exchanges { Exchange }
+import ./requests { CannotBillOutright }
 import ./samples { as_promised, day, past_bill, pump_core, pump_exchange }
 import ./settlements { CoreFromTheFuture, DepositTooSmall }
 
@@ -133,4 +134,60 @@ test "a note goes to the bill's customer, and the new bill to the book's" {
     cancel_and_settle(Book.of([pump_exchange()], []), edit ledger, day(92), cancelling(["X1"]))
   expect (settlement.credit_notes else [])[0].customer == "Areo"
   expect settlement.bills[0].customer == "Aero"
+}
+
+test "a bill on request can follow a note in the same run, and holds what's left of the deposit" {
+  scrap = Core {
+    ..late_core(),
+    inspection: Inspection { ..as_promised(), condition: :beyond_repair },
+  }
+
+  var ledger = billed()
+  settlement = cancel_and_settle(
+    Book.of(both(), [scrap]),
+    edit ledger,
+    day(40),
+    cancelling(["X1", "X2"]),
+    ["X2", "X1"],
+  )
+
+  expect settlement.bills.map(
+    bill => (bill.exchange, bill.after_credit_note, bill.deposit, bill.balance_due)
+  ) == [("X2", 2, 15_000, 15_000), ("X1", 1, 200, 29_800)]
+  expect settlement.bills.all(bill => bill.lines[0].reason is :on_request)
+}
+
+test "a request that's refused cancels nothing" {
+  var ledger = billed()
+  (id, obstacle): (ExchangeId, requests.Obstacle) =
+    each(("X1", :closed_by("C1")), ("X2", :standing_bill))
+  book = Book.of(both(), [pump_core()])
+  asked = cancelling(["X1"])
+  _ = cancel_and_settle(book, edit ledger, day(40), asked, [id]) catch CannotBillOutright(e) {
+    expect e.exchange == id and e.obstacle == obstacle and ledger == billed()
+    return
+  }
+
+  panic("it went ahead")
+}
+
+test "a bill on request isn't replaced by the same one, but may be by one for a missed cutoff" {
+  book = Book.of([pump_exchange()], [])
+  var ledger = Ledger.new()
+  _ = requests.settle_and_bill_outright(book, edit ledger, day(20), ["X1"])
+  saved = copy ledger
+  asked = cancelling(["X1"])
+  expect cancel_and_settle(book, edit ledger, day(90), asked, ["X1"]) fails NothingCorrected { .. }
+  expect ledger == saved
+
+  overdue = cancel_and_settle(book, edit ledger, day(91), asked, ["X1"])
+  expect overdue.bills[0].lines[0].reason is :no_core
+}
+
+test "a request isn't carried over to the run that cancels its bill" {
+  book = Book.of([pump_exchange()], [])
+  var ledger = Ledger.new()
+  _ = requests.settle_and_bill_outright(book, edit ledger, day(20), ["X1"])
+  settlement = cancel_and_settle(book, edit ledger, day(21), cancelling(["X1"]))
+  expect settlement.bills == [] and settlement.still_open == ["X1"]
 }
