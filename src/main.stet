@@ -10,7 +10,7 @@ import ./billing/credit_notes { Explanation }
 import ./billing/formats
 import ./billing/ledgers { Ledger }
 import ./billing/names { ExchangeId }
-import ./billing/settlements
+import ./billing/requests
 import ./report
 
 // Settles aircraft part exchanges.
@@ -19,8 +19,8 @@ data Options { command: Command }
 type Command =
   | init(LedgerOption)  // start an empty ledger
   // show what a settlement would do, and record nothing
-  | preview(book: cli.File, Preview, Cancelling)
-  | settle(book: cli.File, Settle, Cancelling)  // issue the bills that are ready, and record them
+  | preview(book: cli.File, Preview, Instructions)
+  | settle(book: cli.File, Settle, Instructions)  // issue the bills that are ready, and record them
   | bills(LedgerOption)  // print every bill and credit note that has been issued
 
 data LedgerOption {
@@ -41,9 +41,10 @@ data Settle {
 }
 
 // `reason` is a list so that a second, different one is refused, and doesn't replace the first.
-data Cancelling {
-  cancel: List<ExchangeId>,   // first cancel this exchange's bill with a credit note
-  reason: List<Explanation>,  // why, which is the same for every --cancel
+data Instructions {
+  cancel: List<ExchangeId>,    // first cancel this exchange's bill with a credit note
+  reason: List<Explanation>,   // why, which is the same for every --cancel
+  outright: List<ExchangeId>,  // last, bill this exchange outright, even before its cutoff
 }
   where cancel.is_empty() == reason.is_empty(), "--cancel and --reason need each other",
     reason.all(text => text == reason[0]), "a run can have only one --reason"
@@ -52,7 +53,10 @@ Options is cli.Cli { command as "COMMAND" }
 LedgerOption is cli.Cli { ledger as "--ledger FILE" }
 Preview is cli.Cli { on as "--on DATE", ledger as "--ledger FILE" }
 Settle is cli.Cli { on as "--on DATE", ledger as "--ledger FILE" }
-Cancelling is cli.Cli { cancel as "--cancel EXCHANGE", reason as "--reason TEXT" }
+
+Instructions is cli.Cli {
+  cancel as "--cancel EXCHANGE", reason as "--reason TEXT", outright as "--outright EXCHANGE"
+}
 
 // The input has a mistake, so nothing was settled.
 data Refused { message: LogLine }
@@ -72,15 +76,15 @@ fn settle_and_report(
   book: Book,
   edit ledger: Ledger,
   today: Date,
-  asked: Cancelling,
+  asked: Instructions,
   as_json: Bool,
 ) -> Text {
   settlement = match asked.reason.first() {
-    some(reason) => cancellations.cancel_and_settle(book, edit ledger, today, Cancellation {
-      exchanges: asked.cancel,
-      reason,
-    })
-    none => settlements.settle(book, edit ledger, today)
+    some(reason) => {
+      cancellation = Cancellation { exchanges: asked.cancel, reason }
+      cancellations.cancel_and_settle(book, edit ledger, today, cancellation, asked.outright)
+    }
+    none => requests.settle_and_bill_outright(book, edit ledger, today, asked.outright)
   } catch e {
     fail Refused { message: "{e}" }
   }
@@ -92,7 +96,7 @@ fn settle_and_report(
   }
 }
 
-fn preview(book: Book, options: Preview, asked: Cancelling) -> Text {
+fn preview(book: Book, options: Preview, asked: Instructions) -> Text {
   claim never uses files except [files.read]
 
   var ledger = if options.ledger is some(file) { load_ledger(file) } else { Ledger.new() }
@@ -120,7 +124,7 @@ fn check_year(book: Book, today: Date) {
 }
 
 // Runs take turns at the ledger, and nothing is printed until it has been saved.
-fn settle(book: Book, options: Settle, asked: Cancelling) -> Text {
+fn settle(book: Book, options: Settle, asked: Instructions) -> Text {
   // A day that may be in the wrong year never reaches the ledger unless it has been confirmed, and
   // any other day does.
   claim (io.update called) == (options.confirm_date or is_current(book, options.on))
