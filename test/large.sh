@@ -1,6 +1,7 @@
 #!/bin/sh
 # Settles large books with the built program, before and after their last inspections, and checks
-# that one more run bills nobody again. Then cancels many of the bills at once.
+# that one more run bills nobody again. Then cancels many of the bills at once, and bills
+# many exchanges outright on request.
 set -eu
 
 # Writes a book of $1 exchanges, shared among $2 customers. Every other exchange takes only model A,
@@ -76,6 +77,22 @@ cancel_many() {
   expect_lines "$2" 'cancelled by credit note'
 }
 
+# Before the cutoff, asks for the outright bill of each of the $1 exchanges that gets no core.
+request_many() {
+  rm -f ledger
+  "$PROGRAM" init --ledger ledger
+  options=$("$PROGRAM" preview book --on 2026-03-01 | sed -n 's/^Still open://p' |
+    sed 's/,//g; s/ / --outright=/g')
+
+  start=$(date +%s)
+  "$PROGRAM" settle book --on 2026-03-01 --ledger ledger $options > out
+  echo "$(( $1 / 10 )) requests among $1 exchanges took $(( $(date +%s) - start )) s"
+  expect_lines "$1" '^Final bill'
+  expect_lines $(( $1 / 10 )) 'on request'
+  expect_lines 0 'Still open'
+}
+
 settle_in_turn 100000 500
 cancel_many 100000 20000
+request_many 100000
 settle_in_turn 4000 1

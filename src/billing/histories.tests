@@ -1,6 +1,7 @@
 // Plays generated histories of sales, returns, settlements and corrections, and checks each
 // settlement against the plain reading of the rules in plain_rules.tests.
 
+import random
 import ./bills { Bill }
 import ./books { Book }
 import ./cancellations { CannotCancel, Cancellation, NothingCorrected, cancel_and_settle }
@@ -15,6 +16,7 @@ import ./life { Hours, HoursPerCycle, Promise, Reading }
 import ./money { Money }
 import ./names { CoreId, ExchangeId, Name }
 import ./plain_rules { charges_owed, could_close, has_slip }
+import ./requests { CannotBillOutright }
 import ./samples { day }
 import ./settlements { DepositTooSmall, Settlement, settle }
 
@@ -154,16 +156,30 @@ fn Return.core(self, id: Int, today: Int) -> Core {
   }
 }
 
+// Why an exchange that no core is left for is billed today, if it is.
+fn outright_reason(exchange: Exchange, today: Int, requested: [ExchangeId]) -> Reason? {
+  if day(today) > exchange.cutoff { return :no_core }
+  if requested.has(exchange.id) { :on_request } else { none }
+}
+
 // `released` is what the exchange's earlier bills released, in cents.
-fn check_bill(bill: Bill, book: Book, used: Set<CoreId>, released: Int, today: Int) {
+fn check_bill(
+  bill: Bill,
+  book: Book,
+  used: Set<CoreId>,
+  released: Int,
+  today: Int,
+  requested: [ExchangeId],
+) {
   exchange = book.exchanges[bill.exchange]
   margin = exchange.outright_price.units - exchange.exchange_price.units
-  var owed: List<(Reason, Int)> = [(:no_core, margin)]
+  var owed = List<(Reason, Int)>()
   if bill.core is some(id) {
     expect could_close(book.cores[id], exchange)
     owed = charges_owed(book.cores[id], exchange)
   } else {
-    expect day(today) > exchange.cutoff
+    reason = outright_reason(exchange, today, requested) else panic("it's billed too soon")
+    owed.push((reason, margin))
     expect book.cores.all((id, core) => used.has(id) or not could_close(core, exchange))
   }
 
@@ -202,9 +218,9 @@ fn Told.released(self, id: ExchangeId) -> Int {
   @bills_for(id).sum(bill => bill.deposit_released.units)
 }
 
-fn Told.check_new_bill(edit self, bill: Bill, book: Book, today: Int) {
+fn Told.check_new_bill(edit self, bill: Bill, book: Book, today: Int, requested: [ExchangeId]) {
   id = bill.exchange
-  check_bill(bill, book, @used, @released(id), today)
+  check_bill(bill, book, @used, @released(id), today, requested)
   expect bill.after_credit_note == @notes_for(id).last()?.number
   expect bill.deposit_released_earlier?.units
     == if @notes_for(id).is_empty() { none } else { @released(id) }
@@ -218,7 +234,13 @@ fn Told.check_new_bill(edit self, bill: Bill, book: Book, today: Int) {
   expect @released(id) <= exchange.deposit.units
 }
 
-fn Told.check(edit self, settlement: Settlement, book: Book, today: Int) {
+fn Told.check(
+  edit self,
+  settlement: Settlement,
+  book: Book,
+  today: Int,
+  requested: [ExchangeId] = [],
+) {
   open = book.exchanges.values().filter(exchange => not @billed.has(exchange.id))
   unused = book.cores.values().filter(core => not @used.has(core.id))
   expect settlement.verdicts.map(verdict => verdict.core) == unused.map(core => core.id)
@@ -232,7 +254,12 @@ fn Told.check(edit self, settlement: Settlement, book: Book, today: Int) {
     @used.add(core)
   }
 
-  for bill in settlement.bills { @check_new_bill(bill, book, today) }
+  for bill in settlement.bills { @check_new_bill(bill, book, today, requested) }
+
+  // The usual bills are in the book's order, and then come those on request.
+  early = requested.filter(id => day(today) <= book.exchanges[id].cutoff)
+  usual = open.map(exchange => exchange.id).filter(id => @billed.has(id) and not early.has(id))
+  expect settlement.bills.map(bill => bill.exchange) == usual + early
 
   for verdict in settlement.verdicts {
     bill = settlement.bills.first_where(each => each.core == verdict.core)
@@ -354,13 +381,23 @@ fn Told.cancel(edit self, id: ExchangeId, today: Int) -> CreditNote {
   note
 }
 
-// Says whether an open exchange would now get the bill that it had last, if all cores are
-// inspected.
-fn Told.would_repeat(self, id: ExchangeId, book: Book, today: Int) -> Bool {
+// The core that would now close an exchange, if all cores are inspected.
+fn Told.core_for(self, id: ExchangeId, book: Book) -> Core? {
   open = book.exchanges.values().filter(each => not @billed.has(each.id))
   unused = book.cores.values().filter(core => not @used.has(core.id))
   paired = plain_rules.pairs(open, unused)
-  core = unused.first_where(each => paired.get(each.id) == id)
+  unused.first_where(each => paired.get(each.id) == id)
+}
+
+// Says whether an open exchange would now get the bill that it had last.
+fn Told.would_repeat(
+  self,
+  id: ExchangeId,
+  book: Book,
+  today: Int,
+  requested: [ExchangeId],
+) -> Bool {
+  core = @core_for(id, book)
   exchange = book.exchanges[id]
   last = @last_bill(id)
   released_before_last = @released(id) - last.deposit_released.units
@@ -371,23 +408,33 @@ fn Told.would_repeat(self, id: ExchangeId, book: Book, today: Int) -> Bool {
     and if core is some(found) {
       last.lines.map(line => (line.reason, line.assessed.units)) == charges_owed(found, exchange)
     } else {
-      day(today) > exchange.cutoff
+      last.lines[0].reason == outright_reason(exchange, today, requested)
     }
 }
 
-// Cancels these bills, and checks that the run is refused just when it should be.
+fn Told.refuses_request(self, id: ExchangeId, book: Book, today: Int) -> Bool {
+  exchange = book.exchanges.get(id) else return true
+  exchange.opened > day(today) or @billed.has(id) or @core_for(id, book) is not none
+}
+
+// Cancels these bills and makes any requests, and checks that the run is refused just when it
+// should be.
 fn Told.check_cancelling(
   edit self,
   ids: List<ExchangeId>,
   book: Book,
   edit ledger: Ledger,
   today: Int,
+  requested: [ExchangeId] = [],
 ) {
   asked = Cancellation { exchanges: ids, reason: "A slip" }
   var next = copy self, notes = List<CreditNote>()
   for id in ids {
     if not next.billed.has(id) {
-      expect cancel_and_settle(book, edit ledger, day(today), asked) fails CannotCancel { .. }
+      expect cancel_and_settle(book, edit ledger, day(today), asked, requested) fails CannotCancel {
+        ..,
+      }
+
       return
     }
 
@@ -397,13 +444,34 @@ fn Told.check_cancelling(
   if book.exchanges.any(
     (id, sold) => not next.billed.has(id) and sold.deposit.units < next.released(id)
   ) {
-    expect cancel_and_settle(book, edit ledger, day(today), asked) fails DepositTooSmall { .. }
-  } else if ids.any(id => next.would_repeat(id, book, today)) {
-    expect cancel_and_settle(book, edit ledger, day(today), asked) fails NothingCorrected { .. }
+    expect cancel_and_settle(
+      book,
+      edit ledger,
+      day(today),
+      asked,
+      requested,
+    ) fails DepositTooSmall { .. }
+  } else if Set.of(requested).size < requested.size
+      or requested.any(id => next.refuses_request(id, book, today)) {
+    expect cancel_and_settle(
+      book,
+      edit ledger,
+      day(today),
+      asked,
+      requested,
+    ) fails CannotBillOutright { .. }
+  } else if ids.any(id => next.would_repeat(id, book, today, requested)) {
+    expect cancel_and_settle(
+      book,
+      edit ledger,
+      day(today),
+      asked,
+      requested,
+    ) fails NothingCorrected { .. }
   } else {
-    settlement = cancel_and_settle(book, edit ledger, day(today), asked)
+    settlement = cancel_and_settle(book, edit ledger, day(today), asked, requested)
     expect (settlement.credit_notes else []) == notes
-    next.check(settlement, book, today)
+    next.check(settlement, book, today, requested)
     self = next
   }
 }
@@ -429,6 +497,33 @@ test "however often bills are cancelled, the money adds up and nothing is lost" 
     if correction.days_later % 2 == 1 { told.check_cancelling([], book, edit ledger, today) }
 
     // The next run reads the ledger from its file.
+    ledger = formats.read_ledger(formats.write_ledger(ledger))
+    expect ledger.history == told.sent
+  }
+}
+
+test "requests are met just when they should be, among corrections" (
+  rounds: [Round; 6],
+  corrections: [Correction; 12],
+  seed: u64,
+) {
+  // Most exchanges get no core, and the days pass slowly, so that many are still open.
+  var sold = List<Exchange>(), returned = List<Core>()
+  for at, round in rounds {
+    sold.push(round.sale.exchange(at, 1 + round.days_later))
+    if at % 2 == 0 { returned.push(round.returned.core(at, 5)) }
+  }
+
+  returned.retain(core => not has_slip(core, sold))
+  var rng = random.new(seed), ledger = Ledger.new(), told = Told {}, today = 5
+  for correction in corrections {
+    correction.apply(edit sold, edit returned)
+    today += correction.days_later / 4
+    cancelled = correction.exchanges(sold.size).filter(id => told.billed.has(id))
+    var requested = cancelled.filter(_ => rng.chance(0.5))
+    for _ in 0..rng.below(3) { requested.push(ExchangeId("X{rng.between(0, sold.size)}")) }
+    told.check_cancelling(cancelled, Book.of(sold, returned), edit ledger, today, requested)
+
     ledger = formats.read_ledger(formats.write_ledger(ledger))
     expect ledger.history == told.sent
   }

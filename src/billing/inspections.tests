@@ -9,6 +9,7 @@ import ./ledgers { Ledger }
 import ./money { Money }
 import ./names { CoreId, ExchangeId, Name }
 import ./plain_rules { comes_before }
+import ./requests { CannotBillOutright, settle_and_bill_outright }
 import ./samples { as_promised, day, past_bill, pump_core, pump_exchange }
 import ./settlements { Settlement, settle }
 
@@ -116,6 +117,32 @@ test "the order and timing of inspections change no bill" (seed: u64) {
   }
 }
 
+// The request may be refused, which the ledger then shows.
+fn ask_outright(id: ExchangeId, book: Book, edit ledger: Ledger, today: Int) {
+  _ = settle_and_bill_outright(book, edit ledger, day(today), [id]) catch CannotBillOutright(_) {}
+}
+
+test "nor do they if an airline keeps asking to be billed outright" (seed: u64) {
+  var rng = random.new(seed)
+  for _ in 0..books_per_seed {
+    sold = draw_exchanges(edit rng)
+    returned = draw_cores(edit rng)
+    var all_at_once = past_bills(sold)
+    _ = settle(Book.of(sold, returned), edit all_at_once, day(last_cutoff + 1))
+
+    var ledger = past_bills(sold), shelf = returned.map(uninspected)
+    var order = List.filled_by(returned.size, at => at)
+    rng.shuffle(edit order)
+    for at in order {
+      shelf[at] = returned[at]
+      ask_outright(sold[rng.below(sold.size)].id, Book.of(sold, shelf), edit ledger, last_receipt)
+    }
+
+    _ = settle(Book.of(sold, shelf), edit ledger, day(last_cutoff + 1))
+    expect endings(ledger) == endings(all_at_once)
+  }
+}
+
 // The rest limit how long a bill may wait.
 
 fn leave_some_uninspected(returned: List<Core>, edit rng: Rng) -> List<Core> {
@@ -180,5 +207,22 @@ test "an uninspected core that no open exchange could take holds up nothing" (se
       past_bills(sold),
       last_cutoff + 1,
     ).bills == preview(sold, shelf, past_bills(sold), last_cutoff + 1).bills
+  }
+}
+
+test "a request waits just when the usual outright bill would" (seed: u64) {
+  var rng = random.new(seed)
+  for _ in 0..books_per_seed {
+    sold =
+      draw_exchanges(edit rng).map(exchange => Exchange { ..exchange, cutoff: day(last_cutoff) })
+    shelf = leave_some_uninspected(draw_cores(edit rng), edit rng)
+    overdue = preview(sold, shelf, past_bills(sold), last_cutoff + 1)
+    book = Book.of(sold, shelf)
+    for id, _ in book.exchanges {
+      var ledger = past_bills(sold)
+      ask_outright(id, book, edit ledger, last_cutoff)
+      expect ledger.bills.has(id)
+        == overdue.bills.any(bill => bill.exchange == id and bill.core is none)
+    }
   }
 }
