@@ -107,10 +107,18 @@ pub fn cancel_and_settle(
 
   claim if succeeds {
     every bill in result.bills {
-      settlements.is_justified(bill, book, today)
+      (settlements.is_justified(bill, book, today)
+          or requests.is_requested(bill, outright, book, today))
         and if (old ledger).bills.get(bill.exchange) is some(earlier) {
           not is_same_bill(bill, earlier)
         }
+    }
+  }
+
+  // The run goes ahead only if it can meet every request.
+  claim if succeeds {
+    every id in outright {
+      ledger.bills.get(id) is some(bill) and bill.core is none and result.bills.has(bill)
     }
   }
 

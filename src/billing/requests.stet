@@ -4,9 +4,10 @@ import time { Date }
 import ./bills { Bill }
 import ./books { Book }
 import ./cores { Core }
+import ./filing
 import ./ledgers { Ledger }
 import ./names { CoreId, ExchangeId, Name }
-import ./settlements { Settlement }
+import ./settlements { Settlement, has_gained, has_no_core_left }
 import ./waiting
 
 pub data CannotBillOutright { exchange: ExchangeId, obstacle: Obstacle }
@@ -34,6 +35,30 @@ pub CannotBillOutright is Shown {
   }
 }
 
+// Says that a bill was asked for, that it's for just the outright price, and that the deposit
+// that's held pays it first.
+pub spec fn is_requested(bill: Bill, requested: [ExchangeId], book: Book, today: Date) -> Bool {
+  owed = bill.outright_price.units - bill.exchange_price.units
+  requested.has(bill.exchange)
+    and book.exchanges.get(bill.exchange) is some(exchange)
+    and bills.is_for(bill, exchange)
+    and bill.issued == today
+    and bill.core is none
+    and bills.is_priced_outright(bill, exchange, :on_request)
+    and bill.balance_due.units == max(owed - bill.deposit.units, 0)
+    and bill.deposit_released.units == max(bill.deposit.units - owed, 0)
+}
+
+// Says that each exchange is given once, is in the book, was opened by this day and has no standing
+// bill.
+pub spec fn are_open(requested: [ExchangeId], book: Book, ledger: Ledger, today: Date) -> Bool {
+  requested.all_distinct(id => id) and every id in requested {
+    book.exchanges.get(id) is some(exchange)
+      and exchange.opened <= today
+      and not ledger.bills.has(id)
+  }
+}
+
 // Does what `settle` does, and then bills outright each of these exchanges that's still open.
 pub fn settle_and_bill_outright(
   book: Book,
@@ -41,6 +66,50 @@ pub fn settle_and_bill_outright(
   today: Date,
   requested: [ExchangeId],
 ) -> Settlement {
+  claim if fails { identical(ledger, old ledger) }
+  claim never panics
+  claim terminates
+  claim every id, earlier in (old ledger).bills { ledger.bills.get(id) == earlier }
+  claim if succeeds { has_gained(ledger, old ledger, result.bills) }
+  claim if succeeds { filing.are_well_filed(book, old ledger) }
+  claim if succeeds {
+    every bill in result.bills {
+      settlements.is_justified(bill, book, today) or is_requested(bill, requested, book, today)
+    }
+  }
+
+  claim if succeeds {
+    every id: ExchangeId {
+      result.still_open.has(id) == (book.exchanges.has(id) and not ledger.bills.has(id))
+    }
+  }
+
+  // The run goes ahead only if it can meet every request.
+  claim if succeeds {
+    are_open(requested, book, old ledger, today) and every id in requested {
+      ledger.bills.get(id) is some(bill) and bill.core is none and result.bills.has(bill)
+    }
+  }
+
+  // Once a customer's cores are all inspected, its open exchanges are refused only if they get one.
+  claim if fails CannotBillOutright(_) {
+    not are_open(requested, book, old ledger, today) or any id in requested {
+      settlements.core_for(book, old ledger, id) is not none
+        or not settlements.is_all_inspected(book.exchanges[id].customer, book)
+    }
+  }
+
+  // Nobody is billed outright on or before the cutoff without asking, or ever while a core of
+  // theirs could still close the exchange.
+  claim if succeeds {
+    every bill in result.bills {
+      if bill.core is none {
+        has_no_core_left(bill.exchange, book, ledger)
+          and (today > book.exchanges[bill.exchange].cutoff or requested.has(bill.exchange))
+      }
+    }
+  }
+
   if requested.is_empty() { return settlements.settle(book, edit ledger, today) }
 
   // The work is done on a copy, so that a run that stops records nothing.
@@ -54,6 +123,14 @@ pub fn settle_and_bill_outright(
 }
 
 // `settled` is what the usual settlement has made of `before`.
+spec fn can_meet(id: ExchangeId, book: Book, before: Ledger, settled: Ledger, today: Date) -> Bool {
+  book.exchanges.get(id) is some(exchange)
+    and exchange.opened <= today
+    and not before.bills.has(id)
+    and settled.bills.get(id)?.core is none
+    and has_no_core_left(id, book, settled)
+}
+
 fn check_requests(
   requested: [ExchangeId],
   book: Book,
@@ -61,9 +138,18 @@ fn check_requests(
   settled: Ledger,
   today: Date,
 ) {
+  claim succeeds
+    == (requested.all_distinct(id => id)
+      and every id in requested { can_meet(id, book, before, settled, today) })
+  claim never panics
+
   unused = settlements.unused_by_customer(book, settled)
   var seen = Set<ExchangeId>()
-  for id in requested {
+  for done, id in requested {
+    invariant every other: ExchangeId { seen.has(other) == requested[..done].has(other) }
+    invariant requested[..done].all_distinct(each => each)
+    invariant every each in requested[..done] { can_meet(each, book, before, settled, today) }
+
     if seen.has(id) {
       fail CannotBillOutright { exchange: id, obstacle: :given_twice }
     }
@@ -84,6 +170,10 @@ fn obstacle_to(
   unused: Map<Name, List<Core>>,
   today: Date,
 ) -> Obstacle? {
+  proved require settlements.lists_unused(unused, book, settled)
+  claim (result is none) == can_meet(id, book, before, settled, today)
+  claim never panics
+
   exchange = book.exchanges.get(id) else return :not_in_book
   if exchange.opened > today { return :not_yet_opened }
   if before.bills.has(id) { return :standing_bill }
@@ -100,8 +190,29 @@ fn issue_bills(
   edit ledger: Ledger,
   today: Date,
 ) -> List<Bill> {
+  proved require every id in requested { book.exchanges.has(id) }
+  proved require settlements.covers_earlier_releases(book, ledger)
+  claim never panics
+  claim every id, earlier in (old ledger).bills { ledger.bills.get(id) == earlier }
+  claim every id: ExchangeId {
+    ledger.bills.has(id) == ((old ledger).bills.has(id) or requested.has(id))
+  }
+
+  claim every id, bill in ledger.bills { (old ledger).bills.has(id) or bill.core is none }
+  claim identical(ledger.closed_by, (old ledger).closed_by)
+  claim has_gained(ledger, old ledger, result)
+  claim every bill in result { is_requested(bill, requested, book, today) }
+
   var issued = List<Bill>()
-  for id in requested {
+  for done, id in requested {
+    invariant every other: ExchangeId {
+      ledger.bills.has(other) == ((old ledger).bills.has(other) or requested[..done].has(other))
+    }
+
+    invariant identical(ledger.closed_by, (old ledger).closed_by)
+    invariant has_gained(ledger, old ledger, issued)
+    invariant every bill in issued { is_requested(bill, requested, book, today) }
+
     if ledger.bills.has(id) { continue }  // The usual settlement has billed it outright.
     bill = bills.outright(book.exchanges[id], today, ledger.carried.get(id), :on_request)
     ledger.record(bill) catch _ { panic("an open exchange can be billed outright") }

@@ -334,11 +334,25 @@ fn open_by_customer(book: Book, ledger: Ledger) -> Map<Name, List<Exchange>> {
     .group_by(exchange => exchange.customer)
 }
 
+// Says that each core that no standing bill has is listed under its customer, and that no other is.
+internal spec fn lists_unused(unused: Map<Name, List<Core>>, book: Book, ledger: Ledger) -> Bool {
+  (every id, core in book.cores {
+    ledger.closed_by.has(id)
+      or any listed in unused.get(core.customer) else [] { identical(listed, core) }
+  })
+    and every customer: Name {
+      every core in unused.get(customer) else [] {
+        identical(book.cores.get(core.id), some(core)) and not ledger.closed_by.has(core.id)
+      }
+    }
+}
+
 internal fn unused_by_customer(book: Book, ledger: Ledger) -> Map<Name, List<Core>> {
   claim every customer: Name {
     identical(result.get(customer) else [], unused_cores(book, ledger, customer))
   }
 
+  claim lists_unused(result, book, ledger)
   claim every id, core in book.cores { ledger.closed_by.has(id) or result.has(core.customer) }
 
   book.cores.values()
