@@ -110,13 +110,25 @@ pub fn settle_and_bill_outright(
     }
   }
 
+  // Whatever the inspectors go on to find, each exchange ends up with the core that it would have
+  // got if this run had never been made. So a request costs nobody a core that's in the book.
+  claim every later: Book {
+    if later.follows(book) {
+      every id, _ in book.exchanges {
+        settlements.core_for(later, ledger, id) == settlements.core_for(later, old ledger, id)
+      }
+    }
+  }
+
   if requested.is_empty() { return settlements.settle(book, edit ledger, today) }
 
   // The work is done on a copy, so that a run that stops records nothing.
   var draft = copy ledger
   var settlement = settlements.settle(book, edit draft, today)
   check_requests(requested, book, ledger, draft, today)
+  spec settled = draft
   settlement.bills.append(issue_bills(requested, book, edit draft, today))
+  proof settlements.endings_stay_after_requests(book, settled, draft, today)
   settlement.still_open.retain(id => not draft.bills.has(id))
   ledger = draft
   settlement

@@ -190,3 +190,118 @@ proof fn endings_stay(
     }
   }
 }
+
+// Says that one ledger came from the other by billing outright some exchanges that had no core
+// left.
+internal spec fn adds_outright_bills(book: Book, before: Ledger, after: Ledger) -> Bool {
+  identical(after.closed_by, before.closed_by)
+    and (every id, earlier in before.bills { after.bills.get(id) == earlier })
+    and every id, bill in after.bills {
+      before.bills.has(id) or (bill.core is none and has_no_core_left(id, book, before))
+    }
+}
+
+spec fn outright_outcomes(account: Account, after: Ledger) -> [Outcome] {
+  account.exchanges.map(exchange => if after.bills.has(exchange.id) {
+    Outcome.bill_outright
+  } else {
+    Outcome.stay_open
+  })
+}
+
+proof fn account_is_left_after_requests(book: Book, before: Ledger, after: Ledger, customer: Name) {
+  require adds_outright_bills(book, before, after)
+
+  spec whole = account_of(book, before, customer)
+  claim account_of(book, after, customer).is_left_of(whole, outright_outcomes(whole, after))
+
+  rest = account_of(book, after, customer)
+  listed = outright_outcomes(whole, after)
+  account_is_complete(book, before, customer)
+  account_is_complete(book, after, customer)
+  prove every left in rest.exchanges {
+    any exchange in whole.exchanges { identical(left, exchange) }
+  } by {
+    prove identical(book.exchanges.get(left.id), some(left)) and left.customer == customer
+    prove lists(whole, left.id)
+  }
+
+  prove every left in rest.cores {
+    any core in whole.cores { identical(left, core) }
+  }
+
+  prove every at, exchange in whole.exchanges {
+    lists(rest, exchange.id) == not accounts.is_billed(listed[at])
+  }
+
+  prove every core in whole.cores {
+    rest.cores.any(left => left.id == core.id) and not listed.has(:close_with(core.id))
+  }
+}
+
+proof fn ending_stays_after_requests(
+  book: Book,
+  before: Ledger,
+  after: Ledger,
+  today: Date,
+  id: ExchangeId,
+) {
+  require adds_outright_bills(book, before, after), is_open(id, book, before)
+  require every _, core in book.cores { core.received <= today }
+  claim core_for(book, after, id) == core_for(book, before, id)
+
+  customer = book.exchanges[id].customer
+  whole = account_of(book, before, customer)
+  rest = account_of(book, after, customer)
+  listed = outright_outcomes(whole, after)
+  account_is_complete(book, before, customer)
+  prove every exchange in whole.exchanges {
+    every core in whole.cores {
+      if after.bills.has(exchange.id) { not eligibility.might_close(exchange, core) }
+    }
+  }
+
+  accounts.outright_bills_withstand_inspections(whole, today, listed)
+  prove lists(whole, id)
+  if whole.exchanges.find_where(each => each.id == id) is some(at) {
+    prove core_for(book, before, id) == whole.core_for(Size(at))
+    if after.bills.has(id) {
+      prove listed[at] is :bill_outright
+    } else {
+      account_is_left_after_requests(book, before, after, customer)
+      account_is_complete(book, after, customer)
+      prove whole.follows(whole)
+      prove rest.pairs_as(whole) and lists(rest, id)
+    }
+  }
+}
+
+proof fn no_core_turns_up(book: Book, later: Book, ledger: Ledger, id: ExchangeId) {
+  require later.follows(book), has_no_core_left(id, book, ledger)
+  claim has_no_core_left(id, later, ledger)
+}
+
+internal proof fn endings_stay_after_requests(
+  book: Book,
+  before: Ledger,
+  after: Ledger,
+  today: Date,
+) {
+  require adds_outright_bills(book, before, after)
+  require every _, core in book.cores { core.received <= today }
+  claim every later: Book {
+    every id, _ in book.exchanges {
+      if later.follows(book) { core_for(later, after, id) == core_for(later, before, id) }
+    }
+  } by {
+    if later.follows(book) and not before.bills.has(id) {
+      prove every billed, _ in after.bills {
+        before.bills.has(billed) or has_no_core_left(billed, later, before)
+      } by {
+        if not before.bills.has(billed) { no_core_turns_up(book, later, before, billed) }
+      }
+
+      ending_stays_after_requests(later, before, after, today, id)
+    }
+  }
+}

@@ -165,12 +165,23 @@ spec fn Account.core_at(self, id: CoreId) -> Size? {
   Size(try @cores.find_where(core => core.id == id))
 }
 
+// Says that these outcomes issue the same bills for cores as the findings do, and bill no exchange
+// that has to wait. They may bill one outright before its cutoff.
+spec fn Findings.permit(self, outcomes: [Outcome]) -> Bool {
+  outcomes.size == @account.exchanges.size and every at, outcome in outcomes {
+    (if is_billed(outcome) { @goes_ahead(Size(at)) })
+      and if outcome is :close_with(_) or @outcome(Size(at)) is :close_with(_) {
+        outcome == @outcome(Size(at))
+      }
+  }
+}
+
 // An account after further inspections, both without today's bills and with them.
 spec data Sequel { found: Findings, outcomes: [Outcome], later: Account, rest: Account }
 
 spec fn Sequel.is_sound(self) -> Bool {
   @found.are_sound()
-    and @found.lead_to(@outcomes)
+    and @found.permit(@outcomes)
     and @later.follows(@found.account)
     and @rest.is_left_of(@later, @outcomes)
 }
@@ -495,7 +506,7 @@ proof fn rest_pairs_as_later(sequel: Sequel) {
 }
 
 proof fn findings_withstand_inspections(found: Findings, outcomes: [Outcome]) {
-  require found.are_sound(), found.lead_to(outcomes)
+  require found.are_sound(), found.permit(outcomes)
   claim found.account.withstands_inspections(outcomes)
 
   prove every later: Account {
@@ -515,4 +526,44 @@ proof fn findings_withstand_inspections(found: Findings, outcomes: [Outcome]) {
   } by {
     rest_pairs_as_later(Sequel { found, outcomes, later, rest })
   }
+}
+
+// An exchange that none of the cores might close gets none, and the others do just as well without
+// it.
+pub proof fn outright_bills_withstand_inspections(
+  account: Account,
+  today: Date,
+  outcomes: [Outcome],
+) {
+  require every core in account.cores { core.received <= today }
+  require outcomes.size == account.exchanges.size and every at, exchange in account.exchanges {
+    outcomes[at] is :stay_open
+      or (outcomes[at] is :bill_outright
+        and every core in account.cores { not eligibility.might_close(exchange, core) })
+  }
+
+  claim account.withstands_inspections(outcomes)
+  claim every at, outcome in outcomes {
+    outcome is :stay_open or account.core_for(Size(at)) is none
+  } by {
+    core_for_is_its_own(account, Size(at), Size(at))
+  }
+
+  // It's as if all the others had to wait.
+  found = Findings {
+    account,
+    today,
+    kept: outcomes.map(_ => none),
+    waits: outcomes.map(outcome => outcome is :stay_open),
+  }
+
+  prove every at, outcome in outcomes {
+    outcome is :stay_open or account.core_for(Size(at)) is none
+  } by {
+    core_for_is_its_own(account, Size(at), Size(at))
+  }
+
+  prove found.are_sound()
+  prove found.permit(outcomes)
+  findings_withstand_inspections(found, outcomes)
 }
