@@ -160,7 +160,6 @@ fn check_requests(
   for done, id in requested {
     invariant every other: ExchangeId { seen.has(other) == requested[..done].has(other) }
     invariant requested[..done].all_distinct(each => each)
-    invariant every each in requested[..done] { can_meet(each, book, before, settled, today) }
 
     if seen.has(id) {
       fail CannotBillOutright { exchange: id, obstacle: :given_twice }

@@ -226,16 +226,8 @@ proof fn account_is_left_after_requests(book: Book, before: Ledger, after: Ledge
     prove lists(whole, left.id)
   }
 
-  prove every left in rest.cores {
-    any core in whole.cores { identical(left, core) }
-  }
-
   prove every at, exchange in whole.exchanges {
     lists(rest, exchange.id) == not accounts.is_billed(listed[at])
-  }
-
-  prove every core in whole.cores {
-    rest.cores.any(left => left.id == core.id) and not listed.has(:close_with(core.id))
   }
 }
 
@@ -262,14 +254,10 @@ proof fn ending_stays_after_requests(
   }
 
   accounts.outright_bills_withstand_inspections(whole, today, listed)
-  prove lists(whole, id)
   if whole.exchanges.find_where(each => each.id == id) is some(at) {
     prove core_for(book, before, id) == whole.core_for(Size(at))
-    if after.bills.has(id) {
-      prove listed[at] is :bill_outright
-    } else {
+    if not after.bills.has(id) {
       account_is_left_after_requests(book, before, after, customer)
-      account_is_complete(book, after, customer)
       prove whole.follows(whole)
       prove rest.pairs_as(whole) and lists(rest, id)
     }

@@ -545,8 +545,6 @@ pub proof fn outright_bills_withstand_inspections(
   claim account.withstands_inspections(outcomes)
   claim every at, outcome in outcomes {
     outcome is :stay_open or account.core_for(Size(at)) is none
-  } by {
-    core_for_is_its_own(account, Size(at), Size(at))
   }
 
   // It's as if all the others had to wait.
@@ -563,7 +561,5 @@ pub proof fn outright_bills_withstand_inspections(
     core_for_is_its_own(account, Size(at), Size(at))
   }
 
-  prove found.are_sound()
-  prove found.permit(outcomes)
   findings_withstand_inspections(found, outcomes)
 }
