@@ -104,5 +104,7 @@ Billing outright on request:
   day of the run, has a standing bill that the run doesn't cancel, or is closed by a core in the run.
 - So does one whose exchange takes, or might take once it's inspected, a core that the usual
   settlement leaves unbilled. That's the same wait as after the cutoff.
+- A bill on request stands until it's cancelled, even if the core then comes on time. Rule 6 is about
+  a core that closes its exchange.
 - A bill on request and one for a missed cutoff have different lines, so either may replace the
   other.

@@ -28,9 +28,9 @@ Both it and `settle` take `--json`. The example's first bill is:
       Deposit released                             11,050.00
       Balance due                                       0.00
 
-It exits with 1 for a mistake in the book, the ledger, the year or the bills to cancel, 2 for a
-wrong option or a file that can't be read or saved, and 3 if its output was lost. After a 2 or a 3,
-`bills` shows what was issued.
+It exits with 1 for a mistake in the book, the ledger, the year or the exchanges to cancel or bill
+outright, 2 for a wrong option or a file that can't be read or saved, and 3 if its output was lost.
+After a 2 or a 3, `bills` shows what was issued.
 
 ## The book
 See example/book.json. Amounts and hours have up to two decimal places.
@@ -100,6 +100,40 @@ With `--json`, a run that issues notes has `credit_notes`, each with `number`, `
 
 Older ledgers open as before. Once a ledger has a note, older releases refuse it.
 
+## Billing outright on request
+If an airline won't be sending its core, you needn't wait for the cutoff. Give `preview` or `settle`
+an `--outright` for each exchange:
+
+    out/final-bill settle book.json --on 2027-01-20 --ledger ledger.json --outright X1
+
+The run issues any credit notes and settles as usual. Then it bills those exchanges, in the order
+given:
+
+    Final bill for X1 to Aero, 2027-01-20: billed outright
+      Exchange price, already paid  10,000.00
+      Bought outright on request    30,000.00
+      Total                         40,000.00
+      Deposit held                  15,000.00
+      Deposit released                   0.00
+      Balance due                   15,000.00
+
+In JSON and in the ledger, that line's reason is `on_request`. An exchange that the usual settlement
+bills outright anyway gets that bill instead. A bill on request can follow a credit note, and be
+cancelled, like any other. So if the core turns up after all, enter it and cancel the bill in the
+same run, or it may close another exchange.
+
+The run exits with 1, names the exchange, and records nothing, not even a credit note, if that
+exchange:
+- isn't in the book, or is given twice,
+- was opened after the day of the run,
+- has a standing bill that the run doesn't cancel,
+- is closed by a core in this run, or
+- has to wait for an inspection, as it would after its cutoff (see "When a bill waits"). The message
+  gives a core that it takes or might take. Finish the inspections, or if that core is for another
+  exchange, name that one in the book.
+
+Once a ledger has a bill on request, older releases refuse it.
+
 ## Slips that stop the run
 The command then exits with 1, prints only an error, and leaves the ledger as it was.
 
@@ -128,6 +162,7 @@ book is less than its cancelled bills released.
 **These aren't noticed:**
 - A note's date or reason that's edited in the ledger, or the last note if it's deleted before its
   exchange or core is billed again.
+- An outright bill's reason that's changed in the ledger from `no_core` to `on_request`, or back.
 - A wrong month. Nor is a wrong year, if a date in the book has the same slip.
 - A misspelled model, document or component. The core is rejected or charged for, as if it had come
   that way.
@@ -173,9 +208,10 @@ needed.
 ## The library
 It's in src/billing/, and uses no files and no clock. Start from `settlements.settle`. `Book.of` and
 `Ledger.of` build its arguments from your own records, and `formats` reads them from JSON.
-`cancellations.cancel_and_settle` also takes the exchanges to cancel and the reason. A ledger's
-`bills` are only those that stand, so once you cancel any, keep its `history`, and rebuild it with
-`Ledger.of_history`.
+`requests.settle_and_bill_outright` also takes the exchanges to bill outright.
+`cancellations.cancel_and_settle` takes the exchanges to cancel and the reason, and then any to bill
+outright. A ledger's `bills` are only those that stand, so once you cancel any, keep its `history`,
+and rebuild it with `Ledger.of_history`.
 
 ```stet
 import time { Date }
@@ -232,6 +268,22 @@ The numbers are those of the rules in NOTES.md.
 price and contract deposit, and all its balances due, less all its releases and balances credited,
 come to that bill's total (12). Its releases come to no more than that deposit (13).
 
+**Proved of `settle_and_bill_outright`:**
+- It always ends, and never crashes unless memory runs out. If it stops, it changes nothing.
+- Each new bill either keeps to its contract, as one of `settle`'s does, or is a bill on request for
+  an exchange that it was given. No other is billed outright on or before its cutoff (15).
+- A bill on request has one line, and comes to exactly the outright price. The deposit that's held
+  pays it first, and the rest is released. Only what it doesn't cover is due (16).
+- It goes ahead only if each exchange is given once, is in the book, was opened by that day and had
+  no standing bill. Each then has a new outright bill, and isn't listed as still open.
+- It says that it can't meet the requests only if one of those conditions fails, a core closes one
+  of the exchanges, or one of their customers has an uninspected core. Which requests go ahead
+  despite an uninspected core is only tested.
+- The ledger gains just the bills that it returns, and loses nothing (14). Rules 7, 8 and 10 hold as
+  they do for `settle`, so a request changes no exchange's final core among those in the book.
+- The order of its bills, that an exchange past its cutoff gets the usual bill, and that the rest of
+  its answer is `settle`'s are only tested.
+
 **Proved of `cancel_and_settle`:**
 - It always ends, and never crashes unless memory runs out. If it stops, it changes nothing.
 - It says that a bill can't be cancelled just when an exchange has no standing bill, is given twice,
@@ -239,8 +291,9 @@ come to that bill's total (12). Its releases come to no more than that deposit (
 - It issues one note for each exchange, in the order given, with the next number, the day of the
   run, the reason, and the bill's customer, date and amounts. Every other bill still stands.
 - The ledger gains just the notes and then the bills that it returns, and loses nothing (14).
-- Each new bill keeps to its contract, as one of `settle`'s does, and rule 7 holds. That the rest of
-  its answer is `settle`'s is only tested.
+- Each new bill keeps to its contract, as one of `settle`'s does, or is a bill on request for an
+  exchange that it was asked to bill outright (15, 16). Each of those exchanges gets an outright
+  bill, and rule 7 holds. That the rest of its answer is `settle_and_bill_outright`'s is only tested.
 - That no bill is replaced by the same one is checked on every call. That a corrected one isn't
   refused is only tested.
 
@@ -274,8 +327,8 @@ pending; the JSON and the printed report; and that the ledger file survives cras
 overlap. Generated histories, with varied contracts, are also checked against a separate, plain
 reading of the rules, for each line of each bill and for which core goes where. Generated books are
 inspected in random orders, and must end with the bills that they get when every core is inspected
-first. Generated corrections are checked against a plain model too, for each note, each new bill,
-the note that it names, and when a run is refused.
+first. Generated corrections and requests are checked against a plain model too, for each note, each
+new bill, the note that it names, and when a run is refused.
 
 Each claim is at the top of its function or below its type, so start from `settle`'s. The lemmas
 are in src/billing/proofs/.
