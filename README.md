@@ -231,104 +231,115 @@ if they take the same model: 8,000 take 500 MB. If their models overlap in a cha
 C), time can grow with the cube: 2,000 take 0.1 s, and 8,000 take 9 s.
 
 ## How sure it is
-The numbers are those of the rules in NOTES.md.
+The numbers are those of the rules in NOTES.md. The library has three ways to settle, each built on
+the one before: `settle`, `settle_and_bill_outright` and `cancel_and_settle`. The command uses the
+third if it's given `--cancel`, and otherwise the second, even without `--outright`.
 
-**Proved of the library's `settle`, for every book, ledger and day:**
-- It always ends, and never crashes unless memory runs out. It refuses a book just when a core is
-  dated after the settlement, a core or an exchange is dated after a bill that has its id, an
-  unbilled core has one of the three slips in its exchange or customer (10), or an open exchange's
-  deposit is less than was released earlier. It then changes nothing.
-- No exchange has two standing bills, and no core is in two (1). No earlier bill or note is lost or
-  changed (14). The bills that it adds to the ledger are exactly those that it returns.
-- A bill has no core just when it's the one-line bill for the outright price (11).
+**Proved of all three, for every book, ledger and day:**
+- A run always ends, and never crashes unless memory runs out. If it stops, it changes nothing.
+- No exchange has two standing bills, and no core is in two (1).
+- The ledger gains just the notes and bills that the run returns, and no earlier one is lost or
+  changed (14).
 - A core closes an exchange only if it's that customer's, names no other exchange, came between the
   opening and the cutoff, is of an accepted model, isn't beyond repair and has the essential
   documents (2).
 - Each line of a core's bill has a true reason and the contract's amount, and none is missing or
   repeated. A component's life ends at the first limit that it will reach, and undocumented life is
   none (5). A worn component never costs more than a missing one.
-- The total is the exchange price and those charges, cut in their order, and only as far as the
-  outright price needs (3). The deposit that's held is the book's, less all that the exchange's
-  cancelled bills released. It pays the charges first, and the rest is released. Only what it
-  doesn't cover is due (4).
+- The total is the exchange price plus those charges, which are billed in their order until the
+  outright price is reached, and never beyond it (3).
+- The deposit that's held is the book's, less all that the exchange's cancelled bills released. It
+  pays the charges first, and the rest is released. Only what it doesn't cover is due (4).
 - If the core that closes an exchange is on time and as promised, all of the deposit has then come
   back, and nothing is due (6).
-- An exchange is billed outright only after its cutoff, and only once every core in the book that it
-  takes, or might take when inspected, has closed another (7).
-- Each bill has the core that the rules of precedence give its exchange, as src/billing/turns.stet
-  and accounts.stet define them. The matching leaves an exchange without a core only if no other
-  pairing of their choices could serve it as well as the earlier ones that have one.
-- Whatever the inspectors go on to find, a settlement changes no exchange's final core. So no series
-  of settlements does, and since the core and the contract fix the price, neither the order nor the
-  timing of inspections changes what anyone pays (8). Nor does the order of the book.
+- A bill has no core just when it's an outright bill, which has one line and comes to exactly the
+  outright price (11). That goes for a bill on request too, and so does the rule on deposits (16).
+- No exchange is billed outright on or before its cutoff unless the run asks for it by its id (15).
+  If a run goes ahead, each exchange that it asks for gets an outright bill.
+- No exchange is billed outright while the book has an unbilled core that it takes, or might take
+  once it's inspected (7).
+- However often an exchange is billed again, what the airline has paid, less what was released or
+  credited, comes to its standing bill's total (12). No deposit is released twice (13).
+
+**Proved of `settle` and `settle_and_bill_outright`,** and only tested in a run that cancels:
+- Which core closes which exchange follows the rules of precedence, as src/billing/turns.stet and
+  accounts.stet define them. The matching gives an exchange no core only if there's no inspected one
+  that it could have without leaving an earlier exchange with none.
+- Whatever the inspectors go on to find, a run changes no exchange's final core. The core and the
+  contract fix the price, so neither the order nor the timing of inspections changes what anyone
+  pays (8). Nor does the order of the book.
+- No bill is issued while an unbilled core has one of the three slips in its exchange or customer
+  (10).
+- The exchanges that are listed as still open are just those in the book with no standing bill.
+
+**Proved of the library's `settle` alone,** and so only tested of the command:
+- It refuses a book just when a core is dated after the settlement, a core or an exchange is dated
+  after a bill that has its id, an unbilled core has one of those three slips, or an open exchange's
+  deposit is less than was released earlier.
 - Once a customer's cores are all inspected, none is held (9). Each of its exchanges is then billed,
   unless its cutoff hasn't passed and no core is left that it takes.
 
-**Proved of every ledger, however often an exchange is billed again:** its standing bill's exchange
-price and contract deposit, and all its balances due, less all its releases and balances credited,
-come to that bill's total (12). Its releases come to no more than that deposit (13).
+**Proved of requests,** and only tested in a run that cancels:
+- A run goes ahead only if each exchange that it asks for is given once, is in the book, was opened
+  by that day and had no standing bill.
+- It says that an exchange can't be billed outright only if one of those conditions fails, a core
+  closes one of the exchanges, or one of their customers has an uninspected core.
 
-**Proved of `settle_and_bill_outright`:**
-- It always ends, and never crashes unless memory runs out. If it stops, it changes nothing.
-- Each new bill either keeps to its contract, as one of `settle`'s does, or is a bill on request for
-  an exchange that it was given. No other is billed outright on or before its cutoff (15).
-- A bill on request has one line, and comes to exactly the outright price. The deposit that's held
-  pays it first, and the rest is released. Only what it doesn't cover is due (16).
-- It goes ahead only if each exchange is given once, is in the book, was opened by that day and had
-  no standing bill. Each then has a new outright bill, and isn't listed as still open.
-- It says that it can't meet the requests only if one of those conditions fails, a core closes one
-  of the exchanges, or one of their customers has an uninspected core. Which requests go ahead
-  despite an uninspected core is only tested.
-- The ledger gains just the bills that it returns, and loses nothing (14). Rules 7, 8 and 10 hold as
-  they do for `settle`, so a request changes no exchange's final core among those in the book.
-- The order of its bills, that an exchange past its cutoff gets the usual bill, and that the rest of
-  its answer is `settle`'s are only tested.
-
-**Proved of `cancel_and_settle`:**
-- It always ends, and never crashes unless memory runs out. If it stops, it changes nothing.
-- It says that a bill can't be cancelled just when an exchange has no standing bill, is given twice,
-  or it or its bill's core isn't in the book.
+**Proved of cancelling:**
+- A run says that a bill can't be cancelled just when an exchange has no standing bill, is given
+  twice, or it or its bill's core isn't in the book.
 - It issues one note for each exchange, in the order given, with the next number, the day of the
   run, the reason, and the bill's customer, date and amounts. Every other bill still stands.
-- The ledger gains just the notes and then the bills that it returns, and loses nothing (14).
-- Each new bill keeps to its contract, as one of `settle`'s does, or is a bill on request for an
-  exchange that it was asked to bill outright (15, 16). Each of those exchanges gets an outright
-  bill, and rule 7 holds. That the rest of its answer is `settle_and_bill_outright`'s is only tested.
-- That no bill is replaced by the same one is checked on every call. That a corrected one isn't
-  refused is only tested.
 
-**Proved of the command:** `settle` goes on to the ledger just when the book is empty, has an
-`opened` or `received` date that's less than 365 days before `--on`, or `--confirm-date` is given.
+**Proved of the command's check for a wrong year:** `settle` goes on to the ledger just when the
+book is empty, has an `opened` or `received` date that's less than 365 days before `--on`, or
+`--confirm-date` is given.
 
 **Proved of the verdict on a core that no exchange took:** it says "awaiting inspection" just when
 the core is uninspected, and is shown against any exchange that the core names. If a rejected core
 names none, its reason comes from an open exchange that takes its model, if there is one. That
-`settle` reports this verdict, from the customer's open exchanges, is only tested.
+a run reports this verdict, from the customer's open exchanges, is only tested.
 
 **Where the proofs stop:**
-- Rule 8 is about cores and exchanges that are in the book. It doesn't cover one that's entered or
-  changed later, an inspection that's corrected, or a bill that's cancelled.
-- While a customer has an uninspected core, the proofs say which bills must wait, and not which must
-  go ahead. The three bounds under "When a bill waits" are only tested.
+- Only the library's `settle` is proved to go ahead when it should. For the other two, and so for
+  the command, it's only tested that a good run isn't refused.
+- While a customer has an uninspected core, the proofs say which bills and requests must wait, and
+  not which must go ahead. The three bounds under "When a bill waits" are only tested.
+- They take the book's word for what was paid at the sale. If you change an exchange price or a
+  deposit and bill again, rules 4, 12 and 13 hold for the new figure, and the difference isn't
+  refunded or charged. Rules 4 and 12 say nothing of an exchange while it has no standing bill.
+- Rule 6 is about the core that closes the exchange. A late one may close it while one that came on
+  time is rejected.
+- Rules 7 and 8 are about cores and exchanges as they are in the book. Rule 7 doesn't cover a core
+  whose date, right or wrong, is before the opening or after the cutoff. Rule 8 doesn't cover a core
+  or an exchange that's entered or changed later, a corrected inspection, or a cancelled bill.
 - They know a core or an exchange only by its id. One that's given a new id after its bill can be
   used or billed again. A new one with an old id counts as settled, unless its date gives it away.
 - They begin at `Book.of`, `Ledger.of` and `Ledger.of_history`, which are proved to lose nothing
-  from a list that they accept, and end at the `Settlement`. Reading, saving and printing are only
-  tested.
+  from a list that they accept, and end at the `Settlement`. Reading the files, passing the
+  command's options to the library, saving and printing are only tested.
 
-**Checked as it runs:** a book's names, ranges and dates, when it's read, and that each bill in a
-ledger file adds up, keeps rule 11 and repeats no standing bill's exchange or core, and that each
-note and earlier release agrees with the bills before it. That won't notice every edit to a ledger.
+**Checked as it runs:**
+- A book's names, ranges and dates, when it's read.
+- That each bill in a ledger file adds up, keeps rule 11 and repeats no standing bill's exchange or
+  core, and that each note and earlier release agrees with the bills before it. That won't notice
+  every edit. If a bill is deleted from the file, its exchange may be billed again.
+- That no run replaces a bill with the same one.
+
 The compiler checks that `preview` writes no file.
 
-**Only tested:** the rest of the verdicts, apart from rule 9; which core a slip's message gives;
-finding an invisible character at the end of a name; how soon a bill is issued while inspections are
-pending; the JSON and the printed report; and that the ledger file survives crashes and runs that
-overlap. Generated histories, with varied contracts, are also checked against a separate, plain
-reading of the rules, for each line of each bill and for which core goes where. Generated books are
-inspected in random orders, and must end with the bills that they get when every core is inspected
-first. Generated corrections and requests are checked against a plain model too, for each note, each
-new bill, the note that it names, and when a run is refused.
+**Only tested:**
+- The rest of the verdicts, and which core a slip's message gives.
+- The order of a run's bills, and that an exchange past its cutoff gets the usual outright bill even
+  if it's asked for.
+- Finding an invisible character at the end of a name, which misses some (see REVIEWS.md).
+- The JSON and the printed report, and that the ledger file survives crashes and runs that overlap.
+
+Generated histories, with varied contracts, are also checked against a separate, plain reading of
+the rules, for each line of each bill and for which core goes where. Generated books are inspected
+in random orders, and must end with the bills that they get when every core is inspected first.
+Generated corrections and requests are checked against a plain model too, for each note, each new
+bill, the note that it names, and when a run is refused.
 
 Each claim is at the top of its function or below its type, so start from `settle`'s. The lemmas
 are in src/billing/proofs/.
