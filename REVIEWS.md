@@ -68,3 +68,67 @@ could hurt a user. Those that you've already ruled on are last.
      if any exchange's `opened` is in that year.
    - An exchange that leaves the book after its note keeps its deposit held, and no run says so.
    - A deposit that was released to the wrong airline counts against the right one.
+
+## 2027-01-09, second review, of bb59772
+One more minor bug, which needs a ledger from an early release. The code hasn't changed since the
+review above, so its bug is still open. The inputs have the same defaults as there.
+
+### What I tried
+- 12,000 random books with mixed models, documents and dates, against a separate script, for what
+  README.md says is only tested: each verdict and its reason, the exchange that a core is held
+  against, the three bounds on waiting, releasing a held core, and the printed amounts. All agreed.
+- About 10,000 books and ledgers with extreme or mistyped values. None panicked or hung, and every
+  ledger that a run saved could be read back.
+- 150 runs that were sent SIGKILL, SIGINT or SIGTERM, 48 of them in time to be stopped. The ledger
+  had all of the bills or none, and the next run finished the job and left no stray file.
+- Repeated and odd options, reasons that aren't UTF-8, names in other scripts, pipes and devices as
+  files, a ledger's permissions, and edge cases of remaining life.
+- 8,000 exchanges of one customer, with many models and documents and a pending inspection (6 s), or
+  with four models in a chain (17 s). README.md warns of both kinds of growth.
+- Ledgers from the release at 7f5a0fc, README.md's sample, and the library from another project.
+
+### Bug
+**1. An older ledger can't be opened at all if two of its ids differ only by an invisible mark.**
+Releases before eee2c92 wrote such a ledger when a pasted id was tidied after its bill.
+- *Input:* build 7f5a0fc. With it, settle X1, X2 and a core with `"id": "C1\u00a0"` on 2027-02-01,
+  which bills X1. Tidy the id to `"C1"` and settle on 02-02, which bills X2. That release's `bills`
+  prints both. Now give the ledger to today's program.
+- *Right answer:* it opens, so that the bills can be printed and the wrong one cancelled. README.md
+  says "Older ledgers open as before", TICKET.md says "Old ledgers open", and the ticket in 43a066a
+  says "Every ledger that the program wrote must still open".
+- *What it did:* `bills`, `settle` and `settle --cancel X2` all exit with 1, saying "core C1 closes
+  two exchanges". No customer can be billed until the ledger is edited by hand.
+- *With an exchange:* `"X1\u00a0"` billed outright, and then `"X1"`, gives "exchange X1 is billed
+  twice" in the same way.
+- *When the first review's bug is mended,* try this with `"C1\ufe0f"` too. Today's release writes
+  that ledger, in that bug's second example.
+
+### For the owner to decide
+I saw each of these. No document rules them out, so they aren't counted as bugs.
+
+1. **Should a run warn when the book no longer agrees with a standing bill?** C1 closes X1. Then
+   enter `"exchange": "X2"` on C1, and forget `--cancel X1`. On 04-01, X2 is billed outright for
+   40,000, and the report doesn't mention C1, which the book says came for X2 on time. Likewise,
+   retype the billed X1 as X-1, and it's billed again, outright, though its core was accepted.
+2. **Should a second `--on` or `--ledger` be refused,** as a second `--reason` is? The last one wins,
+   with no warning. `--on 2027-02-01 --on 2027-04-01` bills an open exchange outright, and a second
+   `--ledger` that's empty issues every bill again. A script that adds its own option would do that.
+3. **Should a bill be cancellable after a wrong month in both `received` and `--on`?** Type 01-10 and
+   01-12 for 02-10 and 02-12, so that C1 closes X1 with no late fee. Correct `received` and cancel,
+   and the run stops with "the id was used before". This is the first review's question 5 for a
+   core, and a wrong month is one of the slips that cancelling was asked for.
+4. **Should another project be able to add the library as a package?** `stet add` refuses the
+   project, since it's laid out as a command. A caller has to copy src/billing/, whose tests also
+   need example/book.json. README.md says neither.
+5. **Should the library keep a caller from rebuilding a ledger without its notes?** Cancel a bill
+   that released 15,000, in a run that leaves its exchange open. Rebuild the ledger with
+   `Ledger.of(ledger.bills.values())`, which is right until the first note. The next bill releases
+   the 15,000 again. README.md warns of this, but no call fails.
+6. **Should a promised life of 0 hours or 0 cycles be refused?** With `"hours": 3000, "cycles": 0`,
+   where 0 was meant as "no limit", the whole promise counts as nothing. A rotor with no records is
+   then accepted, and its life's value of 9,000 isn't charged.
+7. **Should an edited id in the ledger be noticed?** Change a bill's `core` from C1 to C11, and the
+   ledger opens, and C1 closes a second exchange. It isn't in README.md's list of what's not noticed.
+8. **Should an interrupted `settle` say that it saved?** Ctrl-C just after the save prints nothing,
+   and a second run has no bills to issue. Only `bills` shows them, and README.md says to look there
+   only after an exit with 2 or 3.
