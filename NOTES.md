@@ -1,12 +1,7 @@
 # Notes
 
 ## Open questions
-1. **Should `--outright` go ahead while a pending inspection could still give the exchange a core?**
-   It doesn't: the run stops, and names the exchange and the core. The ticket's list of refusals
-   leaves this case out, but the bill would break rule 7 or 8, and the ticket lifts neither. So an
-   uninspected core that names no exchange blocks a request for any exchange that it could close,
-   until it's inspected or you name its exchange. The alternative is to except requests from both
-   rules.
+None.
 
 ## Rules that must always hold
 A bill *stands* until a credit note cancels it. Its exchange is then open, and its core unbilled.
@@ -103,7 +98,8 @@ Billing outright on request:
 - A request stops the run if its exchange isn't in the book, is given twice, was opened after the
   day of the run, has a standing bill that the run doesn't cancel, or is closed by a core in the run.
 - So does one whose exchange takes, or might take once it's inspected, a core that the usual
-  settlement leaves unbilled. That's the same wait as after the cutoff.
+  settlement leaves unbilled. That's the same wait as after the cutoff, and it holds even where
+  it proves needless.
 - A bill on request stands until it's cancelled, even if the core then comes on time. Rule 6 is about
   a core that closes its exchange.
 - A bill on request and one for a missed cutoff have different lines, so either may replace the
