@@ -940,3 +940,53 @@ test "a request and another command at once act as if one ran after the other" w
     check_concurrent("settle {buy_x1}", other)
   })
 }
+
+test "a billed core that's entered for another exchange stops the run, until it's cancelled"
+    with scenarios {
+  with_tool(() => {
+    write_ledger([x1_closed_by_c1.replace("2027-01-12", "2027-02-01")])
+    saved = read_file("ledger")
+    write_book(
+      [exchange_json("X1"), exchange_json("X2")],
+      [core_json("C1", "Aero", "X2", "repairable")],
+    )
+
+    command = "{each("preview", "settle")} book --on 2027-03-02 --ledger ledger"
+    expect run_command(command) == refused(
+      "core C1 names exchange X2, but it closed X1, so cancel that bill or correct the book"
+    )
+    expect read_file("ledger") == saved
+
+    expect run_command("{command} --cancel X1 --reason 'The core was for X2'") == CommandResult {
+      stdout: """
+        Settlement of 2027-03-02: 2 final bills, 1 credit note
+
+        Core  Exchange  Decision
+        C1    X2        accepted
+
+        Credit note 1 for X1 to Aero, 2027-03-02: cancels the bill of 2027-02-01
+        Reason: The core was for X2
+          Charges cancelled      0.00
+          Held as deposit again  0.00
+          Balance credited       0.00
+
+        Final bill for X1 to Aero, 2027-03-02: billed outright, after credit note 1
+          Exchange price, already paid      10,000.00
+          No acceptable core by the cutoff  30,000.00
+          Total                             40,000.00
+          Deposit released earlier          15,000.00
+          Deposit held                           0.00
+          Deposit released                       0.00
+          Balance due                       30,000.00
+
+        Final bill for X2 to Aero, 2027-03-02: closed by core C1
+          Exchange price, already paid  10,000.00
+          Total                         10,000.00
+          Deposit held                  15,000.00
+          Deposit released              15,000.00
+          Balance due                        0.00
+
+        """,
+    }
+  })
+}
