@@ -4,6 +4,7 @@ import time { Date }
 import ./bills { Bill }
 import ./books { Book }
 import ./credit_notes { CreditNote, Explanation }
+import ./filing
 import ./ledgers { Entry, Ledger }
 import ./names { CoreId, ExchangeId }
 import ./requests
@@ -114,6 +115,9 @@ pub fn cancel_and_settle(
         }
     }
   }
+
+  // Nothing is settled while the book enters a billed core for another exchange.
+  claim if succeeds { filing.agrees_with_bills(book, ledger) }
 
   // The run goes ahead only if it can meet every request.
   claim if succeeds {

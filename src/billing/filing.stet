@@ -54,6 +54,13 @@ pub spec fn are_well_filed(book: Book, ledger: Ledger) -> Bool {
   }
 }
 
+// Says that the book enters no billed core for an exchange other than its standing bill's.
+pub spec fn agrees_with_bills(book: Book, ledger: Ledger) -> Bool {
+  every id, bill in ledger.bills {
+    if bill.core is some(core) and book.cores.get(core)?.exchange is some(named) { named == id }
+  }
+}
+
 // Finds the first core in the book that has a slip, of those that no standing bill has.
 pub fn first_misfiled(book: Book, ledger: Ledger) -> MisfiledCore? {
   claim (result is none) == are_well_filed(book, ledger)

@@ -84,6 +84,9 @@ pub fn settle_and_bill_outright(
     }
   }
 
+  // Nothing is settled while the book enters a billed core for another exchange.
+  claim if succeeds { filing.agrees_with_bills(book, ledger) }
+
   // The run goes ahead only if it can meet every request.
   claim if succeeds {
     are_open(requested, book, old ledger, today) and every id in requested {

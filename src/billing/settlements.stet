@@ -199,6 +199,9 @@ pub fn settle(book: Book, edit ledger: Ledger, today: Date) -> Settlement {
   // on record, or for another customer's exchange.
   claim if succeeds { filing.are_well_filed(book, old ledger) }
 
+  // Nothing is settled while the book enters a billed core for another exchange.
+  claim if succeeds { filing.agrees_with_bills(book, ledger) }
+
   // Nobody is billed outright while a core of theirs could still close the exchange.
   claim if succeeds {
     every bill in result.bills {
