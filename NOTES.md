@@ -25,6 +25,7 @@ A bill *stands* until a credit note cancels it. Its exchange is then open, and i
 14. No bill or note that has been issued is lost, or has an amount changed.
 15. No exchange is billed outright on or before its cutoff unless that run asks for it by its id.
 16. A bill on request comes to exactly the outright price, and the deposit that's held pays it first.
+17. No bill is issued while the book enters a billed core for another exchange.
 
 ## Other rules
 Matching:

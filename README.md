@@ -145,6 +145,10 @@ book that no standing bill has, inspected or not, if:
 
 So give `preview` the ledger too, once billed exchanges have left the book.
 
+**A billed core that names another exchange.** `preview`, `settle` and the library stop if a core
+has a standing bill that the run doesn't cancel, and the book names another exchange for it. The
+message gives the core and both exchanges.
+
 **A wrong year.** `settle` stops if `--on` is 365 days or more after the latest `opened` or
 `received` date in the book, unless you add `--confirm-date`. It reads no clock. `preview`, the
 library and an empty book never stop for this.

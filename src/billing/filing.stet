@@ -27,6 +27,15 @@ pub MisfiledCore is Shown {
   }
 }
 
+// The exchange that it names would be billed outright, with no word of the core.
+pub data BilledElsewhere { core: CoreId, named: ExchangeId, closed: ExchangeId }
+
+pub BilledElsewhere is Shown {
+  fn text(self) -> LogLine {
+    "core {@core} names exchange {@named}, but it closed {@closed}, so cancel that bill or correct the book"
+  }
+}
+
 // An older ledger may have a name with an invisible character at one end, which a book can't.
 pub spec fn is_on_record(customer: Str, book: Book, ledger: Ledger) -> Bool {
   (any _, exchange in book.exchanges { exchange.customer == customer })
@@ -71,6 +80,20 @@ pub fn first_misfiled(book: Book, ledger: Ledger) -> MisfiledCore? {
     if ledger.closed_by.has(id) { continue }
     slip = slip_in(core, book, ledger, customers) else continue
     return MisfiledCore { core: id, customer: core.customer, exchange: core.exchange, slip }
+  }
+
+  none
+}
+
+// Finds the first core in the book that has a standing bill, and names another exchange.
+pub fn first_billed_elsewhere(book: Book, ledger: Ledger) -> BilledElsewhere? {
+  claim (result is none) == agrees_with_bills(book, ledger)
+  claim never panics
+
+  for id, core in book.cores {
+    named = core.exchange else continue
+    closed = ledger.closed_by.get(id) else continue
+    if closed != named { return BilledElsewhere { core: id, named, closed } }
   }
 
   none

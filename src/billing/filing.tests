@@ -39,9 +39,19 @@ test "of several slips, the first in the book is given" {
   ]) == "core C3 is from Areo, who has no exchange and no bill"
 }
 
-test "a core that a bill has is passed over, whatever it's entered for" {
-  ledger = Ledger.of([bills.for_core(pump_exchange(), pump_core(), as_promised(), day(25))])
-  expect first_misfiled(Book.of([], [entered("Areo", each(none, "X01"))]), ledger) is none
+fn with_c1_billed() -> Ledger {
+  Ledger.of([bills.for_core(pump_exchange(), pump_core(), as_promised(), day(25))])
+}
+
+test "a billed core isn't checked as an unbilled one is" {
+  expect first_misfiled(Book.of([], [entered("Areo", each(none, "X01"))]), with_c1_billed()) is none
+}
+
+test "but it may name only the exchange that it closed, even if neither is in the book" {
+  ledger = with_c1_billed()
+  expect first_billed_elsewhere(Book.of([], [entered("Aero", each(none, "X1"))]), ledger) is none
+  expect first_billed_elsewhere(Book.of([], [entered("Aero", "X01")]), ledger)
+    == BilledElsewhere { core: "C1", named: "X01", closed: "X1" }
 }
 
 test "a customer that was billed with a stray character is still on record" {

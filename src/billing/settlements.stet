@@ -172,7 +172,8 @@ pub fn settle(book: Book, edit ledger: Ledger, today: Date) -> Settlement {
     == ((any _, core in book.cores { core.received > today })
       or not predates_its_bills(book, old ledger)
       or not filing.are_well_filed(book, old ledger)
-      or not covers_earlier_releases(book, old ledger))
+      or not covers_earlier_releases(book, old ledger)
+      or not filing.agrees_with_bills(book, old ledger))
   claim if fails { identical(ledger, old ledger) }
   claim never panics
   claim terminates
@@ -243,6 +244,7 @@ pub fn settle(book: Book, edit ledger: Ledger, today: Date) -> Settlement {
   if reused_id(book, ledger) is some(reused) { fail reused }
   if filing.first_misfiled(book, ledger) is some(misfiled) { fail misfiled }
   if deposit_too_small(book, ledger) is some(too_small) { fail too_small }
+  if filing.first_billed_elsewhere(book, ledger) is some(billed) { fail billed }
 
   unsettled = unsettled_accounts(book, ledger)
   proof accounts_are_ready(book, ledger, today, unsettled)
