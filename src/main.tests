@@ -990,3 +990,15 @@ test "a billed core that's entered for another exchange stops the run, until it'
     }
   })
 }
+
+test "a core that's dated before the open exchange that it names stops the run" with scenarios {
+  with_tool(() => {
+    core = core_json("C1", "Aero", "X1", each(none, "repairable"))
+    write_book([exchange_json("X1")], [core.replace("2027-01-10", "2026-01-10")])
+    expect run_command("{each("preview", "settle")} book --on 2027-03-02 --ledger ledger")
+      == refused(
+        "core C1 was received on 2026-01-10, but names exchange X1, which was opened on 2027-01-01"
+      )
+    expect read_file("ledger") == empty_ledger
+  })
+}
