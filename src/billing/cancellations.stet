@@ -116,6 +116,16 @@ pub fn cancel_and_settle(
     }
   }
 
+  // Nothing is settled while an unbilled core is dated before the exchange that it names, if that's
+  // left open or billed in this run.
+  claim if succeeds {
+    every id, exchange in book.exchanges {
+      if not ledger.bills.has(id) or result.bills.any(bill => bill.exchange == id) {
+        filing.has_no_early_core(exchange, book, ledger)
+      }
+    }
+  }
+
   // Nothing is settled while the book enters a billed core for another exchange.
   claim if succeeds { filing.agrees_with_bills(book, ledger) }
 

@@ -4,6 +4,7 @@
 import ./bills { Bill }
 import ./books { Book }
 import ./cores { Core }
+import ./exchanges { Exchange }
 import ./ledgers { Ledger }
 import ./names { CoreId, ExchangeId, Name }
 
@@ -67,6 +68,22 @@ pub spec fn are_well_filed(book: Book, ledger: Ledger) -> Bool {
 pub spec fn agrees_with_bills(book: Book, ledger: Ledger) -> Bool {
   every id, bill in ledger.bills {
     if bill.core is some(core) and book.cores.get(core)?.exchange is some(named) { named == id }
+  }
+}
+
+// Says that no unbilled core names this exchange and is dated before it was opened.
+pub spec fn has_no_early_core(exchange: Exchange, book: Book, ledger: Ledger) -> Bool {
+  every id, core in book.cores {
+    if core.exchange == exchange.id and not ledger.closed_by.has(id) {
+      exchange.opened <= core.received
+    }
+  }
+}
+
+// Says that of each open exchange.
+pub spec fn has_no_early_cores(book: Book, ledger: Ledger) -> Bool {
+  every id, exchange in book.exchanges {
+    ledger.bills.has(id) or has_no_early_core(exchange, book, ledger)
   }
 }
 

@@ -1,5 +1,4 @@
 import ./bills
-import ./exchanges { Exchange }
 import ./samples { as_promised, day, past_bill, pump_core, pump_exchange }
 
 // The book has Aero's X1 and Borealis's X2. The ledger has X2, and Cirrus's X0.

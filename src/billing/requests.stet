@@ -84,6 +84,9 @@ pub fn settle_and_bill_outright(
     }
   }
 
+  // Nothing is settled while an unbilled core is dated before the open exchange that it names.
+  claim if succeeds { filing.has_no_early_cores(book, old ledger) }
+
   // Nothing is settled while the book enters a billed core for another exchange.
   claim if succeeds { filing.agrees_with_bills(book, ledger) }
 

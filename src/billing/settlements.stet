@@ -200,6 +200,9 @@ pub fn settle(book: Book, edit ledger: Ledger, today: Date) -> Settlement {
   // on record, or for another customer's exchange.
   claim if succeeds { filing.are_well_filed(book, old ledger) }
 
+  // Nothing is settled while an unbilled core is dated before the open exchange that it names.
+  claim if succeeds { filing.has_no_early_cores(book, old ledger) }
+
   // Nothing is settled while the book enters a billed core for another exchange.
   claim if succeeds { filing.agrees_with_bills(book, ledger) }
 
