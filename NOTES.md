@@ -26,6 +26,8 @@ A bill *stands* until a credit note cancels it. Its exchange is then open, and i
 15. No exchange is billed outright on or before its cutoff unless that run asks for it by its id.
 16. A bill on request comes to exactly the outright price, and the deposit that's held pays it first.
 17. No bill is issued while the book enters a billed core for another exchange.
+18. No bill is issued while the book enters an unbilled core for an open exchange that was opened
+    after it came.
 
 ## Other rules
 Matching:

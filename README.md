@@ -149,6 +149,10 @@ So give `preview` the ledger too, once billed exchanges have left the book.
 has a standing bill that the run doesn't cancel, and the book names another exchange for it. The
 message gives the core and both exchanges.
 
+**A core that's dated before its exchange.** They also stop if an unbilled core, inspected or not,
+names an open exchange and is dated before that was opened. The message gives both ids and both
+dates.
+
 **A wrong year.** `settle` stops if `--on` is 365 days or more after the latest `opened` or
 `received` date in the book, unless you add `--confirm-date`. It reads no clock. `preview`, the
 library and an empty book never stop for this.
@@ -168,6 +172,8 @@ book is less than its cancelled bills released.
   exchange or core is billed again.
 - An outright bill's reason that's changed in the ledger from `no_core` to `on_request`, or back.
 - A wrong month. Nor is a wrong year, if a date in the book has the same slip.
+- A date that's too early on a core that names no exchange. It can't close an exchange that was
+  opened after that date, so that may be billed outright, even while the core awaits inspection.
 - A misspelled model, document or component. The core is rejected or charged for, as if it had come
   that way.
 - A hard-linked copy of the ledger. Saving splits it from the one that you named, so a run on the

@@ -1,6 +1,7 @@
 // Checks the customer and the exchange that each core is entered for. A core with a slip in either
 // would match nothing, and its own exchange would be billed outright.
 
+import time { Date }
 import ./bills { Bill }
 import ./books { Book }
 import ./cores { Core }
@@ -34,6 +35,15 @@ pub data BilledElsewhere { core: CoreId, named: ExchangeId, closed: ExchangeId }
 pub BilledElsewhere is Shown {
   fn text(self) -> LogLine {
     "core {@core} names exchange {@named}, but it closed {@closed}, so cancel that bill or correct the book"
+  }
+}
+
+// One of the dates is a mistake, and would get the exchange billed outright.
+pub data EarlyCore { core: CoreId, received: Date, exchange: ExchangeId, opened: Date }
+
+pub EarlyCore is Shown {
+  fn text(self) -> LogLine {
+    "core {@core} was received on {@received}, but names exchange {@exchange}, which was opened on {@opened}"
   }
 }
 
@@ -111,6 +121,22 @@ pub fn first_billed_elsewhere(book: Book, ledger: Ledger) -> BilledElsewhere? {
     named = core.exchange else continue
     closed = ledger.closed_by.get(id) else continue
     if closed != named { return BilledElsewhere { core: id, named, closed } }
+  }
+
+  none
+}
+
+// Finds the first unbilled core in the book that's dated before the open exchange that it names.
+pub fn first_early(book: Book, ledger: Ledger) -> EarlyCore? {
+  claim (result is none) == has_no_early_cores(book, ledger)
+  claim never panics
+
+  for id, core in book.cores {
+    named = core.exchange else continue
+    opened = book.exchanges.get(named)?.opened else continue
+    if core.received < opened and not ledger.closed_by.has(id) and not ledger.bills.has(named) {
+      return EarlyCore { core: id, received: core.received, exchange: named, opened }
+    }
   }
 
   none

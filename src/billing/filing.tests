@@ -64,3 +64,14 @@ test "a cancelled bill keeps its customer and its exchange on record, but its co
   expect first_misfiled(Book.of([], [entered("Aero", each(none, "X1"))]), ledger) is none
   expect first_misfiled(Book.of([], [entered("Areo", none)]), ledger)?.slip == :unknown_customer
 }
+
+test "a core is early only if it's unbilled, and came before the open exchange that it names" {
+  early = Core { ..pump_core(received: 0), exchange: "X2" }
+  book = Book.of([pump_exchange("X2")], [early])
+  expect first_early(book, Ledger.new())
+    == EarlyCore { core: "C1", received: day(0), exchange: "X2", opened: day(1) }
+  expect first_early(book, each(with_c1_billed(), Ledger.of([past_bill("X2")]))) is none
+
+  other = each(Core { ..early, received: day(1) }, Core { ..early, exchange: none })
+  expect first_early(Book.of([pump_exchange("X2")], [other]), Ledger.new()) is none
+}

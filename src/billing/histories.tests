@@ -9,13 +9,13 @@ import ./charges { Reason }
 import ./cores { Condition, Core, Inspection }
 import ./credit_notes { CreditNote }
 import ./exchanges { Component, Exchange, IfMissing }
-import ./filing { MisfiledCore }
+import ./filing { EarlyCore, MisfiledCore }
 import ./formats
 import ./ledgers { Entry, Ledger }
 import ./life { Hours, HoursPerCycle, Promise, Reading }
 import ./money { Money }
 import ./names { CoreId, ExchangeId, Name }
-import ./plain_rules { charges_owed, could_close, has_slip }
+import ./plain_rules { charges_owed, could_close, has_slip, is_early_for }
 import ./requests { CannotBillOutright }
 import ./samples { day }
 import ./settlements { DepositTooSmall, Settlement, settle }
@@ -412,6 +412,11 @@ fn Told.would_repeat(
     }
 }
 
+fn Told.has_early_core(self, book: Book) -> Bool {
+  open = book.exchanges.values().filter(each => not @billed.has(each.id))
+  book.cores.any((id, core) => not @used.has(id) and open.any(each => is_early_for(core, each)))
+}
+
 fn Told.refuses_request(self, id: ExchangeId, book: Book, today: Int) -> Bool {
   exchange = book.exchanges.get(id) else return true
   exchange.opened > day(today) or @billed.has(id) or @core_for(id, book) is not none
@@ -451,6 +456,8 @@ fn Told.check_cancelling(
       asked,
       requested,
     ) fails DepositTooSmall { .. }
+  } else if next.has_early_core(book) {
+    expect cancel_and_settle(book, edit ledger, day(today), asked, requested) fails EarlyCore { .. }
   } else if Set.of(requested).size < requested.size
       or requested.any(id => next.refuses_request(id, book, today)) {
     expect cancel_and_settle(
@@ -523,6 +530,9 @@ test "requests are met just when they should be, among corrections" (
     var requested = cancelled.filter(_ => rng.chance(0.5))
     for _ in 0..rng.below(3) { requested.push(ExchangeId("X{rng.between(0, sold.size)}")) }
     told.check_cancelling(cancelled, Book.of(sold, returned), edit ledger, today, requested)
+
+    // Such a core has stopped this run, and would stop all the rest.
+    returned.retain(core => not sold.any(exchange => is_early_for(core, exchange)))
 
     ledger = formats.read_ledger(formats.write_ledger(ledger))
     expect ledger.history == told.sent

@@ -37,16 +37,22 @@ fn draw_exchanges(edit rng: Rng) -> List<Exchange> {
   })
 }
 
-fn draw_cores(edit rng: Rng) -> List<Core> {
-  List.filled_by(rng.between(1, 7), at => Core {
-    ..pump_core("C{at}", rng.between(1, last_receipt)),
-    exchange: if rng.chance(0.25) { ExchangeId("X{rng.below(4)}") } else { none },
-    inspection: Inspection {
-      ..as_promised(),
-      model: "P-{rng.between(1, 2)}",
-      condition: if rng.chance(0.15) { :beyond_repair } else { :repairable },
-      paperwork: if rng.chance(0.3) { [] } else { ["tag"] },
-    },
+// A core that was dated before the exchange that it names would stop the run.
+fn draw_cores(sold: [Exchange], edit rng: Rng) -> List<Core> {
+  List.filled_by(rng.between(1, 7), at => {
+    named: ExchangeId? = if rng.chance(0.25) { ExchangeId("X{rng.below(4)}") } else { none }
+    earliest = sold.first_where(exchange => exchange.id == named)?.opened else day(1)
+    Core {
+      ..pump_core("C{at}"),
+      received: max(day(rng.between(1, last_receipt)), earliest),
+      exchange: named,
+      inspection: Inspection {
+        ..as_promised(),
+        model: "P-{rng.between(1, 2)}",
+        condition: if rng.chance(0.15) { :beyond_repair } else { :repairable },
+        paperwork: if rng.chance(0.3) { [] } else { ["tag"] },
+      },
+    }
   })
 }
 
@@ -84,7 +90,7 @@ test "each core goes to the exchange that the plain rules give it" (seed: u64) {
   var rng = random.new(seed)
   for _ in 0..books_per_seed {
     sold = draw_exchanges(edit rng)
-    returned = draw_cores(edit rng)
+    returned = draw_cores(sold, edit rng)
     expect plain_rules.reported_pairs(preview(sold, returned, past_bills(sold), last_receipt))
       == plain_rules.pairs(sold, returned)
   }
@@ -94,7 +100,7 @@ test "the order and timing of inspections change no bill" (seed: u64) {
   var rng = random.new(seed)
   for _ in 0..books_per_seed {
     sold = draw_exchanges(edit rng)
-    returned = draw_cores(edit rng)
+    returned = draw_cores(sold, edit rng)
     var all_at_once = past_bills(sold)
     _ = settle(Book.of(sold, returned), edit all_at_once, day(last_cutoff + 1))
 
@@ -126,7 +132,7 @@ test "nor do they if an airline keeps asking to be billed outright" (seed: u64) 
   var rng = random.new(seed)
   for _ in 0..books_per_seed {
     sold = draw_exchanges(edit rng)
-    returned = draw_cores(edit rng)
+    returned = draw_cores(sold, edit rng)
     var all_at_once = past_bills(sold)
     _ = settle(Book.of(sold, returned), edit all_at_once, day(last_cutoff + 1))
 
@@ -153,7 +159,7 @@ test "a core that names its exchange is held only behind another that names it" 
   var rng = random.new(seed)
   for _ in 0..books_per_seed {
     sold = draw_exchanges(edit rng)
-    shelf = leave_some_uninspected(draw_cores(edit rng), edit rng)
+    shelf = leave_some_uninspected(draw_cores(sold, edit rng), edit rng)
     held = preview(sold, shelf, past_bills(sold), rng.between(last_receipt, last_cutoff + 1)).held()
     for core in shelf.filter(each => each.exchange is not none and held.has(each.id)) {
       expect shelf.any(
@@ -178,7 +184,7 @@ test "where the terms are the same, an unnamed core holds up none that comes bef
       cutoff: day(rng.between(last_receipt, last_cutoff)),
     })
 
-    shelf = leave_some_uninspected(draw_cores(edit rng), edit rng)
+    shelf = leave_some_uninspected(draw_cores(sold, edit rng), edit rng)
     extra = uninspected(pump_core("C3a", rng.between(1, last_receipt)))
     held_without = preview(sold, shelf, past_bills(sold), last_receipt).held()
     held_with = preview(sold, shelf + [extra], past_bills(sold), last_receipt).held()
@@ -193,14 +199,14 @@ test "an uninspected core that no open exchange could take holds up nothing" (se
   ruled_out: List<Core> = [
     Core { ..pump_core("other customer", 5), customer: "Cirrus" },
     Core { ..pump_core("other exchange", 5), exchange: "X9" },
-    Core { ..pump_core("named too early", 0), exchange: "X0" },
+    Core { ..pump_core("named too late", last_cutoff + 1), exchange: "X0" },
     pump_core("too early", 0),
     pump_core("too late", last_cutoff + 1),
   ]
 
   for _ in 0..books_per_seed {
     sold = draw_exchanges(edit rng)
-    shelf = leave_some_uninspected(draw_cores(edit rng), edit rng)
+    shelf = leave_some_uninspected(draw_cores(sold, edit rng), edit rng)
     expect preview(
       sold,
       shelf + ruled_out.map(uninspected),
@@ -215,7 +221,7 @@ test "a request waits just when the usual outright bill would" (seed: u64) {
   for _ in 0..books_per_seed {
     sold =
       draw_exchanges(edit rng).map(exchange => Exchange { ..exchange, cutoff: day(last_cutoff) })
-    shelf = leave_some_uninspected(draw_cores(edit rng), edit rng)
+    shelf = leave_some_uninspected(draw_cores(sold, edit rng), edit rng)
     overdue = preview(sold, shelf, past_bills(sold), last_cutoff + 1)
     book = Book.of(sold, shelf)
     for id, _ in book.exchanges {

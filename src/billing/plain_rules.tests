@@ -29,6 +29,10 @@ pub fn has_slip(core: Core, sold: [Exchange]) -> Bool {
   )
 }
 
+pub fn is_early_for(core: Core, exchange: Exchange) -> Bool {
+  core.exchange == exchange.id and core.received.day_number() < exchange.opened.day_number()
+}
+
 // In hundredths of an hour.
 fn flying_time(hours: Hours?, cycles: Cycles?, exchange: Exchange) -> Int {
   var limits = List<Int>()

@@ -71,6 +71,8 @@ test "it has to be open, both before the run and after the usual settlement" {
 test "a slip stops a run with requests too" {
   expect complaint(both(), [pump_core().naming("X01")], ["X1"])
     == "core C1 names exchange X01, which is in neither the book nor the ledger"
+  expect complaint(both(), [pump_core(received: 0).naming("X2").uninspected()], ["X2"])
+    == "core C1 was received on 2026-12-31, but names exchange X2, which was opened on 2027-01-01"
 }
 
 fn has_to_wait(exchange: Str, core: Str) -> Text {
@@ -95,7 +97,7 @@ test "but not for a core that can't close it, or that closes another" {
   core = each(
     pump_core(),
     pump_core().naming("X1").uninspected(),
-    pump_core(received: 0).naming("X2").uninspected(),
+    pump_core(received: 0).uninspected(),
     Core { ..pump_core().uninspected(), customer: "Borealis" },
     Core { ..pump_core(), inspection: Inspection { ..as_promised(), condition: :beyond_repair } },
   )

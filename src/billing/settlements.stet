@@ -173,7 +173,8 @@ pub fn settle(book: Book, edit ledger: Ledger, today: Date) -> Settlement {
       or not predates_its_bills(book, old ledger)
       or not filing.are_well_filed(book, old ledger)
       or not covers_earlier_releases(book, old ledger)
-      or not filing.agrees_with_bills(book, old ledger))
+      or not filing.agrees_with_bills(book, old ledger)
+      or not filing.has_no_early_cores(book, old ledger))
   claim if fails { identical(ledger, old ledger) }
   claim never panics
   claim terminates
@@ -248,6 +249,7 @@ pub fn settle(book: Book, edit ledger: Ledger, today: Date) -> Settlement {
   if filing.first_misfiled(book, ledger) is some(misfiled) { fail misfiled }
   if deposit_too_small(book, ledger) is some(too_small) { fail too_small }
   if filing.first_billed_elsewhere(book, ledger) is some(billed) { fail billed }
+  if filing.first_early(book, ledger) is some(early) { fail early }
 
   unsettled = unsettled_accounts(book, ledger)
   proof accounts_are_ready(book, ledger, today, unsettled)
