@@ -1002,3 +1002,58 @@ test "a core that's dated before the open exchange that it names stops the run" 
     expect read_file("ledger") == empty_ledger
   })
 }
+
+test "a bill is cancelled and replaced once its core's date has been corrected" with scenarios {
+  with_tool(() => {
+    write_ledger([x1_closed_by_c1])
+    write_book(
+      [exchange_json("X1"), exchange_json("X2")],
+      [core_json("C1", "Aero", none, "repairable").replace("2027-01-10", "2027-02-10")],
+    )
+
+    expect run_command(
+      `settle book --on 2027-02-13 --cancel X1 --reason "It came in February" --ledger ledger`
+    )
+      == CommandResult {
+        stdout: """
+          Settlement of 2027-02-13: 1 final bill, 1 credit note
+
+          Core  Exchange  Decision
+          C1    X1        surcharged
+
+          Credit note 1 for X1 to Aero, 2027-02-13: cancels the bill of 2027-01-12
+          Reason: It came in February
+            Charges cancelled      0.00
+            Held as deposit again  0.00
+            Balance credited       0.00
+
+          Final bill for X1 to Aero, 2027-02-13: closed by core C1, after credit note 1
+            Exchange price, already paid  10,000.00
+            Late by 10 days                1,000.00
+            Total                         11,000.00
+            Deposit released earlier      15,000.00
+            Deposit held                       0.00
+            Deposit released                   0.00
+            Balance due                    1,000.00
+
+          Still open: X2
+
+          """,
+      }
+
+    expect run_command("settle book --on 2027-02-14 --ledger ledger")
+      == CommandResult { stdout: "Settlement of 2027-02-14: 0 final bills\n\nStill open: X2\n" }
+  })
+}
+
+test "so is one whose exchange's opening has been corrected, in a later run" with scenarios {
+  with_tool(() => {
+    write_ledger([outright_bill_json("X1", "2026-12-20")])
+    write_book([exchange_json("X1")], [])
+    expect run_command(
+      "settle book --on 2027-01-01 --cancel X1 --reason Year --ledger ledger"
+    ).stdout.ends_with("Still open: X1\n")
+    expect run_command("settle book --on 2027-03-02 --ledger ledger").stdout
+      .contains("Final bill for X1 to Aero, 2027-03-02: billed outright, after credit note 1")
+  })
+}
