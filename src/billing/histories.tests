@@ -2,6 +2,7 @@
 // settlement against the plain reading of the rules in plain_rules.tests.
 
 import random
+import time { Date }
 import ./bills { Bill }
 import ./books { Book }
 import ./cancellations { CannotCancel, Cancellation, NothingCorrected, cancel_and_settle }
@@ -9,7 +10,7 @@ import ./charges { Reason }
 import ./cores { Condition, Core, Inspection }
 import ./credit_notes { CreditNote }
 import ./exchanges { Component, Exchange, IfMissing }
-import ./filing { EarlyCore, MisfiledCore }
+import ./filing { BilledElsewhere, EarlyCore, MisfiledCore }
 import ./formats
 import ./ledgers { Entry, Ledger }
 import ./life { Hours, HoursPerCycle, Promise, Reading }
@@ -18,7 +19,7 @@ import ./names { CoreId, ExchangeId, Name }
 import ./plain_rules { charges_owed, could_close, has_slip, is_early_for }
 import ./requests { CannotBillOutright }
 import ./samples { day }
-import ./settlements { DepositTooSmall, Settlement, settle }
+import ./settlements { DepositTooSmall, ReusedId, Settlement, settle }
 
 type Small = Int where 0 <= it <= 7
 
@@ -412,6 +413,36 @@ fn Told.would_repeat(
     }
 }
 
+// Says whether the last of the bills that have an id, and its note if it has one, are both from
+// before this date.
+fn Told.was_done_with(self, date: Date, has_id: fn(Bill) -> Bool) -> Bool {
+  var last: Bill? = none, last_note: CreditNote? = none
+  for entry in @sent {
+    match entry {
+      :bill(bill) => if has_id(bill) {
+        last = bill
+        last_note = none
+      }
+      :note(note) => if last_note is none and note.exchange == last?.exchange { last_note = note }
+    }
+  }
+
+  last is some(bill) and bill.issued < date and (last_note?.issued else bill.issued) < date
+}
+
+fn Told.has_reused_id(self, book: Book) -> Bool {
+  book.exchanges.any((id, sold) => @was_done_with(sold.opened, bill => bill.exchange == id))
+    or book.cores.any((id, core) => @was_done_with(core.received, bill => bill.core == id))
+}
+
+fn Told.has_core_billed_elsewhere(self, book: Book) -> Bool {
+  book.cores.any(
+    (core_id, core) => @billed.any(
+      id => @last_bill(id).core == core_id and (core.exchange else id) != id
+    )
+  )
+}
+
 fn Told.has_early_core(self, book: Book) -> Bool {
   open = book.exchanges.values().filter(each => not @billed.has(each.id))
   book.cores.any((id, core) => not @used.has(id) and open.any(each => is_early_for(core, each)))
@@ -446,7 +477,9 @@ fn Told.check_cancelling(
     notes.push(next.cancel(id, today))
   }
 
-  if book.exchanges.any(
+  if next.has_reused_id(book) {
+    expect cancel_and_settle(book, edit ledger, day(today), asked, requested) fails ReusedId
+  } else if book.exchanges.any(
     (id, sold) => not next.billed.has(id) and sold.deposit.units < next.released(id)
   ) {
     expect cancel_and_settle(
@@ -456,6 +489,14 @@ fn Told.check_cancelling(
       asked,
       requested,
     ) fails DepositTooSmall { .. }
+  } else if next.has_core_billed_elsewhere(book) {
+    expect cancel_and_settle(
+      book,
+      edit ledger,
+      day(today),
+      asked,
+      requested,
+    ) fails BilledElsewhere { .. }
   } else if next.has_early_core(book) {
     expect cancel_and_settle(book, edit ledger, day(today), asked, requested) fails EarlyCore { .. }
   } else if Set.of(requested).size < requested.size
@@ -537,4 +578,44 @@ test "requests are met just when they should be, among corrections" (
     ledger = formats.read_ledger(formats.write_ledger(ledger))
     expect ledger.history == told.sent
   }
+}
+
+test "a run goes ahead just when it should, however dates and named exchanges are corrected" (
+  rounds: [Round; 3],
+  seed: u64,
+) {
+  var sold = List<Exchange>(), returned = List<Core>()
+  for at, round in rounds {
+    sold.push(Exchange { ..round.sale.exchange(at, 1), customer: "Aero" })
+    returned.push(Core { ..round.returned.core(at, 2), customer: "Aero", exchange: none })
+  }
+
+  var rng = random.new(seed), ledger = Ledger.new(), told = Told {}, latest = 2
+  for _ in 0..30 {
+    at = rng.below(sold.size)
+    var next_sold = copy sold, next_returned = copy returned
+    match rng.below(4) {
+      0 => next_returned[at].received = day(rng.between(1, latest))
+      1 => next_returned[at].exchange = sold.get(rng.below(sold.size + 2))?.id
+      2 => {
+        moved = rounds[at].sale.exchange(at, rng.between(1, latest + 1))
+        next_sold[at] = Exchange { ..moved, customer: "Aero" }
+      }
+      else => latest += rng.below(6)
+    }
+
+    // A note may be dated before its bill.
+    today = latest + rng.below(3)
+    cancelled = told.billed.keys().filter(_ => rng.chance(0.4))
+    sent_before = told.sent.size
+    told.check_cancelling(cancelled, Book.of(next_sold, next_returned), edit ledger, today)
+
+    // Keeping each change that stops a run would soon stop them all.
+    if told.sent.size > sent_before or rng.chance(0.3) {
+      sold = next_sold
+      returned = next_returned
+    }
+  }
+
+  expect ledger.history == told.sent
 }

@@ -11,6 +11,7 @@ import ./credit_notes { CreditNote }
 import ./eligibility
 import ./exchanges { Exchange }
 import ./filing
+import ./last_days { last_day }
 import ./ledgers { Entry, Ledger }
 import ./money { Money }
 import ./names { CoreId, ExchangeId, Name }
@@ -141,20 +142,14 @@ pub spec fn may_be_held(id: CoreId, book: Book) -> Bool {
   book.cores.get(id) is some(core) and not is_all_inspected(core.customer, book)
 }
 
-// Says that each exchange and core in the book was there by the day of each bill that has its id,
-// whether that stands or was cancelled.
+// Says that each exchange and core in the book was there by the day of the last bill that has its
+// id, or of the note that cancelled that bill.
 pub spec fn predates_its_bills(book: Book, ledger: Ledger) -> Bool {
   (every id, exchange in book.exchanges {
-    if ledger.bills.get(id) is some(bill) { exchange.opened <= bill.issued }
+    if last_day(ledger.history, :exchange(id)) is some(day) { exchange.opened <= day }
   })
-    and (every id, core in book.cores {
-      if ledger.closed_by.get(id) is some(closed) { core.received <= ledger.bills[closed].issued }
-    })
-    and every bill in ledger.cancelled {
-      (if book.exchanges.get(bill.exchange) is some(exchange) { exchange.opened <= bill.issued })
-        and if bill.core is some(id) and book.cores.get(id) is some(core) {
-          core.received <= bill.issued
-        }
+    and every id, core in book.cores {
+      if last_day(ledger.history, :core(id)) is some(day) { core.received <= day }
     }
 }
 

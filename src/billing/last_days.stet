@@ -1,0 +1,29 @@
+// How late the book may date an exchange or a core that has been billed. One that's dated later
+// must be another with the same id. A credit note moves that day on, since the bill that it cancels
+// may have been issued on a wrong date.
+
+import time { Date }
+import ./ledgers { Entry }
+import ./names { CoreId, ExchangeId }
+
+pub type Id = exchange(ExchangeId) | core(CoreId)
+
+pub spec fn is_bill_with(entry: Entry, id: Id) -> Bool {
+  entry is :bill(bill) and match id {
+    :exchange(exchange) => bill.exchange == exchange
+    :core(core) => bill.core == core
+  }
+}
+
+// The day of the first of these entries that's a note for this exchange.
+pub spec fn next_note_day(entries: [Entry], id: ExchangeId) -> Date? {
+  found = entries.find_where(entry => entry is :note(note) and note.exchange == id)
+  if entries[try found] is :note(note) { note.issued } else { none }
+}
+
+// The day of the last bill that has this id, or of the note that cancelled it, if that's later.
+pub spec fn last_day(history: [Entry], id: Id) -> Date? {
+  at = try history.find_last_where(entry => is_bill_with(entry, id))
+  :bill(bill) = history[at] else return none
+  max(bill.issued, next_note_day(history[at + 1..], bill.exchange) else bill.issued)
+}
