@@ -53,7 +53,8 @@ Matching:
 - A core that's dated after the day of the settlement stops the whole run, as does a repeated id or
   an unknown field.
 - An id is never used again, even once it has left the book. A core or an exchange that's dated
-  after any bill that has its id, standing or cancelled, stops the run.
+  after the last bill in the ledger that has its id stops the run. If that bill is cancelled, in
+  this run or earlier, the later of its day and its note's counts.
 - A core from an unknown customer stops the run, even if it names a billed exchange that has left
   the book.
 - A bill's customer isn't compared with the book's, so a customer can be renamed. A reused id is

@@ -153,6 +153,10 @@ message gives the core and both exchanges.
 names an open exchange and is dated before that was opened. The message gives both ids and both
 dates.
 
+**A reused id.** They stop if a core or an exchange is dated after the last bill in the ledger that
+has its id. If that bill is cancelled, in this run or earlier, the later of its day and its note's
+counts. So to correct a date to one that's after its bill, cancel the bill in the same run.
+
 **A wrong year.** `settle` stops if `--on` is 365 days or more after the latest `opened` or
 `received` date in the book, unless you add `--confirm-date`. It reads no clock. `preview`, the
 library and an empty book never stop for this.
@@ -174,6 +178,7 @@ book is less than its cancelled bills released.
 - A wrong month. Nor is a wrong year, if a date in the book has the same slip.
 - A date that's too early on a core that names no exchange. It can't close an exchange that was
   opened after that date, so that may be billed outright, even while the core awaits inspection.
+- A reused id that's dated by the day of its last bill, or of the note that cancelled that bill.
 - A misspelled model, document or component. The core is rejected or charged for, as if it had come
   that way.
 - A hard-linked copy of the ledger. Saving splits it from the one that you named, so a run on the

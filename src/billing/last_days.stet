@@ -3,6 +3,7 @@
 // may have been issued on a wrong date.
 
 import time { Date }
+import ./bills { Bill }
 import ./ledgers { Entry }
 import ./names { CoreId, ExchangeId }
 
@@ -26,4 +27,33 @@ pub spec fn last_day(history: [Entry], id: Id) -> Date? {
   at = try history.find_last_where(entry => is_bill_with(entry, id))
   :bill(bill) = history[at] else return none
   max(bill.issued, next_note_day(history[at + 1..], bill.exchange) else bill.issued)
+}
+
+pub fn by_id(history: [Entry]) -> Map<Id, Date> {
+  claim every id: Id { result.get(id) == last_day(history, id) }
+  claim never panics
+
+  var days = Map<Id, Date>(), note_days = Map<ExchangeId, Date>()
+  for at, entry in reverse history {
+    invariant every id: ExchangeId { note_days.get(id) == next_note_day(history[at..], id) }
+    invariant every id: Id { days.get(id) == last_day(history[at..], id) }
+
+    match entry {
+      :note(note) => note_days[note.exchange] = note.issued
+      :bill(bill) => {
+        day = max(bill.issued, note_days.get(bill.exchange) else bill.issued)
+        _ = days.get_or_insert(:exchange(bill.exchange), day)
+        if bill.core is some(core) { _ = days.get_or_insert(:core(core), day) }
+      }
+    }
+  }
+
+  days
+}
+
+// New bills change the last days only of their own ids.
+pub proof fn after_more_bills(history: [Entry], issued: [Bill], id: Id) {
+  spec day = last_day(history + issued.map(bill => Entry.bill(bill)), id)
+  claim day == last_day(history, id)
+    or any bill in issued { is_bill_with(:bill(bill), id) and day == bill.issued }
 }

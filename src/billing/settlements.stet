@@ -268,22 +268,13 @@ fn reused_id(book: Book, ledger: Ledger) -> ReusedId? {
   claim (result is none) == predates_its_bills(book, ledger)
   claim never panics
 
+  days = last_days.by_id(ledger.history)
   for id, exchange in book.exchanges {
-    if ledger.bills.get(id) is some(bill) and exchange.opened > bill.issued { return :exchange(id) }
+    if days.get(:exchange(id)) is some(day) and exchange.opened > day { return :exchange(id) }
   }
 
   for id, core in book.cores {
-    closed = ledger.closed_by.get(id) else continue
-    if core.received > ledger.bills[closed].issued { return :core(id) }
-  }
-
-  for bill in ledger.cancelled {
-    if book.exchanges.get(bill.exchange) is some(exchange) and exchange.opened > bill.issued {
-      return :exchange(bill.exchange)
-    }
-
-    id = bill.core else continue
-    if book.cores.get(id) is some(core) and core.received > bill.issued { return :core(id) }
+    if days.get(:core(id)) is some(day) and core.received > day { return :core(id) }
   }
 
   none

@@ -212,18 +212,31 @@ test "an open exchange's deposit can't be less than was released, even if no bil
   expect settle(lowered, edit ledger, day(27)).bills == []
 }
 
-test "a cancelled bill's ids can't be reused, even once they're in a later bill" {
-  var ledger = with_cancelled_bill()
-  if each(false, true) {
-    _ = settle(Book.of([x1()], [pump_core()]), edit ledger, day(28))
-  }
+fn dated(number: Int) -> Book {
+  Book.of([Exchange { ..x1(), opened: day(number) }], [pump_core("C1", number)])
+}
 
-  reopened = Book.of([Exchange { ..x1(), opened: day(26) }], [])
+// Checks that X1 and C1 may be dated on this day, and that either is reused on the next.
+fn expect_last_day(take ledger: Ledger, last: Int) {
+  reopened = Book.of([Exchange { ..x1(), opened: day(last + 1) }], [])
   expect settle(reopened, edit ledger, day(29)) fails ReusedId.exchange("X1")
-  expect settle(Book.of([x2()], [pump_core("C1", 26)]), edit ledger, day(29)) fails ReusedId.core(
-    "C1"
-  )
 
-  same_day = Book.of([Exchange { ..x1(), opened: day(25) }], [pump_core("C1", 25)])
-  expect settle(same_day, edit ledger, day(29)).still_open == []
+  returned_again = Book.of([x2()], [pump_core("C1", last + 1)])
+  expect settle(returned_again, edit ledger, day(29)) fails ReusedId.core("C1")
+  expect settle(dated(last), edit ledger, day(29)).still_open == []
+}
+
+test "a cancelled bill's ids can't be dated after both its day and its note's" {
+  (note_day, last) = each((24, 25), (25, 25), (26, 26))
+  var ledger = Ledger.new()
+  _ = settle(dated(20), edit ledger, day(25))
+  _ = ledger.cancel("X1", day(note_day), "Wrong date")
+  expect_last_day(ledger, last)
+}
+
+test "once they're in a later bill, only its day counts, even if that's earlier" {
+  last = each(22, 28)
+  var ledger = with_cancelled_bill()
+  _ = settle(dated(20), edit ledger, day(last))
+  expect_last_day(ledger, last)
 }

@@ -358,13 +358,13 @@ proof fn new_bills_come_after(
   require predates_its_bills(book, before), every _, core in book.cores { core.received <= today }
   require has_gained(after, before, issued),
     every bill in issued { is_justified(bill, book, today) }
-  require every id, earlier in before.bills { after.bills.get(id) == earlier }
   claim predates_its_bills(book, after)
 
-  prove every _, bill in after.bills { after.bills.values().has(bill) }
-  prove every _, bill in after.bills { before.bills.values().has(bill) or issued.has(bill) }
-  prove every id, bill in after.bills { before.bills.has(id) or is_justified(bill, book, today) }
-  prove every id, exchange in book.exchanges {
-    if after.bills.get(id) is some(bill) { exchange.opened <= bill.issued }
+  prove every id: last_days.Id {
+    last_day(after.history, id) == last_day(before.history, id) or any bill in issued {
+      last_days.is_bill_with(:bill(bill), id) and last_day(after.history, id) == bill.issued
+    }
+  } by {
+    last_days.after_more_bills(before.history, issued, id)
   }
 }
