@@ -1057,3 +1057,113 @@ test "so is one whose exchange's opening has been corrected, in a later run" wit
       .contains("Final bill for X1 to Aero, 2027-03-02: billed outright, after credit note 1")
   })
 }
+
+// An older release took C1 with a mark for another core, and let it close both exchanges.
+fn with_core_billed_twice(scene: fn()) {
+  with_tool(() => {
+    first = x1_closed_by_c1.replace("2027-01-12", "2027-02-01").replace("C1", "C1\u{a0}")
+    write_ledger([first, x1_closed_by_c1.replace("2027-01-12", "2027-02-02").replace("X1", "X2")])
+    write_book(
+      [exchange_json("X1"), exchange_json("X2")],
+      [core_json("C1", "Aero", none, "repairable")],
+    )
+
+    scene()
+  })
+}
+
+fn printed_headings() -> List<Text> {
+  run_command("bills --ledger ledger").stdout
+    .lines()
+    .filter(line => line.contains(" to Aero"))
+    .map(line => Text(line))
+}
+
+test "an older ledger opens if it has a core under two ids, and the second bill is cancelled"
+    with scenarios {
+  with_core_billed_twice(() => {
+    if each(false, true) {
+      expect run_command("settle book --on 2027-02-03 --ledger ledger")
+        == CommandResult { stdout: "Settlement of 2027-02-03: 0 final bills\n" }
+    }
+
+    expect run_command(
+      `settle book --on 2027-02-03 --cancel X2 --reason "C1 had closed X1" --ledger ledger`
+    )
+      == CommandResult {
+        stdout: """
+          Settlement of 2027-02-03: 0 final bills, 1 credit note
+
+          Credit note 1 for X2 to Aero, 2027-02-03: cancels the bill of 2027-02-02
+          Reason: C1 had closed X1
+            Charges cancelled      0.00
+            Held as deposit again  0.00
+            Balance credited       0.00
+
+          Still open: X2
+
+          """,
+      }
+
+    expect printed_headings() == [
+      "Final bill for X1 to Aero, 2027-02-01: closed by core C1",
+      "Final bill for X2 to Aero, 2027-02-02: closed by core C1, cancelled by credit note 1",
+      "Credit note 1 for X2 to Aero, 2027-02-03: cancels the bill of 2027-02-02",
+    ]
+  })
+}
+
+test "or else the first is, as it has to be if the core names the second's exchange"
+    with scenarios {
+  with_core_billed_twice(() => {
+    write_book(
+      [exchange_json("X1"), exchange_json("X2")],
+      [core_json("C1", "Aero", "X2", "repairable")],
+    )
+
+    command = "settle book --on 2027-02-03 --ledger ledger"
+    expect run_command(command) == refused(
+      "core C1 names exchange X2, but it closed X1, so cancel that bill or correct the book"
+    )
+    expect run_command("{command} --cancel X1 --reason Twice").stdout.ends_with("Still open: X1\n")
+    expect run_command(command).stdout
+      == "Settlement of 2027-02-03: 0 final bills\n\nStill open: X1\n"
+  })
+}
+
+test "of an exchange's two bills in an older ledger, the later is cancelled first" with scenarios {
+  with_tool(() => {
+    marked = "X1\u{a0}"
+    (first, second) = each(("X1", marked), (marked, "X1"))
+    write_ledger([
+      outright_bill_json(first, "2027-03-02"),
+      outright_bill_json(second, "2027-03-03"),
+    ])
+    write_book([exchange_json("X1")], [])
+    command = `settle book --on 2027-03-04 --cancel X1 --reason "Billed twice" --ledger ledger`
+    expect run_command("{command} --cancel X1")
+      == refused("exchange X1 is given twice to be cancelled")
+    expect run_command(command) == CommandResult {
+      stdout: """
+        Settlement of 2027-03-04: 0 final bills, 1 credit note
+
+        Credit note 1 for X1 to Aero, 2027-03-04: cancels the bill of 2027-03-03
+        Reason: Billed twice
+          Charges cancelled      30,000.00
+          Held as deposit again  15,000.00
+          Balance credited       15,000.00
+
+        """,
+    }
+
+    write_book([exchange_json("X1")], [core_json("C1", "Aero", none, "repairable")])
+    expect run_command(command).exit_code == 0
+    expect printed_headings() == [
+      "Final bill for X1 to Aero, 2027-03-02: billed outright, cancelled by credit note 2",
+      "Final bill for X1 to Aero, 2027-03-03: billed outright, cancelled by credit note 1",
+      "Credit note 1 for X1 to Aero, 2027-03-04: cancels the bill of 2027-03-03",
+      "Credit note 2 for X1 to Aero, 2027-03-04: cancels the bill of 2027-03-02",
+      "Final bill for X1 to Aero, 2027-03-04: closed by core C1, after credit note 2",
+    ]
+  })
+}
