@@ -1,12 +1,18 @@
 # Notes
 
 ## Open questions
-None.
+1. **If both of an exchange's twins released its deposit, should it be possible to cancel both?**
+   Today they count together, so the exchange would be open with more released than its deposit, and
+   the run stops, as it does for a lowered deposit. One of the two can always be cancelled. The
+   alternative is a new bill that asks for the second release back, which no bill has a line for.
 
 ## Rules that must always hold
-A bill *stands* until a credit note cancels it. Its exchange is then open, and its core unbilled.
+A bill *stands* until a credit note cancels it. An exchange with no standing bill is open, and a core
+with none is unbilled. *Twins* are bills from an older release whose exchange or core has the same
+id, but for invisible marks at its ends.
 
-1. No exchange has two standing bills, and no core is in two.
+1. No exchange has two standing bills, and no core is in two, unless they're twins. No run bills an
+   exchange or a core that has a standing bill, whatever invisible marks are at the ends of its id.
 2. A core closes an exchange only if that contract accepts its model.
 3. I never pay more in total than the outright price.
 4. Every cent of my deposit either pays a charge or comes back to me.
@@ -20,14 +26,15 @@ A bill *stands* until a credit note cancels it. Its exchange is then open, and i
     the book nor the ledger has.
 11. A bill in the ledger has no core just when it's an outright bill.
 12. However often my exchange is billed again, its exchange price, deposit and balances due, less
-    all releases and balances credited, come to its standing bill's total.
-13. No cent of my deposit is released twice.
+    all releases and balances credited, come to its standing bill's total, unless that's a twin.
+13. No cent of my deposit is released twice, except by twins.
 14. No bill or note that has been issued is lost, or has an amount changed.
 15. No exchange is billed outright on or before its cutoff unless that run asks for it by its id.
 16. A bill on request comes to exactly the outright price, and the deposit that's held pays it first.
 17. No bill is issued while the book enters a billed core for another exchange.
 18. No bill is issued while the book enters an unbilled core for an open exchange that was opened
     after it came.
+19. Every ledger that the program wrote opens.
 
 ## Other rules
 Matching:
@@ -93,6 +100,15 @@ Cancelling:
 - A reason is blank if it has only spaces and invisible marks. Any other is kept as it was given.
   Two different reasons in one run are a wrong option.
 - A cancelled bill still puts its customer and its exchange on record for rule 10.
+
+Twins:
+- The ledger file keeps an id's marks, and a credit note has those of its bill. All that's printed
+  has the ids without them.
+- If a core has closed two exchanges and the book names one, runs stop until the other's bill is
+  cancelled (rule 17).
+- An exchange can't be given twice to `--cancel`, so cancelling both of its twins takes two runs.
+- An exchange's next bill follows its latest note, and counts what all of its cancelled bills
+  released, under any spelling.
 
 Billing outright on request:
 - A run issues its credit notes, settles as usual, and then bills the exchanges that it was asked

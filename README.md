@@ -100,6 +100,12 @@ With `--json`, a run that issues notes has `credit_notes`, each with `number`, `
 
 Older ledgers open as before. Once a ledger has a note, older releases refuse it.
 
+**Twins.** An older release may have billed an exchange or a core twice, under ids that differ only
+by an invisible mark at one end. Such a ledger opens, and `bills` prints both bills, without the
+marks. The id counts as billed while either stands. Either can be cancelled, and where both are for
+one exchange, `--cancel` takes the later. Leave the marks in the file, since two standing bills with
+exactly the same id are refused.
+
 ## Billing outright on request
 If an airline won't be sending its core, you needn't wait for the cutoff. Give `preview` or `settle`
 an `--outright` for each exchange:
@@ -225,8 +231,8 @@ It's in src/billing/, and uses no files and no clock. Start from `settlements.se
 `Ledger.of` build its arguments from your own records, and `formats` reads them from JSON.
 `requests.settle_and_bill_outright` also takes the exchanges to bill outright.
 `cancellations.cancel_and_settle` takes the exchanges to cancel and the reason, and then any to bill
-outright. A ledger's `bills` are only those that stand, so once you cancel any, keep its `history`,
-and rebuild it with `Ledger.of_history`.
+outright. A ledger's `bills` has only each exchange's last standing bill, so keep its `history`, and
+rebuild it with `Ledger.of_history`.
 
 ```stet
 import time { Date }

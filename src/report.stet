@@ -32,14 +32,15 @@ pub fn settlement_text(settlement: Settlement) -> Text {
 
 // Every bill and note, in the order issued.
 pub fn ledger_text(ledger: Ledger) -> Text {
-  // A bill was cancelled by its exchange's next note, so this works back from the end.
+  // A bill was cancelled by the next note that spells its exchange the same way, so this works back
+  // from the end.
   var sections = List<Text>(), next_note = Map<ExchangeId, NoteNumber>()
   for entry in reverse ledger.history {
     match entry {
-      :bill(bill) => sections.push(bill_text(bill, next_note.get(bill.exchange)))
+      :bill(bill) => sections.push(bill_text(bill.with_trimmed_ids(), next_note.get(bill.exchange)))
       :note(note) => {
         next_note[note.exchange] = note.number
-        sections.push(note_text(note))
+        sections.push(note_text(CreditNote { ..note, exchange: note.exchange.trimmed() }))
       }
     }
   }

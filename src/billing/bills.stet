@@ -209,13 +209,11 @@ fn draw_up(
   }
 }
 
-// A saved bill may have an id with an invisible character at one end, which a book can't. It has to
-// match the book's id without that, or its exchange would be billed again.
-pub fn Bill.with_trimmed_ids(take self) -> Bill {
-  @exchange = ExchangeId.of(names.trim(Str(@exchange))) else @exchange
-  if @core is some(id) { @core = CoreId.of(names.trim(Str(id))) else id }
-  self
+pub fn Bill.with_trimmed_ids(self) -> Bill {
+  Bill { ..self, exchange: @exchange.trimmed(), core: @trimmed_core() }
 }
+
+pub fn Bill.trimmed_core(self) -> CoreId? { (try @core).trimmed() }
 
 // What the bill adds to the exchange price.
 pub fn Bill.surcharge(self) -> Money { @total - @exchange_price }

@@ -9,8 +9,8 @@ pub type Book {
   pub readonly exchanges: Map<ExchangeId, Exchange>,
   pub readonly cores: Map<CoreId, Core>,
 }
-  claim every id, exchange in @exchanges { exchange.id == id }
-  claim every id, core in @cores { core.id == id }
+  claim every id, exchange in @exchanges { exchange.id == id and id.trimmed() == id }
+  claim every id, core in @cores { core.id == id and id.trimmed() == id }
 
 // Says that this book has the same exchanges and cores as the earlier one, in any order, and
 // differs only in that more of the cores may have been inspected.
@@ -75,12 +75,19 @@ pub fn Book.of(take sold: List<Exchange>, take returned: List<Core>) -> Book {
 }
 
 fn first_stray(sold: [Exchange], returned: [Core]) -> StrayCharacter? {
+  claim if result is none {
+    (every exchange in sold { exchange.id.trimmed() == exchange.id })
+      and every core in returned { core.id.trimmed() == core.id }
+  }
+
   for exchange in sold {
     if names.first_stray(exchange.names()) is some(stray) { return stray }
+    prove exchange.id.trimmed() == exchange.id
   }
 
   for core in returned {
     if names.first_stray(core.names()) is some(stray) { return stray }
+    prove core.id.trimmed() == core.id
   }
 
   none

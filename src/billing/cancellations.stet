@@ -64,6 +64,12 @@ pub spec fn are_notes_for(
   }
 }
 
+// An exchange's standing bills, less the last if it's one of those to be cancelled.
+pub spec fn left_standing(id: ExchangeId, cancelled: [ExchangeId], ledger: Ledger) -> [Bill] {
+  standing = ledger.standing.get(id) else return []
+  if cancelled.has(id) { standing[..standing.size - 1] } else { standing }
+}
+
 // An older ledger may have a customer with an invisible character at one end, which a book can't.
 pub spec fn is_same_bill(bill: Bill, earlier: Bill) -> Bool {
   bill.customer == names.trim(earlier.customer)
@@ -96,7 +102,7 @@ pub fn cancel_and_settle(
     identical(
       ledger.history,
       (old ledger).history
-        + (result.credit_notes else []).map(note => Entry.note(note))
+        + (result.credit_notes else []).map(note => (old ledger).entry_for(note))
         + result.bills.map(bill => Entry.bill(bill)),
     )
   }
@@ -104,6 +110,19 @@ pub fn cancel_and_settle(
   // Any other bill still stands.
   claim every id, earlier in (old ledger).bills {
     asked.exchanges.has(id) or ledger.bills.get(id) == earlier
+  }
+
+  // So does the twin of one that's cancelled.
+  claim if succeeds {
+    every id: ExchangeId {
+      left = left_standing(id, asked.exchanges, old ledger)
+      left.is_empty() or ledger.standing.get(id) == left
+    }
+  }
+
+  // No bill is for an exchange or a core that has another standing, however its id is spelled.
+  claim if succeeds {
+    every bill in result.bills { ledger.has_only(bill) }
   }
 
   claim if succeeds {
@@ -146,7 +165,15 @@ pub fn cancel_and_settle(
   // The work is done on a copy, so that a run that stops cancels nothing.
   var draft = copy ledger
   notes = issue_notes(book, edit draft, today, asked)
+  spec noted = draft
   settlement = requests.settle_and_bill_outright(book, edit draft, today, outright)
+  prove every id, _ in noted.closed_by { draft.closed_by.has(id) }
+  prove every id, _ in book.exchanges {
+    if not draft.bills.has(id) or settlement.bills.any(bill => bill.exchange == id) {
+      not noted.bills.has(id)
+    }
+  }
+
   for bill in settlement.bills {
     if ledger.bills.get(bill.exchange) is some(earlier) and repeats(bill, earlier) {
       fail NothingCorrected { exchange: bill.exchange }
@@ -167,17 +194,20 @@ fn issue_notes(
   claim never panics
   claim if succeeds { are_notes_for(result, asked, old ledger, today) }
   claim if succeeds {
-    identical(ledger.history, (old ledger).history + result.map(note => Entry.note(note)))
+    identical(
+      ledger.history,
+      (old ledger).history + result.map(note => (old ledger).entry_for(note)),
+    )
   }
 
   claim if succeeds {
     every id: ExchangeId {
-      ledger.bills.get(id)
-        == if asked.exchanges.has(id) { none } else { (old ledger).bills.get(id) }
+      (ledger.standing.get(id) else []) == left_standing(id, asked.exchanges, old ledger)
+        and (asked.exchanges.has(id) or ledger.bills.get(id) == (old ledger).bills.get(id))
     }
   }
 
-  var notes = List<CreditNote>()
+  var notes = List<CreditNote>(), seen = Set<ExchangeId>()
   for done, id in asked.exchanges {
     invariant can_cancel_all(asked.exchanges[..done], book, old ledger)
     invariant notes.size == done and ledger.cancelled.size == (old ledger).cancelled.size + done
@@ -188,24 +218,28 @@ fn issue_notes(
     }
 
     invariant every other: ExchangeId {
-      ledger.bills.get(other)
-        == if asked.exchanges[..done].has(other) { none } else { (old ledger).bills.get(other) }
+      (ledger.standing.get(other) else [])
+          == left_standing(other, asked.exchanges[..done], old ledger)
+        and (seen.has(other) or ledger.bills.get(other) == (old ledger).bills.get(other))
     }
 
-    if obstacle_to(id, asked.exchanges[..done], book, ledger) is some(obstacle) {
+    invariant every other: ExchangeId { seen.has(other) == asked.exchanges[..done].has(other) }
+
+    if obstacle_to(id, seen, book, ledger) is some(obstacle) {
       fail CannotCancel { exchange: id, obstacle }
     }
 
     notes.push(ledger.cancel(id, today, asked.reason))
+    seen.add(id)
   }
 
   notes
 }
 
-// `done` lists the exchanges whose bills this run has just cancelled.
-fn obstacle_to(id: ExchangeId, done: [ExchangeId], book: Book, ledger: Ledger) -> Obstacle? {
-  bill = ledger.bills.get(id)
-    else return if done.has(id) { :given_twice } else { :no_standing_bill }
+// `done` has the exchanges whose bills this run has just cancelled.
+fn obstacle_to(id: ExchangeId, done: Set<ExchangeId>, book: Book, ledger: Ledger) -> Obstacle? {
+  if done.has(id) { return :given_twice }
+  bill = ledger.bills.get(id) else return :no_standing_bill
   if not book.exchanges.has(id) { return :not_in_book }
   if bill.core is some(core) and not book.cores.has(core) { return :core_not_in_book(core) }
   none

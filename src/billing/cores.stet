@@ -14,6 +14,8 @@ pub data Core {
 
 // Every id and name in the record.
 pub fn Core.names(self) -> List<Text> {
+  claim result.first() == Text(@id)
+
   var all: List<Text> = [Text(@id), @customer]
   if @exchange is some(named) { all.push(Text(named)) }
   if @inspection is some(found) {

@@ -29,6 +29,8 @@ pub data Exchange {
 
 // Every id and name in the contract.
 pub fn Exchange.names(self) -> List<Text> {
+  claim result.first() == Text(@id)
+
   var all: List<Text> = [Text(@id), @customer]
   for name in @accepted_models + @paperwork.keys() + @components.keys() { all.push(name) }
   all

@@ -6,7 +6,7 @@ import ./bills { Bill }
 import ./books { Book }
 import ./cores { Core }
 import ./exchanges { Exchange }
-import ./ledgers { Ledger }
+import ./ledgers { Entry, Ledger }
 import ./names { CoreId, ExchangeId, Name }
 
 pub data MisfiledCore { core: CoreId, customer: Name, exchange: ExchangeId?, slip: Slip }
@@ -50,8 +50,9 @@ pub EarlyCore is Shown {
 // An older ledger may have a name with an invisible character at one end, which a book can't.
 pub spec fn is_on_record(customer: Str, book: Book, ledger: Ledger) -> Bool {
   (any _, exchange in book.exchanges { exchange.customer == customer })
-    or (any _, bill in ledger.bills { names.trim(bill.customer) == customer })
-    or any bill in ledger.cancelled { names.trim(bill.customer) == customer }
+    or any entry in ledger.history {
+      entry is :bill(bill) and names.trim(bill.customer) == customer
+    }
 }
 
 // Says that a core's customer is on record, and that any exchange that it names is that customer's
@@ -76,8 +77,10 @@ pub spec fn are_well_filed(book: Book, ledger: Ledger) -> Bool {
 
 // Says that the book enters no billed core for an exchange other than its standing bill's.
 pub spec fn agrees_with_bills(book: Book, ledger: Ledger) -> Bool {
-  every id, bill in ledger.bills {
-    if bill.core is some(core) and book.cores.get(core)?.exchange is some(named) { named == id }
+  every id, core in book.cores {
+    if core.exchange is some(named) and ledger.closed_by.get(id) is some(closed) {
+      every exchange in closed { exchange == named }
+    }
   }
 }
 
@@ -119,8 +122,8 @@ pub fn first_billed_elsewhere(book: Book, ledger: Ledger) -> BilledElsewhere? {
 
   for id, core in book.cores {
     named = core.exchange else continue
-    closed = ledger.closed_by.get(id) else continue
-    if closed != named { return BilledElsewhere { core: id, named, closed } }
+    closed = ledger.closed_by.get(id)?.first_where(each => each != named) else continue
+    return BilledElsewhere { core: id, named, closed }
   }
 
   none
@@ -147,26 +150,22 @@ fn customers_on_record(book: Book, ledger: Ledger) -> Set<Text> {
 
   var customers = Set<Text>()
   for _, exchange in book.exchanges { customers.add(exchange.customer) }
-  for _, bill in ledger.bills { customers.add(names.trim(bill.customer)) }
-
-  // This step isn't needed, but it saves the prover a long search.
-  prove every customer: Text {
-    customers.has(customer)
-      == ((any _, exchange in book.exchanges { exchange.customer == customer })
-        or any _, bill in ledger.bills { names.trim(bill.customer) == customer })
-  }
-
-  customers.add_all(customers_of(ledger.cancelled))
+  customers.add_all(customers_billed(ledger.history))
   customers
 }
 
-fn customers_of(issued: [Bill]) -> Set<Text> {
+fn customers_billed(history: [Entry]) -> Set<Text> {
   claim every customer: Text {
-    result.has(customer) == any bill in issued { names.trim(bill.customer) == customer }
+    result.has(customer) == any entry in history {
+      entry is :bill(bill) and names.trim(bill.customer) == customer
+    }
   }
 
   var customers = Set<Text>()
-  for bill in issued { customers.add(names.trim(bill.customer)) }
+  for entry in history {
+    if entry is :bill(bill) { customers.add(names.trim(bill.customer)) }
+  }
+
   customers
 }
 

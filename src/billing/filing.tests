@@ -75,3 +75,8 @@ test "a core is early only if it's unbilled, and came before the open exchange t
   other = each(Core { ..early, received: day(1) }, Core { ..early, exchange: none })
   expect first_early(Book.of([pump_exchange("X2")], [other]), Ledger.new()) is none
 }
+
+test "both of an exchange's standing bills keep their customers on record" {
+  ledger = Ledger.of([past_bill("X0", "Cirrus"), past_bill("X0\u{a0}")])
+  expect first_misfiled(Book.of([], [entered("Cirrus", none)]), ledger) is none
+}

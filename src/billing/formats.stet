@@ -24,23 +24,21 @@ pub fn read_book(source: [u8]) -> Book {
   Book.of(exchanges, cores)
 }
 
-// Fails if a bill doesn't add up or its lines don't agree with its core, if an exchange or a core
-// is in two standing bills, or if a note or an earlier release doesn't agree with the bills.
+// Fails if a bill doesn't add up or its lines don't agree with its core, if two standing bills have
+// exactly the same id, or if a note or an earlier release doesn't agree with the bills.
 pub fn read_ledger(source: [u8]) -> Ledger {
   LedgerFile { bills: issued, credit_notes: saved } = json.decode_strict<LedgerFile>(source)
   var history = List<Entry>(), placed = 0
   for SavedNote { bills_before, note } in saved else [] {
     if not (placed <= bills_before <= issued.size) { fail Conflict.wrong_note(note.number) }
-    history.append(issued[placed..bills_before].map(bill_entry))
+    history.append(issued[placed..bills_before].map(bill => Entry.bill(bill)))
     history.push(:note(note))
     placed = bills_before
   }
 
-  history.append(issued[placed..].map(bill_entry))
+  history.append(issued[placed..].map(bill => Entry.bill(bill)))
   Ledger.of_history(history)
 }
-
-fn bill_entry(bill: Bill) -> Entry { :bill(bill.with_trimmed_ids()) }
 
 pub fn write_ledger(ledger: Ledger) -> Text {
   var issued = List<Bill>(), saved = List<SavedNote>()

@@ -11,12 +11,12 @@ pub type Id = exchange(ExchangeId) | core(CoreId)
 
 pub spec fn is_bill_with(entry: Entry, id: Id) -> Bool {
   entry is :bill(bill) and match id {
-    :exchange(exchange) => bill.exchange == exchange
-    :core(core) => bill.core == core
+    :exchange(exchange) => bill.exchange.trimmed() == exchange
+    :core(core) => bill.trimmed_core() == core
   }
 }
 
-// The day of the first of these entries that's a note for this exchange.
+// The day of the first of these entries that's a note for this exchange, spelled this way.
 pub spec fn next_note_day(entries: [Entry], id: ExchangeId) -> Date? {
   found = entries.find_where(entry => entry is :note(note) and note.exchange == id)
   if entries[try found] is :note(note) { note.issued } else { none }
@@ -42,8 +42,8 @@ pub fn by_id(history: [Entry]) -> Map<Id, Date> {
       :note(note) => note_days[note.exchange] = note.issued
       :bill(bill) => {
         day = max(bill.issued, note_days.get(bill.exchange) else bill.issued)
-        _ = days.get_or_insert(:exchange(bill.exchange), day)
-        if bill.core is some(core) { _ = days.get_or_insert(:core(core), day) }
+        _ = days.get_or_insert(:exchange(bill.exchange.trimmed()), day)
+        if bill.trimmed_core() is some(core) { _ = days.get_or_insert(:core(core), day) }
       }
     }
   }

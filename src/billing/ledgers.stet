@@ -6,49 +6,100 @@ import ./bills { Bill, CarryOver }
 import ./credit_notes { CreditNote, Explanation }
 import ./money { Money }
 import ./names { CoreId, ExchangeId, NoteNumber }
+import ./standing_bills { ByCore, ByExchange }
+
+part proofs/ledgers
 
 pub type Entry = bill(Bill) | note(CreditNote)
 
-// The other fields follow from `history`.
+// The other fields follow from `history`. Their keys are trimmed, and so are the ids in `bills`.
 pub type Ledger {
   pub readonly history: List<Entry>,                 // all that was issued, in order
-  pub readonly bills: Map<ExchangeId, Bill>,         // only those that stand
-  pub readonly closed_by: Map<CoreId, ExchangeId>,   // the cores of those
+  pub readonly standing: ByExchange,                 // the bills that stand
+  pub readonly bills: Map<ExchangeId, Bill>,         // each exchange's last of those
+  pub readonly closed_by: ByCore,                    // the cores of all that stand
   pub readonly cancelled: List<Bill>,                // in the order of their notes
   pub readonly carried: Map<ExchangeId, CarryOver>,  // for each exchange that has had a note
 }
   claim every id, bill in @bills { bill.exchange == id }
-  claim every id, bill in @bills {
-    if bill.core is some(core) { @closed_by.get(core) == id }
-  }
-  claim every core, id in @closed_by { @bills.get(id) is some(bill) and bill.core == core }
-  claim every id, bill in @bills { bill.carried_over() == @carried.get(id) }
+  claim every id: ExchangeId { @bills.has(id) == @standing.has(id) }
+  claim every _, listed in @standing { not listed.is_empty() }
   claim @cancelled.size == @history.count(entry => entry is :note(_))
-
-  // Each bill that was issued stands or was cancelled, and each that stands was issued.
-  claim every entry in @history {
-    if entry is :bill(bill) { @bills.get(bill.exchange) == bill or @cancelled.has(bill) }
-  }
-  claim every _, bill in @bills { @history.has(:bill(bill)) }
-
-  // An exchange has had a note for each of its bills, apart from one that stands.
+  claim are_last(@bills, @standing)
+  claim standing_bills.are_listed(@standing, @closed_by)
+  claim standing_bills.repeat_no_id(@standing)
+  claim accounts_for_bills(@history, @standing, @cancelled)
   claim every id: ExchangeId {
-    bills_less_notes(@history, id) == if @bills.has(id) { 1 } else { 0 }
+    accounts_for_money(@history, id, @standing.get(id) else [], @carried.get(id))
   }
 
-  // All that was released is carried over, and only a standing bill leaves anything to pay.
-  claim every id: ExchangeId {
-    all_released(@history, id)
-      == (@carried.get(id)?.released else 0).units + (@bills.get(id)?.deposit_released else 0).units
+spec fn are_last(shown: Map<ExchangeId, Bill>, standing: ByExchange) -> Bool {
+  opaque
+  every id, listed in standing {
+    listed.last() is some(last) and shown.get(id) == last.with_trimmed_ids()
   }
-  claim every id: ExchangeId {
-    due_less_credited(@history, id) == (@bills.get(id)?.balance_due else 0).units
+}
+
+// Says that each bill that was issued stands or was cancelled, that each that stands was issued,
+// and that an exchange has had a note for each of its bills, apart from any that stand.
+spec fn accounts_for_bills(history: [Entry], standing: ByExchange, cancelled: [Bill]) -> Bool {
+  opaque
+  (every entry in history {
+    if entry is :bill(bill) {
+      (standing.get(bill.exchange.trimmed()) else []).has(bill) or cancelled.has(bill)
+    }
+  })
+    and (every _, listed in standing {
+      every bill in listed { history.has(:bill(bill)) }
+    })
+    and every id: ExchangeId {
+      bills_less_notes(history, id) == (standing.get(id) else []).size
+    }
+}
+
+// Says that all that an exchange's bills released is carried over, that only its standing bills
+// leave anything to pay, and that only a mark lets one of them overlook the others.
+spec fn accounts_for_money(
+  history: [Entry],
+  id: ExchangeId,
+  listed: [Bill],
+  carried: CarryOver?,
+) -> Bool {
+  opaque
+  released = all_released(history, id)
+  (carried?.released else 0).units
+      == min(released - listed.sum(bill => bill.deposit_released.units), Int.max_value())
+    and due_less_credited(history, id) == listed.sum(bill => bill.balance_due.units)
+    and if not has_mark(history, id) {
+      released <= Int.max_value() and every bill in listed { bill.carried_over() == carried }
+    }
+}
+
+// Says that one of an exchange's bills has an invisible mark at an end of that id.
+pub spec fn has_mark(history: [Entry], id: ExchangeId) -> Bool {
+  any entry in history {
+    entry is :bill(bill) and bill.exchange.trimmed() == id and bill.exchange != id
   }
+}
+
+// Says that a bill is the only one that stands for its exchange or its core, however they're
+// spelled, and that it carries over all that the exchange's cancelled bills released.
+pub spec fn Ledger.has_only(self, bill: Bill) -> Bool {
+  @standing.get(bill.exchange) == [bill]
+    and bill.carried_over() == @carried.get(bill.exchange)
+    and if bill.core is some(core) { @closed_by.get(core) == [bill.exchange] }
+}
+
+// A note in the history spells its exchange as the bill that it cancels does.
+pub spec fn Ledger.entry_for(self, note: CreditNote) -> Entry {
+  spelled = @standing.get(note.exchange)?.last()?.exchange else note.exchange
+  :note(CreditNote { ..note, exchange: spelled })
+}
 
 spec fn bills_less_notes(history: [Entry], id: ExchangeId) -> Int {
   history.sum(entry => match entry {
-    :bill(bill) if bill.exchange == id => 1
-    :note(note) if note.exchange == id => -1
+    :bill(bill) if bill.exchange.trimmed() == id => 1
+    :note(note) if note.exchange.trimmed() == id => -1
     else => 0
   })
 }
@@ -56,7 +107,7 @@ spec fn bills_less_notes(history: [Entry], id: ExchangeId) -> Int {
 // What all of an exchange's bills have released, in cents.
 pub spec fn all_released(history: [Entry], id: ExchangeId) -> Int {
   history.sum(entry => match entry {
-    :bill(bill) if bill.exchange == id => bill.deposit_released.units
+    :bill(bill) if bill.exchange.trimmed() == id => bill.deposit_released.units
     else => 0
   })
 }
@@ -64,8 +115,8 @@ pub spec fn all_released(history: [Entry], id: ExchangeId) -> Int {
 // The balances due on all of an exchange's bills, less those that its notes credited, in cents.
 pub spec fn due_less_credited(history: [Entry], id: ExchangeId) -> Int {
   history.sum(entry => match entry {
-    :bill(bill) if bill.exchange == id => bill.balance_due.units
-    :note(note) if note.exchange == id => -note.balance_credited.units
+    :bill(bill) if bill.exchange.trimmed() == id => bill.balance_due.units
+    :note(note) if note.exchange.trimmed() == id => -note.balance_credited.units
     else => 0
   })
 }
@@ -88,30 +139,65 @@ pub Conflict is Shown {
 }
 
 pub fn Ledger.new() -> Ledger {
-  Ledger { history: [], bills: Map(), closed_by: Map(), cancelled: [], carried: Map() }
+  Ledger {
+    history: [],
+    standing: Map(),
+    bills: Map(),
+    closed_by: Map(),
+    cancelled: [],
+    carried: Map(),
+  }
 }
 
 // Rebuilds a ledger in which nothing has been cancelled, from the bills that an earlier run left.
 pub fn Ledger.of(take issued: List<Bill>) -> Ledger {
-  claim if succeeds { identical(result.bills.values(), old issued) }
+  claim if succeeds {
+    identical(result.history, (old issued).map(bill => Entry.bill(bill)))
+  }
 
   var ledger = Ledger.new()
-  for bill in take issued { ledger.record(bill) }
+  for bill in take issued {
+    ledger.restore(bill, ledger.carried.get(bill.exchange.trimmed()))
+  }
+
   ledger
 }
 
-// Rebuilds any ledger from its history. Fails unless each entry could have been issued in its turn.
-pub fn Ledger.of_history(take history: List<Entry>) -> Ledger {
-  claim if succeeds { identical(result.history, old history) }
+// Says that two histories are the same, apart from any marks on a note's exchange.
+pub spec fn is_kept(given: [Entry], kept: [Entry]) -> Bool {
+  kept.size == given.size and every at, entry in given {
+    if entry is :note(note) {
+      kept[at] is :note(same)
+        and same.exchange.trimmed() == note.exchange.trimmed()
+        and same == CreditNote { ..note, exchange: same.exchange }
+    } else {
+      kept[at] == entry
+    }
+  }
+}
 
-  var ledger = Ledger.new()
-  for entry in take history {
+// Rebuilds any ledger from its history. Fails unless each entry could have been issued in its turn,
+// by this release or an older one.
+pub fn Ledger.of_history(take history: List<Entry>) -> Ledger {
+  claim if succeeds { is_kept(old history, result.history) }
+
+  var ledger = Ledger.new(), carried_by_spelling = Map<ExchangeId, CarryOver>()
+  for done, entry in take history {
+    invariant is_kept((old history)[..done], ledger.history)
+    invariant every id: ExchangeId {
+      if id.trimmed() == id and not has_mark(ledger.history, id) {
+        carried_by_spelling.get(id) == ledger.carried.get(id)
+      }
+    }
+
     match take entry {
-      :bill(bill) => ledger.record(bill)
+      :bill(bill) => ledger.restore(bill, carried_by_spelling.get(bill.exchange))
       :note(note) => {
-        is_right = ledger.bills.has(note.exchange)
-          and ledger.cancel(note.exchange, note.issued, note.reason) == note
-        if not is_right { fail Conflict.wrong_note(note.number) }
+        bill = ledger.restore_note(note)
+        carried_by_spelling[bill.exchange] = CarryOver {
+          note: note.number,
+          released: bill.released_earlier() + bill.deposit_released,
+        }
       }
     }
   }
@@ -119,79 +205,222 @@ pub fn Ledger.of_history(take history: List<Entry>) -> Ledger {
   ledger
 }
 
-pub fn Ledger.record(edit self, take bill: Bill) {
-  claim fails
-    == ((old @bills).has(bill.exchange)
-      or (bill.core is some(core) and (old @closed_by).has(core))
-      or bill.carried_over() != (old @carried).get(bill.exchange))
-  claim if succeeds { @bills.get(bill.exchange) == bill } else { identical(self, old self) }
-  claim if succeeds { identical(@bills.values(), (old @bills).values() + [bill]) }
+// Adds a bill from the past, which may be a twin. An older release would have carried over only
+// `by_spelling`, from the cancelled bills that spell the exchange as this one does.
+fn Ledger.restore(edit self, take bill: Bill, by_spelling: CarryOver?) {
+  proved require if bill.exchange.trimmed() == bill.exchange
+      and not has_mark(@history, bill.exchange) {
+    by_spelling == @carried.get(bill.exchange)
+  }
+
   claim if succeeds { identical(@history, old @history + [:bill(bill)]) }
-  claim identical(@cancelled, old @cancelled) and identical(@carried, old @carried)
+  claim identical(@carried, old @carried)
 
-  // No other bill changes.
-  claim every id, earlier in old @bills { @bills.get(id) == earlier }
-  claim every id, _ in @bills { id == bill.exchange or (old @bills).has(id) }
-
-  if @bills.has(bill.exchange) { fail Conflict.billed_twice(bill.exchange) }
-  if bill.carried_over() != @carried.get(bill.exchange) {
-    fail Conflict.wrong_carry_over(bill.exchange)
+  id = bill.exchange.trimmed()
+  if @standing.get(id) is some(twins) and twins.any(twin => twin.exchange == bill.exchange) {
+    fail Conflict.billed_twice(id)
   }
 
-  if bill.core is some(core) {
-    if @closed_by.has(core) { fail Conflict.used_twice(core) }
-    @closed_by[core] = bill.exchange
+  if bill.carried_over() != @carried.get(id) and bill.carried_over() != by_spelling {
+    fail Conflict.wrong_carry_over(id)
   }
 
-  @history.push(:bill(bill))
-  @bills[bill.exchange] = bill
+  if bill.core is some(core) and standing_bills.has_exactly(@standing, @closed_by, core) {
+    fail Conflict.used_twice(core.trimmed())
+  }
+
+  @add(bill)
 }
 
-// Issues the next credit note, for an exchange's standing bill. The exchange is then open, and its
-// core unbilled.
+// Adds a note from the past, and returns the bill that it cancels. Of twins, that's the one that
+// spells the exchange as the note does.
+fn Ledger.restore_note(edit self, note: CreditNote) -> Bill {
+  claim if succeeds {
+    result.exchange.trimmed() == note.exchange.trimmed()
+      and (old @history).has(:bill(result))
+      and identical(
+        @history,
+        old @history + [:note(CreditNote { ..note, exchange: result.exchange })],
+      )
+  }
+
+  claim if succeeds {
+    every id: ExchangeId {
+      if id != note.exchange.trimmed() {
+        @carried.get(id) == (old @carried).get(id)
+      } else if not has_mark(@history, id) {
+        @carried.get(id) == CarryOver {
+          note: note.number,
+          released: result.released_earlier() + result.deposit_released,
+        }
+      }
+    }
+  }
+
+  id = note.exchange.trimmed()
+  standing = @standing.get(id) else fail Conflict.wrong_note(note.number)
+  at = standing.find_where(bill => bill.exchange == note.exchange) else standing.size - 1
+  bill = standing[at]
+  if @cancel_at(id, at, note.issued, note.reason) != CreditNote { ..note, exchange: id } {
+    fail Conflict.wrong_note(note.number)
+  }
+
+  bill
+}
+
+// Says that a ledger has gained this bill, and that nothing else has changed.
+pub spec fn has_added(after: Ledger, before: Ledger, bill: Bill) -> Bool {
+  id = bill.exchange.trimmed()
+  identical(after.history, before.history + [:bill(bill)])
+    and identical(after.cancelled, before.cancelled)
+    and identical(after.carried, before.carried)
+    and after.standing.get(id) == (before.standing.get(id) else []) + [bill]
+    and after.bills.get(id) == bill.with_trimmed_ids()
+    and (every other: ExchangeId {
+      other == id
+        or (after.standing.get(other) == before.standing.get(other)
+          and after.bills.get(other) == before.bills.get(other))
+    })
+    and every core: CoreId {
+      if bill.trimmed_core() == core {
+        after.closed_by.get(core) == (before.closed_by.get(core) else []) + [id]
+      } else {
+        after.closed_by.get(core) == before.closed_by.get(core)
+      }
+    }
+}
+
+// Adds a new bill. Fails if its exchange or its core has a standing bill, however that's spelled.
+pub fn Ledger.record(edit self, take bill: Bill) {
+  spec trimmed = (old bill).with_trimmed_ids()
+  claim fails
+    == ((old @bills).has(trimmed.exchange)
+      or (trimmed.core is some(core) and (old @closed_by).has(core))
+      or bill.carried_over() != (old @carried).get(trimmed.exchange))
+  claim if succeeds { has_added(self, old self, bill) } else { identical(self, old self) }
+  claim if succeeds {
+    identical(@bills.values(), (old @bills).values() + [trimmed])
+  }
+
+  id = bill.exchange.trimmed()
+  if @bills.has(id) { fail Conflict.billed_twice(id) }
+  if bill.carried_over() != @carried.get(id) { fail Conflict.wrong_carry_over(id) }
+  if bill.trimmed_core() is some(core) and @closed_by.has(core) { fail Conflict.used_twice(core) }
+  @add(bill)
+}
+
+fn Ledger.add(edit self, take bill: Bill) {
+  proved require not standing_bills.has_exchange(@standing, bill.exchange)
+  proved require if bill.core is some(core) { not standing_bills.has_core(@standing, core) }
+  proved require bill.exchange.trimmed() != bill.exchange
+    or has_mark(@history, bill.exchange)
+    or bill.carried_over() == @carried.get(bill.exchange)
+  claim has_added(self, old self, bill)
+  claim if not (old @bills).has(bill.exchange.trimmed()) {
+    identical(@bills.values(), (old @bills).values() + [bill.with_trimmed_ids()])
+  }
+
+  claim never panics
+
+  proof bill_keeps_accounts(self, bill)
+  standing_bills.add(edit @standing, edit @closed_by, bill)
+  @bills[bill.exchange.trimmed()] = bill.with_trimmed_ids()
+  @history.push(:bill(bill))
+}
+
+// Issues the next credit note, for an exchange's last standing bill. Unless that has a twin, the
+// exchange is then open, and the core unbilled.
 pub fn Ledger.cancel(edit self, id: ExchangeId, today: Date, reason: Explanation) -> CreditNote {
   require @bills.has(id)
   claim credit_notes.cancels(result, (old @bills)[id])
   claim result.number == @cancelled.size and result.issued == today and result.reason == reason
-  claim identical(@history, old @history + [:note(result)])
-  claim identical(@cancelled, old @cancelled + [(old @bills)[id]])
+  claim identical(@history, old @history + [(old self).entry_for(result)])
+
+  spec before = (old @standing)[id]
+  claim identical(@cancelled, old @cancelled + [before[before.size - 1]])
   claim @carried.get(id)?.note == result.number
-  claim not @bills.has(id)
-  claim every other: ExchangeId { other == id or @bills.get(other) == (old @bills).get(other) }
-
-  bill = @bills.swap_remove(id) else never
-  if bill.core is some(core) { @closed_by.swap_remove(core) }
-
-  note = credit_notes.for_bill(bill, @cancelled.size + 1, today, reason)
-  @carried[id] = CarryOver {
-    note: note.number,
-    released: bill.released_earlier() + bill.deposit_released,
+  claim (@standing.get(id) else []) == before[..before.size - 1]
+  claim every other: ExchangeId {
+    other == id
+      or (@standing.get(other) == (old @standing).get(other)
+        and @bills.get(other) == (old @bills).get(other))
   }
 
+  @cancel_at(id, @standing[id].size - 1, today, reason)
+}
+
+fn Ledger.cancel_at(
+  edit self,
+  id: ExchangeId,
+  at: Int,
+  today: Date,
+  reason: Explanation,
+) -> CreditNote {
+  proved require @standing.has(id), 0 <= at < @standing[id].size
+
+  spec before = (old @standing)[id]
+  claim credit_notes.cancels(result, before[at].with_trimmed_ids())
+  claim result.number == @cancelled.size and result.issued == today and result.reason == reason
+  claim identical(
+    @history,
+    old @history + [:note(CreditNote { ..result, exchange: before[at].exchange })],
+  )
+  claim identical(@cancelled, old @cancelled + [before[at]])
+  claim @carried.get(id)?.note == result.number
+  claim has_mark(@history, id)
+    or @released_earlier(id) == before[at].released_earlier() + before[at].deposit_released
+  claim (@standing.get(id) else []) == before[..at] + before[at + 1..]
+  claim every other: ExchangeId {
+    other == id
+      or (@standing.get(other) == (old @standing).get(other)
+        and @bills.get(other) == (old @bills).get(other)
+        and @carried.get(other) == (old @carried).get(other))
+  }
+
+  claim never panics
+
+  earlier = @released_earlier(id)
+  bill = standing_bills.remove(edit @standing, edit @closed_by, id, at)
+  if @standing.get(id)?.last() is some(twin) {
+    @bills[id] = twin.with_trimmed_ids()
+  } else {
+    @bills.swap_remove(id)
+  }
+
+  // Twins may have released more than any amount can hold, which leaves none of any deposit.
+  released = earlier.units.saturating_add(bill.deposit_released.units)
+  note = credit_notes.for_bill(bill, @cancelled.size + 1, today, reason)
+  @carried[id] = CarryOver { note: note.number, released: Money.units(released) }
   @cancelled.push(bill)
   @history.push(:note(note))
-  note
+  proof note_keeps_bills(old self, id, at, note, @standing)
+  proof note_keeps_money(old self, id, at, note, @carried[id])
+  CreditNote { ..note, exchange: id }
 }
 
 // All that an exchange's cancelled bills released.
 pub fn Ledger.released_earlier(self, id: ExchangeId) -> Money { @carried.get(id)?.released else 0 }
 
-pub proof fn one_core_closes_one_exchange(
-  ledger: Ledger,
-  a: ExchangeId,
-  b: ExchangeId,
-  core: CoreId,
-) {
-  require ledger.bills.get(a) is some(bill) and bill.core == core
-  require ledger.bills.get(b) is some(bill) and bill.core == core
+// Two standing bills share an exchange or a core only if they spell it differently, and never if
+// one of them is the ledger's only bill for it.
+pub proof fn only_twins_share_an_id(ledger: Ledger, a: Bill, b: Bill) {
+  require ledger.standing.get(a.exchange.trimmed()) is some(standing) and standing.has(a)
+  require ledger.standing.get(b.exchange.trimmed()) is some(standing) and standing.has(b)
 
-  claim a == b
+  claim if a.exchange == b.exchange or (a.core is not none and a.core == b.core) { a == b }
+  claim if ledger.has_only(a) and a != b {
+    b.exchange.trimmed() != a.exchange and (a.core is none or b.trimmed_core() != a.core)
+  }
 }
 
 // However often an exchange has been billed, the airline has paid just its standing bill's total,
-// and has had no more back than its deposit.
+// and has had no more back than its deposit. If its id has had a mark, that takes a bill that knew
+// of all the others, as each new one does.
 pub proof fn money_adds_up(ledger: Ledger, id: ExchangeId) {
   require ledger.bills.has(id)
+  require if has_mark(ledger.history, id) {
+    ledger.has_only(ledger.bills[id]) and all_released(ledger.history, id) <= Int.max_value()
+  }
 
   spec bill = ledger.bills[id]
   spec released = all_released(ledger.history, id)
@@ -201,4 +430,10 @@ pub proof fn money_adds_up(ledger: Ledger, id: ExchangeId) {
       + due_less_credited(ledger.history, id)
     == bill.total.units
   claim released <= bill.contract_deposit().units
+
+  alone_without_marks(ledger, id)
+  prove ledger.standing[id] is [only] and only.with_trimmed_ids() == bill
+  prove bill.carried_over() == ledger.carried.get(id)
+  prove ledger.standing[id].sum(each => each.deposit_released.units) == bill.deposit_released.units
+  prove ledger.standing[id].sum(each => each.balance_due.units) == bill.balance_due.units
 }

@@ -1,3 +1,4 @@
+import ./exchanges { Exchange }
 import ./samples { as_promised, day, pump_core, pump_exchange }
 
 fn closed(exchange: Str, core: Str) -> Bill {
@@ -54,4 +55,44 @@ test "the next bill has to name the latest note, and all that was released" {
 test "a bill can't follow a note that was never issued" {
   bill = bills.outright(pump_exchange(), day(95), CarryOver { note: 1, released: 0 })
   expect Ledger.of([bill]) fails :wrong_carry_over("X1")
+}
+
+test "a new bill is refused whatever marks its ids have, or the standing bill's" {
+  (earlier, later) = each(("", "\u{a0}"), ("\u{a0}", ""), ("\u{200b}", "\u{a0}"))
+  var ledger = Ledger.of([closed("X1{earlier}", "C1{earlier}")])
+  expect ledger.record(outright("X1{later}")) fails :billed_twice("X1")
+  expect ledger.record(closed("X2", "C1{later}")) fails :used_twice("C1")
+}
+
+test "bills from the past may share an id, but not one that's spelled the same way" {
+  mark = each("", "\u{a0}")
+  twins: List<Bill> = [closed("X1", "C1"), closed("X1\u{a0}", "C1\u{a0}")]
+  expect Ledger.of(twins).standing["X1"] == twins
+  expect Ledger.of(twins).bills["X1"] == closed("X1", "C1")
+  expect Ledger.of(twins + [outright("X1{mark}")]) fails :billed_twice("X1")
+  expect Ledger.of(twins + [closed("X2", "C1{mark}")]) fails :used_twice("C1")
+}
+
+test "a note needn't have the marks that its bill has" {
+  var ledger = Ledger.of([outright("X1\u{a0}")])
+  note = ledger.cancel("X1", day(96), "Wrong month")
+  expect note.exchange == "X1"
+  expect Ledger.of_history([:bill(outright("X1\u{a0}")), :note(note)]) == ledger
+}
+
+test "twins that released more than any amount can hold are still cancelled" {
+  most = Money.units(Int.max_value())
+  var ledger = Ledger.of(
+    ["X1", "X1\u{a0}"].map(
+      id => bills.for_core(
+        Exchange { ..pump_exchange(id), deposit: most },
+        pump_core("C{id}"),
+        as_promised(),
+        day(25),
+      )
+    )
+  )
+
+  for _ in 0..2 { _ = ledger.cancel("X1", day(26), "Billed twice") }
+  expect ledger.released_earlier("X1") == most
 }

@@ -24,6 +24,11 @@ fn is_invisible(c: Char) -> Bool { c.is_space() or unicode.category(c) is :forma
 
 pub fn trim(name: Str) -> Str { unicode.trim_where(name, is_invisible) }
 
+// An older ledger may have an id with an invisible character at one end, which a book can't. It has
+// to match the book's id without that, or it would be billed again.
+pub fn ExchangeId.trimmed(self) -> ExchangeId { ExchangeId.of(trim(Str(self))) else self }
+pub fn CoreId.trimmed(self) -> CoreId { CoreId.of(trim(Str(self))) else self }
+
 pub data StrayCharacter { name: Text, character: Char }
 
 pub StrayCharacter is Shown {
@@ -35,7 +40,9 @@ pub StrayCharacter is Shown {
 
 // Finds the first of these names that has an invisible character at either end.
 pub fn first_stray(names: [Text]) -> StrayCharacter? {
-  name = try names.first_where(each => trim(each).size != each.size)
+  claim (result is none) == every name in names { trim(name) == name }
+
+  name = try names.first_where(each => trim(each) != each)
   chars = name.char_list()
   StrayCharacter {
     name,

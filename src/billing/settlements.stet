@@ -85,14 +85,20 @@ pub spec fn is_justified(bill: Bill, book: Book, today: Date) -> Bool {
 }
 
 // Says that a ledger has gained these bills and no others, and that none was for an exchange or a
-// core that already had a standing bill.
+// core that already had a standing bill, however its id is spelled.
 pub spec fn has_gained(after: Ledger, before: Ledger, issued: [Bill]) -> Bool {
   identical(after.history, before.history + issued.map(bill => Entry.bill(bill)))
     and identical(after.cancelled, before.cancelled)
     and identical(after.carried, before.carried)
     and identical(after.bills.values(), before.bills.values() + issued)
+    and (every id, standing in before.standing { after.standing.get(id) == standing })
+    and (every core: CoreId {
+      after.closed_by.get(core) == before.closed_by.get(core)
+        or any bill in issued { bill.core == core }
+    })
     and every bill in issued {
       after.bills.get(bill.exchange) == bill
+        and after.has_only(bill)
         and not before.bills.has(bill.exchange)
         and if bill.core is some(core) { not before.closed_by.has(core) }
     }
@@ -255,6 +261,7 @@ pub fn settle(book: Book, edit ledger: Ledger, today: Date) -> Settlement {
   proof bills_are_due(book, old ledger, ledger, today, outcomes)
   proof endings_stay(book, old ledger, ledger, today, outcomes)
   proof new_bills_come_after(book, old ledger, ledger, today, issued)
+  proof new_bills_agree(book, old ledger, ledger, today, issued)
   decided = verdicts_by_core(unsettled, outcomes, issued)
   Settlement {
     date: today,
@@ -403,7 +410,7 @@ fn issue_bills(
   claim every id, earlier in (old ledger).bills { ledger.bills.get(id) == earlier }
   claim has_gained(ledger, old ledger, result)
   claim every bill in result { is_justified(bill, book, today) }
-  claim has_only_own_cores(book, old ledger, ledger)
+  claim has_only_own_cores(book, old ledger, ledger) and has_used_cores(old ledger, ledger)
   claim every id, _ in book.exchanges { is_carried_out(id, outcomes, ledger, old ledger) }
 
   var issued = List<Bill>()
@@ -415,14 +422,19 @@ fn issue_bills(
     }
 
     invariant has_only_own_cores(book, old ledger, ledger)
-    invariant every core, closed in ledger.closed_by {
-      (old ledger).closed_by.has(core) or outcomes.get(closed) == :close_with(core)
+    invariant has_used_cores(old ledger, ledger)
+    invariant has_gained(ledger, old ledger, issued)
+    invariant every other, bill in ledger.bills {
+      if not (old ledger).bills.has(other) and bill.core is some(core) {
+        outcomes.get(other) == :close_with(core)
+      }
     }
-
-    invariant every core, _ in (old ledger).closed_by { ledger.closed_by.has(core) }
 
     outcome = outcomes.get(id) else continue
     bill = final_bill(book, id, outcome, today, ledger.carried.get(id)) else continue
+    prove bill.exchange.trimmed() == id and bill.trimmed_core() == bill.core
+    prove bill.with_trimmed_ids() == bill
+    prove if bill.core is some(core) { not ledger.closed_by.has(core) }
     ledger.record(bill) catch _ {
       panic("the matching uses each open exchange and unused core once")
     }

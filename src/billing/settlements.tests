@@ -240,3 +240,32 @@ test "once they're in a later bill, only its day counts, even if that's earlier"
   _ = settle(dated(20), edit ledger, day(last))
   expect_last_day(ledger, last)
 }
+
+test "of two bills that spell an id differently, the later counts, or the note for that one" {
+  var ledger = Ledger.of([
+    bills.for_core(Exchange { ..x1(), deposit: 0 }, pump_core("C1"), as_promised(), day(28)),
+    bills.for_core(pump_exchange("X1\u{a0}"), pump_core("C1\u{a0}"), as_promised(), day(22)),
+  ])
+
+  expect_last_day(ledger, 22)
+  _ = ledger.cancel("X1", day(24), "Billed twice")
+  expect_last_day(ledger, 24)
+  _ = ledger.cancel("X1", day(27), "Wrong date")
+  expect_last_day(ledger, 24)
+}
+
+test "what two such bills released counts together against the deposit" {
+  var ledger = Ledger.of([
+    bills.for_core(pump_exchange("X1"), pump_core("C1"), as_promised(), day(25)),
+    bills.for_core(pump_exchange("X1\u{a0}"), pump_core("C2"), as_promised(), day(25)),
+  ])
+
+  _ = ledger.cancel("X1", day(26), "Billed twice")
+  expect settle(Book.of([x1()], []), edit ledger, day(26)).still_open == []
+  _ = ledger.cancel("X1", day(27), "Wrong core")
+  expect settle(Book.of([x1()], []), edit ledger, day(27)) fails DepositTooSmall {
+    exchange: "X1",
+    deposit: 15_000,
+    released: 30_000,
+  }
+}

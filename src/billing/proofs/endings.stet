@@ -75,7 +75,7 @@ proof fn used_core_is_listed(
   account = account_of(book, before, book.cores[core].customer)
   listed = outcomes_for(account, outcomes)
   account_is_complete(book, before, book.cores[core].customer)
-  if after.closed_by.get(core) is some(id) {
+  if after.closed_by.get(core)?.first() is some(id) {
     prove after.bills.get(id) is some(bill) and bill.core == core
     prove not before.bills.has(id)
     prove book.exchanges.get(id)?.customer == book.cores[core].customer

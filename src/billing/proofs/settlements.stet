@@ -165,6 +165,20 @@ spec fn has_only_own_cores(book: Book, before: Ledger, after: Ledger) -> Bool {
   }
 }
 
+// Says that the cores that are billed are those that were before, and those of the new bills.
+spec fn has_used_cores(before: Ledger, after: Ledger) -> Bool {
+  (every core, _ in before.closed_by { after.closed_by.has(core) })
+    and (every id, bill in after.bills {
+      if not before.bills.has(id) and bill.core is some(core) { after.closed_by.has(core) }
+    })
+    and every core, closed in after.closed_by {
+      before.closed_by.has(core)
+        or (closed.first() is some(id)
+          and after.bills.get(id)?.core == core
+          and not before.bills.has(id))
+    }
+}
+
 // Says that one ledger came from the other by a settlement with these outcomes.
 spec fn is_settlement(
   book: Book,
@@ -175,6 +189,7 @@ spec fn is_settlement(
 ) -> Bool {
   is_book_decided(book, before, today, outcomes)
     and has_only_own_cores(book, before, after)
+    and has_used_cores(before, after)
     and (every id, _ in book.exchanges { is_carried_out(id, outcomes, after, before) })
     and (every id, earlier in before.bills { after.bills.get(id) == earlier })
 }
@@ -367,4 +382,10 @@ proof fn new_bills_come_after(
   } by {
     last_days.after_more_bills(before.history, issued, id)
   }
+}
+
+proof fn new_bills_agree(book: Book, before: Ledger, after: Ledger, today: Date, issued: [Bill]) {
+  require filing.agrees_with_bills(book, before), has_gained(after, before, issued)
+  require every bill in issued { is_justified(bill, book, today) }
+  claim filing.agrees_with_bills(book, after)
 }
