@@ -489,6 +489,7 @@ test "--cancel needs one --reason that isn't blank, and --reason needs --cancel"
       "--reason Slip",
       "--cancel X1 --reason ''",
       "--cancel X1 --reason ' \u{a0}'",
+      "--cancel X1 --reason '\u{fe0f}'",
       "--cancel X1 --reason Slip --reason Other",
     )
 
@@ -1133,7 +1134,7 @@ test "or else the first is, as it has to be if the core names the second's excha
 
 test "of an exchange's two bills in an older ledger, the later is cancelled first" with scenarios {
   with_tool(() => {
-    marked = "X1\u{a0}"
+    marked = each("X1\u{a0}", "X1\u{fe0f}")
     (first, second) = each(("X1", marked), (marked, "X1"))
     write_ledger([
       outright_bill_json(first, "2027-03-02"),
@@ -1165,5 +1166,21 @@ test "of an exchange's two bills in an older ledger, the later is cancelled firs
       "Credit note 2 for X1 to Aero, 2027-03-04: cancels the bill of 2027-03-02",
       "Final bill for X1 to Aero, 2027-03-04: closed by core C1, after credit note 2",
     ]
+  })
+}
+
+test "a model or an id that ends in a character that can't be seen stops the run" with scenarios {
+  with_tool(() => {
+    write_ledger([x1_closed_by_c1])
+    saved = read_file("ledger")
+    (mark, code) = each(("\u{fe0f}", "FE0F"), ("\u{34f}", "034F"), ("\u{3164}", "3164"))
+    name = each("A", "C1")
+    core = core_json("C1", "Aero", none, "repairable").replace("\"{name}\"", "\"{name}{mark}\"")
+    write_book([exchange_json("X1"), exchange_json("X2")], [core])
+
+    result = run_command("{each("preview", "settle")} book --on 2027-03-02 --ledger ledger")
+    expect result.exit_code == 1 and result.stdout == ""
+    expect result.stderr.ends_with("with a space or an invisible character (U+{code})\n")
+    expect read_file("ledger") == saved
   })
 }
