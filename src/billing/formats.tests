@@ -1,3 +1,6 @@
+import unicode
+import ./credit_notes { Explanation }
+import ./names
 import ./samples { day }
 import ./settlements
 
@@ -215,4 +218,36 @@ test "so is a bill that doesn't agree with the notes and the releases before it"
 
   expect ledger_complaint(right, wrong)
     == "a bill for X-101 doesn't agree with the bills and notes before it"
+}
+
+// All that Unicode calls default ignorable, which is some 4,000 characters.
+fn ignorable_characters() -> List<Char> {
+  bounds = unicode.property_ranges("Default_Ignorable_Code_Point") else never
+  var all = List<Char>()
+  for at in 0..bounds.size by 2 {
+    for code in bounds[at]..=bounds[at + 1] { all.push(Char.of(u32(code)) else never) }
+  }
+
+  all
+}
+
+test "every default ignorable character is stray in a book, and blank as a reason" {
+  for mark in ignorable_characters() {
+    expect read_book(example.replace("FP-20A", "FP-20A{mark}")) fails names.StrayCharacter { .. }
+    expect read_book(example.replace("C-1", "{mark}C-1")) fails names.StrayCharacter { .. }
+    expect Explanation.of("{mark}") is none
+  }
+}
+
+test "and an id that was billed with one is read without it" {
+  saved = write_ledger(example_ledger())
+  for mark in ignorable_characters() {
+    marked = saved.replace("X-101", "X-101{mark}").replace("C-1", "{mark}C-1")
+    expect read_ledger(marked).bills == read_ledger(saved).bills
+  }
+}
+
+test "a ledger still opens if an older release took one for a reason" {
+  expect ledger_complaint("Wrong month", each("\u{fe0f}", "\u{34f} ", "\u{3164}")) == "it was read"
+  expect ledger_complaint("Wrong month", "\u{200b}").contains("can't be blank")
 }

@@ -14,7 +14,7 @@ import ./money { Money }
 import ./names { CoreId, ExchangeId }
 import ./samples { day, pump_core, pump_exchange }
 
-fn with_marks(tagged: Str) -> Text { tagged.replace("<", "\u{200b}").replace(">", "\u{a0}") }
+fn with_marks(tagged: Str) -> Text { tagged.replace("<", "\u{a0}").replace(">", "\u{fe0f}") }
 fn untagged(id: Str) -> Text { id.replace("<", "").replace(">", "") }
 
 fn draw_id(id: Str, edit rng: Rng) -> Text {
