@@ -57,6 +57,8 @@ Matching:
   a corrected inspection counts until the exchange is billed.
 - Names, models and ids are compared exactly, and can't be empty, or begin or end with a space of
   any kind or an invisible mark. An id in an older ledger that has one is read without it.
+- An invisible mark is a control or format character, or any that Unicode calls default ignorable.
+  That includes a variation selector, even after a Chinese character or an emoji.
 - A core that's dated after the day of the settlement stops the whole run, as does a repeated id or
   an unknown field.
 - An id is never used again, even once it has left the book. A core or an exchange that's dated
@@ -98,7 +100,8 @@ Cancelling:
 - A run stops if it would replace a bill with one for the same customer, core, prices, lines and
   contract deposit. Lines in another order count as different. A later run may issue the same bill.
 - A reason is blank if it has only spaces and invisible marks. Any other is kept as it was given.
-  Two different reasons in one run are a wrong option.
+  Two different reasons in one run are a wrong option. A blank one that an older release let into
+  the ledger is kept.
 - A cancelled bill still puts its customer and its exchange on record for rule 10.
 
 Twins:

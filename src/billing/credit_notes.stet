@@ -2,18 +2,24 @@
 
 import json { Json }
 import time { Date }
+import unicode
 import ./bills { Bill }
 import ./money { Money }
 import ./names { ExchangeId, Name, NoteNumber }
 
-pub type Explanation = Text where not names.trim(it).is_empty(), "can't be blank"
+// Older releases knew fewer invisible marks, and their ledgers may have one of the rest as a
+// reason.
+pub type SavedExplanation = Text
+  where not unicode.trim_where(it, names.is_space_or_control).is_empty(), "can't be blank"
+
+pub type Explanation = SavedExplanation where not names.trim(it).is_empty(), "can't be blank"
 
 pub data CreditNote {
   number: NoteNumber,
   exchange: ExchangeId,
   customer: Name,
   issued: Date,
-  reason: Explanation,
+  reason: SavedExplanation,
   bill_issued: Date,
   charges_cancelled: Money,
   deposit_held_again: Money,
@@ -33,7 +39,12 @@ pub spec fn cancels(note: CreditNote, bill: Bill) -> Bool {
     and note.deposit_held_again + note.balance_credited == note.charges_cancelled
 }
 
-pub fn for_bill(bill: Bill, number: NoteNumber, issued: Date, reason: Explanation) -> CreditNote {
+pub fn for_bill(
+  bill: Bill,
+  number: NoteNumber,
+  issued: Date,
+  reason: SavedExplanation,
+) -> CreditNote {
   claim cancels(result, bill)
   claim result.number == number and result.issued == issued and result.reason == reason
 

@@ -76,7 +76,7 @@ test "wherever a book has a text, a stray character at either end of it stops th
 }
 
 test "a name may be in any script, and have spaces inside it" {
-  name = each("Aéro Côte", "Aero\u{a0}Ltd", "全日空", "葛\u{e0100}", "هما\u{200c}ایر", "A")
+  name = each("Aéro Côte", "Aero\u{a0}Ltd", "全日空", "葛\u{e0100}城", "هما\u{200c}ایر", "A")
   expect read_book(example.replace("Aero", name)).exchanges["X-101"].customer == name
 }
 

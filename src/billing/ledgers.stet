@@ -3,7 +3,7 @@
 
 import time { Date }
 import ./bills { Bill, CarryOver }
-import ./credit_notes { CreditNote, Explanation }
+import ./credit_notes { CreditNote, Explanation, SavedExplanation }
 import ./money { Money }
 import ./names { CoreId, ExchangeId, NoteNumber }
 import ./standing_bills { ByCore, ByExchange }
@@ -354,7 +354,7 @@ fn Ledger.cancel_at(
   id: ExchangeId,
   at: Int,
   today: Date,
-  reason: Explanation,
+  reason: SavedExplanation,
 ) -> CreditNote {
   proved require @standing.has(id), 0 <= at < @standing[id].size
 

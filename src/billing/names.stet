@@ -20,7 +20,12 @@ pub type NoteNumber = Int where it >= 1
 fn is_name(text: Str) -> Bool { not text.is_empty() and text.trim().size == text.size }
 
 // Pasted text often has a no-break space at one end, or a mark that takes up no room at all.
-fn is_invisible(c: Char) -> Bool { c.is_space() or unicode.category(c) is :format | :control }
+fn is_invisible(c: Char) -> Bool { is_space_or_control(c) or unicode.is_default_ignorable(c) }
+
+// Saved ledgers depend on this, so it can't take in more.
+pub fn is_space_or_control(c: Char) -> Bool {
+  c.is_space() or unicode.category(c) is :format | :control
+}
 
 pub fn trim(name: Str) -> Str { unicode.trim_where(name, is_invisible) }
 
