@@ -246,7 +246,7 @@ pub fn print_refunds(book_json: Str, edit ledger: Ledger, today: Date) {
 }
 ```
 
-A book of 100,000 exchanges among 500 customers takes under 2 s and about 350 MB. Time grows with
+A book of 100,000 exchanges among 500 customers takes under 2 s and about 400 MB. Time grows with
 the square of one customer's open exchanges, whatever their models: 40,000 take 9 s. So does memory
 if they take the same model: 8,000 take 500 MB. If their models overlap in a chain (A, A or B, B or
 C), time can grow with the cube: 2,000 take 0.1 s, and 8,000 take 9 s.
@@ -258,7 +258,10 @@ third if it's given `--cancel`, and otherwise the second, even without `--outrig
 
 **Proved of all three, for every book, ledger and day:**
 - A run always ends, and never crashes unless memory runs out. If it stops, it changes nothing.
-- No exchange has two standing bills, and no core is in two (1).
+- Each new bill is the only one that stands for its exchange and for its core, whatever invisible
+  marks the ledger has at the ends of their ids. No two standing bills have exactly the same id (1).
+- No bill is issued while the book enters a billed core for another exchange (17), or an unbilled
+  core for an open exchange that was opened after it came (18).
 - The ledger gains just the notes and bills that the run returns, and no earlier one is lost or
   changed (14).
 - A core closes an exchange only if it's that customer's, names no other exchange, came between the
@@ -295,8 +298,9 @@ third if it's given `--cancel`, and otherwise the second, even without `--outrig
 
 **Proved of the library's `settle` alone,** and so only tested of the command:
 - It refuses a book just when a core is dated after the settlement, a core or an exchange is dated
-  after a bill that has its id, an unbilled core has one of those three slips, or an open exchange's
-  deposit is less than was released earlier.
+  after the last bill that has its id and any note for that bill, an unbilled core has one of those
+  three slips, a core breaks rule 17 or 18, or an open exchange's deposit is less than was released
+  earlier.
 - Once a customer's cores are all inspected, none is held (9). Each of its exchanges is then billed,
   unless its cutoff hasn't passed and no core is left that it takes.
 
@@ -310,7 +314,8 @@ third if it's given `--cancel`, and otherwise the second, even without `--outrig
 - A run says that a bill can't be cancelled just when an exchange has no standing bill, is given
   twice, or it or its bill's core isn't in the book.
 - It issues one note for each exchange, in the order given, with the next number, the day of the
-  run, the reason, and the bill's customer, date and amounts. Every other bill still stands.
+  run, the reason, and the bill's customer, date and amounts. Of an exchange's twins, it cancels
+  the later. Every other bill still stands.
 
 **Proved of the command's check for a wrong year:** `settle` goes on to the ledger just when the
 book is empty, has an `opened` or `received` date that's less than 365 days before `--on`, or
@@ -329,11 +334,15 @@ a run reports this verdict, from the customer's open exchanges, is only tested.
 - They take the book's word for what was paid at the sale. If you change an exchange price or a
   deposit and bill again, rules 4, 12 and 13 hold for the new figure, and the difference isn't
   refunded or charged. Rules 4 and 12 say nothing of an exchange while it has no standing bill.
+- If an exchange's id has had an invisible mark, rules 12 and 13 are proved only from its next bill
+  on. Nor do they cover twins that together released more than an amount can hold, which is about
+  92 quadrillion. That sum is then taken as the largest amount, so no more is released.
 - Rule 6 is about the core that closes the exchange. A late one may close it while one that came on
   time is rejected.
 - Rules 7 and 8 are about cores and exchanges as they are in the book. Rule 7 doesn't cover a core
-  whose date, right or wrong, is before the opening or after the cutoff. Rule 8 doesn't cover a core
-  or an exchange that's entered or changed later, a corrected inspection, or a cancelled bill.
+  whose date, right or wrong, is before the opening or after the cutoff, though rule 18 covers an
+  early one that names its exchange. Rule 8 doesn't cover a core or an exchange that's entered or
+  changed later, a corrected inspection, or a cancelled bill.
 - They know a core or an exchange only by its id. One that's given a new id after its bill can be
   used or billed again. A new one with an old id counts as settled, unless its date gives it away.
 - They begin at `Book.of`, `Ledger.of` and `Ledger.of_history`, which are proved to lose nothing
@@ -342,9 +351,10 @@ a run reports this verdict, from the customer's open exchanges, is only tested.
 
 **Checked as it runs:**
 - A book's names, ranges and dates, when it's read.
-- That each bill in a ledger file adds up, keeps rule 11 and repeats no standing bill's exchange or
-  core, and that each note and earlier release agrees with the bills before it. That won't notice
-  every edit. If a bill is deleted from the file, its exchange may be billed again.
+- That each bill in a ledger file adds up, keeps rule 11 and doesn't have exactly the same exchange
+  or core as a standing bill, and that each note and earlier release agrees with the bills before
+  it. That won't notice every edit. If a bill is deleted from the file, its exchange may be billed
+  again, and one that's copied with a mark added to its ids is taken for a twin.
 - That no run replaces a bill with the same one.
 
 The compiler checks that `preview` writes no file.
@@ -353,14 +363,17 @@ The compiler checks that `preview` writes no file.
 - The rest of the verdicts, and which core a slip's message gives.
 - The order of a run's bills, and that an exchange past its cutoff gets the usual outright bill even
   if it's asked for.
-- Finding an invisible character at the end of a name, which misses some (see REVIEWS.md).
+- Which characters are invisible, and finding one at the end of a name. The tests try each one that
+  Unicode calls default ignorable.
+- That every ledger that the program wrote opens (19).
 - The JSON and the printed report, and that the ledger file survives crashes and runs that overlap.
 
 Generated histories, with varied contracts, are also checked against a separate, plain reading of
 the rules, for each line of each bill and for which core goes where. Generated books are inspected
 in random orders, and must end with the bills that they get when every core is inspected first.
 Generated corrections and requests are checked against a plain model too, for each note, each new
-bill, the note that it names, and when a run is refused.
+bill, the note that it names, and when a run is refused. Generated ledgers with twins must open, be
+saved as they were, and have an id billed again just when none of its bills stands.
 
 Each claim is at the top of its function or below its type, so start from `settle`'s. The lemmas
 are in src/billing/proofs/.
