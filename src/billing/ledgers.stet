@@ -281,6 +281,7 @@ pub spec fn has_added(after: Ledger, before: Ledger, bill: Bill) -> Bool {
         or (after.standing.get(other) == before.standing.get(other)
           and after.bills.get(other) == before.bills.get(other))
     })
+    and (if bill.core is none { identical(after.closed_by, before.closed_by) })
     and every core: CoreId {
       if bill.trimmed_core() == core {
         after.closed_by.get(core) == (before.closed_by.get(core) else []) + [id]
@@ -322,8 +323,9 @@ fn Ledger.add(edit self, take bill: Bill) {
 
   claim never panics
 
-  proof bill_keeps_accounts(self, bill)
+  proof bill_keeps_money(self, bill)
   standing_bills.add(edit @standing, edit @closed_by, bill)
+  proof bill_keeps_bills(old self, bill, @standing)
   @bills[bill.exchange.trimmed()] = bill.with_trimmed_ids()
   @history.push(:bill(bill))
 }

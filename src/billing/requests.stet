@@ -232,6 +232,7 @@ fn issue_bills(
 
     if ledger.bills.has(id) { continue }  // The usual settlement has billed it outright.
     bill = bills.outright(book.exchanges[id], today, ledger.carried.get(id), :on_request)
+    prove bill.exchange.trimmed() == id and bill.with_trimmed_ids() == bill
     ledger.record(bill) catch _ { panic("an open exchange can be billed outright") }
     issued.push(bill)
   }

@@ -91,6 +91,7 @@ pub fn add(edit standing: ByExchange, edit closed_by: ByCore, bill: Bill) {
       }
   }
 
+  claim if bill.core is none { identical(closed_by, old closed_by) }
   claim never panics
 
   id = bill.exchange.trimmed()
@@ -132,6 +133,19 @@ pub fn remove(edit standing: ByExchange, edit closed_by: ByCore, id: ExchangeId,
         } else {
           ((old closed_by).get(core) else []).has(other)
         }
+    }
+  }
+
+  // These two steps keep the proof of `are_listed` quick.
+  prove every other, listed in standing {
+    every each in listed {
+      if each.trimmed_core() is some(core) { (closed_by.get(core) else []).has(other) }
+    }
+  }
+
+  prove every core, closed in closed_by {
+    every other in closed {
+      any each in standing.get(other) else [] { each.trimmed_core() == core }
     }
   }
 

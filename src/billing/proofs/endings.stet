@@ -106,7 +106,6 @@ proof fn account_is_left(
   account_follows(book, later, before, customer)
   account_is_complete(later, before, customer)
   account_is_complete(later, after, customer)
-  prove every core, _ in before.closed_by { after.closed_by.has(core) }
   prove every left in rest.exchanges {
     any exchange in whole.exchanges { identical(left, exchange) }
   } by {
@@ -289,7 +288,11 @@ internal proof fn endings_stay_after_requests(
         if not before.bills.has(billed) { no_core_turns_up(book, later, before, billed) }
       }
 
+      // This step keeps the proof quick.
+      prove adds_outright_bills(later, before, after) and is_open(id, later, before)
       ending_stays_after_requests(later, before, after, today, id)
+    } else if before.bills.has(id) {
+      prove after.bills.get(id) == before.bills.get(id)
     }
   }
 }

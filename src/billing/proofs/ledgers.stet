@@ -17,7 +17,7 @@ proof fn alone_without_marks(ledger: Ledger, id: ExchangeId) {
   }
 }
 
-proof fn bill_keeps_accounts(ledger: Ledger, bill: Bill) {
+proof fn bill_keeps_money(ledger: Ledger, bill: Bill) {
   require not standing_bills.has_exchange(ledger.standing, bill.exchange)
   require bill.exchange.trimmed() != bill.exchange
     or has_mark(ledger.history, bill.exchange)
@@ -72,9 +72,6 @@ proof fn note_keeps_bills(
   )
 
   unfold accounts_for_bills(ledger.history, ledger.standing, ledger.cancelled)
-  rest = standing.get(id) else []
-  prove every twin in rest { before.has(twin) }
-  prove every each in before { each == before[at] or rest.has(each) }
   prove every other, listed in standing {
     every bill in listed { ledger.standing[other].has(bill) }
   }
@@ -135,4 +132,20 @@ proof fn note_keeps_money(
   }
 
   prove before == before[..at] + [before[at]] + before[at + 1..]
+}
+
+proof fn bill_keeps_bills(ledger: Ledger, bill: Bill, standing: ByExchange) {
+  spec id = bill.exchange.trimmed()
+
+  require standing.get(id) == (ledger.standing.get(id) else []) + [bill]
+  require every other: ExchangeId {
+    other == id or standing.get(other) == ledger.standing.get(other)
+  }
+
+  claim accounts_for_bills(ledger.history + [:bill(bill)], standing, ledger.cancelled)
+
+  unfold accounts_for_bills(ledger.history, ledger.standing, ledger.cancelled)
+  prove every _, listed in standing {
+    every each in listed { each == bill or ledger.history.has(:bill(each)) }
+  }
 }
