@@ -157,7 +157,9 @@ pub fn Ledger.of(take issued: List<Bill>) -> Ledger {
 
   var ledger = Ledger.new()
   for bill in take issued {
-    ledger.restore(bill, ledger.carried.get(bill.exchange.trimmed()))
+    invariant ledger.carried.is_empty()
+
+    ledger.restore(bill, none)
   }
 
   ledger
