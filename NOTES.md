@@ -1,11 +1,5 @@
 # Notes
 
-## Open questions
-1. **If both of an exchange's twins released its deposit, should it be possible to cancel both?**
-   Today they count together, so the exchange would be open with more released than its deposit, and
-   the run stops, as it does for a lowered deposit. The later can be cancelled. The
-   alternative is a new bill that asks for the second release back, which no bill has a line for.
-
 ## Rules that must always hold
 A bill *stands* until a credit note cancels it. An exchange with no standing bill is open, and a
 core with none is unbilled. *Twins* are bills from an older release whose exchange or core has the

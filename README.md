@@ -106,6 +106,9 @@ marks. The id counts as billed while either stands. Either can be cancelled, and
 one exchange, `--cancel` takes the later. Leave the marks in the file, since two standing bills with
 exactly the same id are refused.
 
+What an exchange's twins released counts together. If that's more than the deposit, the later can
+be cancelled, but cancelling the other too stops the run, as a lowered deposit does.
+
 ## Billing outright on request
 If an airline won't be sending its core, you needn't wait for the cutoff. Give `preview` or `settle`
 an `--outright` for each exchange:
