@@ -155,14 +155,7 @@ pub fn Ledger.of(take issued: List<Bill>) -> Ledger {
     identical(result.history, (old issued).map(bill => Entry.bill(bill)))
   }
 
-  var ledger = Ledger.new()
-  for bill in take issued {
-    invariant ledger.carried.is_empty()
-
-    ledger.restore(bill, none)
-  }
-
-  ledger
+  Ledger.of_history(issued.map(bill => Entry.bill(bill)))
 }
 
 // Says that two histories are the same, apart from any marks on a note's exchange.
