@@ -139,7 +139,7 @@ pub fn cancel_and_settle(
   // left open or billed in this run.
   claim if succeeds {
     every id, exchange in book.exchanges {
-      if not ledger.bills.has(id) or result.bills.any(bill => bill.exchange == id) {
+      if not ledger.is_exchange_billed(id) or result.bills.any(bill => bill.exchange == id) {
         filing.has_no_early_core(exchange, book, ledger)
       }
     }
@@ -167,10 +167,10 @@ pub fn cancel_and_settle(
   notes = issue_notes(book, edit draft, today, asked)
   spec noted = draft
   settlement = requests.settle_and_bill_outright(book, edit draft, today, outright)
-  prove every id, _ in noted.closed_by { draft.closed_by.has(id) }
+  prove every id, _ in noted.closed_by { draft.is_core_billed(id) }
   prove every id, _ in book.exchanges {
-    if not draft.bills.has(id) or settlement.bills.any(bill => bill.exchange == id) {
-      not noted.bills.has(id)
+    if not draft.is_exchange_billed(id) or settlement.bills.any(bill => bill.exchange == id) {
+      not noted.is_exchange_billed(id)
     }
   }
 

@@ -63,7 +63,7 @@ pub spec fn is_well_filed(core: Core, book: Book, ledger: Ledger) -> Bool {
       if book.exchanges.get(named) is some(exchange) {
         exchange.customer == core.customer
       } else {
-        ledger.bills.has(named) or ledger.carried.has(named)
+        ledger.is_exchange_billed(named) or ledger.carried.has(named)
       }
     }
 }
@@ -71,7 +71,7 @@ pub spec fn is_well_filed(core: Core, book: Book, ledger: Ledger) -> Bool {
 // Says that each core that no standing bill has is well filed.
 pub spec fn are_well_filed(book: Book, ledger: Ledger) -> Bool {
   every id, core in book.cores {
-    ledger.closed_by.has(id) or is_well_filed(core, book, ledger)
+    ledger.is_core_billed(id) or is_well_filed(core, book, ledger)
   }
 }
 
@@ -87,7 +87,7 @@ pub spec fn agrees_with_bills(book: Book, ledger: Ledger) -> Bool {
 // Says that no unbilled core names this exchange and is dated before it was opened.
 pub spec fn has_no_early_core(exchange: Exchange, book: Book, ledger: Ledger) -> Bool {
   every id, core in book.cores {
-    if core.exchange == exchange.id and not ledger.closed_by.has(id) {
+    if core.exchange == exchange.id and not ledger.is_core_billed(id) {
       exchange.opened <= core.received
     }
   }
@@ -96,7 +96,7 @@ pub spec fn has_no_early_core(exchange: Exchange, book: Book, ledger: Ledger) ->
 // Says that of each open exchange.
 pub spec fn has_no_early_cores(book: Book, ledger: Ledger) -> Bool {
   every id, exchange in book.exchanges {
-    ledger.bills.has(id) or has_no_early_core(exchange, book, ledger)
+    ledger.is_exchange_billed(id) or has_no_early_core(exchange, book, ledger)
   }
 }
 
@@ -107,7 +107,7 @@ pub fn first_misfiled(book: Book, ledger: Ledger) -> MisfiledCore? {
 
   customers = customers_on_record(book, ledger)
   for id, core in book.cores {
-    if ledger.closed_by.has(id) { continue }
+    if ledger.is_core_billed(id) { continue }
     slip = slip_in(core, book, ledger, customers) else continue
     return MisfiledCore { core: id, customer: core.customer, exchange: core.exchange, slip }
   }
@@ -137,7 +137,9 @@ pub fn first_early(book: Book, ledger: Ledger) -> EarlyCore? {
   for id, core in book.cores {
     named = core.exchange else continue
     opened = book.exchanges.get(named)?.opened else continue
-    if core.received < opened and not ledger.closed_by.has(id) and not ledger.bills.has(named) {
+    if core.received < opened
+        and not ledger.is_core_billed(id)
+        and not ledger.is_exchange_billed(named) {
       return EarlyCore { core: id, received: core.received, exchange: named, opened }
     }
   }
@@ -173,7 +175,7 @@ fn slip_in(core: Core, book: Book, ledger: Ledger, customers: Set<Text>) -> Slip
   if core.exchange is some(named) {
     if book.exchanges.get(named) is some(exchange) {
       if exchange.customer != core.customer { return :other_customers_exchange }
-    } else if not ledger.bills.has(named) and not ledger.carried.has(named) {
+    } else if not ledger.is_exchange_billed(named) and not ledger.carried.has(named) {
       return :unknown_exchange
     }
   }

@@ -227,7 +227,7 @@ test "a request waits just when the usual outright bill would" (seed: u64) {
     for id, _ in book.exchanges {
       var ledger = past_bills(sold)
       ask_outright(id, book, edit ledger, last_cutoff)
-      expect ledger.bills.has(id)
+      expect ledger.is_exchange_billed(id)
         == overdue.bills.any(bill => bill.exchange == id and bill.core is none)
     }
   }

@@ -149,6 +149,13 @@ pub fn Ledger.new() -> Ledger {
   }
 }
 
+// These two say whether a standing bill has this id.
+pub fn Ledger.is_exchange_billed(self, id: ExchangeId) -> Bool { @standing.has(id) }
+pub fn Ledger.is_core_billed(self, id: CoreId) -> Bool { @closed_by.has(id) }
+
+// All that an exchange's cancelled bills released.
+pub fn Ledger.released_earlier(self, id: ExchangeId) -> Money { @carried.get(id)?.released else 0 }
+
 // Rebuilds a ledger in which nothing has been cancelled, from the bills that an earlier run left.
 pub fn Ledger.of(take issued: List<Bill>) -> Ledger {
   claim if succeeds {
@@ -290,8 +297,8 @@ pub spec fn has_added(after: Ledger, before: Ledger, bill: Bill) -> Bool {
 pub fn Ledger.record(edit self, take bill: Bill) {
   spec trimmed = (old bill).with_trimmed_ids()
   claim fails
-    == ((old @bills).has(trimmed.exchange)
-      or (trimmed.core is some(core) and (old @closed_by).has(core))
+    == ((old self).is_exchange_billed(trimmed.exchange)
+      or (trimmed.core is some(core) and (old self).is_core_billed(core))
       or bill.carried_over() != (old @carried).get(trimmed.exchange))
   claim if succeeds { has_added(self, old self, bill) } else { identical(self, old self) }
   claim if succeeds {
@@ -299,9 +306,9 @@ pub fn Ledger.record(edit self, take bill: Bill) {
   }
 
   id = bill.exchange.trimmed()
-  if @bills.has(id) { fail Conflict.billed_twice(id) }
+  if @is_exchange_billed(id) { fail Conflict.billed_twice(id) }
   if bill.carried_over() != @carried.get(id) { fail Conflict.wrong_carry_over(id) }
-  if bill.trimmed_core() is some(core) and @closed_by.has(core) { fail Conflict.used_twice(core) }
+  if bill.trimmed_core() is some(core) and @is_core_billed(core) { fail Conflict.used_twice(core) }
   @add(bill)
 }
 
@@ -328,7 +335,7 @@ fn Ledger.add(edit self, take bill: Bill) {
 // Issues the next credit note, for an exchange's last standing bill. Unless that has a twin, the
 // exchange is then open, and the core unbilled.
 pub fn Ledger.cancel(edit self, id: ExchangeId, today: Date, reason: Explanation) -> CreditNote {
-  require @bills.has(id)
+  require @is_exchange_billed(id)
   claim credit_notes.cancels(result, (old @bills)[id])
   claim result.number == @cancelled.size and result.issued == today and result.reason == reason
   claim identical(@history, old @history + [(old self).entry_for(result)])
@@ -395,9 +402,6 @@ fn Ledger.cancel_at(
   CreditNote { ..note, exchange: id }
 }
 
-// All that an exchange's cancelled bills released.
-pub fn Ledger.released_earlier(self, id: ExchangeId) -> Money { @carried.get(id)?.released else 0 }
-
 // Two standing bills share an exchange or a core only if they spell it differently, and never if
 // one of them is the ledger's only bill for it.
 pub proof fn only_twins_share_an_id(ledger: Ledger, a: Bill, b: Bill) {
@@ -414,7 +418,7 @@ pub proof fn only_twins_share_an_id(ledger: Ledger, a: Bill, b: Bill) {
 // and has had no more back than its deposit. If its id has had a mark, that takes a bill that knew
 // of all the others, as each new one does.
 pub proof fn money_adds_up(ledger: Ledger, id: ExchangeId) {
-  require ledger.bills.has(id)
+  require ledger.is_exchange_billed(id)
   require if has_mark(ledger.history, id) {
     ledger.has_only(ledger.bills[id]) and all_released(ledger.history, id) <= Int.max_value()
   }

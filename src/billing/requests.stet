@@ -55,7 +55,7 @@ pub spec fn are_open(requested: [ExchangeId], book: Book, ledger: Ledger, today:
   requested.all_distinct(id => id) and every id in requested {
     book.exchanges.get(id) is some(exchange)
       and exchange.opened <= today
-      and not ledger.bills.has(id)
+      and not ledger.is_exchange_billed(id)
   }
 }
 
@@ -80,7 +80,7 @@ pub fn settle_and_bill_outright(
 
   claim if succeeds {
     every id: ExchangeId {
-      result.still_open.has(id) == (book.exchanges.has(id) and not ledger.bills.has(id))
+      result.still_open.has(id) == (book.exchanges.has(id) and not ledger.is_exchange_billed(id))
     }
   }
 
@@ -135,7 +135,7 @@ pub fn settle_and_bill_outright(
   spec settled = draft
   settlement.bills.append(issue_bills(requested, book, edit draft, today))
   proof settlements.endings_stay_after_requests(book, settled, draft, today)
-  settlement.still_open.retain(id => not draft.bills.has(id))
+  settlement.still_open.retain(id => not draft.is_exchange_billed(id))
   ledger = draft
   settlement
 }
@@ -144,7 +144,7 @@ pub fn settle_and_bill_outright(
 spec fn can_meet(id: ExchangeId, book: Book, before: Ledger, settled: Ledger, today: Date) -> Bool {
   book.exchanges.get(id) is some(exchange)
     and exchange.opened <= today
-    and not before.bills.has(id)
+    and not before.is_exchange_billed(id)
     and settled.bills.get(id)?.core is none
     and has_no_core_left(id, book, settled)
 }
@@ -193,7 +193,7 @@ fn obstacle_to(
 
   exchange = book.exchanges.get(id) else return :not_in_book
   if exchange.opened > today { return :not_yet_opened }
-  if before.bills.has(id) { return :standing_bill }
+  if before.is_exchange_billed(id) { return :standing_bill }
   if settled.bills.get(id)?.core is some(core) { return :closed_by(core) }
 
   // A request lifts the cutoff, but not the wait for the inspectors (rules 7 and 8).
@@ -212,10 +212,10 @@ fn issue_bills(
   claim never panics
   claim every id, earlier in (old ledger).bills { ledger.bills.get(id) == earlier }
   claim every id: ExchangeId {
-    ledger.bills.has(id) == ((old ledger).bills.has(id) or requested.has(id))
+    ledger.is_exchange_billed(id) == ((old ledger).is_exchange_billed(id) or requested.has(id))
   }
 
-  claim every id, bill in ledger.bills { (old ledger).bills.has(id) or bill.core is none }
+  claim every id, bill in ledger.bills { (old ledger).is_exchange_billed(id) or bill.core is none }
   claim identical(ledger.closed_by, (old ledger).closed_by)
   claim has_gained(ledger, old ledger, result)
   claim every bill in result { is_requested(bill, requested, book, today) }
@@ -223,14 +223,15 @@ fn issue_bills(
   var issued = List<Bill>()
   for done, id in requested {
     invariant every other: ExchangeId {
-      ledger.bills.has(other) == ((old ledger).bills.has(other) or requested[..done].has(other))
+      ledger.is_exchange_billed(other)
+        == ((old ledger).is_exchange_billed(other) or requested[..done].has(other))
     }
 
     invariant identical(ledger.closed_by, (old ledger).closed_by)
     invariant has_gained(ledger, old ledger, issued)
     invariant every bill in issued { is_requested(bill, requested, book, today) }
 
-    if ledger.bills.has(id) { continue }  // The usual settlement has billed it outright.
+    if ledger.is_exchange_billed(id) { continue }  // The usual settlement has billed it outright.
     bill = bills.outright(book.exchanges[id], today, ledger.carried.get(id), :on_request)
     prove bill.exchange.trimmed() == id and bill.with_trimmed_ids() == bill
     ledger.record(bill) catch _ { panic("an open exchange can be billed outright") }

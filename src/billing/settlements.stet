@@ -99,8 +99,8 @@ pub spec fn has_gained(after: Ledger, before: Ledger, issued: [Bill]) -> Bool {
     and every bill in issued {
       after.bills.get(bill.exchange) == bill
         and after.has_only(bill)
-        and not before.bills.has(bill.exchange)
-        and if bill.core is some(core) { not before.closed_by.has(core) }
+        and not before.is_exchange_billed(bill.exchange)
+        and if bill.core is some(core) { not before.is_core_billed(core) }
     }
 }
 
@@ -108,7 +108,7 @@ pub spec fn has_gained(after: Ledger, before: Ledger, issued: [Bill]) -> Bool {
 spec fn open_exchanges(book: Book, ledger: Ledger, customer: Name) -> [Exchange] {
   claim result.all_distinct(exchange => exchange.id)
 
-  open = book.exchanges.values().filter(exchange => not ledger.bills.has(exchange.id))
+  open = book.exchanges.values().filter(exchange => not ledger.is_exchange_billed(exchange.id))
   prove open.all_distinct(exchange => exchange.id)
   open.filter(exchange => exchange.customer == customer)
 }
@@ -116,7 +116,7 @@ spec fn open_exchanges(book: Book, ledger: Ledger, customer: Name) -> [Exchange]
 spec fn unused_cores(book: Book, ledger: Ledger, customer: Name) -> [Core] {
   claim result.all_distinct(core => core.id)
 
-  unused = book.cores.values().filter(core => not ledger.closed_by.has(core.id))
+  unused = book.cores.values().filter(core => not ledger.is_core_billed(core.id))
   prove unused.all_distinct(core => core.id)
   unused.filter(core => core.customer == customer)
 }
@@ -136,7 +136,7 @@ pub spec fn core_for(book: Book, ledger: Ledger, id: ExchangeId) -> CoreId? {
 // Says that each core that an exchange takes, or might once it's inspected, has closed another.
 pub spec fn has_no_core_left(id: ExchangeId, book: Book, ledger: Ledger) -> Bool {
   book.exchanges.get(id) is some(exchange) and every core_id, core in book.cores {
-    if eligibility.might_close(exchange, core) { ledger.closed_by.has(core_id) }
+    if eligibility.might_close(exchange, core) { ledger.is_core_billed(core_id) }
   }
 }
 
@@ -162,7 +162,7 @@ pub spec fn predates_its_bills(book: Book, ledger: Ledger) -> Bool {
 // Says that each open exchange's deposit is at least what its cancelled bills released.
 pub spec fn covers_earlier_releases(book: Book, ledger: Ledger) -> Bool {
   every id, exchange in book.exchanges {
-    ledger.bills.has(id) or ledger.released_earlier(id) <= exchange.deposit
+    ledger.is_exchange_billed(id) or ledger.released_earlier(id) <= exchange.deposit
   }
 }
 
@@ -187,7 +187,7 @@ pub fn settle(book: Book, edit ledger: Ledger, today: Date) -> Settlement {
 
   claim if succeeds {
     every id: ExchangeId {
-      result.still_open.has(id) == (book.exchanges.has(id) and not ledger.bills.has(id))
+      result.still_open.has(id) == (book.exchanges.has(id) and not ledger.is_exchange_billed(id))
     }
   }
 
@@ -218,7 +218,7 @@ pub fn settle(book: Book, edit ledger: Ledger, today: Date) -> Settlement {
   // Once a customer's cores are all inspected, its exchanges wait only for cores that may yet come.
   claim if succeeds {
     every id, exchange in book.exchanges {
-      if is_all_inspected(exchange.customer, book) and not ledger.bills.has(id) {
+      if is_all_inspected(exchange.customer, book) and not ledger.is_exchange_billed(id) {
         today <= exchange.cutoff and has_no_core_left(id, book, ledger)
       }
     }
@@ -267,7 +267,7 @@ pub fn settle(book: Book, edit ledger: Ledger, today: Date) -> Settlement {
     date: today,
     verdicts: book.cores.filter_map((id, _) => decided.get(id)),
     bills: issued,
-    still_open: book.exchanges.keys().filter(id => not ledger.bills.has(id)),
+    still_open: book.exchanges.keys().filter(id => not ledger.is_exchange_billed(id)),
   }
 }
 
@@ -293,7 +293,7 @@ fn deposit_too_small(book: Book, ledger: Ledger) -> DepositTooSmall? {
 
   for id, exchange in book.exchanges {
     released = ledger.released_earlier(id)
-    if exchange.deposit < released and not ledger.bills.has(id) {
+    if exchange.deposit < released and not ledger.is_exchange_billed(id) {
       return DepositTooSmall { exchange: id, deposit: exchange.deposit, released }
     }
   }
@@ -329,23 +329,23 @@ fn open_by_customer(book: Book, ledger: Ledger) -> Map<Name, List<Exchange>> {
   }
 
   claim every id, exchange in book.exchanges {
-    ledger.bills.has(id) or result.has(exchange.customer)
+    ledger.is_exchange_billed(id) or result.has(exchange.customer)
   }
 
   book.exchanges.values()
-    .filter(exchange => not ledger.bills.has(exchange.id))
+    .filter(exchange => not ledger.is_exchange_billed(exchange.id))
     .group_by(exchange => exchange.customer)
 }
 
 // Says that each core that no standing bill has is listed under its customer, and that no other is.
 internal spec fn lists_unused(unused: Map<Name, List<Core>>, book: Book, ledger: Ledger) -> Bool {
   (every id, core in book.cores {
-    ledger.closed_by.has(id)
+    ledger.is_core_billed(id)
       or any listed in unused.get(core.customer) else [] { identical(listed, core) }
   })
     and every customer: Name {
       every core in unused.get(customer) else [] {
-        identical(book.cores.get(core.id), some(core)) and not ledger.closed_by.has(core.id)
+        identical(book.cores.get(core.id), some(core)) and not ledger.is_core_billed(core.id)
       }
     }
 }
@@ -356,10 +356,10 @@ internal fn unused_by_customer(book: Book, ledger: Ledger) -> Map<Name, List<Cor
   }
 
   claim lists_unused(result, book, ledger)
-  claim every id, core in book.cores { ledger.closed_by.has(id) or result.has(core.customer) }
+  claim every id, core in book.cores { ledger.is_core_billed(id) or result.has(core.customer) }
 
   book.cores.values()
-    .filter(core => not ledger.closed_by.has(core.id))
+    .filter(core => not ledger.is_core_billed(core.id))
     .group_by(core => core.customer)
 }
 
@@ -418,14 +418,14 @@ fn issue_bills(
   for done, id in ids {
     invariant every at in 0..done { is_carried_out(ids[at], outcomes, ledger, old ledger) }
     invariant every at in done..ids.size {
-      ledger.bills.has(ids[at]) == (old ledger).bills.has(ids[at])
+      ledger.is_exchange_billed(ids[at]) == (old ledger).is_exchange_billed(ids[at])
     }
 
     invariant has_only_own_cores(book, old ledger, ledger)
     invariant has_used_cores(old ledger, ledger)
     invariant has_gained(ledger, old ledger, issued)
     invariant every other, bill in ledger.bills {
-      if not (old ledger).bills.has(other) and bill.core is some(core) {
+      if not (old ledger).is_exchange_billed(other) and bill.core is some(core) {
         outcomes.get(other) == :close_with(core)
       }
     }
@@ -434,7 +434,7 @@ fn issue_bills(
     bill = final_bill(book, id, outcome, today, ledger.carried.get(id)) else continue
     prove bill.exchange.trimmed() == id and bill.trimmed_core() == bill.core
     prove bill.with_trimmed_ids() == bill
-    prove if bill.core is some(core) { not ledger.closed_by.has(core) }
+    prove if bill.core is some(core) { not ledger.is_core_billed(core) }
     ledger.record(bill) catch _ {
       panic("the matching uses each open exchange and unused core once")
     }

@@ -67,8 +67,8 @@ proof fn used_core_is_listed(
 ) {
   require is_settlement(book, before, after, today, outcomes),
     book.cores.has(core),
-    not before.closed_by.has(core)
-  claim after.closed_by.has(core)
+    not before.is_core_billed(core)
+  claim after.is_core_billed(core)
     == outcomes_for(account_of(book, before, book.cores[core].customer), outcomes)
       .has(:close_with(core))
 
@@ -77,7 +77,7 @@ proof fn used_core_is_listed(
   account_is_complete(book, before, book.cores[core].customer)
   if after.closed_by.get(core)?.first() is some(id) {
     prove after.bills.get(id) is some(bill) and bill.core == core
-    prove not before.bills.has(id)
+    prove not before.is_exchange_billed(id)
     prove book.exchanges.get(id)?.customer == book.cores[core].customer
     prove is_carried_out(id, outcomes, after, before)
   } else if listed.find_where(outcome => outcome == :close_with(core)) is some(at) {
@@ -158,7 +158,7 @@ proof fn ending_stays(
     prove core_for(later, before, id) == whole.core_for(Size(at))
     prove listed[at] == (outcomes.get(id) else :stay_open)
       and is_carried_out(id, outcomes, after, before)
-    if after.bills.has(id) {
+    if after.is_exchange_billed(id) {
       bill_is_due(book, before, after, today, outcomes, id)
       prove core_for(book, before, id) == account.core_for(Size(at))
         and accounts.is_billed(listed[at])
@@ -184,7 +184,7 @@ proof fn endings_stay(
       if later.follows(book) { core_for(later, after, id) == core_for(later, before, id) }
     }
   } by {
-    if not before.bills.has(id) {
+    if not before.is_exchange_billed(id) {
       ending_stays(book, later, before, after, today, outcomes, id)
     }
   }
@@ -196,12 +196,12 @@ internal spec fn adds_outright_bills(book: Book, before: Ledger, after: Ledger) 
   identical(after.closed_by, before.closed_by)
     and (every id, earlier in before.bills { after.bills.get(id) == earlier })
     and every id, bill in after.bills {
-      before.bills.has(id) or (bill.core is none and has_no_core_left(id, book, before))
+      before.is_exchange_billed(id) or (bill.core is none and has_no_core_left(id, book, before))
     }
 }
 
 spec fn outright_outcomes(account: Account, after: Ledger) -> [Outcome] {
-  account.exchanges.map(exchange => if after.bills.has(exchange.id) {
+  account.exchanges.map(exchange => if after.is_exchange_billed(exchange.id) {
     Outcome.bill_outright
   } else {
     Outcome.stay_open
@@ -248,14 +248,14 @@ proof fn ending_stays_after_requests(
   account_is_complete(book, before, customer)
   prove every exchange in whole.exchanges {
     every core in whole.cores {
-      if after.bills.has(exchange.id) { not eligibility.might_close(exchange, core) }
+      if after.is_exchange_billed(exchange.id) { not eligibility.might_close(exchange, core) }
     }
   }
 
   accounts.outright_bills_withstand_inspections(whole, today, listed)
   if whole.exchanges.find_where(each => each.id == id) is some(at) {
     prove core_for(book, before, id) == whole.core_for(Size(at))
-    if not after.bills.has(id) {
+    if not after.is_exchange_billed(id) {
       account_is_left_after_requests(book, before, after, customer)
       prove whole.follows(whole)
       prove rest.pairs_as(whole) and lists(rest, id)
@@ -281,17 +281,17 @@ internal proof fn endings_stay_after_requests(
       if later.follows(book) { core_for(later, after, id) == core_for(later, before, id) }
     }
   } by {
-    if later.follows(book) and not before.bills.has(id) {
+    if later.follows(book) and not before.is_exchange_billed(id) {
       prove every billed, _ in after.bills {
-        before.bills.has(billed) or has_no_core_left(billed, later, before)
+        before.is_exchange_billed(billed) or has_no_core_left(billed, later, before)
       } by {
-        if not before.bills.has(billed) { no_core_turns_up(book, later, before, billed) }
+        if not before.is_exchange_billed(billed) { no_core_turns_up(book, later, before, billed) }
       }
 
       // This step keeps the proof quick.
       prove adds_outright_bills(later, before, after) and is_open(id, later, before)
       ending_stays_after_requests(later, before, after, today, id)
-    } else if before.bills.has(id) {
+    } else if before.is_exchange_billed(id) {
       prove after.bills.get(id) == before.bills.get(id)
     }
   }

@@ -3,7 +3,7 @@
 part of ledgers
 
 proof fn alone_without_marks(ledger: Ledger, id: ExchangeId) {
-  require ledger.bills.has(id)
+  require ledger.is_exchange_billed(id)
   claim if not has_mark(ledger.history, id) {
     ledger.standing[id] is [only]
       and only.exchange == id
@@ -42,7 +42,7 @@ proof fn bill_keeps_money(ledger: Ledger, bill: Bill) {
       if not has_mark(history, id) {
         prove history[history.size - 1] == :bill(bill)
         prove bill.exchange == id
-        if ledger.bills.has(id) { alone_without_marks(ledger, id) }
+        if ledger.is_exchange_billed(id) { alone_without_marks(ledger, id) }
         prove listed.is_empty()
       }
     }

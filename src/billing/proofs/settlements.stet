@@ -7,7 +7,7 @@ spec fn lists(account: Account, id: ExchangeId) -> Bool {
 }
 
 spec fn is_open(id: ExchangeId, book: Book, ledger: Ledger) -> Bool {
-  book.exchanges.has(id) and not ledger.bills.has(id)
+  book.exchanges.has(id) and not ledger.is_exchange_billed(id)
 }
 
 // Says that an account has all of this customer's open exchanges and unused cores, and no others.
@@ -16,19 +16,19 @@ spec fn is_account_of(account: Account, book: Book, ledger: Ledger, customer: Na
     and (every exchange in account.exchanges {
       identical(book.exchanges.get(exchange.id), some(exchange))
         and exchange.customer == customer
-        and not ledger.bills.has(exchange.id)
+        and not ledger.is_exchange_billed(exchange.id)
     })
     and (every id, exchange in book.exchanges {
-      exchange.customer != customer or ledger.bills.has(id) or lists(account, id)
+      exchange.customer != customer or ledger.is_exchange_billed(id) or lists(account, id)
     })
     and (every core in account.cores {
       identical(book.cores.get(core.id), some(core))
         and core.customer == customer
-        and not ledger.closed_by.has(core.id)
+        and not ledger.is_core_billed(core.id)
     })
     and every id, core in book.cores {
       core.customer != customer
-        or ledger.closed_by.has(id)
+        or ledger.is_core_billed(id)
         or any listed in account.cores { listed.id == id }
     }
 }
@@ -44,22 +44,24 @@ proof fn account_is_complete(book: Book, ledger: Ledger, customer: Name) {
   prove every exchange in open {
     identical(book.exchanges.get(exchange.id), some(exchange))
       and exchange.customer == customer
-      and not ledger.bills.has(exchange.id)
+      and not ledger.is_exchange_billed(exchange.id)
   }
 
   prove every id, exchange in book.exchanges {
-    exchange.customer != customer or ledger.bills.has(id) or any listed in open { listed.id == id }
+    exchange.customer != customer
+      or ledger.is_exchange_billed(id)
+      or any listed in open { listed.id == id }
   }
 
   prove every core in unused {
     identical(book.cores.get(core.id), some(core))
       and core.customer == customer
-      and not ledger.closed_by.has(core.id)
+      and not ledger.is_core_billed(core.id)
   }
 
   prove every id, core in book.cores {
     core.customer != customer
-      or ledger.closed_by.has(id)
+      or ledger.is_core_billed(id)
       or any listed in unused { listed.id == id }
   }
 }
@@ -67,9 +69,9 @@ proof fn account_is_complete(book: Book, ledger: Ledger, customer: Name) {
 spec fn are_unsettled(unsettled: Map<Name, Account>, book: Book, ledger: Ledger) -> Bool {
   (every customer, account in unsettled { identical(account, account_of(book, ledger, customer)) })
     and (every id, exchange in book.exchanges {
-      ledger.bills.has(id) or unsettled.has(exchange.customer)
+      ledger.is_exchange_billed(id) or unsettled.has(exchange.customer)
     })
-    and every id, core in book.cores { ledger.closed_by.has(id) or unsettled.has(core.customer) }
+    and every id, core in book.cores { ledger.is_core_billed(id) or unsettled.has(core.customer) }
 }
 
 // Says that no core is from the future, and that no exchange is in two accounts.
@@ -120,7 +122,8 @@ spec fn is_book_decided(
 ) -> Bool {
   opaque
   (every id, _ in outcomes { is_open(id, book, ledger) }) and every id, exchange in book.exchanges {
-    ledger.bills.has(id) or is_decided(account_of(book, ledger, exchange.customer), outcomes, today)
+    ledger.is_exchange_billed(id)
+      or is_decided(account_of(book, ledger, exchange.customer), outcomes, today)
   }
 }
 
@@ -151,14 +154,14 @@ spec fn is_carried_out(
   match outcomes.get(id) else :stay_open {
     :close_with(core) => after.bills.get(id) is some(bill) and bill.core == core
     :bill_outright => after.bills.get(id) is some(bill) and bill.core is none
-    :hold_with(_) | :stay_open => after.bills.has(id) == before.bills.has(id)
+    :hold_with(_) | :stay_open => after.is_exchange_billed(id) == before.is_exchange_billed(id)
   }
 }
 
 // Says that each new bill that has a core is for an exchange of that core's customer.
 spec fn has_only_own_cores(book: Book, before: Ledger, after: Ledger) -> Bool {
   every id, bill in after.bills {
-    if not before.bills.has(id) and bill.core is some(core) {
+    if not before.is_exchange_billed(id) and bill.core is some(core) {
       book.exchanges.get(id) is some(exchange)
         and book.cores.get(core)?.customer == exchange.customer
     }
@@ -167,15 +170,17 @@ spec fn has_only_own_cores(book: Book, before: Ledger, after: Ledger) -> Bool {
 
 // Says that the cores that are billed are those that were before, and those of the new bills.
 spec fn has_used_cores(before: Ledger, after: Ledger) -> Bool {
-  (every core, _ in before.closed_by { after.closed_by.has(core) })
+  (every core, _ in before.closed_by { after.is_core_billed(core) })
     and (every id, bill in after.bills {
-      if not before.bills.has(id) and bill.core is some(core) { after.closed_by.has(core) }
+      if not before.is_exchange_billed(id) and bill.core is some(core) {
+        after.is_core_billed(core)
+      }
     })
     and every core, closed in after.closed_by {
-      before.closed_by.has(core)
+      before.is_core_billed(core)
         or (closed.first() is some(id)
           and after.bills.get(id)?.core == core
-          and not before.bills.has(id))
+          and not before.is_exchange_billed(id))
     }
 }
 
@@ -232,9 +237,9 @@ proof fn bill_is_due(
     not waiting.awaits_inspection(account.exchanges, account.cores)
   }
 
-  prove every core, _ in before.closed_by { after.closed_by.has(core) }
+  prove every core, _ in before.closed_by { after.is_core_billed(core) }
   prove every at, outcome in listed {
-    if outcome is :close_with(core) { after.closed_by.has(core) }
+    if outcome is :close_with(core) { after.is_core_billed(core) }
   } by {
     other = account.exchanges[at].id
     prove is_carried_out(other, outcomes, after, before)
@@ -257,7 +262,7 @@ proof fn bills_are_due(
 ) {
   require is_settlement(book, before, after, today, outcomes)
   claim every id, _ in book.exchanges {
-    before.bills.has(id) or got_its_due(id, book, before, after, today)
+    before.is_exchange_billed(id) or got_its_due(id, book, before, after, today)
   } by {
     bill_is_due(book, before, after, today, outcomes, id)
   }
@@ -282,9 +287,9 @@ spec fn are_sound(
 ) -> Bool {
   every id, outcome in outcomes {
     is_sound(id, outcome, book, today)
-      and not ledger.bills.has(id)
+      and not ledger.is_exchange_billed(id)
       and if outcome is :close_with(core) {
-        not ledger.closed_by.has(core)
+        not ledger.is_core_billed(core)
           and every other, theirs in outcomes { theirs != outcome or other == id }
       }
   }
@@ -300,7 +305,7 @@ proof fn outcome_is_sound(
   require is_book_decided(book, ledger, today, outcomes), outcomes.has(id)
   claim is_open(id, book, ledger) and is_sound(id, outcomes[id], book, today)
   claim if outcomes[id] is :close_with(core) {
-    not ledger.closed_by.has(core) and core_for(book, ledger, id) == core
+    not ledger.is_core_billed(core) and core_for(book, ledger, id) == core
   }
 
   customer = book.exchanges[id].customer
@@ -348,8 +353,8 @@ proof fn outcomes_are_sound(
 
   prove every id, outcome in outcomes {
     is_sound(id, outcome, book, today)
-      and not ledger.bills.has(id)
-      and if outcome is :close_with(core) { not ledger.closed_by.has(core) }
+      and not ledger.is_exchange_billed(id)
+      and if outcome is :close_with(core) { not ledger.is_core_billed(core) }
   } by {
     outcome_is_sound(book, ledger, today, outcomes, id)
   }
