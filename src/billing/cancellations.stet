@@ -40,7 +40,7 @@ pub NothingCorrected is Shown {
 // Says that an exchange has a standing bill, and that the book has both it and that bill's core.
 pub spec fn can_cancel(id: ExchangeId, book: Book, ledger: Ledger) -> Bool {
   book.exchanges.has(id)
-    and ledger.bills.get(id) is some(bill)
+    and ledger.standing_bill(id) is some(bill)
     and if bill.core is some(core) { book.cores.has(core) }
 }
 
@@ -56,7 +56,7 @@ pub spec fn are_notes_for(
   today: Date,
 ) -> Bool {
   notes.size == asked.exchanges.size and every at, note in notes {
-    ledger.bills.get(asked.exchanges[at]) is some(bill)
+    ledger.standing_bill(asked.exchanges[at]) is some(bill)
       and credit_notes.cancels(note, bill)
       and note.number == ledger.cancelled.size + at + 1
       and note.issued == today
@@ -66,8 +66,12 @@ pub spec fn are_notes_for(
 
 // An exchange's standing bills, less the last if it's one of those to be cancelled.
 pub spec fn left_standing(id: ExchangeId, cancelled: [ExchangeId], ledger: Ledger) -> [Bill] {
-  standing = ledger.standing.get(id) else return []
-  if cancelled.has(id) { standing[..standing.size - 1] } else { standing }
+  standing = ledger.standing_for(id)
+  if cancelled.has(id) and not standing.is_empty() {
+    standing[..standing.size - 1]
+  } else {
+    standing
+  }
 }
 
 // An older ledger may have a customer with an invisible character at one end, which a book can't.
@@ -108,15 +112,17 @@ pub fn cancel_and_settle(
   }
 
   // Any other bill still stands.
-  claim every id, earlier in (old ledger).bills {
-    asked.exchanges.has(id) or ledger.bills.get(id) == earlier
+  claim every id: ExchangeId {
+    if (old ledger).standing_bill(id) is some(earlier) and not asked.exchanges.has(id) {
+      ledger.standing_bill(id) == earlier
+    }
   }
 
   // So does the twin of one that's cancelled.
   claim if succeeds {
     every id: ExchangeId {
       left = left_standing(id, asked.exchanges, old ledger)
-      left.is_empty() or ledger.standing.get(id) == left
+      left.is_empty() or ledger.standing_for(id) == left
     }
   }
 
@@ -129,7 +135,7 @@ pub fn cancel_and_settle(
     every bill in result.bills {
       (settlements.is_justified(bill, book, today)
           or requests.is_requested(bill, outright, book, today))
-        and if (old ledger).bills.get(bill.exchange) is some(earlier) {
+        and if (old ledger).standing_bill(bill.exchange) is some(earlier) {
           not is_same_bill(bill, earlier)
         }
     }
@@ -151,7 +157,7 @@ pub fn cancel_and_settle(
   // The run goes ahead only if it can meet every request.
   claim if succeeds {
     every id in outright {
-      ledger.bills.get(id) is some(bill) and bill.core is none and result.bills.has(bill)
+      ledger.standing_bill(id) is some(bill) and bill.core is none and result.bills.has(bill)
     }
   }
 
@@ -175,7 +181,7 @@ pub fn cancel_and_settle(
   }
 
   for bill in settlement.bills {
-    if ledger.bills.get(bill.exchange) is some(earlier) and repeats(bill, earlier) {
+    if ledger.standing_bill(bill.exchange) is some(earlier) and repeats(bill, earlier) {
       fail NothingCorrected { exchange: bill.exchange }
     }
   }
@@ -202,8 +208,8 @@ fn issue_notes(
 
   claim if succeeds {
     every id: ExchangeId {
-      (ledger.standing.get(id) else []) == left_standing(id, asked.exchanges, old ledger)
-        and (asked.exchanges.has(id) or ledger.bills.get(id) == (old ledger).bills.get(id))
+      ledger.standing_for(id) == left_standing(id, asked.exchanges, old ledger)
+        and (asked.exchanges.has(id) or ledger.standing_bill(id) == (old ledger).standing_bill(id))
     }
   }
 
@@ -212,15 +218,14 @@ fn issue_notes(
     invariant can_cancel_all(asked.exchanges[..done], book, old ledger)
     invariant notes.size == done and ledger.cancelled.size == (old ledger).cancelled.size + done
     invariant every at, note in notes {
-      (old ledger).bills.get(asked.exchanges[at]) is some(bill)
+      (old ledger).standing_bill(asked.exchanges[at]) is some(bill)
         and credit_notes.cancels(note, bill)
         and note.number == (old ledger).cancelled.size + at + 1
     }
 
     invariant every other: ExchangeId {
-      (ledger.standing.get(other) else [])
-          == left_standing(other, asked.exchanges[..done], old ledger)
-        and (seen.has(other) or ledger.bills.get(other) == (old ledger).bills.get(other))
+      ledger.standing_for(other) == left_standing(other, asked.exchanges[..done], old ledger)
+        and (seen.has(other) or ledger.standing_bill(other) == (old ledger).standing_bill(other))
     }
 
     invariant every other: ExchangeId { seen.has(other) == asked.exchanges[..done].has(other) }
@@ -239,7 +244,7 @@ fn issue_notes(
 // `done` has the exchanges whose bills this run has just cancelled.
 fn obstacle_to(id: ExchangeId, done: Set<ExchangeId>, book: Book, ledger: Ledger) -> Obstacle? {
   if done.has(id) { return :given_twice }
-  bill = ledger.bills.get(id) else return :no_standing_bill
+  bill = ledger.standing_bill(id) else return :no_standing_bill
   if not book.exchanges.has(id) { return :not_in_book }
   if bill.core is some(core) and not book.cores.has(core) { return :core_not_in_book(core) }
   none

@@ -19,7 +19,7 @@ fn example_ledger() -> Ledger {
 }
 
 test "the example is read and settled" {
-  expect example_ledger().bills.values().map(bill => bill.total) == [13_950, 18_000]
+  expect example_ledger().standing_bills().map(bill => bill.total) == [13_950, 18_000]
 }
 
 test "a figure that's out of range is refused, with its place" {
@@ -81,8 +81,8 @@ test "a name may be in any script, and have spaces inside it" {
 }
 
 test "a ledger reads back as it was written" {
-  expect read_ledger(write_ledger(example_ledger())).bills.values()
-    == example_ledger().bills.values()
+  expect read_ledger(write_ledger(example_ledger())).standing_bills()
+    == example_ledger().standing_bills()
 }
 
 test "an id that was billed with a stray character is still billed once the book is put right" {
@@ -145,7 +145,7 @@ test "a ledger opens just when its bill has either a core or the one outright li
 
   saved = ledger_with_bill(has_core, 100 + margin, lines)
   if is_right {
-    expect read_ledger(saved).bills.size == 1
+    expect read_ledger(saved).standing_bills().size == 1
   } else {
     expect read_ledger(saved) fails json.Error { .. }
   }
@@ -243,7 +243,7 @@ test "and an id that was billed with one is read without it" {
   saved = write_ledger(example_ledger())
   for mark in ignorable_characters() {
     marked = saved.replace("X-101", "X-101{mark}").replace("C-1", "{mark}C-1")
-    expect read_ledger(marked).bills == read_ledger(saved).bills
+    expect read_ledger(marked).standing_bills() == read_ledger(saved).standing_bills()
   }
 }
 

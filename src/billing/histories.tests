@@ -324,7 +324,7 @@ test "every settlement in a history keeps the rules" (rounds: [Round; 12]) {
 
     // The order of the book changes no bill.
     _ = settle(Book.of(sold.reversed(), shelf.reversed()), edit reversed_ledger, day(today))
-    expect reversed_ledger.bills == ledger.bills
+    expect sold.all(each => reversed_ledger.standing_bill(each.id) == ledger.standing_bill(each.id))
   }
 
   clear_slips(sold, edit returned, edit ledger, today)
@@ -333,7 +333,8 @@ test "every settlement in a history keeps the rules" (rounds: [Round; 12]) {
   expect told.billed.size == sold.size
 
   // The next run reads the ledger from its file.
-  expect formats.read_ledger(formats.write_ledger(ledger)).bills.values() == ledger.bills.values()
+  expect formats.read_ledger(formats.write_ledger(ledger)).standing_bills()
+    == ledger.standing_bills()
 }
 
 // Changes one contract or one inspection, and then cancels the bills of up to two exchanges.

@@ -67,7 +67,7 @@ fn uninspected(core: Core) -> Core { Core { ..core, inspection: none } }
 
 // Which core closed each exchange, and what the airline paid.
 fn endings(ledger: Ledger) -> Map<ExchangeId, (CoreId?, Money)> {
-  Map.of(ledger.bills.values(), bill => (bill.exchange, (bill.core, bill.total)))
+  Map.of(ledger.standing_bills(), bill => (bill.exchange, (bill.core, bill.total)))
 }
 
 fn preview(sold: List<Exchange>, returned: List<Core>, ledger: Ledger, today: Int) -> Settlement {

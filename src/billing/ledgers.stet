@@ -12,33 +12,22 @@ part proofs/ledgers
 
 pub type Entry = bill(Bill) | note(CreditNote)
 
-// The other fields follow from `history`. Their keys are trimmed, and so are the ids in `bills`.
+// The other fields follow from `history`. Their keys are trimmed.
 pub type Ledger {
   pub readonly history: List<Entry>,                 // all that was issued, in order
   pub readonly standing: ByExchange,                 // the bills that stand
-  pub readonly bills: Map<ExchangeId, Bill>,         // each exchange's last of those
   pub readonly closed_by: ByCore,                    // the cores of all that stand
   pub readonly cancelled: List<Bill>,                // in the order of their notes
   pub readonly carried: Map<ExchangeId, CarryOver>,  // for each exchange that has had a note
 }
-  claim every id, bill in @bills { bill.exchange == id }
-  claim every id: ExchangeId { @bills.has(id) == @standing.has(id) }
   claim every _, listed in @standing { not listed.is_empty() }
   claim @cancelled.size == @history.count(entry => entry is :note(_))
-  claim are_last(@bills, @standing)
   claim standing_bills.are_listed(@standing, @closed_by)
   claim standing_bills.repeat_no_id(@standing)
   claim accounts_for_bills(@history, @standing, @cancelled)
   claim every id: ExchangeId {
     accounts_for_money(@history, id, @standing.get(id) else [], @carried.get(id))
   }
-
-spec fn are_last(shown: Map<ExchangeId, Bill>, standing: ByExchange) -> Bool {
-  opaque
-  every id, listed in standing {
-    listed.last() is some(last) and shown.get(id) == last.with_trimmed_ids()
-  }
-}
 
 // Says that each bill that was issued stands or was cancelled, that each that stands was issued,
 // and that an exchange has had a note for each of its bills, apart from any that stand.
@@ -82,17 +71,35 @@ pub spec fn has_mark(history: [Entry], id: ExchangeId) -> Bool {
   }
 }
 
+// All of an exchange's standing bills, as they were issued. Only twins make more than one.
+pub spec fn Ledger.standing_for(self, id: ExchangeId) -> [Bill] {
+  opaque
+  @standing.get(id) else []
+}
+
+// Says that an exchange has the same bills standing in both ledgers, if it has any.
+pub spec fn Ledger.has_same_bills(self, other: Ledger, id: ExchangeId) -> Bool {
+  @standing_for(id) == other.standing_for(id) and @standing_bill(id) == other.standing_bill(id)
+}
+
+// Says that each exchange that was billed in the earlier ledger has the same bill standing here.
+pub spec fn Ledger.keeps_bills_of(self, earlier: Ledger) -> Bool {
+  every id: ExchangeId {
+    if earlier.is_exchange_billed(id) { @standing_bill(id) == earlier.standing_bill(id) }
+  }
+}
+
 // Says that a bill is the only one that stands for its exchange or its core, however they're
 // spelled, and that it carries over all that the exchange's cancelled bills released.
 pub spec fn Ledger.has_only(self, bill: Bill) -> Bool {
-  @standing.get(bill.exchange) == [bill]
+  @standing_for(bill.exchange) == [bill]
     and bill.carried_over() == @carried.get(bill.exchange)
     and if bill.core is some(core) { @closed_by.get(core) == [bill.exchange] }
 }
 
 // A note in the history spells its exchange as the bill that it cancels does.
 pub spec fn Ledger.entry_for(self, note: CreditNote) -> Entry {
-  spelled = @standing.get(note.exchange)?.last()?.exchange else note.exchange
+  spelled = @standing_for(note.exchange).last()?.exchange else note.exchange
   :note(CreditNote { ..note, exchange: spelled })
 }
 
@@ -139,19 +146,26 @@ pub Conflict is Shown {
 }
 
 pub fn Ledger.new() -> Ledger {
-  Ledger {
-    history: [],
-    standing: Map(),
-    bills: Map(),
-    closed_by: Map(),
-    cancelled: [],
-    carried: Map(),
-  }
+  Ledger { history: [], standing: Map(), closed_by: Map(), cancelled: [], carried: Map() }
 }
 
 // These two say whether a standing bill has this id.
 pub fn Ledger.is_exchange_billed(self, id: ExchangeId) -> Bool { @standing.has(id) }
 pub fn Ledger.is_core_billed(self, id: CoreId) -> Bool { @closed_by.has(id) }
+
+// An exchange's standing bill, with its ids trimmed. Of twins, it's the later.
+pub fn Ledger.standing_bill(self, id: ExchangeId) -> Bill? {
+  claim result == @standing_for(id).last()?.with_trimmed_ids()
+  claim (result is not none) == @is_exchange_billed(id)
+  claim if result is some(bill) { bill.exchange == id }
+
+  @standing.get(id)?.last()?.with_trimmed_ids()
+}
+
+// The standing bill of each exchange that has one.
+pub fn Ledger.standing_bills(self) -> List<Bill> {
+  @standing.filter_map((id, _) => @standing_bill(id))
+}
 
 // All that an exchange's cancelled bills released.
 pub fn Ledger.released_earlier(self, id: ExchangeId) -> Money { @carried.get(id)?.released else 0 }
@@ -276,13 +290,9 @@ pub spec fn has_added(after: Ledger, before: Ledger, bill: Bill) -> Bool {
   identical(after.history, before.history + [:bill(bill)])
     and identical(after.cancelled, before.cancelled)
     and identical(after.carried, before.carried)
-    and after.standing.get(id) == (before.standing.get(id) else []) + [bill]
-    and after.bills.get(id) == bill.with_trimmed_ids()
-    and (every other: ExchangeId {
-      other == id
-        or (after.standing.get(other) == before.standing.get(other)
-          and after.bills.get(other) == before.bills.get(other))
-    })
+    and after.standing_for(id) == before.standing_for(id) + [bill]
+    and after.standing_bill(id) == bill.with_trimmed_ids()
+    and (every other: ExchangeId { other == id or after.has_same_bills(before, other) })
     and (if bill.core is none { identical(after.closed_by, before.closed_by) })
     and every core: CoreId {
       if bill.trimmed_core() == core {
@@ -301,9 +311,6 @@ pub fn Ledger.record(edit self, take bill: Bill) {
       or (trimmed.core is some(core) and (old self).is_core_billed(core))
       or bill.carried_over() != (old @carried).get(trimmed.exchange))
   claim if succeeds { has_added(self, old self, bill) } else { identical(self, old self) }
-  claim if succeeds {
-    identical(@bills.values(), (old @bills).values() + [trimmed])
-  }
 
   id = bill.exchange.trimmed()
   if @is_exchange_billed(id) { fail Conflict.billed_twice(id) }
@@ -319,16 +326,11 @@ fn Ledger.add(edit self, take bill: Bill) {
     or has_mark(@history, bill.exchange)
     or bill.carried_over() == @carried.get(bill.exchange)
   claim has_added(self, old self, bill)
-  claim if not (old @bills).has(bill.exchange.trimmed()) {
-    identical(@bills.values(), (old @bills).values() + [bill.with_trimmed_ids()])
-  }
-
   claim never panics
 
   proof bill_keeps_money(self, bill)
   standing_bills.add(edit @standing, edit @closed_by, bill)
   proof bill_keeps_bills(old self, bill, @standing)
-  @bills[bill.exchange.trimmed()] = bill.with_trimmed_ids()
   @history.push(:bill(bill))
 }
 
@@ -336,19 +338,15 @@ fn Ledger.add(edit self, take bill: Bill) {
 // exchange is then open, and the core unbilled.
 pub fn Ledger.cancel(edit self, id: ExchangeId, today: Date, reason: Explanation) -> CreditNote {
   require @is_exchange_billed(id)
-  claim credit_notes.cancels(result, (old @bills)[id])
+  claim (old self).standing_bill(id) is some(bill) and credit_notes.cancels(result, bill)
   claim result.number == @cancelled.size and result.issued == today and result.reason == reason
   claim identical(@history, old @history + [(old self).entry_for(result)])
 
-  spec before = (old @standing)[id]
+  spec before = (old self).standing_for(id)
   claim identical(@cancelled, old @cancelled + [before[before.size - 1]])
   claim @carried.get(id)?.note == result.number
-  claim (@standing.get(id) else []) == before[..before.size - 1]
-  claim every other: ExchangeId {
-    other == id
-      or (@standing.get(other) == (old @standing).get(other)
-        and @bills.get(other) == (old @bills).get(other))
-  }
+  claim @standing_for(id) == before[..before.size - 1]
+  claim every other: ExchangeId { other == id or @has_same_bills(old self, other) }
 
   @cancel_at(id, @standing[id].size - 1, today, reason)
 }
@@ -362,7 +360,7 @@ fn Ledger.cancel_at(
 ) -> CreditNote {
   proved require @standing.has(id), 0 <= at < @standing[id].size
 
-  spec before = (old @standing)[id]
+  spec before = (old self).standing_for(id)
   claim credit_notes.cancels(result, before[at].with_trimmed_ids())
   claim result.number == @cancelled.size and result.issued == today and result.reason == reason
   claim identical(
@@ -373,23 +371,16 @@ fn Ledger.cancel_at(
   claim @carried.get(id)?.note == result.number
   claim has_mark(@history, id)
     or @released_earlier(id) == before[at].released_earlier() + before[at].deposit_released
-  claim (@standing.get(id) else []) == before[..at] + before[at + 1..]
+  claim @standing_for(id) == before[..at] + before[at + 1..]
   claim every other: ExchangeId {
     other == id
-      or (@standing.get(other) == (old @standing).get(other)
-        and @bills.get(other) == (old @bills).get(other)
-        and @carried.get(other) == (old @carried).get(other))
+      or (@has_same_bills(old self, other) and @carried.get(other) == (old @carried).get(other))
   }
 
   claim never panics
 
   earlier = @released_earlier(id)
   bill = standing_bills.remove(edit @standing, edit @closed_by, id, at)
-  if @standing.get(id)?.last() is some(twin) {
-    @bills[id] = twin.with_trimmed_ids()
-  } else {
-    @bills.swap_remove(id)
-  }
 
   // Twins may have released more than any amount can hold, which leaves none of any deposit.
   released = earlier.units.saturating_add(bill.deposit_released.units)
@@ -405,8 +396,8 @@ fn Ledger.cancel_at(
 // Two standing bills share an exchange or a core only if they spell it differently, and never if
 // one of them is the ledger's only bill for it.
 pub proof fn only_twins_share_an_id(ledger: Ledger, a: Bill, b: Bill) {
-  require ledger.standing.get(a.exchange.trimmed()) is some(standing) and standing.has(a)
-  require ledger.standing.get(b.exchange.trimmed()) is some(standing) and standing.has(b)
+  require ledger.standing_for(a.exchange.trimmed()).has(a)
+  require ledger.standing_for(b.exchange.trimmed()).has(b)
 
   claim if a.exchange == b.exchange or (a.core is not none and a.core == b.core) { a == b }
   claim if ledger.has_only(a) and a != b {
@@ -417,13 +408,12 @@ pub proof fn only_twins_share_an_id(ledger: Ledger, a: Bill, b: Bill) {
 // However often an exchange has been billed, the airline has paid just its standing bill's total,
 // and has had no more back than its deposit. If its id has had a mark, that takes a bill that knew
 // of all the others, as each new one does.
-pub proof fn money_adds_up(ledger: Ledger, id: ExchangeId) {
-  require ledger.is_exchange_billed(id)
+pub proof fn money_adds_up(ledger: Ledger, id: ExchangeId, bill: Bill) {
+  require ledger.standing_bill(id) == bill
   require if has_mark(ledger.history, id) {
-    ledger.has_only(ledger.bills[id]) and all_released(ledger.history, id) <= Int.max_value()
+    ledger.has_only(bill) and all_released(ledger.history, id) <= Int.max_value()
   }
 
-  spec bill = ledger.bills[id]
   spec released = all_released(ledger.history, id)
   claim bill.exchange_price.units
       + bill.contract_deposit().units

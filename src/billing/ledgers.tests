@@ -9,7 +9,7 @@ fn outright(exchange: Str) -> Bill { bills.outright(pump_exchange(exchange), day
 
 test "a ledger keeps its bills in the order that they were issued" {
   issued: List<Bill> = [outright("X3"), closed("X1", "C1"), outright("X2")]
-  expect Ledger.of(issued).bills.values() == issued
+  expect Ledger.of(issued).standing_bills() == issued
 }
 
 test "an exchange isn't billed twice, and the core that was offered stays free" {
@@ -25,7 +25,7 @@ test "a core doesn't close a second exchange" {
 test "cancelling a bill opens its exchange and frees its core, and loses nothing" {
   var ledger = Ledger.of([closed("X1", "C1"), outright("X2")])
   note = ledger.cancel("X1", day(26), "Wrong core")
-  expect ledger.bills.keys() == ["X2"] and ledger.cancelled == [closed("X1", "C1")]
+  expect ledger.standing_bills() == [outright("X2")] and ledger.cancelled == [closed("X1", "C1")]
 
   ledger.record(closed("X3", "C1"))
   expect ledger.history
@@ -68,7 +68,7 @@ test "bills from the past may share an id, but not one that's spelled the same w
   mark = each("", "\u{a0}")
   twins: List<Bill> = [closed("X1", "C1"), closed("X1\u{a0}", "C1\u{a0}")]
   expect Ledger.of(twins).standing["X1"] == twins
-  expect Ledger.of(twins).bills["X1"] == closed("X1", "C1")
+  expect Ledger.of(twins).standing_bill("X1") == closed("X1", "C1")
   expect Ledger.of(twins + [outright("X1{mark}")]) fails :billed_twice("X1")
   expect Ledger.of(twins + [closed("X2", "C1{mark}")]) fails :used_twice("C1")
 }

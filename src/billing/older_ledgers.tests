@@ -43,7 +43,7 @@ fn draw_tagged_ledger(edit rng: Rng) -> Ledger {
     returned = List.filled_by(rng.below(4), at => draw_core(draw_id("C{at}", edit rng), edit rng))
     book = Book.of(sold, returned)
     can_cancel = book.exchanges.keys().filter(
-      id => ledger.bills.get(id) is some(bill)
+      id => ledger.standing_bill(id) is some(bill)
         and if bill.core is some(core) { book.cores.has(core) } else { true }
     )
 

@@ -69,7 +69,7 @@ pub fn settle_and_bill_outright(
   claim if fails { identical(ledger, old ledger) }
   claim never panics
   claim terminates
-  claim every id, earlier in (old ledger).bills { ledger.bills.get(id) == earlier }
+  claim ledger.keeps_bills_of(old ledger)
   claim if succeeds { has_gained(ledger, old ledger, result.bills) }
   claim if succeeds { filing.are_well_filed(book, old ledger) }
   claim if succeeds {
@@ -93,7 +93,7 @@ pub fn settle_and_bill_outright(
   // The run goes ahead only if it can meet every request.
   claim if succeeds {
     are_open(requested, book, old ledger, today) and every id in requested {
-      ledger.bills.get(id) is some(bill) and bill.core is none and result.bills.has(bill)
+      ledger.standing_bill(id) is some(bill) and bill.core is none and result.bills.has(bill)
     }
   }
 
@@ -145,7 +145,7 @@ spec fn can_meet(id: ExchangeId, book: Book, before: Ledger, settled: Ledger, to
   book.exchanges.get(id) is some(exchange)
     and exchange.opened <= today
     and not before.is_exchange_billed(id)
-    and settled.bills.get(id)?.core is none
+    and settled.standing_bill(id)?.core is none
     and has_no_core_left(id, book, settled)
 }
 
@@ -194,7 +194,7 @@ fn obstacle_to(
   exchange = book.exchanges.get(id) else return :not_in_book
   if exchange.opened > today { return :not_yet_opened }
   if before.is_exchange_billed(id) { return :standing_bill }
-  if settled.bills.get(id)?.core is some(core) { return :closed_by(core) }
+  if settled.standing_bill(id)?.core is some(core) { return :closed_by(core) }
 
   // A request lifts the cutoff, but not the wait for the inspectors (rules 7 and 8).
   left = try unused.get(exchange.customer)
@@ -210,12 +210,15 @@ fn issue_bills(
   proved require every id in requested { book.exchanges.has(id) }
   proved require settlements.covers_earlier_releases(book, ledger)
   claim never panics
-  claim every id, earlier in (old ledger).bills { ledger.bills.get(id) == earlier }
+  claim ledger.keeps_bills_of(old ledger)
   claim every id: ExchangeId {
     ledger.is_exchange_billed(id) == ((old ledger).is_exchange_billed(id) or requested.has(id))
   }
 
-  claim every id, bill in ledger.bills { (old ledger).is_exchange_billed(id) or bill.core is none }
+  claim every id: ExchangeId {
+    (old ledger).is_exchange_billed(id) or ledger.standing_bill(id)?.core is none
+  }
+
   claim identical(ledger.closed_by, (old ledger).closed_by)
   claim has_gained(ledger, old ledger, result)
   claim every bill in result { is_requested(bill, requested, book, today) }

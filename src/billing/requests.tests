@@ -21,7 +21,7 @@ test "bills on request come after the others, in the order given, and aren't lef
   expect settlement.reasons()
     == [("X3", :no_core), ("X4", none), ("X2", :on_request), ("X1", :on_request)]
   expect settlement.still_open == ["X5"]
-  expect ledger.bills.values() == settlement.bills
+  expect ledger.standing_bills() == settlement.bills
 }
 
 test "a request is met from the day of the opening, and needless after the cutoff" {
@@ -110,5 +110,5 @@ test "a core that turns up later doesn't change the bill, and may close another 
   first = settle_and_bill_outright(Book.of(both(), []), edit ledger, day(10), ["X1"])
   later = settlements.settle(Book.of(both(), [pump_core()]), edit ledger, day(91))
   expect later.bills.map(bill => (bill.exchange, bill.core)) == [("X2", "C1")]
-  expect ledger.bills.values() == first.bills + later.bills
+  expect ledger.standing_bills() == first.bills + later.bills
 }

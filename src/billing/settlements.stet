@@ -90,14 +90,16 @@ pub spec fn has_gained(after: Ledger, before: Ledger, issued: [Bill]) -> Bool {
   identical(after.history, before.history + issued.map(bill => Entry.bill(bill)))
     and identical(after.cancelled, before.cancelled)
     and identical(after.carried, before.carried)
-    and identical(after.bills.values(), before.bills.values() + issued)
-    and (every id, standing in before.standing { after.standing.get(id) == standing })
+    and issued.all_distinct(bill => bill.exchange)
+    and (every id: ExchangeId {
+      after.has_same_bills(before, id) or any bill in issued { bill.exchange == id }
+    })
     and (every core: CoreId {
       after.closed_by.get(core) == before.closed_by.get(core)
         or any bill in issued { bill.core == core }
     })
     and every bill in issued {
-      after.bills.get(bill.exchange) == bill
+      after.standing_bill(bill.exchange) == bill
         and after.has_only(bill)
         and not before.is_exchange_billed(bill.exchange)
         and if bill.core is some(core) { not before.is_core_billed(core) }
@@ -128,7 +130,7 @@ spec fn account_of(book: Book, ledger: Ledger, customer: Name) -> Account {
 
 // The core that has closed an exchange, or else the one that the matching gives it.
 pub spec fn core_for(book: Book, ledger: Ledger, id: ExchangeId) -> CoreId? {
-  if ledger.bills.get(id) is some(bill) { return bill.core }
+  if ledger.standing_bill(id) is some(bill) { return bill.core }
   account = account_of(book, ledger, (try book.exchanges.get(id)).customer)
   account.core_for(Size(try account.exchanges.find_where(exchange => exchange.id == id)))
 }
@@ -179,7 +181,7 @@ pub fn settle(book: Book, edit ledger: Ledger, today: Date) -> Settlement {
   claim if fails { identical(ledger, old ledger) }
   claim never panics
   claim terminates
-  claim every id, earlier in (old ledger).bills { ledger.bills.get(id) == earlier }
+  claim ledger.keeps_bills_of(old ledger)
   claim if succeeds { has_gained(ledger, old ledger, result.bills) }
   claim if succeeds {
     every bill in result.bills { is_justified(bill, book, today) }
@@ -407,7 +409,7 @@ fn issue_bills(
 ) -> List<Bill> {
   proved require are_sound(outcomes, book, ledger, today), covers_earlier_releases(book, ledger)
   claim never panics
-  claim every id, earlier in (old ledger).bills { ledger.bills.get(id) == earlier }
+  claim ledger.keeps_bills_of(old ledger)
   claim has_gained(ledger, old ledger, result)
   claim every bill in result { is_justified(bill, book, today) }
   claim has_only_own_cores(book, old ledger, ledger) and has_used_cores(old ledger, ledger)
@@ -424,8 +426,9 @@ fn issue_bills(
     invariant has_only_own_cores(book, old ledger, ledger)
     invariant has_used_cores(old ledger, ledger)
     invariant has_gained(ledger, old ledger, issued)
-    invariant every other, bill in ledger.bills {
-      if not (old ledger).is_exchange_billed(other) and bill.core is some(core) {
+    invariant every other: ExchangeId {
+      if not (old ledger).is_exchange_billed(other)
+          and ledger.standing_bill(other)?.core is some(core) {
         outcomes.get(other) == :close_with(core)
       }
     }

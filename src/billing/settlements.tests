@@ -19,14 +19,14 @@ test "a core closes one exchange, however often the book is settled" {
 
   last = settle(book, edit ledger, day(91))
   expect last.pairs() == [("X2", none)] and last.still_open == []
-  expect ledger.bills.values() == first.bills + last.bills
+  expect ledger.standing_bills() == first.bills + last.bills
 }
 
 test "a core that's entered after the final bill doesn't change it" {
   var ledger = Ledger.new()
   first = settle(Book.of([pump_exchange()], []), edit ledger, day(91))
   expect settle(Book.of([pump_exchange()], [pump_core()]), edit ledger, day(92)).bills == []
-  expect ledger.bills.values() == first.bills
+  expect ledger.standing_bills() == first.bills
 }
 
 test "customers don't share cores" {
@@ -42,7 +42,7 @@ test "a core that's dated after the settlement stops it" {
   book = Book.of([pump_exchange()], [pump_core("C1", 20), pump_core("C2", 26)])
   var ledger = Ledger.new()
   expect settle(book, edit ledger, day(25)) fails CoreFromTheFuture { core: "C2" }
-  expect ledger.bills.is_empty()
+  expect ledger.history.is_empty()
   expect settle(book, edit ledger, day(26)).bills.size == 1
 }
 

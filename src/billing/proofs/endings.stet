@@ -76,7 +76,7 @@ proof fn used_core_is_listed(
   listed = outcomes_for(account, outcomes)
   account_is_complete(book, before, book.cores[core].customer)
   if after.closed_by.get(core)?.first() is some(id) {
-    prove after.bills.get(id) is some(bill) and bill.core == core
+    prove after.standing_bill(id) is some(bill) and bill.core == core
     prove not before.is_exchange_billed(id)
     prove book.exchanges.get(id)?.customer == book.cores[core].customer
     prove is_carried_out(id, outcomes, after, before)
@@ -194,9 +194,11 @@ proof fn endings_stay(
 // left.
 internal spec fn adds_outright_bills(book: Book, before: Ledger, after: Ledger) -> Bool {
   identical(after.closed_by, before.closed_by)
-    and (every id, earlier in before.bills { after.bills.get(id) == earlier })
-    and every id, bill in after.bills {
-      before.is_exchange_billed(id) or (bill.core is none and has_no_core_left(id, book, before))
+    and after.keeps_bills_of(before)
+    and every id: ExchangeId {
+      if after.standing_bill(id) is some(bill) and not before.is_exchange_billed(id) {
+        bill.core is none and has_no_core_left(id, book, before)
+      }
     }
 }
 
@@ -282,17 +284,21 @@ internal proof fn endings_stay_after_requests(
     }
   } by {
     if later.follows(book) and not before.is_exchange_billed(id) {
-      prove every billed, _ in after.bills {
-        before.is_exchange_billed(billed) or has_no_core_left(billed, later, before)
+      prove every billed: ExchangeId {
+        if after.is_exchange_billed(billed) and not before.is_exchange_billed(billed) {
+          has_no_core_left(billed, later, before)
+        }
       } by {
-        if not before.is_exchange_billed(billed) { no_core_turns_up(book, later, before, billed) }
+        if after.is_exchange_billed(billed) and not before.is_exchange_billed(billed) {
+          no_core_turns_up(book, later, before, billed)
+        }
       }
 
       // This step keeps the proof quick.
       prove adds_outright_bills(later, before, after) and is_open(id, later, before)
       ending_stays_after_requests(later, before, after, today, id)
     } else if before.is_exchange_billed(id) {
-      prove after.bills.get(id) == before.bills.get(id)
+      prove after.standing_bill(id) == before.standing_bill(id)
     }
   }
 }

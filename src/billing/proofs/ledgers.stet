@@ -7,7 +7,7 @@ proof fn alone_without_marks(ledger: Ledger, id: ExchangeId) {
   claim if not has_mark(ledger.history, id) {
     ledger.standing[id] is [only]
       and only.exchange == id
-      and only.with_trimmed_ids() == ledger.bills[id]
+      and only.with_trimmed_ids() == ledger.standing_bill(id)
   }
 
   standing = ledger.standing[id]

@@ -152,16 +152,16 @@ spec fn is_carried_out(
   before: Ledger,
 ) -> Bool {
   match outcomes.get(id) else :stay_open {
-    :close_with(core) => after.bills.get(id) is some(bill) and bill.core == core
-    :bill_outright => after.bills.get(id) is some(bill) and bill.core is none
+    :close_with(core) => after.standing_bill(id) is some(bill) and bill.core == core
+    :bill_outright => after.standing_bill(id) is some(bill) and bill.core is none
     :hold_with(_) | :stay_open => after.is_exchange_billed(id) == before.is_exchange_billed(id)
   }
 }
 
 // Says that each new bill that has a core is for an exchange of that core's customer.
 spec fn has_only_own_cores(book: Book, before: Ledger, after: Ledger) -> Bool {
-  every id, bill in after.bills {
-    if not before.is_exchange_billed(id) and bill.core is some(core) {
+  every id: ExchangeId {
+    if not before.is_exchange_billed(id) and after.standing_bill(id)?.core is some(core) {
       book.exchanges.get(id) is some(exchange)
         and book.cores.get(core)?.customer == exchange.customer
     }
@@ -171,15 +171,15 @@ spec fn has_only_own_cores(book: Book, before: Ledger, after: Ledger) -> Bool {
 // Says that the cores that are billed are those that were before, and those of the new bills.
 spec fn has_used_cores(before: Ledger, after: Ledger) -> Bool {
   (every core, _ in before.closed_by { after.is_core_billed(core) })
-    and (every id, bill in after.bills {
-      if not before.is_exchange_billed(id) and bill.core is some(core) {
+    and (every id: ExchangeId {
+      if not before.is_exchange_billed(id) and after.standing_bill(id)?.core is some(core) {
         after.is_core_billed(core)
       }
     })
     and every core, closed in after.closed_by {
       before.is_core_billed(core)
         or (closed.first() is some(id)
-          and after.bills.get(id)?.core == core
+          and after.standing_bill(id)?.core == core
           and not before.is_exchange_billed(id))
     }
 }
@@ -196,7 +196,7 @@ spec fn is_settlement(
     and has_only_own_cores(book, before, after)
     and has_used_cores(before, after)
     and (every id, _ in book.exchanges { is_carried_out(id, outcomes, after, before) })
-    and (every id, earlier in before.bills { after.bills.get(id) == earlier })
+    and after.keeps_bills_of(before)
 }
 
 // Says that an exchange that was open got the bill that it was due, or had a reason to stay open.
@@ -207,7 +207,7 @@ spec fn got_its_due(
   after: Ledger,
   today: Date,
 ) -> Bool {
-  if after.bills.get(id) is some(bill) {
+  if after.standing_bill(id) is some(bill) {
     bill.core == core_for(book, before, id)
       and if bill.core is none { has_no_core_left(id, book, after) }
   } else {
