@@ -8,7 +8,7 @@ import ./billing/credit_notes { CreditNote }
 import ./billing/eligibility { Refusal }
 import ./billing/ledgers { Ledger }
 import ./billing/money { Money }
-import ./billing/names { ExchangeId, NoteNumber }
+import ./billing/names { NoteNumber }
 import ./billing/settlements { Settlement }
 import ./billing/verdicts { Decision, Rejection, Verdict }
 
@@ -32,20 +32,14 @@ pub fn settlement_text(settlement: Settlement) -> Text {
 
 // Every bill and note, in the order issued.
 pub fn ledger_text(ledger: Ledger) -> Text {
-  // A bill was cancelled by the next note that spells its exchange the same way, so this works back
-  // from the end.
-  var sections = List<Text>(), next_note = Map<ExchangeId, NoteNumber>()
-  for entry in reverse ledger.history {
-    match entry {
-      :bill(bill) => sections.push(bill_text(bill.with_trimmed_ids(), next_note.get(bill.exchange)))
-      :note(note) => {
-        next_note[note.exchange] = note.number
-        sections.push(note_text(CreditNote { ..note, exchange: note.exchange.trimmed() }))
-      }
-    }
+  var sections = List<Text>()
+  for place, entry in ledger.history {
+    sections.push(match entry {
+      :bill(bill) => bill_text(bill.with_trimmed_ids(), ledger.cancelled_by.get(place)?.number)
+      :note(note) => note_text(CreditNote { ..note, exchange: note.exchange.trimmed() })
+    })
   }
 
-  sections.reverse()
   sections.join("\n")
 }
 

@@ -1,5 +1,6 @@
 import ./billing/cores { Inspection }
 import ./billing/exchanges { Exchange }
+import ./billing/names { ExchangeId }
 import ./billing/samples { as_promised, day, past_bill, pump_core, pump_exchange }
 
 test "a bill shows each charge, and where the outright price cut it short" {

@@ -58,7 +58,7 @@ pub spec fn are_notes_for(
   notes.size == asked.exchanges.size and every at, note in notes {
     ledger.standing_bill(asked.exchanges[at]) is some(bill)
       and credit_notes.cancels(note, bill)
-      and note.number == ledger.cancelled.size + at + 1
+      and note.number == ledger.note_count() + at + 1
       and note.issued == today
       and note.reason == asked.reason
   }
@@ -216,11 +216,11 @@ fn issue_notes(
   var notes = List<CreditNote>(), seen = Set<ExchangeId>()
   for done, id in asked.exchanges {
     invariant can_cancel_all(asked.exchanges[..done], book, old ledger)
-    invariant notes.size == done and ledger.cancelled.size == (old ledger).cancelled.size + done
+    invariant notes.size == done and ledger.note_count() == (old ledger).note_count() + done
     invariant every at, note in notes {
       (old ledger).standing_bill(asked.exchanges[at]) is some(bill)
         and credit_notes.cancels(note, bill)
-        and note.number == (old ledger).cancelled.size + at + 1
+        and note.number == (old ledger).note_count() + at + 1
     }
 
     invariant every other: ExchangeId {

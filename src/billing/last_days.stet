@@ -4,7 +4,7 @@
 
 import time { Date }
 import ./bills { Bill }
-import ./ledgers { Entry }
+import ./ledgers { Entry, Ledger }
 import ./names { CoreId, ExchangeId }
 
 pub type Id = exchange(ExchangeId) | core(CoreId)
@@ -16,36 +16,25 @@ pub spec fn is_bill_with(entry: Entry, id: Id) -> Bool {
   }
 }
 
-// The day of the first of these entries that's a note for this exchange, spelled this way.
-pub spec fn next_note_day(entries: [Entry], id: ExchangeId) -> Date? {
-  found = entries.find_where(entry => entry is :note(note) and note.exchange == id)
-  if entries[try found] is :note(note) { note.issued } else { none }
-}
-
 // The day of the last bill that has this id, or of the note that cancelled it, if that's later.
 pub spec fn last_day(history: [Entry], id: Id) -> Date? {
   at = try history.find_last_where(entry => is_bill_with(entry, id))
   :bill(bill) = history[at] else return none
-  max(bill.issued, next_note_day(history[at + 1..], bill.exchange) else bill.issued)
+  max(bill.issued, ledgers.next_note(history[at + 1..], bill.exchange)?.issued else bill.issued)
 }
 
-pub fn by_id(history: [Entry]) -> Map<Id, Date> {
-  claim every id: Id { result.get(id) == last_day(history, id) }
+pub fn by_id(ledger: Ledger) -> Map<Id, Date> {
+  claim every id: Id { result.get(id) == last_day(ledger.history, id) }
   claim never panics
 
-  var days = Map<Id, Date>(), note_days = Map<ExchangeId, Date>()
-  for at, entry in reverse history {
-    invariant every id: ExchangeId { note_days.get(id) == next_note_day(history[at..], id) }
-    invariant every id: Id { days.get(id) == last_day(history[at..], id) }
+  var days = Map<Id, Date>()
+  for place, entry in reverse ledger.history {
+    invariant every id: Id { days.get(id) == last_day(ledger.history[place..], id) }
 
-    match entry {
-      :note(note) => note_days[note.exchange] = note.issued
-      :bill(bill) => {
-        day = max(bill.issued, note_days.get(bill.exchange) else bill.issued)
-        _ = days.get_or_insert(:exchange(bill.exchange.trimmed()), day)
-        if bill.trimmed_core() is some(core) { _ = days.get_or_insert(:core(core), day) }
-      }
-    }
+    :bill(bill) = entry else continue
+    day = max(bill.issued, ledger.cancelled_by.get(place)?.issued else bill.issued)
+    _ = days.get_or_insert(:exchange(bill.exchange.trimmed()), day)
+    if bill.trimmed_core() is some(core) { _ = days.get_or_insert(:core(core), day) }
   }
 
   days

@@ -6,41 +6,60 @@ import ./bills { Bill, CarryOver }
 import ./credit_notes { CreditNote, Explanation, SavedExplanation }
 import ./money { Money }
 import ./names { CoreId, ExchangeId, NoteNumber }
-import ./standing_bills { ByCore, ByExchange }
+import ./standing_bills { ByCore, ByExchange, bill_at, bill_in, bills_in }
 
 part proofs/ledgers
 
 pub type Entry = bill(Bill) | note(CreditNote)
 
-// The other fields follow from `history`. Their keys are trimmed.
+// An entry's position in the history.
+pub type Place = Size
+
+// The history has each id as it was spelled when it was issued. The other fields follow from it,
+// and know an exchange or a core by its trimmed id, which is the one that a book has.
 pub type Ledger {
-  pub readonly history: List<Entry>,                 // all that was issued, in order
-  pub readonly standing: ByExchange,                 // the bills that stand
-  pub readonly closed_by: ByCore,                    // the cores of all that stand
-  pub readonly cancelled: List<Bill>,                // in the order of their notes
-  pub readonly carried: Map<ExchangeId, CarryOver>,  // for each exchange that has had a note
+  pub readonly history: List<Entry>,                  // all that was issued, in order
+  standing: ByExchange,                               // the places of the bills that stand
+  pub readonly closed_by: ByCore,                     // the exchanges that their cores closed
+  pub readonly cancelled_by: Map<Place, CreditNote>,  // the note for each of the other bills
+  pub readonly carried: Map<ExchangeId, CarryOver>,   // for each exchange that has had a note
 }
-  claim every _, listed in @standing { not listed.is_empty() }
-  claim @cancelled.size == @history.count(entry => entry is :note(_))
-  claim standing_bills.are_listed(@standing, @closed_by)
-  claim standing_bills.repeat_no_id(@standing)
-  claim accounts_for_bills(@history, @standing, @cancelled)
+  claim every _, places in @standing { not places.is_empty() }
+  claim @cancelled_by.size == @history.count(entry => entry is :note(_))
+  claim standing_bills.are_listed(@history, @standing, @closed_by)
+  claim standing_bills.repeat_no_id(@history, @standing)
+  claim accounts_for_bills(@history, @standing, @cancelled_by)
   claim every id: ExchangeId {
-    accounts_for_money(@history, id, @standing.get(id) else [], @carried.get(id))
+    accounts_for_money(
+      @history,
+      id,
+      bills_in(@history, @standing.get(id) else []),
+      @carried.get(id),
+    )
   }
 
-// Says that each bill that was issued stands or was cancelled, that each that stands was issued,
-// and that an exchange has had a note for each of its bills, apart from any that stand.
-spec fn accounts_for_bills(history: [Entry], standing: ByExchange, cancelled: [Bill]) -> Bool {
+// The first of these entries that's a note for this exchange, spelled this way.
+pub spec fn next_note(entries: [Entry], id: ExchangeId) -> CreditNote? {
+  found = entries.find_where(entry => entry is :note(note) and note.exchange == id)
+  if entries[try found] is :note(note) { note } else { none }
+}
+
+// Says that each bill that was issued stands or else was cancelled, by the next note that spells
+// its exchange as it does, and that an exchange has had a note for each bill that doesn't stand.
+spec fn accounts_for_bills(
+  history: [Entry],
+  standing: ByExchange,
+  cancelled_by: Map<Place, CreditNote>,
+) -> Bool {
   opaque
-  (every entry in history {
+  (every place, entry in history {
     if entry is :bill(bill) {
-      (standing.get(bill.exchange.trimmed()) else []).has(bill) or cancelled.has(bill)
+      (standing.get(bill.exchange.trimmed()) else []).has(Place(place))
+          != cancelled_by.has(Place(place))
+        and cancelled_by.get(Place(place)) == next_note(history[place + 1..], bill.exchange)
     }
   })
-    and (every _, listed in standing {
-      every bill in listed { history.has(:bill(bill)) }
-    })
+    and (every place, _ in cancelled_by { bill_in(history, place) is not none })
     and every id: ExchangeId {
       bills_less_notes(history, id) == (standing.get(id) else []).size
     }
@@ -74,7 +93,7 @@ pub spec fn has_mark(history: [Entry], id: ExchangeId) -> Bool {
 // All of an exchange's standing bills, as they were issued. Only twins make more than one.
 pub spec fn Ledger.standing_for(self, id: ExchangeId) -> [Bill] {
   opaque
-  @standing.get(id) else []
+  bills_in(@history, @standing.get(id) else [])
 }
 
 // Says that an exchange has the same bills standing in both ledgers, if it has any.
@@ -146,7 +165,7 @@ pub Conflict is Shown {
 }
 
 pub fn Ledger.new() -> Ledger {
-  Ledger { history: [], standing: Map(), closed_by: Map(), cancelled: [], carried: Map() }
+  Ledger { history: [], standing: Map(), closed_by: Map(), cancelled_by: Map(), carried: Map() }
 }
 
 // These two say whether a standing bill has this id.
@@ -159,13 +178,16 @@ pub fn Ledger.standing_bill(self, id: ExchangeId) -> Bill? {
   claim (result is not none) == @is_exchange_billed(id)
   claim if result is some(bill) { bill.exchange == id }
 
-  @standing.get(id)?.last()?.with_trimmed_ids()
+  place = try @standing.get(id)?.last()
+  bill_at(@history, place).with_trimmed_ids()
 }
 
 // The standing bill of each exchange that has one.
 pub fn Ledger.standing_bills(self) -> List<Bill> {
   @standing.filter_map((id, _) => @standing_bill(id))
 }
+
+pub fn Ledger.note_count(self) -> Size { @cancelled_by.size }
 
 // All that an exchange's cancelled bills released.
 pub fn Ledger.released_earlier(self, id: ExchangeId) -> Money { @carried.get(id)?.released else 0 }
@@ -233,7 +255,8 @@ fn Ledger.restore(edit self, take bill: Bill, by_spelling: CarryOver?) {
   claim identical(@carried, old @carried)
 
   id = bill.exchange.trimmed()
-  if @standing.get(id) is some(twins) and twins.any(twin => twin.exchange == bill.exchange) {
+  if @standing.get(id) is some(twins)
+      and twins.any(twin => bill_at(@history, twin).exchange == bill.exchange) {
     fail Conflict.billed_twice(id)
   }
 
@@ -241,7 +264,7 @@ fn Ledger.restore(edit self, take bill: Bill, by_spelling: CarryOver?) {
     fail Conflict.wrong_carry_over(id)
   }
 
-  if bill.core is some(core) and standing_bills.has_exactly(@standing, @closed_by, core) {
+  if bill.core is some(core) and standing_bills.has_exactly(@history, @standing, @closed_by, core) {
     fail Conflict.used_twice(core.trimmed())
   }
 
@@ -274,9 +297,10 @@ fn Ledger.restore_note(edit self, note: CreditNote) -> Bill {
   }
 
   id = note.exchange.trimmed()
-  standing = @standing.get(id) else fail Conflict.wrong_note(note.number)
-  at = standing.find_where(bill => bill.exchange == note.exchange) else standing.size - 1
-  bill = standing[at]
+  places = @standing.get(id) else fail Conflict.wrong_note(note.number)
+  at = places.find_where(place => bill_at(@history, place).exchange == note.exchange)
+    else places.size - 1
+  bill = copy bill_at(@history, places[at])
   if @cancel_at(id, at, note.issued, note.reason) != CreditNote { ..note, exchange: id } {
     fail Conflict.wrong_note(note.number)
   }
@@ -288,7 +312,7 @@ fn Ledger.restore_note(edit self, note: CreditNote) -> Bill {
 pub spec fn has_added(after: Ledger, before: Ledger, bill: Bill) -> Bool {
   id = bill.exchange.trimmed()
   identical(after.history, before.history + [:bill(bill)])
-    and identical(after.cancelled, before.cancelled)
+    and identical(after.cancelled_by, before.cancelled_by)
     and identical(after.carried, before.carried)
     and after.standing_for(id) == before.standing_for(id) + [bill]
     and after.standing_bill(id) == bill.with_trimmed_ids()
@@ -320,17 +344,21 @@ pub fn Ledger.record(edit self, take bill: Bill) {
 }
 
 fn Ledger.add(edit self, take bill: Bill) {
-  proved require not standing_bills.has_exchange(@standing, bill.exchange)
-  proved require if bill.core is some(core) { not standing_bills.has_core(@standing, core) }
+  proved require not standing_bills.has_exchange(@history, @standing, bill.exchange)
+  proved require if bill.core is some(core) {
+    not standing_bills.has_core(@history, @standing, core)
+  }
+
   proved require bill.exchange.trimmed() != bill.exchange
     or has_mark(@history, bill.exchange)
     or bill.carried_over() == @carried.get(bill.exchange)
   claim has_added(self, old self, bill)
   claim never panics
 
-  proof bill_keeps_money(self, bill)
-  standing_bills.add(edit @standing, edit @closed_by, bill)
+  standing_bills.add(@history, edit @standing, edit @closed_by, bill)
   proof bill_keeps_bills(old self, bill, @standing)
+  proof bill_keeps_money(old self, bill)
+  proof bill_is_listed(old self, bill, @standing)
   @history.push(:bill(bill))
 }
 
@@ -339,11 +367,11 @@ fn Ledger.add(edit self, take bill: Bill) {
 pub fn Ledger.cancel(edit self, id: ExchangeId, today: Date, reason: Explanation) -> CreditNote {
   require @is_exchange_billed(id)
   claim (old self).standing_bill(id) is some(bill) and credit_notes.cancels(result, bill)
-  claim result.number == @cancelled.size and result.issued == today and result.reason == reason
+  claim result.number == @note_count() and result.issued == today and result.reason == reason
   claim identical(@history, old @history + [(old self).entry_for(result)])
 
   spec before = (old self).standing_for(id)
-  claim identical(@cancelled, old @cancelled + [before[before.size - 1]])
+  claim @note_count() == (old self).note_count() + 1
   claim @carried.get(id)?.note == result.number
   claim @standing_for(id) == before[..before.size - 1]
   claim every other: ExchangeId { other == id or @has_same_bills(old self, other) }
@@ -362,12 +390,12 @@ fn Ledger.cancel_at(
 
   spec before = (old self).standing_for(id)
   claim credit_notes.cancels(result, before[at].with_trimmed_ids())
-  claim result.number == @cancelled.size and result.issued == today and result.reason == reason
+  claim result.number == @note_count() and result.issued == today and result.reason == reason
   claim identical(
     @history,
     old @history + [:note(CreditNote { ..result, exchange: before[at].exchange })],
   )
-  claim identical(@cancelled, old @cancelled + [before[at]])
+  claim @note_count() == (old self).note_count() + 1
   claim @carried.get(id)?.note == result.number
   claim has_mark(@history, id)
     or @released_earlier(id) == before[at].released_earlier() + before[at].deposit_released
@@ -380,16 +408,19 @@ fn Ledger.cancel_at(
   claim never panics
 
   earlier = @released_earlier(id)
-  bill = standing_bills.remove(edit @standing, edit @closed_by, id, at)
+  place = standing_bills.remove(@history, edit @standing, edit @closed_by, id, at)
+  bill = bill_at(@history, place)
 
   // Twins may have released more than any amount can hold, which leaves none of any deposit.
   released = earlier.units.saturating_add(bill.deposit_released.units)
-  note = credit_notes.for_bill(bill, @cancelled.size + 1, today, reason)
+  note = credit_notes.for_bill(bill, @cancelled_by.size + 1, today, reason)
   @carried[id] = CarryOver { note: note.number, released: Money.units(released) }
-  @cancelled.push(bill)
+  @cancelled_by[place] = note
+  proof standing_bills.stay_listed(@history, @standing, @closed_by, :note(note))
   @history.push(:note(note))
-  proof note_keeps_bills(old self, id, at, note, @standing)
+  proof note_keeps_bills(old self, id, at, note, @standing, @cancelled_by)
   proof note_keeps_money(old self, id, at, note, @carried[id])
+  proof bill_is_unlisted(old self, id, at, note, @standing)
   CreditNote { ..note, exchange: id }
 }
 
@@ -423,8 +454,9 @@ pub proof fn money_adds_up(ledger: Ledger, id: ExchangeId, bill: Bill) {
   claim released <= bill.contract_deposit().units
 
   alone_without_marks(ledger, id)
-  prove ledger.standing[id] is [only] and only.with_trimmed_ids() == bill
+  prove ledger.standing_for(id) is [only] and only.with_trimmed_ids() == bill
   prove bill.carried_over() == ledger.carried.get(id)
-  prove ledger.standing[id].sum(each => each.deposit_released.units) == bill.deposit_released.units
-  prove ledger.standing[id].sum(each => each.balance_due.units) == bill.balance_due.units
+  prove ledger.standing_for(id).sum(each => each.deposit_released.units)
+    == bill.deposit_released.units
+  prove ledger.standing_for(id).sum(each => each.balance_due.units) == bill.balance_due.units
 }

@@ -25,7 +25,8 @@ test "a core doesn't close a second exchange" {
 test "cancelling a bill opens its exchange and frees its core, and loses nothing" {
   var ledger = Ledger.of([closed("X1", "C1"), outright("X2")])
   note = ledger.cancel("X1", day(26), "Wrong core")
-  expect ledger.standing_bills() == [outright("X2")] and ledger.cancelled == [closed("X1", "C1")]
+  expect ledger.standing_bills() == [outright("X2")]
+  expect ledger.cancelled_by == Map.of_pairs([(0, note)])
 
   ledger.record(closed("X3", "C1"))
   expect ledger.history
@@ -67,8 +68,9 @@ test "a new bill is refused whatever marks its ids have, or the standing bill's"
 test "bills from the past may share an id, but not one that's spelled the same way" {
   mark = each("", "\u{a0}")
   twins: List<Bill> = [closed("X1", "C1"), closed("X1\u{a0}", "C1\u{a0}")]
-  expect Ledger.of(twins).standing["X1"] == twins
-  expect Ledger.of(twins).standing_bill("X1") == closed("X1", "C1")
+  ledger = Ledger.of(twins)
+  expect ledger.standing["X1"].map(place => copy bill_at(ledger.history, place)) == twins
+  expect ledger.standing_bill("X1") == closed("X1", "C1")
   expect Ledger.of(twins + [outright("X1{mark}")]) fails :billed_twice("X1")
   expect Ledger.of(twins + [closed("X2", "C1{mark}")]) fails :used_twice("C1")
 }

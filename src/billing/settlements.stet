@@ -88,7 +88,7 @@ pub spec fn is_justified(bill: Bill, book: Book, today: Date) -> Bool {
 // core that already had a standing bill, however its id is spelled.
 pub spec fn has_gained(after: Ledger, before: Ledger, issued: [Bill]) -> Bool {
   identical(after.history, before.history + issued.map(bill => Entry.bill(bill)))
-    and identical(after.cancelled, before.cancelled)
+    and identical(after.cancelled_by, before.cancelled_by)
     and identical(after.carried, before.carried)
     and issued.all_distinct(bill => bill.exchange)
     and (every id: ExchangeId {
@@ -277,7 +277,7 @@ fn reused_id(book: Book, ledger: Ledger) -> ReusedId? {
   claim (result is none) == predates_its_bills(book, ledger)
   claim never panics
 
-  days = last_days.by_id(ledger.history)
+  days = last_days.by_id(ledger)
   for id, exchange in book.exchanges {
     if days.get(:exchange(id)) is some(day) and exchange.opened > day { return :exchange(id) }
   }

@@ -5,12 +5,12 @@ part of ledgers
 proof fn alone_without_marks(ledger: Ledger, id: ExchangeId) {
   require ledger.is_exchange_billed(id)
   claim if not has_mark(ledger.history, id) {
-    ledger.standing[id] is [only]
+    ledger.standing_for(id) is [only]
       and only.exchange == id
       and only.with_trimmed_ids() == ledger.standing_bill(id)
   }
 
-  standing = ledger.standing[id]
+  standing = ledger.standing_for(id)
   if not has_mark(ledger.history, id) {
     prove every bill in standing { bill.exchange == id }
     prove standing[0].exchange == standing[standing.size - 1].exchange
@@ -18,14 +18,14 @@ proof fn alone_without_marks(ledger: Ledger, id: ExchangeId) {
 }
 
 proof fn bill_keeps_money(ledger: Ledger, bill: Bill) {
-  require not standing_bills.has_exchange(ledger.standing, bill.exchange)
+  require not standing_bills.has_exchange(ledger.history, ledger.standing, bill.exchange)
   require bill.exchange.trimmed() != bill.exchange
     or has_mark(ledger.history, bill.exchange)
     or bill.carried_over() == ledger.carried.get(bill.exchange)
 
   spec history = ledger.history + [:bill(bill)]
   claim every id: ExchangeId {
-    listed = ledger.standing.get(id) else []
+    listed = ledger.standing_for(id)
     accounts_for_money(
       history,
       id,
@@ -33,7 +33,7 @@ proof fn bill_keeps_money(ledger: Ledger, bill: Bill) {
       ledger.carried.get(id),
     )
   } by {
-    listed = ledger.standing.get(id) else []
+    listed = ledger.standing_for(id)
     unfold accounts_for_money(ledger.history, id, listed, ledger.carried.get(id))
     prove if has_mark(ledger.history, id) { has_mark(history, id) }
     if id == bill.exchange.trimmed() {
@@ -49,42 +49,82 @@ proof fn bill_keeps_money(ledger: Ledger, bill: Bill) {
   }
 }
 
-proof fn note_keeps_bills(
+// Says that these are a ledger's standing bills, less the one at this position in an exchange's
+// list.
+spec fn lacks_one(standing: ByExchange, ledger: Ledger, id: ExchangeId, at: Int) -> Bool {
+  ledger.standing.get(id) is some(before)
+    and 0 <= at < before.size
+    and (standing.get(id) else []) == before[..at] + before[at + 1..]
+    and every other: ExchangeId {
+      other == id or standing.get(other) == ledger.standing.get(other)
+    }
+}
+
+proof fn bill_is_unlisted(
   ledger: Ledger,
   id: ExchangeId,
   at: Int,
   note: CreditNote,
   standing: ByExchange,
 ) {
-  require ledger.standing.has(id), 0 <= at < ledger.standing[id].size, note.exchange.trimmed() == id
+  require lacks_one(standing, ledger, id, at)
 
-  spec before = ledger.standing[id]
-
-  require (standing.get(id) else []) == before[..at] + before[at + 1..]
-  require every other: ExchangeId {
-    other == id or standing.get(other) == ledger.standing.get(other)
+  spec history = ledger.history + [:note(note)]
+  spec before = ledger.standing_for(id)
+  claim at < before.size
+    and bills_in(history, standing.get(id) else []) == before[..at] + before[at + 1..]
+  claim every other: ExchangeId {
+    other == id or bills_in(history, standing.get(other) else []) == ledger.standing_for(other)
   }
 
-  claim accounts_for_bills(
-    ledger.history + [:note(note)],
-    standing,
-    ledger.cancelled + [before[at]],
-  )
+  standing_bills.stay_listed(ledger.history, ledger.standing, ledger.closed_by, :note(note))
+}
 
-  unfold accounts_for_bills(ledger.history, ledger.standing, ledger.cancelled)
-  prove every other, listed in standing {
-    every bill in listed { ledger.standing[other].has(bill) }
+proof fn next_note_after(entries: [Entry], entry: Entry, id: ExchangeId) {
+  claim next_note(entries + [entry], id)
+    == (next_note(entries, id)
+      else if entry is :note(note) and note.exchange == id { some(note) } else { none })
+}
+
+proof fn note_keeps_bills(
+  ledger: Ledger,
+  id: ExchangeId,
+  at: Int,
+  note: CreditNote,
+  standing: ByExchange,
+  cancelled_by: Map<Place, CreditNote>,
+) {
+  require lacks_one(standing, ledger, id, at)
+
+  spec cancelled = ledger.standing[id][at]
+  spec history = ledger.history + [:note(note)]
+
+  require bill_in(ledger.history, cancelled)?.exchange == note.exchange
+  require every place: Place {
+    cancelled_by.get(place)
+      == if place == cancelled { some(note) } else { ledger.cancelled_by.get(place) }
   }
 
-  prove every _, listed in standing {
-    every bill in listed { ledger.history.has(:bill(bill)) }
-  }
+  claim not ledger.cancelled_by.has(cancelled)
+  claim accounts_for_bills(history, standing, cancelled_by)
 
-  prove every entry in ledger.history {
+  unfold accounts_for_bills(ledger.history, ledger.standing, ledger.cancelled_by)
+  prove note.exchange.trimmed() == id
+  prove every place, entry in ledger.history {
     if entry is :bill(bill) {
-      (standing.get(bill.exchange.trimmed()) else []).has(bill)
-        or bill == before[at]
-        or ledger.cancelled.has(bill)
+      (standing.get(bill.exchange.trimmed()) else []).has(Place(place))
+        != cancelled_by.has(Place(place))
+    }
+  }
+
+  prove every place, entry in ledger.history {
+    if entry is :bill(bill) {
+      cancelled_by.get(Place(place)) == next_note(history[place + 1..], bill.exchange)
+    }
+  } by {
+    if entry is :bill(bill) {
+      prove history[place + 1..] == ledger.history[place + 1..] + [:note(note)]
+      next_note_after(ledger.history[place + 1..], :note(note), bill.exchange)
     }
   }
 }
@@ -96,9 +136,9 @@ proof fn note_keeps_money(
   note: CreditNote,
   carried: CarryOver,
 ) {
-  require ledger.standing.has(id), 0 <= at < ledger.standing[id].size, note.exchange.trimmed() == id
+  require 0 <= at < ledger.standing_for(id).size, note.exchange.trimmed() == id
 
-  spec before = ledger.standing[id]
+  spec before = ledger.standing_for(id)
   spec history = ledger.history + [:note(note)]
 
   require note.balance_credited == before[at].balance_due
@@ -110,17 +150,12 @@ proof fn note_keeps_money(
   claim accounts_for_money(history, id, before[..at] + before[at + 1..], carried)
   claim every other: ExchangeId {
     other == id
-      or accounts_for_money(
-        history,
-        other,
-        ledger.standing.get(other) else [],
-        ledger.carried.get(other),
-      )
+      or accounts_for_money(history, other, ledger.standing_for(other), ledger.carried.get(other))
   } by {
     unfold accounts_for_money(
       ledger.history,
       other,
-      ledger.standing.get(other) else [],
+      ledger.standing_for(other),
       ledger.carried.get(other),
     )
   }
@@ -134,18 +169,40 @@ proof fn note_keeps_money(
   prove before == before[..at] + [before[at]] + before[at + 1..]
 }
 
-proof fn bill_keeps_bills(ledger: Ledger, bill: Bill, standing: ByExchange) {
-  spec id = bill.exchange.trimmed()
+// Says that these are a ledger's standing bills, and one more that's about to be added.
+spec fn has_one_more(standing: ByExchange, ledger: Ledger, bill: Bill) -> Bool {
+  id = bill.exchange.trimmed()
+  standing.get(id) == (ledger.standing.get(id) else []) + [ledger.history.size]
+    and every other: ExchangeId {
+      other == id or standing.get(other) == ledger.standing.get(other)
+    }
+}
 
-  require standing.get(id) == (ledger.standing.get(id) else []) + [bill]
-  require every other: ExchangeId {
-    other == id or standing.get(other) == ledger.standing.get(other)
+proof fn bill_is_listed(ledger: Ledger, bill: Bill, standing: ByExchange) {
+  require has_one_more(standing, ledger, bill)
+  claim every id: ExchangeId {
+    bills_in(ledger.history + [:bill(bill)], standing.get(id) else [])
+      == ledger.standing_for(id) + if id == bill.exchange.trimmed() { [bill] } else { [] }
   }
 
-  claim accounts_for_bills(ledger.history + [:bill(bill)], standing, ledger.cancelled)
+  standing_bills.stay_listed(ledger.history, ledger.standing, ledger.closed_by, :bill(bill))
+}
 
-  unfold accounts_for_bills(ledger.history, ledger.standing, ledger.cancelled)
-  prove every _, listed in standing {
-    every each in listed { each == bill or ledger.history.has(:bill(each)) }
+proof fn bill_keeps_bills(ledger: Ledger, bill: Bill, standing: ByExchange) {
+  require has_one_more(standing, ledger, bill)
+
+  spec history = ledger.history + [:bill(bill)]
+  claim accounts_for_bills(history, standing, ledger.cancelled_by)
+
+  unfold accounts_for_bills(ledger.history, ledger.standing, ledger.cancelled_by)
+  prove every place, entry in ledger.history {
+    if entry is :bill(earlier) {
+      ledger.cancelled_by.get(Place(place)) == next_note(history[place + 1..], earlier.exchange)
+    }
+  } by {
+    if entry is :bill(earlier) {
+      prove history[place + 1..] == ledger.history[place + 1..] + [:bill(bill)]
+      next_note_after(ledger.history[place + 1..], :bill(bill), earlier.exchange)
+    }
   }
 }
