@@ -337,9 +337,9 @@ a run reports this verdict, from the customer's open exchanges, is only tested.
 - They take the book's word for what was paid at the sale. If you change an exchange price or a
   deposit and bill again, rules 4, 12 and 13 hold for the new figure, and the difference isn't
   refunded or charged. Rules 4 and 12 say nothing of an exchange while it has no standing bill.
-- If an exchange's id has had an invisible mark, rules 12 and 13 are proved only from its next bill
-  on. Neither they nor rule 4 cover twins that together released more than an amount can hold, which
-  is about 92 quadrillion. That sum is then taken as the largest amount, so no more is released.
+- If an exchange's bills spell its id in two ways, rules 12 and 13 are proved only from its next
+  bill on. Neither they nor rule 4 cover twins that together released more than an amount can hold,
+  which is about 92 quadrillion. That sum is then taken as the largest amount, so no more is released.
 - Rule 6 is about the core that closes the exchange. A late one may close it while one that came on
   time is rejected.
 - Rules 7 and 8 are about cores and exchanges as they are in the book. Rule 7 doesn't cover a core

@@ -66,7 +66,7 @@ spec fn accounts_for_bills(
 }
 
 // Says that all that an exchange's bills released is carried over, that only its standing bills
-// leave anything to pay, and that only a mark lets one of them overlook the others.
+// leave anything to pay, and that only a second spelling lets one of them overlook the others.
 spec fn accounts_for_money(
   history: [Entry],
   id: ExchangeId,
@@ -78,15 +78,26 @@ spec fn accounts_for_money(
   (carried?.released else 0).units
       == min(released - listed.sum(bill => bill.deposit_released.units), Int.max_value())
     and due_less_credited(history, id) == listed.sum(bill => bill.balance_due.units)
-    and if not has_mark(history, id) {
+    and if not has_two_spellings(history, id) {
       released <= Int.max_value() and every bill in listed { bill.carried_over() == carried }
     }
 }
 
-// Says that one of an exchange's bills has an invisible mark at an end of that id.
-pub spec fn has_mark(history: [Entry], id: ExchangeId) -> Bool {
+// Says that a bill has this exchange's id, but with other marks at its ends.
+pub spec fn has_other_spelling(history: [Entry], spelled: ExchangeId) -> Bool {
   any entry in history {
-    entry is :bill(bill) and bill.exchange.trimmed() == id and bill.exchange != id
+    entry is :bill(bill)
+      and bill.exchange.trimmed() == spelled.trimmed()
+      and bill.exchange != spelled
+  }
+}
+
+// Says that an exchange's bills don't all spell its id the same way.
+pub spec fn has_two_spellings(history: [Entry], id: ExchangeId) -> Bool {
+  any entry in history {
+    entry is :bill(bill)
+      and bill.exchange.trimmed() == id
+      and has_other_spelling(history, bill.exchange)
   }
 }
 
@@ -222,10 +233,9 @@ pub fn Ledger.of_history(take history: List<Entry>) -> Ledger {
   var ledger = Ledger.new(), carried_by_spelling = Map<ExchangeId, CarryOver>()
   for done, entry in take history {
     invariant is_kept((old history)[..done], ledger.history)
-    invariant every id: ExchangeId {
-      if id.trimmed() == id and not has_mark(ledger.history, id) {
-        carried_by_spelling.get(id) == ledger.carried.get(id)
-      }
+    invariant every spelled: ExchangeId {
+      has_other_spelling(ledger.history, spelled)
+        or carried_by_spelling.get(spelled) == ledger.carried.get(spelled.trimmed())
     }
 
     match take entry {
@@ -246,11 +256,8 @@ pub fn Ledger.of_history(take history: List<Entry>) -> Ledger {
 // Adds a bill from the past, which may be a twin. An older release would have carried over only
 // `by_spelling`, from the cancelled bills that spell the exchange as this one does.
 fn Ledger.restore(edit self, take bill: Bill, by_spelling: CarryOver?) {
-  proved require if bill.exchange.trimmed() == bill.exchange
-      and not has_mark(@history, bill.exchange) {
-    by_spelling == @carried.get(bill.exchange)
-  }
-
+  proved require has_other_spelling(@history, bill.exchange)
+    or by_spelling == @carried.get(bill.exchange.trimmed())
   claim if succeeds { identical(@history, old @history + [:bill(bill)]) }
   claim identical(@carried, old @carried)
 
@@ -287,7 +294,7 @@ fn Ledger.restore_note(edit self, note: CreditNote) -> Bill {
     every id: ExchangeId {
       if id != note.exchange.trimmed() {
         @carried.get(id) == (old @carried).get(id)
-      } else if not has_mark(@history, id) {
+      } else if not has_two_spellings(@history, id) {
         @carried.get(id) == CarryOver {
           note: note.number,
           released: result.released_earlier() + result.deposit_released,
@@ -349,9 +356,8 @@ fn Ledger.add(edit self, take bill: Bill) {
     not standing_bills.has_core(@history, @standing, core)
   }
 
-  proved require bill.exchange.trimmed() != bill.exchange
-    or has_mark(@history, bill.exchange)
-    or bill.carried_over() == @carried.get(bill.exchange)
+  proved require has_other_spelling(@history, bill.exchange)
+    or bill.carried_over() == @carried.get(bill.exchange.trimmed())
   claim has_added(self, old self, bill)
   claim never panics
 
@@ -397,7 +403,7 @@ fn Ledger.cancel_at(
   )
   claim @note_count() == (old self).note_count() + 1
   claim @carried.get(id)?.note == result.number
-  claim has_mark(@history, id)
+  claim has_two_spellings(@history, id)
     or @released_earlier(id) == before[at].released_earlier() + before[at].deposit_released
   claim @standing_for(id) == before[..at] + before[at + 1..]
   claim every other: ExchangeId {
@@ -437,11 +443,11 @@ pub proof fn only_twins_share_an_id(ledger: Ledger, a: Bill, b: Bill) {
 }
 
 // However often an exchange has been billed, the airline has paid just its standing bill's total,
-// and has had no more back than its deposit. If its id has had a mark, that takes a bill that knew
-// of all the others, as each new one does.
+// and has had no more back than its deposit. If its bills spell its id in two ways, that takes a
+// bill that knew of all the others, as each new one does.
 pub proof fn money_adds_up(ledger: Ledger, id: ExchangeId, bill: Bill) {
   require ledger.standing_bill(id) == bill
-  require if has_mark(ledger.history, id) {
+  require if has_two_spellings(ledger.history, id) {
     ledger.has_only(bill) and all_released(ledger.history, id) <= Int.max_value()
   }
 
@@ -453,7 +459,7 @@ pub proof fn money_adds_up(ledger: Ledger, id: ExchangeId, bill: Bill) {
     == bill.total.units
   claim released <= bill.contract_deposit().units
 
-  alone_without_marks(ledger, id)
+  alone_with_one_spelling(ledger, id)
   prove ledger.standing_for(id) is [only] and only.with_trimmed_ids() == bill
   prove bill.carried_over() == ledger.carried.get(id)
   prove ledger.standing_for(id).sum(each => each.deposit_released.units)

@@ -53,6 +53,15 @@ test "the next bill has to name the latest note, and all that was released" {
   )
 }
 
+test "a past bill has to carry over what was released, if all bills have the same mark" {
+  id = each("X1", "X1\u{a0}", "\u{fe0f}X1")
+  var ledger = Ledger.of([closed(id, "C1")])
+  _ = ledger.cancel("X1", day(26), "Wrong core")
+  next = bills.outright(pump_exchange(id), day(95), CarryOver { note: 1, released: 15_000 })
+  expect Ledger.of_history(ledger.history + [:bill(next)]).standing_bill("X1")?.deposit == 0
+  expect Ledger.of_history(ledger.history + [:bill(closed(id, "C2"))]) fails :wrong_carry_over("X1")
+}
+
 test "a bill can't follow a note that was never issued" {
   bill = bills.outright(pump_exchange(), day(95), CarryOver { note: 1, released: 0 })
   expect Ledger.of([bill]) fails :wrong_carry_over("X1")

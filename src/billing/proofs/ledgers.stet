@@ -2,26 +2,26 @@
 
 part of ledgers
 
-proof fn alone_without_marks(ledger: Ledger, id: ExchangeId) {
+proof fn alone_with_one_spelling(ledger: Ledger, id: ExchangeId) {
   require ledger.is_exchange_billed(id)
-  claim if not has_mark(ledger.history, id) {
-    ledger.standing_for(id) is [only]
-      and only.exchange == id
-      and only.with_trimmed_ids() == ledger.standing_bill(id)
+  claim if not has_two_spellings(ledger.history, id) {
+    ledger.standing_for(id) is [only] and only.with_trimmed_ids() == ledger.standing_bill(id)
   }
 
   standing = ledger.standing_for(id)
-  if not has_mark(ledger.history, id) {
-    prove every bill in standing { bill.exchange == id }
+  if not has_two_spellings(ledger.history, id) {
+    prove every bill in standing {
+      ledger.history.has(:bill(bill)) and bill.exchange.trimmed() == id
+    }
+
     prove standing[0].exchange == standing[standing.size - 1].exchange
   }
 }
 
 proof fn bill_keeps_money(ledger: Ledger, bill: Bill) {
   require not standing_bills.has_exchange(ledger.history, ledger.standing, bill.exchange)
-  require bill.exchange.trimmed() != bill.exchange
-    or has_mark(ledger.history, bill.exchange)
-    or bill.carried_over() == ledger.carried.get(bill.exchange)
+  require has_other_spelling(ledger.history, bill.exchange)
+    or bill.carried_over() == ledger.carried.get(bill.exchange.trimmed())
 
   spec history = ledger.history + [:bill(bill)]
   claim every id: ExchangeId {
@@ -35,14 +35,15 @@ proof fn bill_keeps_money(ledger: Ledger, bill: Bill) {
   } by {
     listed = ledger.standing_for(id)
     unfold accounts_for_money(ledger.history, id, listed, ledger.carried.get(id))
-    prove if has_mark(ledger.history, id) { has_mark(history, id) }
+    prove if has_two_spellings(ledger.history, id) { has_two_spellings(history, id) }
     if id == bill.exchange.trimmed() {
       prove all_released(history, id)
         == all_released(ledger.history, id) + bill.deposit_released.units
-      if not has_mark(history, id) {
+      if not has_two_spellings(history, id) {
         prove history[history.size - 1] == :bill(bill)
-        prove bill.exchange == id
-        if ledger.is_exchange_billed(id) { alone_without_marks(ledger, id) }
+        prove not has_other_spelling(history, bill.exchange)
+        prove not has_other_spelling(ledger.history, bill.exchange)
+        if ledger.is_exchange_billed(id) { alone_with_one_spelling(ledger, id) }
         prove listed.is_empty()
       }
     }
@@ -145,7 +146,7 @@ proof fn note_keeps_money(
   require carried.released.units
     == min(ledger.released_earlier(id).units + before[at].deposit_released.units, Int.max_value())
 
-  claim has_mark(history, id)
+  claim has_two_spellings(history, id)
     or carried.released == before[at].released_earlier() + before[at].deposit_released
   claim accounts_for_money(history, id, before[..at] + before[at + 1..], carried)
   claim every other: ExchangeId {
@@ -161,9 +162,9 @@ proof fn note_keeps_money(
   }
 
   unfold accounts_for_money(ledger.history, id, before, ledger.carried.get(id))
-  alone_without_marks(ledger, id)
+  alone_with_one_spelling(ledger, id)
   prove every other: ExchangeId {
-    if has_mark(ledger.history, other) { has_mark(history, other) }
+    if has_two_spellings(ledger.history, other) { has_two_spellings(history, other) }
   }
 
   prove before == before[..at] + [before[at]] + before[at + 1..]
