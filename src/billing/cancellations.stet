@@ -4,11 +4,11 @@ import time { Date }
 import ./bills { Bill }
 import ./books { Book }
 import ./credit_notes { CreditNote, Explanation }
-import ./filing
 import ./ledgers { Entry, Ledger }
 import ./names { CoreId, ExchangeId }
 import ./requests
 import ./settlements { Settlement }
+import ./slips
 
 pub data Cancellation { exchanges: List<ExchangeId>, reason: Explanation }
 
@@ -146,13 +146,13 @@ pub fn cancel_and_settle(
   claim if succeeds {
     every id, exchange in book.exchanges {
       if not ledger.is_exchange_billed(id) or result.bills.any(bill => bill.exchange == id) {
-        filing.has_no_early_core(exchange, book, ledger)
+        slips.has_no_early_core(exchange, book, ledger)
       }
     }
   }
 
   // Nothing is settled while the book enters a billed core for another exchange.
-  claim if succeeds { filing.agrees_with_bills(book, ledger) }
+  claim if succeeds { slips.agrees_with_bills(book, ledger) }
 
   // The run goes ahead only if it can meet every request.
   claim if succeeds {

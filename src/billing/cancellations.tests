@@ -2,7 +2,6 @@ import ./cores { Core, Inspection }
 import ./exchanges { Exchange }
 import ./requests { CannotBillOutright }
 import ./samples { as_promised, day, past_bill, pump_core, pump_exchange }
-import ./settlements { CoreFromTheFuture, DepositTooSmall }
 
 fn cancelling(take exchanges: List<ExchangeId>) -> Cancellation {
   Cancellation { exchanges, reason: "A slip" }

@@ -10,7 +10,6 @@ import ./charges { Reason }
 import ./cores { Condition, Core, Inspection }
 import ./credit_notes { CreditNote }
 import ./exchanges { Component, Exchange, IfMissing }
-import ./filing { BilledElsewhere, EarlyCore, MisfiledCore }
 import ./formats
 import ./ledgers { Entry, Ledger }
 import ./life { Hours, HoursPerCycle, Promise, Reading }
@@ -19,7 +18,8 @@ import ./names { CoreId, ExchangeId, Name }
 import ./plain_rules { charges_owed, could_close, has_slip, is_early_for }
 import ./requests { CannotBillOutright }
 import ./samples { day }
-import ./settlements { DepositTooSmall, ReusedId, Settlement, settle }
+import ./settlements { Settlement, settle }
+import ./slips { BilledElsewhere, DepositTooSmall, EarlyCore, MisfiledCore, ReusedId }
 
 type Small = Int where 0 <= it <= 7
 

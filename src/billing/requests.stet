@@ -4,10 +4,10 @@ import time { Date }
 import ./bills { Bill }
 import ./books { Book }
 import ./cores { Core }
-import ./filing
 import ./ledgers { Ledger }
 import ./names { CoreId, ExchangeId, Name }
 import ./settlements { Settlement, has_gained, has_no_core_left }
+import ./slips
 import ./waiting
 
 pub data CannotBillOutright { exchange: ExchangeId, obstacle: Obstacle }
@@ -71,7 +71,7 @@ pub fn settle_and_bill_outright(
   claim terminates
   claim ledger.keeps_bills_of(old ledger)
   claim if succeeds { has_gained(ledger, old ledger, result.bills) }
-  claim if succeeds { filing.are_well_filed(book, old ledger) }
+  claim if succeeds { slips.are_well_filed(book, old ledger) }
   claim if succeeds {
     every bill in result.bills {
       settlements.is_justified(bill, book, today) or is_requested(bill, requested, book, today)
@@ -85,10 +85,10 @@ pub fn settle_and_bill_outright(
   }
 
   // Nothing is settled while an unbilled core is dated before the open exchange that it names.
-  claim if succeeds { filing.has_no_early_cores(book, old ledger) }
+  claim if succeeds { slips.has_no_early_cores(book, old ledger) }
 
   // Nothing is settled while the book enters a billed core for another exchange.
-  claim if succeeds { filing.agrees_with_bills(book, ledger) }
+  claim if succeeds { slips.agrees_with_bills(book, ledger) }
 
   // The run goes ahead only if it can meet every request.
   claim if succeeds {
@@ -208,7 +208,7 @@ fn issue_bills(
   today: Date,
 ) -> List<Bill> {
   proved require every id in requested { book.exchanges.has(id) }
-  proved require settlements.covers_earlier_releases(book, ledger)
+  proved require slips.covers_earlier_releases(book, ledger)
   claim never panics
   claim ledger.keeps_bills_of(old ledger)
   claim every id: ExchangeId {

@@ -10,11 +10,9 @@ import ./cores { Core, is_same_return }
 import ./credit_notes { CreditNote }
 import ./eligibility
 import ./exchanges { Exchange }
-import ./filing
-import ./last_days { last_day }
 import ./ledgers { Entry, Ledger }
-import ./money { Money }
 import ./names { CoreId, ExchangeId, Name }
+import ./slips
 import ./verdicts { Verdict }
 import ./waiting
 
@@ -31,36 +29,6 @@ pub data Settlement {
 }
 
 pub Settlement is Json
-
-// Such a date is a mistake, and could get the core's exchange billed outright.
-pub data CoreFromTheFuture { core: CoreId }
-
-pub CoreFromTheFuture is Shown {
-  fn text(self) -> LogLine { "core {@core} was received after the day of the settlement" }
-}
-
-// The ledger would make this one look settled, though its bill was for an earlier one.
-pub type ReusedId = exchange(ExchangeId) | core(CoreId)
-
-pub ReusedId is Shown {
-  fn text(self) -> LogLine {
-    match self {
-      :exchange(id) =>
-        "exchange {id} was opened after the bill that has its id, so the id was used before"
-      :core(id) =>
-        "core {id} was received after the bill that has its id, so the id was used before"
-    }
-  }
-}
-
-// An open exchange's deposit is less than its cancelled bills released.
-pub data DepositTooSmall { exchange: ExchangeId, deposit: Money, released: Money }
-
-pub DepositTooSmall is Shown {
-  fn text(self) -> LogLine {
-    "exchange {@exchange} has a deposit of {@deposit}, but {@released} was released earlier"
-  }
-}
 
 // Says that a bill keeps to its contract. Either a core that the contract takes closed it, and it's
 // for just what that core costs, or the cutoff has passed, and it's for the outright price.
@@ -150,34 +118,10 @@ pub spec fn may_be_held(id: CoreId, book: Book) -> Bool {
   book.cores.get(id) is some(core) and not is_all_inspected(core.customer, book)
 }
 
-// Says that each exchange and core in the book was there by the day of the last bill that has its
-// id, or of the note that cancelled that bill.
-pub spec fn predates_its_bills(book: Book, ledger: Ledger) -> Bool {
-  (every id, exchange in book.exchanges {
-    if last_day(ledger.history, :exchange(id)) is some(day) { exchange.opened <= day }
-  })
-    and every id, core in book.cores {
-      if last_day(ledger.history, :core(id)) is some(day) { core.received <= day }
-    }
-}
-
-// Says that each open exchange's deposit is at least what its cancelled bills released.
-pub spec fn covers_earlier_releases(book: Book, ledger: Ledger) -> Bool {
-  every id, exchange in book.exchanges {
-    ledger.is_exchange_billed(id) or ledger.released_earlier(id) <= exchange.deposit
-  }
-}
-
 // Issues each final bill that's ready, and adds it to the ledger. Exchanges and cores that have a
 // standing bill are passed over.
 pub fn settle(book: Book, edit ledger: Ledger, today: Date) -> Settlement {
-  claim fails
-    == ((any _, core in book.cores { core.received > today })
-      or not predates_its_bills(book, old ledger)
-      or not filing.are_well_filed(book, old ledger)
-      or not covers_earlier_releases(book, old ledger)
-      or not filing.agrees_with_bills(book, old ledger)
-      or not filing.has_no_early_cores(book, old ledger))
+  claim succeeds == slips.has_none(book, old ledger, today)
   claim if fails { identical(ledger, old ledger) }
   claim never panics
   claim terminates
@@ -198,17 +142,10 @@ pub fn settle(book: Book, edit ledger: Ledger, today: Date) -> Settlement {
   }
 
   // Nothing counts as settled by a bill from before it existed.
-  claim if succeeds { predates_its_bills(book, ledger) }
-
-  // Nothing is settled while an unbilled core is entered for a customer or an exchange that isn't
-  // on record, or for another customer's exchange.
-  claim if succeeds { filing.are_well_filed(book, old ledger) }
-
-  // Nothing is settled while an unbilled core is dated before the open exchange that it names.
-  claim if succeeds { filing.has_no_early_cores(book, old ledger) }
+  claim if succeeds { slips.predates_its_bills(book, ledger) }
 
   // Nothing is settled while the book enters a billed core for another exchange.
-  claim if succeeds { filing.agrees_with_bills(book, ledger) }
+  claim if succeeds { slips.agrees_with_bills(book, ledger) }
 
   // Nobody is billed outright while a core of theirs could still close the exchange.
   claim if succeeds {
@@ -244,15 +181,7 @@ pub fn settle(book: Book, edit ledger: Ledger, today: Date) -> Settlement {
     }
   }
 
-  for id, core in book.cores {
-    if core.received > today { fail CoreFromTheFuture { core: id } }
-  }
-
-  if reused_id(book, ledger) is some(reused) { fail reused }
-  if filing.first_misfiled(book, ledger) is some(misfiled) { fail misfiled }
-  if deposit_too_small(book, ledger) is some(too_small) { fail too_small }
-  if filing.first_billed_elsewhere(book, ledger) is some(billed) { fail billed }
-  if filing.first_early(book, ledger) is some(early) { fail early }
+  slips.refuse_any(book, ledger, today)
 
   unsettled = unsettled_accounts(book, ledger)
   proof accounts_are_ready(book, ledger, today, unsettled)
@@ -271,36 +200,6 @@ pub fn settle(book: Book, edit ledger: Ledger, today: Date) -> Settlement {
     bills: issued,
     still_open: book.exchanges.keys().filter(id => not ledger.is_exchange_billed(id)),
   }
-}
-
-fn reused_id(book: Book, ledger: Ledger) -> ReusedId? {
-  claim (result is none) == predates_its_bills(book, ledger)
-  claim never panics
-
-  days = last_days.by_id(ledger)
-  for id, exchange in book.exchanges {
-    if days.get(:exchange(id)) is some(day) and exchange.opened > day { return :exchange(id) }
-  }
-
-  for id, core in book.cores {
-    if days.get(:core(id)) is some(day) and core.received > day { return :core(id) }
-  }
-
-  none
-}
-
-fn deposit_too_small(book: Book, ledger: Ledger) -> DepositTooSmall? {
-  claim (result is none) == covers_earlier_releases(book, ledger)
-  claim never panics
-
-  for id, exchange in book.exchanges {
-    released = ledger.released_earlier(id)
-    if exchange.deposit < released and not ledger.is_exchange_billed(id) {
-      return DepositTooSmall { exchange: id, deposit: exchange.deposit, released }
-    }
-  }
-
-  none
 }
 
 fn unsettled_accounts(book: Book, ledger: Ledger) -> Map<Name, Account> {
@@ -407,7 +306,8 @@ fn issue_bills(
   edit ledger: Ledger,
   today: Date,
 ) -> List<Bill> {
-  proved require are_sound(outcomes, book, ledger, today), covers_earlier_releases(book, ledger)
+  proved require are_sound(outcomes, book, ledger, today),
+    slips.covers_earlier_releases(book, ledger)
   claim never panics
   claim ledger.keeps_bills_of(old ledger)
   claim has_gained(ledger, old ledger, result)

@@ -2,6 +2,7 @@ import ./cores { Core, Inspection }
 import ./exchanges { Exchange }
 import ./life { Hours, Promise }
 import ./samples { as_promised, day, past_bill, pump_core, pump_exchange }
+import ./slips { CoreFromTheFuture, DepositTooSmall, ReusedId }
 
 fn Settlement.pairs(self) -> List<(ExchangeId, CoreId?)> {
   @bills.map(bill => (bill.exchange, bill.core))

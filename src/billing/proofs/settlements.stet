@@ -368,6 +368,13 @@ proof fn outcomes_are_sound(
   }
 }
 
+// New bills change the last days only of their own ids.
+proof fn last_day_after_bills(history: [Entry], issued: [Bill], id: slips.Id) {
+  spec day = slips.last_day(history + issued.map(bill => Entry.bill(bill)), id)
+  claim day == slips.last_day(history, id)
+    or any bill in issued { slips.is_bill_with(:bill(bill), id) and day == bill.issued }
+}
+
 proof fn new_bills_come_after(
   book: Book,
   before: Ledger,
@@ -375,22 +382,23 @@ proof fn new_bills_come_after(
   today: Date,
   issued: [Bill],
 ) {
-  require predates_its_bills(book, before), every _, core in book.cores { core.received <= today }
+  require slips.predates_its_bills(book, before),
+    every _, core in book.cores { core.received <= today }
   require has_gained(after, before, issued),
     every bill in issued { is_justified(bill, book, today) }
-  claim predates_its_bills(book, after)
+  claim slips.predates_its_bills(book, after)
 
-  prove every id: last_days.Id {
-    last_day(after.history, id) == last_day(before.history, id) or any bill in issued {
-      last_days.is_bill_with(:bill(bill), id) and last_day(after.history, id) == bill.issued
+  prove every id: slips.Id {
+    slips.last_day(after.history, id) == slips.last_day(before.history, id) or any bill in issued {
+      slips.is_bill_with(:bill(bill), id) and slips.last_day(after.history, id) == bill.issued
     }
   } by {
-    last_days.after_more_bills(before.history, issued, id)
+    last_day_after_bills(before.history, issued, id)
   }
 }
 
 proof fn new_bills_agree(book: Book, before: Ledger, after: Ledger, today: Date, issued: [Bill]) {
-  require filing.agrees_with_bills(book, before), has_gained(after, before, issued)
+  require slips.agrees_with_bills(book, before), has_gained(after, before, issued)
   require every bill in issued { is_justified(bill, book, today) }
-  claim filing.agrees_with_bills(book, after)
+  claim slips.agrees_with_bills(book, after)
 }

@@ -62,7 +62,7 @@ test "a cancelled bill keeps its customer and its exchange on record, but its co
   var ledger = Ledger.of([bills.for_core(pump_exchange(), pump_core(), as_promised(), day(25))])
   _ = ledger.cancel("X1", day(26), "Wrong core")
   expect first_misfiled(Book.of([], [entered("Aero", each(none, "X1"))]), ledger) is none
-  expect first_misfiled(Book.of([], [entered("Areo", none)]), ledger)?.slip == :unknown_customer
+  expect first_misfiled(Book.of([], [entered("Areo", none)]), ledger)?.mistake == :unknown_customer
 }
 
 test "a core is early only if it's unbilled, and came before the open exchange that it names" {
@@ -79,4 +79,39 @@ test "a core is early only if it's unbilled, and came before the open exchange t
 test "both of an exchange's standing bills keep their customers on record" {
   ledger = Ledger.of([past_bill("X0", "Cirrus"), past_bill("X0\u{a0}")])
   expect first_misfiled(Book.of([], [entered("Cirrus", none)]), ledger) is none
+}
+
+test "of several kinds of slip, the one that's checked first is given" {
+  var ledger = Ledger.of([
+    bills.for_core(pump_exchange("X1"), pump_core("C1"), as_promised(), day(25)),
+    bills.for_core(pump_exchange("X2"), pump_core("C2"), as_promised(), day(25)),
+  ])
+
+  _ = ledger.cancel("X2", day(25), "Wrong core")
+
+  // Each kind comes in the book before those that are checked earlier.
+  kinds = each(1..=6)
+  deposit: Money = if kinds >= 3 { 14_000 } else { 15_000 }
+  var returned: List<Core> = [Core { ..pump_core("C3", 0), exchange: "X2" }]
+  if kinds >= 2 { returned.push(entered("Aero", "X2", "C1")) }
+  if kinds >= 4 { returned.push(entered("Areo", none, "C4")) }
+  if kinds >= 5 { returned.push(pump_core("C2", 26)) }
+  if kinds >= 6 { returned.push(pump_core("C5", 28)) }
+
+  book = Book.of([Exchange { ..pump_exchange("X2"), deposit }], returned)
+  refuse_any(book, ledger, day(27)) catch e {
+    expect "{e}" == match kinds {
+      1 =>
+        "core C3 was received on 2026-12-31, but names exchange X2, which was opened on 2027-01-01"
+      2 => "core C1 names exchange X2, but it closed X1, so cancel that bill or correct the book"
+      3 => "exchange X2 has a deposit of 14000.00, but 15000.00 was released earlier"
+      4 => "core C4 is from Areo, who has no exchange and no bill"
+      5 => "core C2 was received after the bill that has its id, so the id was used before"
+      else => "core C5 was received after the day of the settlement"
+    }
+
+    return
+  }
+
+  panic("it went ahead")
 }
