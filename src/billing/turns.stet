@@ -4,7 +4,7 @@
 // The exchanges take turns. Each takes the first of its choices that takes the fewest moves to
 // free, and so does any exchange that loses its core by that.
 
-part proofs/turns, proofs/sure, proofs/twins
+part proofs/turns, proofs/sure, proofs/counterparts
 
 pub spec data State {
   choices: [List<Size>],         // by exchange: the cores that it could take, best first

@@ -6,24 +6,24 @@
 
 part of accounts
 
-// The exchanges that go ahead without being sure, and their cores. Each is its own twin.
+// The exchanges that go ahead without being sure, and their cores. Each is its own counterpart.
 spec fn Findings.going_ahead(self, later: Account) -> Side {
   opaque
 
   claim identical(result.choices, later.all_choices()) and identical(result.sure, @sure())
   claim every at: Size {
-    result.exchange_twin(at)
+    result.exchange_counterpart(at)
       == if @goes_ahead(at) and turns.entry(@kept, at) is none { at } else { none }
   }
 
   claim every core: Size {
-    result.core_twin(core) == if @is_clear(core) { core } else { none }
+    result.core_counterpart(core) == if @is_clear(core) { core } else { none }
   }
 
   Side {
     choices: later.all_choices(),
     sure: @sure(),
-    exchange_twins: List.filled_by(
+    exchange_counterparts: List.filled_by(
       @account.exchanges.size,
       at => if @goes_ahead(Size(at)) and turns.entry(@kept, Size(at)) is none {
         Size(at)
@@ -31,7 +31,7 @@ spec fn Findings.going_ahead(self, later: Account) -> Side {
         none
       },
     ),
-    core_twins: List.filled_by(@account.cores.size, core => if @is_clear(Size(core)) {
+    core_counterparts: List.filled_by(@account.cores.size, core => if @is_clear(Size(core)) {
       Size(core)
     } else {
       none
@@ -85,7 +85,7 @@ proof fn holders_going_ahead_stay(found: Findings, later: Account, exchange: Siz
   if turns.entry(found.sure(), exchange) is none {
     prove every member: Size {
       every wanted: Size {
-        if now.exchange_twin(member) is not none {
+        if now.exchange_counterpart(member) is not none {
           later.wants(member, wanted) == account.wants(member, wanted)
         }
       }
@@ -94,7 +94,7 @@ proof fn holders_going_ahead_stay(found: Findings, later: Account, exchange: Siz
     }
 
     prove now.mirrors(then) and then.mirrors(now)
-    turns.twins_get_twins(now, count, then, count)
+    turns.counterparts_get_counterparts(now, count, then, count)
     held_core_goes_ahead(found, account, core)
     held_core_goes_ahead(found, later, core)
   }
@@ -296,26 +296,25 @@ spec fn Sequel.waiting_in_later(self) -> Side {
 
   claim identical(result.choices, @later.all_choices()) and identical(result.sure, @found.sure())
   claim every at: Size {
-    result.exchange_twin(at) == if @found.goes_ahead(at) { none } else { @exchange_left(at) }
+    result.exchange_counterpart(at) == if @found.goes_ahead(at) { none } else { @exchange_left(at) }
   }
 
   claim every core: Size {
-    result.core_twin(core) == if @found.is_waited_for(core) { @core_left(core) } else { none }
+    result.core_counterpart(core)
+      == if @found.is_waited_for(core) { @core_left(core) } else { none }
   }
 
   Side {
     choices: @later.all_choices(),
     sure: @found.sure(),
-    exchange_twins: List.filled_by(@later.exchanges.size, at => if @found.goes_ahead(Size(at)) {
-      none
-    } else {
-      @exchange_left(Size(at))
-    }),
-    core_twins: List.filled_by(@later.cores.size, core => if @found.is_waited_for(Size(core)) {
-      @core_left(Size(core))
-    } else {
-      none
-    }),
+    exchange_counterparts: List.filled_by(
+      @later.exchanges.size,
+      at => if @found.goes_ahead(Size(at)) { none } else { @exchange_left(Size(at)) },
+    ),
+    core_counterparts: List.filled_by(
+      @later.cores.size,
+      core => if @found.is_waited_for(Size(core)) { @core_left(Size(core)) } else { none },
+    ),
   }
 }
 
@@ -332,14 +331,14 @@ spec fn Sequel.waiting_in_rest(self) -> Side {
   opaque
 
   claim identical(result.choices, @rest.all_choices()) and result.sure.is_empty()
-  claim every left: Size { result.exchange_twin(left) == @waiter_was(left) }
-  claim every left: Size { result.core_twin(left) == @waited_core_was(left) }
+  claim every left: Size { result.exchange_counterpart(left) == @waiter_was(left) }
+  claim every left: Size { result.core_counterpart(left) == @waited_core_was(left) }
 
   Side {
     choices: @rest.all_choices(),
     sure: [],
-    exchange_twins: List.filled_by(@rest.exchanges.size, left => @waiter_was(Size(left))),
-    core_twins: List.filled_by(@rest.cores.size, left => @waited_core_was(Size(left))),
+    exchange_counterparts: List.filled_by(@rest.exchanges.size, left => @waiter_was(Size(left))),
+    core_counterparts: List.filled_by(@rest.cores.size, left => @waited_core_was(Size(left))),
   }
 }
 
@@ -354,7 +353,7 @@ proof fn waiters_are_apart(sequel: Sequel) {
     every core in turns.choices_of(whole.choices, exchange) {
       if turns.entry(found.sure(), exchange) is none
           and not turns.is_sure_core(found.sure(), core) {
-        (whole.exchange_twin(exchange) is none) == (whole.core_twin(core) is none)
+        (whole.exchange_counterpart(exchange) is none) == (whole.core_counterpart(core) is none)
       }
     }
   } by {
@@ -365,7 +364,7 @@ proof fn waiters_are_apart(sequel: Sequel) {
 
   prove every exchange: Size {
     every core in turns.choices_of(left.choices, exchange) {
-      left.exchange_twin(exchange) is not none and left.core_twin(core) is not none
+      left.exchange_counterpart(exchange) is not none and left.core_counterpart(core) is not none
     }
   } by {
     only_waiters_have_choices(sequel, exchange, core)
@@ -394,7 +393,7 @@ proof fn cores_keep_their_order(sequel: Sequel, first: Size, second: Size) {
   }
 }
 
-proof fn waiters_are_twins(sequel: Sequel) {
+proof fn waiters_are_counterparts(sequel: Sequel) {
   require sequel.is_sound()
 
   spec whole = sequel.waiting_in_later()
@@ -465,8 +464,8 @@ proof fn rest_gets_the_same_core(sequel: Sequel, at: Size, left: Size) {
     cores_going_ahead_stay(sequel.found, sequel.later, at)
   } else {
     waiters_are_apart(sequel)
-    waiters_are_twins(sequel)
-    turns.twins_get_twins(
+    waiters_are_counterparts(sequel)
+    turns.counterparts_get_counterparts(
       sequel.waiting_in_later(),
       sequel.later.exchanges.size,
       sequel.waiting_in_rest(),
@@ -485,7 +484,7 @@ proof fn rest_gets_the_same_core(sequel: Sequel, at: Size, left: Size) {
         sequel.core_was(core) is some(its) and sequel.later.holder_of(its) == at
       }
     } by {
-      prove sequel.waiting_in_rest().core_twin(core) is not none
+      prove sequel.waiting_in_rest().core_counterpart(core) is not none
     }
   }
 }
