@@ -71,3 +71,13 @@ pub fn refusal(exchange: Exchange, core: Core, inspection: Inspection) -> Refusa
 
   none
 }
+
+// An uninspected core could turn out to be anything.
+internal fn could_close(core: Core, exchange: Exchange) -> Bool {
+  claim result == might_close(exchange, core)
+
+  match core.inspection {
+    some(inspection) => refusal(exchange, core, inspection) is none
+    none => delivery_refusal(exchange, core) is none
+  }
+}

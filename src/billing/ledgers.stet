@@ -271,7 +271,8 @@ fn Ledger.restore(edit self, take bill: Bill, by_spelling: CarryOver?) {
     fail Conflict.wrong_carry_over(id)
   }
 
-  if bill.core is some(core) and standing_bills.has_exactly(@history, @standing, @closed_by, core) {
+  if bill.core is some(core)
+      and standing_bills.is_exact_core_listed(@history, @standing, @closed_by, core) {
     fail Conflict.used_twice(core.trimmed())
   }
 
@@ -351,9 +352,9 @@ pub fn Ledger.record(edit self, take bill: Bill) {
 }
 
 fn Ledger.add(edit self, take bill: Bill) {
-  proved require not standing_bills.has_exchange(@history, @standing, bill.exchange)
+  proved require not standing_bills.has_exact_exchange(@history, @standing, bill.exchange)
   proved require if bill.core is some(core) {
-    not standing_bills.has_core(@history, @standing, core)
+    not standing_bills.has_exact_core(@history, @standing, core)
   }
 
   proved require has_other_spelling(@history, bill.exchange)

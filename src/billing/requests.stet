@@ -4,11 +4,11 @@ import time { Date }
 import ./bills { Bill }
 import ./books { Book }
 import ./cores { Core }
+import ./eligibility
 import ./ledgers { Ledger }
 import ./names { CoreId, ExchangeId, Name }
 import ./settlements { Settlement, has_gained, has_no_core_left }
 import ./slips
-import ./waiting
 
 pub data CannotBillOutright { exchange: ExchangeId, obstacle: Obstacle }
 
@@ -37,9 +37,9 @@ pub CannotBillOutright is Shown {
 
 // Says that a bill was asked for, that it's for just the outright price, and that the deposit
 // that's held pays it first.
-pub spec fn is_requested(bill: Bill, requested: [ExchangeId], book: Book, today: Date) -> Bool {
+pub spec fn is_requested(bill: Bill, outright: [ExchangeId], book: Book, today: Date) -> Bool {
   owed = bill.outright_price.units - bill.exchange_price.units
-  requested.has(bill.exchange)
+  outright.has(bill.exchange)
     and book.exchanges.get(bill.exchange) is some(exchange)
     and bills.is_for(bill, exchange)
     and bill.issued == today
@@ -51,8 +51,8 @@ pub spec fn is_requested(bill: Bill, requested: [ExchangeId], book: Book, today:
 
 // Says that each exchange is given once, is in the book, was opened by this day and has no standing
 // bill.
-pub spec fn are_open(requested: [ExchangeId], book: Book, ledger: Ledger, today: Date) -> Bool {
-  requested.all_distinct(id => id) and every id in requested {
+pub spec fn are_open(outright: [ExchangeId], book: Book, ledger: Ledger, today: Date) -> Bool {
+  outright.all_distinct(id => id) and every id in outright {
     book.exchanges.get(id) is some(exchange)
       and exchange.opened <= today
       and not ledger.is_exchange_billed(id)
@@ -64,7 +64,7 @@ pub fn settle_and_bill_outright(
   book: Book,
   edit ledger: Ledger,
   today: Date,
-  requested: [ExchangeId],
+  outright: [ExchangeId],
 ) -> Settlement {
   claim if fails { identical(ledger, old ledger) }
   claim never panics
@@ -74,7 +74,7 @@ pub fn settle_and_bill_outright(
   claim if succeeds { slips.are_well_filed(book, old ledger) }
   claim if succeeds {
     every bill in result.bills {
-      settlements.is_justified(bill, book, today) or is_requested(bill, requested, book, today)
+      settlements.is_justified(bill, book, today) or is_requested(bill, outright, book, today)
     }
   }
 
@@ -92,14 +92,14 @@ pub fn settle_and_bill_outright(
 
   // The run goes ahead only if it can meet every request.
   claim if succeeds {
-    are_open(requested, book, old ledger, today) and every id in requested {
+    are_open(outright, book, old ledger, today) and every id in outright {
       ledger.standing_bill(id) is some(bill) and bill.core is none and result.bills.has(bill)
     }
   }
 
   // Once a customer's cores are all inspected, its open exchanges are refused only if they get one.
   claim if fails CannotBillOutright(_) {
-    not are_open(requested, book, old ledger, today) or any id in requested {
+    not are_open(outright, book, old ledger, today) or any id in outright {
       settlements.core_for(book, old ledger, id) is not none
         or not settlements.is_all_inspected(book.exchanges[id].customer, book)
     }
@@ -111,7 +111,7 @@ pub fn settle_and_bill_outright(
     every bill in result.bills {
       if bill.core is none {
         has_no_core_left(bill.exchange, book, ledger)
-          and (today > book.exchanges[bill.exchange].cutoff or requested.has(bill.exchange))
+          and (today > book.exchanges[bill.exchange].cutoff or outright.has(bill.exchange))
       }
     }
   }
@@ -126,14 +126,15 @@ pub fn settle_and_bill_outright(
     }
   }
 
-  if requested.is_empty() { return settlements.settle(book, edit ledger, today) }
+  // This saves copying the ledger, which `settle` leaves alone if it stops.
+  if outright.is_empty() { return settlements.settle(book, edit ledger, today) }
 
-  // The work is done on a copy, so that a run that stops records nothing.
+  // The work is done on a copy, so that a run whose request is refused records nothing.
   var draft = copy ledger
   var settlement = settlements.settle(book, edit draft, today)
-  check_requests(requested, book, ledger, draft, today)
+  check_requests(outright, book, ledger, draft, today)
   spec settled = draft
-  settlement.bills.append(issue_bills(requested, book, edit draft, today))
+  settlement.bills.append(issue_bills(outright, book, edit draft, today))
   proof settlements.endings_stay_after_requests(book, settled, draft, today)
   settlement.still_open.retain(id => not draft.is_exchange_billed(id))
   ledger = draft
@@ -150,22 +151,22 @@ spec fn can_meet(id: ExchangeId, book: Book, before: Ledger, settled: Ledger, to
 }
 
 fn check_requests(
-  requested: [ExchangeId],
+  outright: [ExchangeId],
   book: Book,
   before: Ledger,
   settled: Ledger,
   today: Date,
 ) {
   claim succeeds
-    == (requested.all_distinct(id => id)
-      and every id in requested { can_meet(id, book, before, settled, today) })
+    == (outright.all_distinct(id => id)
+      and every id in outright { can_meet(id, book, before, settled, today) })
   claim never panics
 
   unused = settlements.unused_by_customer(book, settled)
   var seen = Set<ExchangeId>()
-  for done, id in requested {
-    invariant every other: ExchangeId { seen.has(other) == requested[..done].has(other) }
-    invariant requested[..done].all_distinct(each => each)
+  for done, id in outright {
+    invariant every other: ExchangeId { seen.has(other) == outright[..done].has(other) }
+    invariant outright[..done].all_distinct(each => each)
 
     if seen.has(id) {
       fail CannotBillOutright { exchange: id, obstacle: :given_twice }
@@ -198,21 +199,16 @@ fn obstacle_to(
 
   // A request lifts the cutoff, but not the wait for the inspectors (rules 7 and 8).
   left = try unused.get(exchange.customer)
-  :may_be_closed_by((try left.first_where(core => waiting.could_close(core, exchange))).id)
+  :may_be_closed_by((try left.first_where(core => eligibility.could_close(core, exchange))).id)
 }
 
-fn issue_bills(
-  requested: [ExchangeId],
-  book: Book,
-  edit ledger: Ledger,
-  today: Date,
-) -> List<Bill> {
-  proved require every id in requested { book.exchanges.has(id) }
+fn issue_bills(outright: [ExchangeId], book: Book, edit ledger: Ledger, today: Date) -> List<Bill> {
+  proved require every id in outright { book.exchanges.has(id) }
   proved require slips.covers_earlier_releases(book, ledger)
   claim never panics
   claim ledger.keeps_bills_of(old ledger)
   claim every id: ExchangeId {
-    ledger.is_exchange_billed(id) == ((old ledger).is_exchange_billed(id) or requested.has(id))
+    ledger.is_exchange_billed(id) == ((old ledger).is_exchange_billed(id) or outright.has(id))
   }
 
   claim every id: ExchangeId {
@@ -221,18 +217,18 @@ fn issue_bills(
 
   claim identical(ledger.closed_by, (old ledger).closed_by)
   claim has_gained(ledger, old ledger, result)
-  claim every bill in result { is_requested(bill, requested, book, today) }
+  claim every bill in result { is_requested(bill, outright, book, today) }
 
   var issued = List<Bill>()
-  for done, id in requested {
+  for done, id in outright {
     invariant every other: ExchangeId {
       ledger.is_exchange_billed(other)
-        == ((old ledger).is_exchange_billed(other) or requested[..done].has(other))
+        == ((old ledger).is_exchange_billed(other) or outright[..done].has(other))
     }
 
     invariant identical(ledger.closed_by, (old ledger).closed_by)
     invariant has_gained(ledger, old ledger, issued)
-    invariant every bill in issued { is_requested(bill, requested, book, today) }
+    invariant every bill in issued { is_requested(bill, outright, book, today) }
 
     if ledger.is_exchange_billed(id) { continue }  // The usual settlement has billed it outright.
     bill = bills.outright(book.exchanges[id], today, ledger.carried.get(id), :on_request)

@@ -1,4 +1,7 @@
-// The library's entry point: settles all that can be settled on a given day.
+// Settles all that can be settled on a given day.
+//
+// This is the first of the library's three ways to settle. requests.stet adds bills on request to
+// it, and cancellations.stet adds credit notes to that. The command calls those two.
 
 import json { Json }
 import time { Date }

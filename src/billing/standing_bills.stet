@@ -65,11 +65,12 @@ pub spec fn repeat_no_id(history: [Entry], standing: ByExchange) -> Bool {
   }
 }
 
-pub spec fn has_exchange(history: [Entry], standing: ByExchange, id: ExchangeId) -> Bool {
+// These two say that a bill has this id, spelled this way, with just these marks.
+pub spec fn has_exact_exchange(history: [Entry], standing: ByExchange, id: ExchangeId) -> Bool {
   any place in standing.get(id.trimmed()) else [] { bill_in(history, place)?.exchange == id }
 }
 
-pub spec fn has_core(history: [Entry], standing: ByExchange, core: CoreId) -> Bool {
+pub spec fn has_exact_core(history: [Entry], standing: ByExchange, core: CoreId) -> Bool {
   any _, places in standing {
     any place in places { bill_in(history, place)?.core == core }
   }
@@ -85,14 +86,14 @@ pub fn bill_at(history: [Entry], place: Place) -> read Bill {
 }
 
 // Says whether a bill has this core, spelled this way.
-pub fn has_exactly(
+pub fn is_exact_core_listed(
   history: [Entry],
   standing: ByExchange,
   closed_by: ByCore,
   core: CoreId,
 ) -> Bool {
   proved require are_listed(history, standing, closed_by)
-  claim result == has_core(history, standing, core)
+  claim result == has_exact_core(history, standing, core)
   claim if result { closed_by.has(core.trimmed()) }
 
   prove every id, places in standing {
@@ -116,8 +117,8 @@ pub fn has_exactly(
 // Lists the bill that's about to be added to this history.
 pub fn add(history: [Entry], edit standing: ByExchange, edit closed_by: ByCore, bill: Bill) {
   proved require are_listed(history, standing, closed_by), repeat_no_id(history, standing)
-  proved require not has_exchange(history, standing, bill.exchange)
-  proved require if bill.core is some(core) { not has_core(history, standing, core) }
+  proved require not has_exact_exchange(history, standing, bill.exchange)
+  proved require if bill.core is some(core) { not has_exact_core(history, standing, core) }
 
   spec longer = history + [:bill(bill)]
   claim are_listed(longer, standing, closed_by) and repeat_no_id(longer, standing)

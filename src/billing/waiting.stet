@@ -1,8 +1,8 @@
 // Decides which of one customer's exchanges have to wait for an inspection.
 //
-// A bill is final, so it's issued only if the matching would give the same answer whatever the
-// inspectors find. Issuing it also takes its exchange and its core out of later matchings, and that
-// mustn't change theirs.
+// The order of inspections mustn't change what anyone pays, so a bill is issued only if the
+// matching would give the same answer whatever the inspectors find. Issuing it also takes its
+// exchange and its core out of later matchings, and that mustn't change theirs.
 
 import graph { UnionFind }
 import time { Date }
@@ -128,7 +128,7 @@ pub fn must_wait(exchanges: [Exchange], cores: [Core], today: Date) -> List<Bool
     invariant are_apart(rivals, is_contested, offered_uninspected)
     invariant offered_uninspected.is_empty() or awaits_inspection(exchanges, cores)
 
-    takers = without_core.filter(at => could_close(core, exchanges[at]))
+    takers = without_core.filter(at => eligibility.could_close(core, exchanges[at]))
     prove offers.are_takers(turn, takers)
     first = takers.first() else continue
     if core.inspection is none {
@@ -170,16 +170,6 @@ fn link(edit rivals: UnionFind, edit is_contested: List<Bool>, takers: [Size]) {
 
     is_contested[at] = true
     _ = rivals.union(takers[0], at)
-  }
-}
-
-// An uninspected core could turn out to be anything.
-internal fn could_close(core: Core, exchange: Exchange) -> Bool {
-  claim result == eligibility.might_close(exchange, core)
-
-  match core.inspection {
-    some(inspection) => eligibility.refusal(exchange, core, inspection) is none
-    none => eligibility.delivery_refusal(exchange, core) is none
   }
 }
 

@@ -19,7 +19,7 @@ proof fn alone_with_one_spelling(ledger: Ledger, id: ExchangeId) {
 }
 
 proof fn bill_keeps_money(ledger: Ledger, bill: Bill) {
-  require not standing_bills.has_exchange(ledger.history, ledger.standing, bill.exchange)
+  require not standing_bills.has_exact_exchange(ledger.history, ledger.standing, bill.exchange)
   require has_other_spelling(ledger.history, bill.exchange)
     or bill.carried_over() == ledger.carried.get(bill.exchange.trimmed())
 
