@@ -1,13 +1,10 @@
 import ./cores { Inspection }
-import ./samples { as_promised, day, pump_core, pump_exchange }
+import ./samples { as_promised, day, naming, pump_core, pump_exchange, uninspected }
 
 // The outcomes come in the order that the exchanges are due.
 fn outcomes_on(today: Int, open: List<Exchange>, unused: List<Core>) -> List<Outcome> {
   Account.new(open, unused).outcomes(day(today)).map(((_, outcome)) => outcome)
 }
-
-fn Core.naming(self, exchange: Str) -> Core { Core { ..self, exchange: ExchangeId(exchange) } }
-fn Core.uninspected(self) -> Core { Core { ..self, inspection: none } }
 
 test "the earliest core goes to the exchange that's due first, and ids break ties" {
   open: List<Exchange> = [
@@ -24,7 +21,7 @@ test "a core that names an exchange gets it, ahead of an earlier one that doesn'
   expect outcomes_on(
     50,
     [pump_exchange("X1"), pump_exchange("X2")],
-    [pump_core("C1", 10), pump_core("C2", 40).naming("X1")],
+    [pump_core("C1", 10), naming(pump_core("C2", 40), "X1")],
   ) == [:close_with("C2"), :close_with("C1")]
 }
 
@@ -45,25 +42,25 @@ test "without a core, an exchange is billed outright from the day after its cuto
 }
 
 test "an exchange waits past its cutoff only for an uninspected core that could be its own" {
-  expect outcomes_on(500, [pump_exchange()], [pump_core("C1", 90).uninspected()]) == [:stay_open]
-  not_its_own = each(pump_core("C1", 91), pump_core("C1", 0), pump_core().naming("X2"))
-  expect outcomes_on(500, [pump_exchange()], [not_its_own.uninspected()]) == [:bill_outright]
+  expect outcomes_on(500, [pump_exchange()], [uninspected(pump_core("C1", 90))]) == [:stay_open]
+  not_its_own = each(pump_core("C1", 91), pump_core("C1", 0), naming(pump_core(), "X2"))
+  expect outcomes_on(500, [pump_exchange()], [uninspected(not_its_own)]) == [:bill_outright]
 }
 
 test "a late core doesn't close an exchange while one that comes first is uninspected" {
-  first = each(pump_core("C1", 20), pump_core("C1", 40), pump_core("C1", 45).naming("X1"))
-  expect outcomes_on(50, [pump_exchange()], [first.uninspected(), pump_core("C2", 40)])
+  first = each(pump_core("C1", 20), pump_core("C1", 40), naming(pump_core("C1", 45), "X1"))
+  expect outcomes_on(50, [pump_exchange()], [uninspected(first), pump_core("C2", 40)])
     == [:hold_with("C2")]
 }
 
 test "an uninspected core that wouldn't come first holds nothing up" {
-  waiting = pump_core("C1", 20).uninspected()
-  first = each(pump_core("C2", 19), pump_core("C0", 20), pump_core("C2", 40).naming("X1"))
+  waiting = uninspected(pump_core("C1", 20))
+  first = each(pump_core("C2", 19), pump_core("C0", 20), naming(pump_core("C2", 40), "X1"))
   expect outcomes_on(50, [pump_exchange()], [waiting, first]) == [:close_with(first.id)]
 }
 
 test "an exchange isn't billed outright while a core that fits it is held for another" {
-  unused: List<Core> = [pump_core("C1"), pump_core("C2").naming("X1").uninspected()]
+  unused: List<Core> = [pump_core("C1"), uninspected(naming(pump_core("C2"), "X1"))]
   expect outcomes_on(95, [pump_exchange("X1"), pump_exchange("X2")], unused)
     == [:hold_with("C1"), :stay_open]
 }
@@ -71,7 +68,7 @@ test "an exchange isn't billed outright while a core that fits it is held for an
 test "an exchange keeps its core from a later one that takes all that it does" {
   narrow = Exchange { ..pump_exchange("X1"), accepted_models: ["P-1"], cutoff: day(95) }
   lenient = Exchange { ..pump_exchange("X2"), paperwork: Map.of_pairs([("log", :charge(50))]) }
-  unused: List<Core> = [pump_core("C1"), pump_core("C2", 25).uninspected()]
+  unused: List<Core> = [pump_core("C1"), uninspected(pump_core("C2", 25))]
   expect outcomes_on(90, [narrow, lenient], unused) == [:close_with("C1"), :stay_open]
 }
 
@@ -83,7 +80,7 @@ test "an exchange waits for a later core that it could take and its rival couldn
     Exchange { ..x2, cutoff: day(39) },
   )
 
-  unused: List<Core> = [pump_core("C1"), pump_core("C2", 40).uninspected()]
+  unused: List<Core> = [pump_core("C1"), uninspected(pump_core("C2", 40))]
   expect outcomes_on(40, [pump_exchange("X1"), rival], unused) == [:hold_with("C1"), :stay_open]
 }
 
@@ -96,7 +93,7 @@ test "doubt passes from one exchange to the next, as far as one that shares no c
 
   // If C0 is acceptable, X2 gets C1 and X3 gets C2.
   unused: List<Core> = [
-    pump_core("C0", 5).naming("X1").uninspected(),
+    uninspected(naming(pump_core("C0", 5), "X1")),
     pump_core("C1", 10),
     pump_core("C2", 20),
     pump_core("C3", 40),
@@ -107,8 +104,8 @@ test "doubt passes from one exchange to the next, as far as one that shares no c
 
 test "an exchange that's sure of one of the cores that name it holds up no other" {
   unused: List<Core> = [
-    pump_core("C1").naming("X1").uninspected(),
-    pump_core("C2").naming("X1"),
+    uninspected(naming(pump_core("C1"), "X1")),
+    naming(pump_core("C2"), "X1"),
     pump_core("C3"),
   ]
 

@@ -17,7 +17,7 @@ import ./money { Money }
 import ./names { CoreId, ExchangeId, Name }
 import ./plain_rules { charges_owed, could_close, has_slip, is_early_for }
 import ./requests { CannotBillOutright }
-import ./samples { day }
+import ./samples { day, uninspected }
 import ./settlements { Settlement, settle }
 import ./slips { BilledElsewhere, DepositTooSmall, EarlyCore, MisfiledCore, ReusedId }
 
@@ -312,11 +312,8 @@ test "every settlement in a history keeps the rules" (rounds: [Round; 12]) {
     if not round.is_settled { continue }
 
     clear_slips(sold, edit returned, edit ledger, today)
-    shelf = returned.map(((core, inspected)) => if inspected <= today {
-      core
-    } else {
-      Core { ..core, inspection: none }
-    })
+    shelf =
+      returned.map(((core, inspected)) => if inspected <= today { core } else { uninspected(core) })
 
     var reversed_ledger = copy ledger
     book = Book.of(sold, shelf)

@@ -10,7 +10,7 @@ import ./money { Money }
 import ./names { CoreId, ExchangeId, Name }
 import ./plain_rules { comes_before }
 import ./requests { CannotBillOutright, settle_and_bill_outright }
-import ./samples { as_promised, day, past_bill, pump_core, pump_exchange }
+import ./samples { as_promised, day, past_bill, pump_core, pump_exchange, uninspected }
 import ./settlements { Settlement, settle }
 
 // Few books have the coincidences that matter, so each seed draws many.
@@ -63,8 +63,6 @@ fn past_bills(sold: [Exchange]) -> Ledger {
   ledger
 }
 
-fn uninspected(core: Core) -> Core { Core { ..core, inspection: none } }
-
 // Which core closed each exchange, and what the airline paid.
 fn endings(ledger: Ledger) -> Map<ExchangeId, (CoreId?, Money)> {
   Map.of(ledger.standing_bills(), bill => (bill.exchange, (bill.core, bill.total)))
@@ -76,13 +74,13 @@ fn preview(sold: List<Exchange>, returned: List<Core>, ledger: Ledger, today: In
 }
 
 // The cores that closed an exchange or are held against one.
-fn Settlement.pairs(self) -> List<(CoreId, ExchangeId?)> {
+fn Settlement.matched_cores(self) -> List<(CoreId, ExchangeId?)> {
   @verdicts
     .filter(verdict => verdict.decision is :accepted | :surcharged | :held)
     .map(verdict => (verdict.core, verdict.exchange))
 }
 
-fn Settlement.held(self) -> List<CoreId> {
+fn Settlement.held_cores(self) -> List<CoreId> {
   @verdicts.filter(verdict => verdict.decision is :held).map(verdict => verdict.core)
 }
 
@@ -111,14 +109,14 @@ test "the order and timing of inspections change no bill" (seed: u64) {
       today += rng.below(3)
       if rng.chance(0.8) {
         inspected = shelf.filter(core => core.inspection is not none)
-        expected = preview(sold, inspected, ledger, today).pairs()
-        expect settle(Book.of(sold, shelf), edit ledger, day(today)).pairs() == expected
+        expected = preview(sold, inspected, ledger, today).matched_cores()
+        expect settle(Book.of(sold, shelf), edit ledger, day(today)).matched_cores() == expected
       }
 
       shelf[at] = returned[at]
     }
 
-    expect settle(Book.of(sold, shelf), edit ledger, day(today + last_cutoff)).held() == []
+    expect settle(Book.of(sold, shelf), edit ledger, day(today + last_cutoff)).held_cores() == []
     expect endings(ledger) == endings(all_at_once)
   }
 }
@@ -160,7 +158,8 @@ test "a core that names its exchange is held only behind another that names it" 
   for _ in 0..books_per_seed {
     sold = draw_exchanges(edit rng)
     shelf = leave_some_uninspected(draw_cores(sold, edit rng), edit rng)
-    held = preview(sold, shelf, past_bills(sold), rng.between(last_receipt, last_cutoff + 1)).held()
+    held = preview(sold, shelf, past_bills(sold), rng.between(last_receipt, last_cutoff + 1))
+      .held_cores()
     for core in shelf.filter(each => each.exchange is not none and held.has(each.id)) {
       expect shelf.any(
         other => other.inspection is none
@@ -186,8 +185,8 @@ test "where the terms are the same, an unnamed core holds up none that comes bef
 
     shelf = leave_some_uninspected(draw_cores(sold, edit rng), edit rng)
     extra = uninspected(pump_core("C3a", rng.between(1, last_receipt)))
-    held_without = preview(sold, shelf, past_bills(sold), last_receipt).held()
-    held_with = preview(sold, shelf + [extra], past_bills(sold), last_receipt).held()
+    held_without = preview(sold, shelf, past_bills(sold), last_receipt).held_cores()
+    held_with = preview(sold, shelf + [extra], past_bills(sold), last_receipt).held_cores()
     for core in shelf.filter(each => comes_before(each, extra)) {
       expect held_with.has(core.id) == held_without.has(core.id)
     }

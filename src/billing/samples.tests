@@ -37,6 +37,9 @@ pub fn pump_exchange(id: Str = "X1") -> Exchange {
   }
 }
 
+pub fn x1() -> Exchange { pump_exchange("X1") }
+pub fn x1_and_x2() -> List<Exchange> { [x1(), pump_exchange("X2")] }
+
 pub fn as_promised() -> Inspection {
   Inspection {
     model: "P-1",
@@ -51,6 +54,14 @@ pub fn as_promised() -> Inspection {
 
 pub fn pump_core(id: Str = "C1", received: Int = 20) -> Core {
   Core { id: CoreId(id), customer: "Aero", received: day(received), inspection: as_promised() }
+}
+
+pub fn naming(core: Core, exchange: Str) -> Core { Core { ..core, exchange: ExchangeId(exchange) } }
+pub fn uninspected(core: Core) -> Core { Core { ..core, inspection: none } }
+
+// A bill of day 25 that releases all of the deposit.
+pub fn closing_bill(exchange: Str = "X1", core: Str = "C1") -> Bill {
+  bills.for_core(pump_exchange(exchange), pump_core(core), as_promised(), day(25))
 }
 
 // An outright bill for an exchange that has since left the book.

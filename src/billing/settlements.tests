@@ -1,11 +1,19 @@
 import ./cores { Core, Inspection }
 import ./exchanges { Exchange }
 import ./life { Hours, Promise }
-import ./samples { as_promised, day, past_bill, pump_core, pump_exchange }
+import ./samples {
+  as_promised, closing_bill, day, naming, past_bill, pump_core, pump_exchange, uninspected, x1,
+}
 import ./slips { CoreFromTheFuture, DepositTooSmall, ReusedId }
 
-fn Settlement.pairs(self) -> List<(ExchangeId, CoreId?)> {
+fn Settlement.billed_pairs(self) -> List<(ExchangeId, CoreId?)> {
   @bills.map(bill => (bill.exchange, bill.core))
+}
+
+fn Settlement.held_pairs(self) -> List<(ExchangeId?, CoreId)> {
+  @verdicts
+    .filter(verdict => verdict.decision is :held)
+    .map(verdict => (verdict.exchange, verdict.core))
 }
 
 test "a core closes one exchange, however often the book is settled" {
@@ -13,13 +21,13 @@ test "a core closes one exchange, however often the book is settled" {
   var ledger = Ledger.new()
 
   first = settle(book, edit ledger, day(25))
-  expect first.pairs() == [("X1", "C1")] and first.still_open == ["X2"]
+  expect first.billed_pairs() == [("X1", "C1")] and first.still_open == ["X2"]
 
   again = settle(book, edit ledger, day(90))
   expect again.bills == [] and again.still_open == ["X2"]
 
   last = settle(book, edit ledger, day(91))
-  expect last.pairs() == [("X2", none)] and last.still_open == []
+  expect last.billed_pairs() == [("X2", none)] and last.still_open == []
   expect ledger.standing_bills() == first.bills + last.bills
 }
 
@@ -35,7 +43,7 @@ test "customers don't share cores" {
   stranger = Core { ..pump_core("C0"), customer: "Cirrus" }
   var ledger = Ledger.of([past_bill("X9", "Cirrus")])
   expect settle(Book.of([other, pump_exchange()], [stranger, pump_core()]), edit ledger, day(25))
-      .pairs()
+      .billed_pairs()
     == [("X1", "C1")]
 }
 
@@ -50,7 +58,8 @@ test "a core that's dated after the settlement stops it" {
 test "an id is taken to be reused only from the day after its bill" {
   sold = Exchange { ..pump_exchange(), opened: day(20) }
   var ledger = Ledger.new()
-  expect settle(Book.of([sold], [pump_core()]), edit ledger, day(20)).pairs() == [("X1", "C1")]
+  expect settle(Book.of([sold], [pump_core()]), edit ledger, day(20)).billed_pairs()
+    == [("X1", "C1")]
   expect settle(Book.of([sold], [pump_core()]), edit ledger, day(21)).verdicts == []
 
   expect settle(
@@ -69,7 +78,7 @@ test "each core gets a verdict, until it has closed an exchange" {
       Core { ..pump_core("C1", 10), inspection: scrap },
       pump_core("C2", 30),
       pump_core("C3", 31),
-      Core { ..pump_core("C4", 32), inspection: none },
+      uninspected(pump_core("C4", 32)),
       pump_core("C5", 33),
       Core { ..pump_core("C6"), customer: "Cirrus" },
     ],
@@ -89,22 +98,12 @@ test "each core gets a verdict, until it has closed an exchange" {
     == ["C1", "C4", "C5", "C6"]
 }
 
-fn Settlement.held(self) -> List<(ExchangeId?, CoreId)> {
-  @verdicts
-    .filter(verdict => verdict.decision is :held)
-    .map(verdict => (verdict.exchange, verdict.core))
-}
-
-fn Core.naming(self, exchange: Str) -> Core { Core { ..self, exchange: ExchangeId(exchange) } }
-fn Core.uninspected(self) -> Core { Core { ..self, inspection: none } }
-
-// X1 is due before X2.
-fn x1() -> Exchange { pump_exchange("X1") }
-fn x2() -> Exchange { Exchange { ..pump_exchange("X2"), due: day(36) } }
+// X2 is due after X1.
+fn later_x2() -> Exchange { Exchange { ..pump_exchange("X2"), due: day(36) } }
 
 // X1 promises a rotor with 3,000 hours, and X2 one with 1,000.
 fn long_and_short_life() -> List<Exchange> {
-  var short = x2()
+  var short = later_x2()
   short.components["rotor"].life = Promise { hours: 1000, value: 9000 }
   [x1(), short]
 }
@@ -120,11 +119,11 @@ test "of two cores in one shipment, the second waits for the first one's inspect
   c2 = pump_core("C2", 10).with_rotor_hours(1000)
   var ledger = Ledger.new()
 
-  first = settle(Book.of(long_and_short_life(), [c1.uninspected(), c2]), edit ledger, day(12))
-  expect first.pairs() == [] and first.held() == [("X1", "C2")]
+  first = settle(Book.of(long_and_short_life(), [uninspected(c1), c2]), edit ledger, day(12))
+  expect first.billed_pairs() == [] and first.held_pairs() == [("X1", "C2")]
 
   later = settle(Book.of(long_and_short_life(), [c1, c2]), edit ledger, day(15))
-  expect later.pairs() == [("X1", "C1"), ("X2", "C2")]
+  expect later.billed_pairs() == [("X1", "C1"), ("X2", "C2")]
   expect later.bills.all(bill => bill.total == 10_000)
 }
 
@@ -132,49 +131,49 @@ test "the first core of a shipment, or one that names its exchange, doesn't wait
   c1 = pump_core("C1", 10)
   c2 = pump_core("C2", 10).with_rotor_hours(1000)
   var ledger = Ledger.new()
-  expect settle(Book.of(long_and_short_life(), [c1, c2.uninspected()]), edit ledger, day(12))
-      .pairs()
+  expect settle(Book.of(long_and_short_life(), [c1, uninspected(c2)]), edit ledger, day(12))
+      .billed_pairs()
     == [("X1", "C1")]
 
   ledger = Ledger.new()
-  book = Book.of(long_and_short_life(), [c1.uninspected(), c2.naming("X2")])
-  expect settle(book, edit ledger, day(12)).pairs() == [("X2", "C2")]
+  book = Book.of(long_and_short_life(), [uninspected(c1), naming(c2, "X2")])
+  expect settle(book, edit ledger, day(12)).billed_pairs() == [("X2", "C2")]
 }
 
 test "an exchange that takes two models waits for a later core that would free its first" {
-  sold: List<Exchange> = [x1(), Exchange { ..x2(), accepted_models: ["P-1"] }]
+  sold: List<Exchange> = [x1(), Exchange { ..later_x2(), accepted_models: ["P-1"] }]
   c1 = pump_core("C1", 10)
   c2 = Core { ..pump_core("C2", 12), inspection: Inspection { ..as_promised(), model: "P-2" } }
   var ledger = Ledger.new()
 
-  first = settle(Book.of(sold, [c1, c2.uninspected()]), edit ledger, day(15))
-  expect first.pairs() == [] and first.held() == [("X1", "C1")]
+  first = settle(Book.of(sold, [c1, uninspected(c2)]), edit ledger, day(15))
+  expect first.billed_pairs() == [] and first.held_pairs() == [("X1", "C1")]
 
   later = settle(Book.of(sold, [c1, c2]), edit ledger, day(91))
-  expect later.pairs() == [("X1", "C2"), ("X2", "C1")]
+  expect later.billed_pairs() == [("X1", "C2"), ("X2", "C1")]
   expect later.bills.all(bill => bill.total == 10_000)
 }
 
 test "naming a held core's exchange releases it, and may leave another exchange without a core" {
-  sold: List<Exchange> = [x1(), Exchange { ..x2(), accepted_models: ["P-1"] }]
-  c1 = pump_core("C1", 10).naming("X1")
+  sold: List<Exchange> = [x1(), Exchange { ..later_x2(), accepted_models: ["P-1"] }]
+  c1 = naming(pump_core("C1", 10), "X1")
   c2 = Core { ..pump_core("C2", 12), inspection: Inspection { ..as_promised(), model: "P-2" } }
   var ledger = Ledger.new()
-  expect settle(Book.of(sold, [c1, c2.uninspected()]), edit ledger, day(15)).pairs()
+  expect settle(Book.of(sold, [c1, uninspected(c2)]), edit ledger, day(15)).billed_pairs()
     == [("X1", "C1")]
-  expect settle(Book.of(sold, [c1, c2]), edit ledger, day(91)).pairs() == [("X2", none)]
+  expect settle(Book.of(sold, [c1, c2]), edit ledger, day(91)).billed_pairs() == [("X2", none)]
 }
 
 test "an uninspected core that names one exchange holds up the next, which may get an earlier core" {
   returned: List<Core> = [
     pump_core("C1", 10),
     pump_core("C2", 41),
-    pump_core("C3", 20).naming("X1").uninspected(),
+    uninspected(naming(pump_core("C3", 20), "X1")),
   ]
 
   var ledger = Ledger.new()
-  first = settle(Book.of([x1(), x2()], returned), edit ledger, day(46))
-  expect first.pairs() == [] and first.held() == [("X1", "C1"), ("X2", "C2")]
+  first = settle(Book.of([x1(), later_x2()], returned), edit ledger, day(46))
+  expect first.billed_pairs() == [] and first.held_pairs() == [("X1", "C1"), ("X2", "C2")]
   expect first.still_open == ["X1", "X2"]
 }
 
@@ -187,10 +186,10 @@ fn with_cancelled_bill() -> Ledger {
 }
 
 test "a cancelled bill's core may close another exchange, and its own is billed in a later run" {
-  book = Book.of([x1(), x2()], [pump_core().naming("X2")])
+  book = Book.of([x1(), later_x2()], [naming(pump_core(), "X2")])
   var ledger = with_cancelled_bill()
   first = settle(book, edit ledger, day(26))
-  expect first.pairs() == [("X2", "C1")] and first.still_open == ["X1"]
+  expect first.billed_pairs() == [("X2", "C1")] and first.still_open == ["X1"]
   expect first.bills[0].carried_over() is none and first.bills[0].deposit_released == 15_000
 
   last = settle(book, edit ledger, day(91)).bills[0]
@@ -222,7 +221,7 @@ fn expect_last_day(take ledger: Ledger, last: Int) {
   reopened = Book.of([Exchange { ..x1(), opened: day(last + 1) }], [])
   expect settle(reopened, edit ledger, day(29)) fails ReusedId.exchange("X1")
 
-  returned_again = Book.of([x2()], [pump_core("C1", last + 1)])
+  returned_again = Book.of([later_x2()], [pump_core("C1", last + 1)])
   expect settle(returned_again, edit ledger, day(29)) fails ReusedId.core("C1")
   expect settle(dated(last), edit ledger, day(29)).still_open == []
 }
@@ -256,10 +255,7 @@ test "of two bills that spell an id differently, the later counts, or the note f
 }
 
 test "what two such bills released counts together against the deposit" {
-  var ledger = Ledger.of([
-    bills.for_core(pump_exchange("X1"), pump_core("C1"), as_promised(), day(25)),
-    bills.for_core(pump_exchange("X1\u{a0}"), pump_core("C2"), as_promised(), day(25)),
-  ])
+  var ledger = Ledger.of([closing_bill("X1", "C1"), closing_bill("X1\u{a0}", "C2")])
 
   _ = ledger.cancel("X1", day(26), "Billed twice")
   expect settle(Book.of([x1()], []), edit ledger, day(26)).still_open == []

@@ -1,5 +1,4 @@
-import ./bills
-import ./samples { as_promised, day, past_bill, pump_core, pump_exchange }
+import ./samples { closing_bill, day, naming, past_bill, pump_core, pump_exchange }
 
 // The book has Aero's X1 and Borealis's X2. The ledger has X2, and Cirrus's X0.
 fn complaint(returned: List<Core>) -> Text? {
@@ -38,9 +37,7 @@ test "of several slips, the first in the book is given" {
   ]) == "core C3 is from Areo, who has no exchange and no bill"
 }
 
-fn with_c1_billed() -> Ledger {
-  Ledger.of([bills.for_core(pump_exchange(), pump_core(), as_promised(), day(25))])
-}
+fn with_c1_billed() -> Ledger { Ledger.of([closing_bill()]) }
 
 test "a billed core isn't checked as an unbilled one is" {
   expect first_misfiled(Book.of([], [entered("Areo", each(none, "X01"))]), with_c1_billed()) is none
@@ -59,14 +56,14 @@ test "a customer that was billed with a stray character is still on record" {
 }
 
 test "a cancelled bill keeps its customer and its exchange on record, but its core is checked again" {
-  var ledger = Ledger.of([bills.for_core(pump_exchange(), pump_core(), as_promised(), day(25))])
+  var ledger = Ledger.of([closing_bill()])
   _ = ledger.cancel("X1", day(26), "Wrong core")
   expect first_misfiled(Book.of([], [entered("Aero", each(none, "X1"))]), ledger) is none
   expect first_misfiled(Book.of([], [entered("Areo", none)]), ledger)?.mistake == :unknown_customer
 }
 
 test "a core is early only if it's unbilled, and came before the open exchange that it names" {
-  early = Core { ..pump_core(received: 0), exchange: "X2" }
+  early = naming(pump_core(received: 0), "X2")
   book = Book.of([pump_exchange("X2")], [early])
   expect first_early(book, Ledger.new())
     == EarlyCore { core: "C1", received: day(0), exchange: "X2", opened: day(1) }
@@ -82,17 +79,14 @@ test "both of an exchange's standing bills keep their customers on record" {
 }
 
 test "of several kinds of slip, the one that's checked first is given" {
-  var ledger = Ledger.of([
-    bills.for_core(pump_exchange("X1"), pump_core("C1"), as_promised(), day(25)),
-    bills.for_core(pump_exchange("X2"), pump_core("C2"), as_promised(), day(25)),
-  ])
+  var ledger = Ledger.of([closing_bill("X1", "C1"), closing_bill("X2", "C2")])
 
   _ = ledger.cancel("X2", day(25), "Wrong core")
 
   // Each kind comes in the book before those that are checked earlier.
   kinds = each(1..=6)
   deposit: Money = if kinds >= 3 { 14_000 } else { 15_000 }
-  var returned: List<Core> = [Core { ..pump_core("C3", 0), exchange: "X2" }]
+  var returned: List<Core> = [naming(pump_core("C3", 0), "X2")]
   if kinds >= 2 { returned.push(entered("Aero", "X2", "C1")) }
   if kinds >= 4 { returned.push(entered("Areo", none, "C4")) }
   if kinds >= 5 { returned.push(pump_core("C2", 26)) }

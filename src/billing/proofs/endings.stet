@@ -2,7 +2,7 @@
 
 part of settlements
 
-spec fn uninspected(core: Core) -> Core { Core { ..core, inspection: none } }
+spec fn without_inspection(core: Core) -> Core { Core { ..core, inspection: none } }
 
 proof fn account_follows(book: Book, later: Book, ledger: Ledger, customer: Name) {
   require later.follows(book)
@@ -50,8 +50,8 @@ proof fn returns_line_up(now: [Core], then: [Core]) {
   claim now.size == then.size and every at, core in now { is_same_return(then[at], core) }
 
   same_members_sorted(
-    now.map(core => uninspected(core)),
-    then.map(core => uninspected(core)),
+    now.map(core => without_inspection(core)),
+    then.map(core => without_inspection(core)),
     (a, b) => accounts.comes_before(a, b),
   )
 }
