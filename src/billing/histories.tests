@@ -158,9 +158,9 @@ fn Return.core(self, id: Int, today: Int) -> Core {
 }
 
 // Why an exchange that no core is left for is billed today, if it is.
-fn outright_reason(exchange: Exchange, today: Int, requested: [ExchangeId]) -> Reason? {
+fn outright_reason(exchange: Exchange, today: Int, outright: [ExchangeId]) -> Reason? {
   if day(today) > exchange.cutoff { return :no_core }
-  if requested.has(exchange.id) { :on_request } else { none }
+  if outright.has(exchange.id) { :on_request } else { none }
 }
 
 // `released` is what the exchange's earlier bills released, in cents.
@@ -170,7 +170,7 @@ fn check_bill(
   used: Set<CoreId>,
   released: Int,
   today: Int,
-  requested: [ExchangeId],
+  outright: [ExchangeId],
 ) {
   exchange = book.exchanges[bill.exchange]
   margin = exchange.outright_price.units - exchange.exchange_price.units
@@ -179,7 +179,7 @@ fn check_bill(
     expect could_close(book.cores[id], exchange)
     owed = charges_owed(book.cores[id], exchange)
   } else {
-    reason = outright_reason(exchange, today, requested) else panic("it's billed too soon")
+    reason = outright_reason(exchange, today, outright) else panic("it's billed too soon")
     owed.push((reason, margin))
     expect book.cores.all((id, core) => used.has(id) or not could_close(core, exchange))
   }
@@ -219,9 +219,9 @@ fn Told.released(self, id: ExchangeId) -> Int {
   @bills_for(id).sum(bill => bill.deposit_released.units)
 }
 
-fn Told.check_new_bill(edit self, bill: Bill, book: Book, today: Int, requested: [ExchangeId]) {
+fn Told.check_new_bill(edit self, bill: Bill, book: Book, today: Int, outright: [ExchangeId]) {
   id = bill.exchange
-  check_bill(bill, book, @used, @released(id), today, requested)
+  check_bill(bill, book, @used, @released(id), today, outright)
   expect bill.after_credit_note == @notes_for(id).last()?.number
   expect bill.deposit_released_earlier?.units
     == if @notes_for(id).is_empty() { none } else { @released(id) }
@@ -235,12 +235,12 @@ fn Told.check_new_bill(edit self, bill: Bill, book: Book, today: Int, requested:
   expect @released(id) <= exchange.deposit.units
 }
 
-fn Told.check(
+fn Told.check_settlement(
   edit self,
   settlement: Settlement,
   book: Book,
   today: Int,
-  requested: [ExchangeId] = [],
+  outright: [ExchangeId] = [],
 ) {
   open = book.exchanges.values().filter(exchange => not @billed.has(exchange.id))
   unused = book.cores.values().filter(core => not @used.has(core.id))
@@ -255,10 +255,10 @@ fn Told.check(
     @used.add(core)
   }
 
-  for bill in settlement.bills { @check_new_bill(bill, book, today, requested) }
+  for bill in settlement.bills { @check_new_bill(bill, book, today, outright) }
 
   // The usual bills are in the book's order, and then come those on request.
-  early = requested.filter(id => day(today) <= book.exchanges[id].cutoff)
+  early = outright.filter(id => day(today) <= book.exchanges[id].cutoff)
   usual = open.map(exchange => exchange.id).filter(id => @billed.has(id) and not early.has(id))
   expect settlement.bills.map(bill => bill.exchange) == usual + early
 
@@ -317,7 +317,7 @@ test "every settlement in a history keeps the rules" (rounds: [Round; 12]) {
 
     var reversed_ledger = copy ledger
     book = Book.of(sold, shelf)
-    told.check(settle(book, edit ledger, day(today)), book, today)
+    told.check_settlement(settle(book, edit ledger, day(today)), book, today)
 
     // The order of the book changes no bill.
     _ = settle(Book.of(sold.reversed(), shelf.reversed()), edit reversed_ledger, day(today))
@@ -326,7 +326,7 @@ test "every settlement in a history keeps the rules" (rounds: [Round; 12]) {
 
   clear_slips(sold, edit returned, edit ledger, today)
   book = Book.of(sold, returned.map(((core, _)) => core))
-  told.check(settle(book, edit ledger, day(today + 30)), book, today + 30)
+  told.check_settlement(settle(book, edit ledger, day(today + 30)), book, today + 30)
   expect told.billed.size == sold.size
 
   // The next run reads the ledger from its file.
@@ -389,13 +389,7 @@ fn Told.core_for(self, id: ExchangeId, book: Book) -> Core? {
 }
 
 // Says whether an open exchange would now get the bill that it had last.
-fn Told.would_repeat(
-  self,
-  id: ExchangeId,
-  book: Book,
-  today: Int,
-  requested: [ExchangeId],
-) -> Bool {
+fn Told.would_repeat(self, id: ExchangeId, book: Book, today: Int, outright: [ExchangeId]) -> Bool {
   core = @core_for(id, book)
   exchange = book.exchanges[id]
   last = @last_bill(id)
@@ -407,7 +401,7 @@ fn Told.would_repeat(
     and if core is some(found) {
       last.lines.map(line => (line.reason, line.assessed.units)) == charges_owed(found, exchange)
     } else {
-      last.lines[0].reason == outright_reason(exchange, today, requested)
+      last.lines[0].reason == outright_reason(exchange, today, outright)
     }
 }
 
@@ -451,75 +445,81 @@ fn Told.refuses_request(self, id: ExchangeId, book: Book, today: Int) -> Bool {
   exchange.opened > day(today) or @billed.has(id) or @core_for(id, book) is not none
 }
 
-// Cancels these bills and makes any requests, and checks that the run is refused just when it
-// should be.
-fn Told.check_cancelling(
+type Stop =
+  | cannot_cancel
+  | reused_id
+  | deposit_too_small
+  | billed_elsewhere
+  | early_core
+  | cannot_bill_outright
+  | nothing_corrected
+
+// Says why a run should stop, if it should, once the bills for `cancelled` have had their notes.
+fn Told.stop(
+  self,
+  book: Book,
+  today: Int,
+  cancelled: [ExchangeId],
+  outright: [ExchangeId],
+) -> Stop? {
+  if @has_reused_id(book) { return :reused_id }
+  if book.exchanges.any((id, sold) => not @billed.has(id) and sold.deposit.units < @released(id)) {
+    return :deposit_too_small
+  }
+
+  if @has_core_billed_elsewhere(book) { return :billed_elsewhere }
+  if @has_early_core(book) { return :early_core }
+  if Set.of(outright).size < outright.size
+      or outright.any(id => @refuses_request(id, book, today)) {
+    return :cannot_bill_outright
+  }
+
+  if cancelled.any(id => @would_repeat(id, book, today, outright)) { return :nothing_corrected }
+  none
+}
+
+// Makes a run, with any cancellations and requests. Checks that it stops just when it should, and
+// for the right reason, and otherwise checks its notes and its bills.
+fn Told.check_run(
   edit self,
-  ids: List<ExchangeId>,
   book: Book,
   edit ledger: Ledger,
   today: Int,
-  requested: [ExchangeId] = [],
+  cancelled: List<ExchangeId> = [],
+  outright: [ExchangeId] = [],
 ) {
-  asked = Cancellation { exchanges: ids, reason: "A slip" }
   var next = copy self, notes = List<CreditNote>()
-  for id in ids {
-    if not next.billed.has(id) {
-      expect cancel_and_settle(book, edit ledger, day(today), asked, requested) fails CannotCancel {
-        ..,
-      }
+  for id in cancelled {
+    if next.billed.has(id) { notes.push(next.cancel(id, today)) }
+  }
 
-      return
+  expected: Stop? = if notes.size < cancelled.size {
+    :cannot_cancel
+  } else {
+    next.stop(book, today, cancelled, outright)
+  }
+
+  asked = Cancellation { exchanges: cancelled, reason: "A slip" }
+  settlement = cancel_and_settle(book, edit ledger, day(today), asked, outright) catch e {
+    stop: Stop = match e {
+      CannotCancel(_) => :cannot_cancel
+      ReusedId(_) => :reused_id
+      DepositTooSmall(_) => :deposit_too_small
+      BilledElsewhere(_) => :billed_elsewhere
+      EarlyCore(_) => :early_core
+      CannotBillOutright(_) => :cannot_bill_outright
+      NothingCorrected(_) => :nothing_corrected
+      else => panic("no book here has this slip: {e}")
     }
 
-    notes.push(next.cancel(id, today))
+    expect stop == expected
+    return
   }
 
-  if next.has_reused_id(book) {
-    expect cancel_and_settle(book, edit ledger, day(today), asked, requested) fails ReusedId
-  } else if book.exchanges.any(
-    (id, sold) => not next.billed.has(id) and sold.deposit.units < next.released(id)
-  ) {
-    expect cancel_and_settle(
-      book,
-      edit ledger,
-      day(today),
-      asked,
-      requested,
-    ) fails DepositTooSmall { .. }
-  } else if next.has_core_billed_elsewhere(book) {
-    expect cancel_and_settle(
-      book,
-      edit ledger,
-      day(today),
-      asked,
-      requested,
-    ) fails BilledElsewhere { .. }
-  } else if next.has_early_core(book) {
-    expect cancel_and_settle(book, edit ledger, day(today), asked, requested) fails EarlyCore { .. }
-  } else if Set.of(requested).size < requested.size
-      or requested.any(id => next.refuses_request(id, book, today)) {
-    expect cancel_and_settle(
-      book,
-      edit ledger,
-      day(today),
-      asked,
-      requested,
-    ) fails CannotBillOutright { .. }
-  } else if ids.any(id => next.would_repeat(id, book, today, requested)) {
-    expect cancel_and_settle(
-      book,
-      edit ledger,
-      day(today),
-      asked,
-      requested,
-    ) fails NothingCorrected { .. }
-  } else {
-    settlement = cancel_and_settle(book, edit ledger, day(today), asked, requested)
-    expect (settlement.credit_notes else []) == notes
-    next.check(settlement, book, today, requested)
-    self = next
-  }
+  expect expected is none
+  expect (settlement.credit_notes else []) == notes
+  next.check_settlement(settlement, book, today, outright)
+  self = next
 }
 
 test "however often bills are cancelled, the money adds up and nothing is lost" (
@@ -534,13 +534,13 @@ test "however often bills are cancelled, the money adds up and nothing is lost" 
 
   returned.retain(core => not has_slip(core, sold))
   var ledger = Ledger.new(), told = Told {}, today = 8
-  told.check_cancelling([], Book.of(sold, returned), edit ledger, today)
+  told.check_run(Book.of(sold, returned), edit ledger, today)
   for correction in corrections {
     correction.apply(edit sold, edit returned)
     today += correction.days_later
     book = Book.of(sold, returned)
-    told.check_cancelling(correction.exchanges(sold.size), book, edit ledger, today)
-    if correction.days_later % 2 == 1 { told.check_cancelling([], book, edit ledger, today) }
+    told.check_run(book, edit ledger, today, correction.exchanges(sold.size))
+    if correction.days_later % 2 == 1 { told.check_run(book, edit ledger, today) }
 
     // The next run reads the ledger from its file.
     ledger = formats.read_ledger(formats.write_ledger(ledger))
@@ -566,9 +566,9 @@ test "requests are met just when they should be, among corrections" (
     correction.apply(edit sold, edit returned)
     today += correction.days_later / 4
     cancelled = correction.exchanges(sold.size).filter(id => told.billed.has(id))
-    var requested = cancelled.filter(_ => rng.chance(0.5))
-    for _ in 0..rng.below(3) { requested.push(ExchangeId("X{rng.between(0, sold.size)}")) }
-    told.check_cancelling(cancelled, Book.of(sold, returned), edit ledger, today, requested)
+    var outright = cancelled.filter(_ => rng.chance(0.5))
+    for _ in 0..rng.below(3) { outright.push(ExchangeId("X{rng.between(0, sold.size)}")) }
+    told.check_run(Book.of(sold, returned), edit ledger, today, cancelled, outright)
 
     // Such a core has stopped this run, and would stop all the rest.
     returned.retain(core => not sold.any(exchange => is_early_for(core, exchange)))
@@ -606,7 +606,7 @@ test "a run goes ahead just when it should, however dates and named exchanges ar
     today = latest + rng.below(3)
     cancelled = told.billed.keys().filter(_ => rng.chance(0.4))
     sent_before = told.sent.size
-    told.check_cancelling(cancelled, Book.of(next_sold, next_returned), edit ledger, today)
+    told.check_run(Book.of(next_sold, next_returned), edit ledger, today, cancelled)
 
     // Keeping each change that stops a run would soon stop them all.
     if told.sent.size > sent_before or rng.chance(0.3) {
