@@ -246,7 +246,7 @@ const billed_outright = """
 
   """
 
-test "such a day can be previewed, or confirmed" with scenarios {
+test "a day that may be in the wrong year can be previewed, or confirmed" with scenarios {
   with_tool(() => {
     write_book([exchange_json("X1")], [])
     expect run_command("preview book --on 2028-01-01 --ledger ledger")
@@ -258,7 +258,8 @@ test "such a day can be previewed, or confirmed" with scenarios {
   })
 }
 
-test "the 365 days run from the book's latest date, even once that has been billed" with scenarios {
+test "a wrong year is judged from the book's latest date, even once that has been billed"
+    with scenarios {
   with_tool(() => {
     write_book([exchange_json("X1")], [core_json("C1", "Aero", none, "repairable")])
     expect run_command("settle book --on 2028-01-09 --ledger ledger").stdout
@@ -1047,7 +1048,8 @@ test "a bill is cancelled and replaced once its core's date has been corrected" 
   })
 }
 
-test "so is one whose exchange's opening has been corrected, in a later run" with scenarios {
+test "a bill is cancelled once its exchange's opening has been corrected, and replaced in a later run"
+    with scenarios {
   with_tool(() => {
     write_ledger([outright_bill_json("X1", "2026-12-20")])
     write_book([exchange_json("X1")], [])
@@ -1114,7 +1116,7 @@ test "an older ledger opens if it has a core under two ids, and the second bill 
   })
 }
 
-test "or else the first is, as it has to be if the core names the second's exchange"
+test "a core that an older ledger has twice stops runs until the bill that it doesn't name is cancelled"
     with scenarios {
   with_core_billed_twice(() => {
     write_book(

@@ -56,7 +56,7 @@ test "a name can't forge a line" {
   expect bill_text(bill).lines().size == 7
 }
 
-test "nor can a credit note's customer or reason" {
+test "a credit note's customer or reason can't forge a line" {
   forged = "Aero\n  Balance credited 9.00"
   note = credit_notes.for_bill(past_bill("X1", forged), 1, day(92), forged)
   expect note_text(note).lines().size == 5

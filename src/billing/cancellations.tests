@@ -58,14 +58,14 @@ test "only a standing bill is cancelled, and only once" {
     == "exchange X1 is given twice to be cancelled"
 }
 
-test "the exchange and its bill's core have to be in the book" {
+test "a bill is cancelled only if its exchange and its core are in the book" {
   expect complaint([pump_exchange("X1")], [pump_core()], ["X1", "X2"])
     == "exchange X2 has to be in the book for its bill to be cancelled"
   expect complaint(x1_and_x2(), [pump_core("C2")], ["X2", "X1"])
     == "core C1 has to be in the book for the bill for X1 to be cancelled"
 }
 
-test "a run that stops for another reason cancels nothing" {
+test "a run that a slip stops cancels nothing" {
   expect complaint(x1_and_x2(), [pump_core("C1"), pump_core("C2", 93)], ["X1"])
     == "core C2 was received after the day of the settlement"
   expect complaint([Exchange { ..pump_exchange(), deposit: 14_799 }], [pump_core()], ["X1"])

@@ -44,7 +44,7 @@ test "a slip in a name is refused" {
   expect complaint(`"cover"`, `"rotor"`).contains("appears twice")
 }
 
-test "so is any space or invisible mark at either end of a name, as pasted text often has" {
+test "a space or an invisible mark at either end of a name is refused" {
   stray = each(
     "\u{a0}",
     "\u{b}",
@@ -196,7 +196,7 @@ test "a note that doesn't agree with its bill is refused" {
     == "credit note 2 doesn't agree with the bills and notes before it"
 }
 
-test "so is a note that's out of turn, or has no reason" {
+test "a note that's out of turn, or has no reason, is refused" {
   expect ledger_complaint(`"number": 2`, `"number": 3`).starts_with("credit note 3 doesn't agree")
   expect ledger_complaint(`"bills_before": 2`, `"bills_before": 0`)
     .starts_with("credit note 1 doesn't agree")
@@ -205,7 +205,7 @@ test "so is a note that's out of turn, or has no reason" {
   expect ledger_complaint("Wrong month", " ").contains("can't be blank")
 }
 
-test "so is a bill that doesn't agree with the notes and the releases before it" {
+test "a bill that doesn't agree with the notes and the releases before it is refused" {
   (right, wrong) = each(
     (`"deposit_released_earlier": 11050.00`, `"deposit_released_earlier": 11049.99`),
     (`"after_credit_note": 1`, `"after_credit_note": 2`),
@@ -239,7 +239,7 @@ test "every default ignorable character is stray in a book, and blank as a reaso
   }
 }
 
-test "and an id that was billed with one is read without it" {
+test "an id that was billed with a default ignorable character is read without it" {
   saved = write_ledger(example_ledger())
   for mark in ignorable_characters() {
     marked = saved.replace("X-101", "X-101{mark}").replace("C-1", "{mark}C-1")
@@ -247,7 +247,7 @@ test "and an id that was billed with one is read without it" {
   }
 }
 
-test "a ledger still opens if an older release took one for a reason" {
+test "a ledger still opens if an older release took an invisible mark for a reason" {
   expect ledger_complaint("Wrong month", each("\u{fe0f}", "\u{34f} ", "\u{3164}")) == "it was read"
   expect ledger_complaint("Wrong month", "\u{200b}").contains("can't be blank")
 }

@@ -126,7 +126,9 @@ fn ask_outright(id: ExchangeId, book: Book, edit ledger: Ledger, today: Int) {
   _ = settle_and_bill_outright(book, edit ledger, day(today), [id]) catch CannotBillOutright(_) {}
 }
 
-test "nor do they if an airline keeps asking to be billed outright" (seed: u64) {
+test "the order of inspections changes no bill, even if an airline keeps asking to be billed outright" (
+  seed: u64,
+) {
   var rng = random.new(seed)
   for _ in 0..books_per_seed {
     sold = draw_exchanges(edit rng)

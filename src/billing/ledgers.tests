@@ -39,7 +39,7 @@ test "notes are numbered through the ledger" {
   expect ledger.cancel("X1", day(26), "Wrong month").number == 2
 }
 
-test "the next bill has to name the latest note, and all that was released" {
+test "an exchange's next bill has to name its latest note, and all that was released" {
   var ledger = Ledger.of([closing_bill("X1", "C1")])
   _ = ledger.cancel("X1", day(26), "Wrong core")
   ledger.record(bills.outright(pump_exchange(), day(95), CarryOver { note: 1, released: 15_000 }))

@@ -41,6 +41,8 @@ test "four exchanges and three cores, every way: one goes without only if earlie
 
 type OneOfSeven = Size where it < 7
 
-test "the same for more of them, with choices in any order" (drawn: [[OneOfSeven; 3]; 9]) {
+test "of nine exchanges with any choices, one goes without only if earlier ones need the cores" (
+  drawn: [[OneOfSeven; 3]; 9],
+) {
   check_against_search(drawn.map(own => own.map(core => Size(core))), 7)
 }

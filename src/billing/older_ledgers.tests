@@ -78,7 +78,7 @@ fn sent_bills(tagged: Ledger) -> List<Sent> {
 
 fn Sent.stands(self) -> Bool { @cancelled_by is none }
 
-test "any such ledger opens, and is saved as it was" (seed: u64) {
+test "any ledger with marks in its ids opens, and is saved as it was" (seed: u64) {
   var rng = random.new(seed)
   saved = with_marks(write_ledger(draw_tagged_ledger(edit rng)))
   expect write_ledger(read_ledger(saved)) == saved

@@ -47,7 +47,7 @@ fn complaint(sold: List<Exchange>, returned: List<Core>, ids: List<ExchangeId>) 
   "it went ahead"
 }
 
-test "the exchange has to be in the book, and given once" {
+test "an exchange to bill outright has to be in the book, and given once" {
   expect complaint(x1_and_x2(), [pump_core()], ["X2", "X3"])
     == "exchange X3 has to be in the book to be billed outright"
 
@@ -56,7 +56,7 @@ test "the exchange has to be in the book, and given once" {
     == "exchange X1 is given twice to be billed outright"
 }
 
-test "it has to be open, both before the run and after the usual settlement" {
+test "an exchange to bill outright has to be open, before the run and after the usual settlement" {
   expect complaint([Exchange { ..x1(), opened: day(26) }], [], ["X1"])
     == "exchange X1 can't be billed outright, since it was opened after the day of the settlement"
   expect complaint([x1(), pump_exchange("X9")], [], ["X1", "X9"])
@@ -83,13 +83,13 @@ test "a request waits for an uninspected core that might close its exchange, eve
     == has_to_wait("X1", "C1")
 }
 
-test "and for a held core, even one that's held against another exchange" {
+test "a request waits for a held core, even one that's held against another exchange" {
   returned: List<Core> = [pump_core("C1"), uninspected(naming(pump_core("C2"), "X1"))]
   id = each("X1", "X2")
   expect complaint(x1_and_x2(), returned, [ExchangeId(id)]) == has_to_wait(id, "C1")
 }
 
-test "but not for a core that can't close it, or that closes another" {
+test "a request doesn't wait for a core that can't close its exchange, or that closes another" {
   other = Exchange { ..pump_exchange("X3"), customer: "Borealis" }
   core = each(
     pump_core(),
@@ -102,7 +102,7 @@ test "but not for a core that can't close it, or that closes another" {
   expect complaint(x1_and_x2() + [other], [core], ["X2"]) == "it went ahead"
 }
 
-test "a core that turns up later doesn't change the bill, and may close another exchange" {
+test "a core that turns up after a bill on request doesn't change it, and may close another exchange" {
   var ledger = Ledger.new()
   first = settle_and_bill_outright(Book.of(x1_and_x2(), []), edit ledger, day(10), ["X1"])
   later = settlements.settle(Book.of(x1_and_x2(), [pump_core()]), edit ledger, day(91))

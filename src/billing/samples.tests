@@ -4,6 +4,7 @@ import time { Date }
 import ./bills { Bill }
 import ./cores { Core, Inspection }
 import ./exchanges { Component, Exchange, IfMissing }
+import ./ledgers { Ledger }
 import ./life { Promise, Reading }
 import ./names { CoreId, ExchangeId, Name }
 
@@ -67,4 +68,11 @@ pub fn closing_bill(exchange: Str = "X1", core: Str = "C1") -> Bill {
 // An outright bill for an exchange that has since left the book.
 pub fn past_bill(id: Str, customer: Name = "Aero") -> Bill {
   bills.outright(Exchange { ..pump_exchange(id), customer }, day(91))
+}
+
+// C1 closed X1 on day 25, which released all 15,000. That bill was cancelled on day 26.
+pub fn with_cancelled_bill() -> Ledger {
+  var ledger = Ledger.of([closing_bill()])
+  _ = ledger.cancel("X1", day(26), "Wrong core")
+  ledger
 }

@@ -2,9 +2,9 @@ import ./cores { Core, Inspection }
 import ./exchanges { Exchange }
 import ./life { Hours, Promise }
 import ./samples {
-  as_promised, closing_bill, day, naming, past_bill, pump_core, pump_exchange, uninspected, x1,
+  as_promised, day, naming, past_bill, pump_core, pump_exchange, uninspected, with_cancelled_bill,
+  x1,
 }
-import ./slips { CoreFromTheFuture, DepositTooSmall, ReusedId }
 
 fn Settlement.billed_pairs(self) -> List<(ExchangeId, CoreId?)> {
   @bills.map(bill => (bill.exchange, bill.core))
@@ -45,29 +45,6 @@ test "customers don't share cores" {
   expect settle(Book.of([other, pump_exchange()], [stranger, pump_core()]), edit ledger, day(25))
       .billed_pairs()
     == [("X1", "C1")]
-}
-
-test "a core that's dated after the settlement stops it" {
-  book = Book.of([pump_exchange()], [pump_core("C1", 20), pump_core("C2", 26)])
-  var ledger = Ledger.new()
-  expect settle(book, edit ledger, day(25)) fails CoreFromTheFuture { core: "C2" }
-  expect ledger.history.is_empty()
-  expect settle(book, edit ledger, day(26)).bills.size == 1
-}
-
-test "an id is taken to be reused only from the day after its bill" {
-  sold = Exchange { ..pump_exchange(), opened: day(20) }
-  var ledger = Ledger.new()
-  expect settle(Book.of([sold], [pump_core()]), edit ledger, day(20)).billed_pairs()
-    == [("X1", "C1")]
-  expect settle(Book.of([sold], [pump_core()]), edit ledger, day(21)).verdicts == []
-
-  expect settle(
-    Book.of([Exchange { ..sold, opened: day(21) }], []),
-    edit ledger,
-    day(21),
-  ) fails ReusedId.exchange("X1")
-  expect settle(Book.of([], [pump_core("C1", 21)]), edit ledger, day(21)) fails ReusedId.core("C1")
 }
 
 test "each core gets a verdict, until it has closed an exchange" {
@@ -177,14 +154,6 @@ test "an uninspected core that names one exchange holds up the next, which may g
   expect first.still_open == ["X1", "X2"]
 }
 
-// C1 closed X1 on day 25, which released all 15,000. That bill was cancelled.
-fn with_cancelled_bill() -> Ledger {
-  var ledger = Ledger.new()
-  _ = settle(Book.of([x1()], [pump_core()]), edit ledger, day(25))
-  _ = ledger.cancel("X1", day(26), "Wrong core")
-  ledger
-}
-
 test "a cancelled bill's core may close another exchange, and its own is billed in a later run" {
   book = Book.of([x1(), later_x2()], [naming(pump_core(), "X2")])
   var ledger = with_cancelled_bill()
@@ -195,74 +164,4 @@ test "a cancelled bill's core may close another exchange, and its own is billed 
   last = settle(book, edit ledger, day(91)).bills[0]
   expect last.carried_over() == CarryOver { note: 1, released: 15_000 }
   expect last.deposit == 0 and last.balance_due == 30_000
-}
-
-test "an open exchange's deposit can't be less than was released, even if no bill is ready" {
-  returned: List<Core> = if each(true, false) { [pump_core()] } else { [] }
-  lowered = Book.of([Exchange { ..x1(), deposit: 14_999.99 }], returned)
-  var ledger = with_cancelled_bill()
-  expect settle(lowered, edit ledger, day(26)) fails DepositTooSmall {
-    exchange: "X1",
-    deposit: 14_999.99,
-    released: 15_000,
-  }
-
-  // Once it's billed again, its deposit in the book no longer matters.
-  expect settle(Book.of([x1()], [pump_core()]), edit ledger, day(26)).bills.size == 1
-  expect settle(lowered, edit ledger, day(27)).bills == []
-}
-
-fn dated(number: Int) -> Book {
-  Book.of([Exchange { ..x1(), opened: day(number) }], [pump_core("C1", number)])
-}
-
-// Checks that X1 and C1 may be dated on this day, and that either is reused on the next.
-fn expect_last_day(take ledger: Ledger, last: Int) {
-  reopened = Book.of([Exchange { ..x1(), opened: day(last + 1) }], [])
-  expect settle(reopened, edit ledger, day(29)) fails ReusedId.exchange("X1")
-
-  returned_again = Book.of([later_x2()], [pump_core("C1", last + 1)])
-  expect settle(returned_again, edit ledger, day(29)) fails ReusedId.core("C1")
-  expect settle(dated(last), edit ledger, day(29)).still_open == []
-}
-
-test "a cancelled bill's ids can't be dated after both its day and its note's" {
-  (note_day, last) = each((24, 25), (25, 25), (26, 26))
-  var ledger = Ledger.new()
-  _ = settle(dated(20), edit ledger, day(25))
-  _ = ledger.cancel("X1", day(note_day), "Wrong date")
-  expect_last_day(ledger, last)
-}
-
-test "once they're in a later bill, only its day counts, even if that's earlier" {
-  last = each(22, 28)
-  var ledger = with_cancelled_bill()
-  _ = settle(dated(20), edit ledger, day(last))
-  expect_last_day(ledger, last)
-}
-
-test "of two bills that spell an id differently, the later counts, or the note for that one" {
-  var ledger = Ledger.of([
-    bills.for_core(Exchange { ..x1(), deposit: 0 }, pump_core("C1"), as_promised(), day(28)),
-    bills.for_core(pump_exchange("X1\u{a0}"), pump_core("C1\u{a0}"), as_promised(), day(22)),
-  ])
-
-  expect_last_day(ledger, 22)
-  _ = ledger.cancel("X1", day(24), "Billed twice")
-  expect_last_day(ledger, 24)
-  _ = ledger.cancel("X1", day(27), "Wrong date")
-  expect_last_day(ledger, 24)
-}
-
-test "what two such bills released counts together against the deposit" {
-  var ledger = Ledger.of([closing_bill("X1", "C1"), closing_bill("X1\u{a0}", "C2")])
-
-  _ = ledger.cancel("X1", day(26), "Billed twice")
-  expect settle(Book.of([x1()], []), edit ledger, day(26)).still_open == []
-  _ = ledger.cancel("X1", day(27), "Wrong core")
-  expect settle(Book.of([x1()], []), edit ledger, day(27)) fails DepositTooSmall {
-    exchange: "X1",
-    deposit: 15_000,
-    released: 30_000,
-  }
 }

@@ -16,7 +16,7 @@ test "a core that names an exchange that isn't open is rejected" {
     == rejected("X7", :no_open_exchange)
 }
 
-test "the reason comes from the exchange that the core came closest to closing" {
+test "a rejection's reason comes from the exchange that the core came closest to closing" {
   expired = Exchange { ..pump_exchange("X1"), due: day(5), cutoff: day(10) }
   strict = pump_exchange("X2")
   lenient = Exchange { ..pump_exchange("X3"), paperwork: Map() }
