@@ -2,10 +2,11 @@ import server/scenarios {
   CommandResult, check_all_or_nothing, check_concurrent, read_file, run_command, start_command,
   write_file,
 }
+import ./scenes/tool {
+  Bill, Core, Exchange, Inspection, Line, empty_ledger, example, outright_bill, refused, with_tool,
+  write_book, write_ledger, x1_and_x2,
+}
 
-const example: [u8] = embed "../example/book.json"
-
-const empty_ledger = "\{\n  \"bills\": []\n}\n"
 const settle_example = "settle book --on 2027-01-08 --ledger ledger"
 
 const example_report = """
@@ -38,15 +39,6 @@ const example_report = """
 
   """
 
-fn with_tool(scene: fn()) {
-  files: [(Str, [u8])] = [("book", example), ("ledger", empty_ledger)]
-  scenarios.run(main, autostart: false, files: files, scene)
-}
-
-fn refused(message: Str) -> CommandResult {
-  CommandResult { exit_code: 1, stderr: "final-bill: {message}\n" }
-}
-
 test "preview prints the settlement" with scenarios {
   with_tool(() => {
     expect run_command("preview book --on 2027-01-08") == CommandResult { stdout: example_report }
@@ -59,9 +51,9 @@ test "preview prints the settlement" with scenarios {
 
 test "a mistake in the book exits with 1" with scenarios {
   with_tool(() => {
-    write_file("negative", example.replace("15000", "-1"))
-    write_file("twice", example.replace("C-2", "C-1"))
-    write_file("pasted", example.replace("C-2", "C-2\u{a0}"))
+    write_book([Exchange { id: "X1", deposit: -1 }], [], "negative")
+    write_book([], [Core { id: "C-1" }, Core { id: "C-1", customer: "Borealis" }], "twice")
+    write_book([], [Core { id: "C-1" }, Core { id: "C-2\u{a0}" }], "pasted")
     expect run_command("preview negative --on 2027-01-08")
       == refused(`negative: "exchanges[0].deposit": must be at least 0`)
     expect run_command("preview twice --on 2027-01-08")
@@ -97,25 +89,16 @@ test "settle records its bills, so that no later run issues them again" with sce
   })
 }
 
-// Once the example's bills are issued, its settled exchanges and cores may leave the book.
-const later_book = `
-  {
-    "exchanges": [{
-      "id": "X-200", "customer": "Aero", "accepted_models": ["FP-20"],
-      "opened": "2027-02-01", "due": "2027-03-01", "cutoff": "2027-04-01",
-      "exchange_price": 10000, "outright_price": 40000, "deposit": 15000,
-      "late_fee_per_day": 100, "damage_charge": 2500, "hours_per_cycle": 2
-    }],
-    "cores": [{ "id": "C-200", "customer": "Aero", "received": "2027-02-20" }]
-  }
-  `
-
 test "a new core or exchange with the id of one that was settled stops the run" with scenarios {
   with_tool(() => {
     expect run_command(settle_example).exit_code == 0
     saved = read_file("ledger")
-    write_file("core", later_book.replace("C-200", "C-1"))
-    write_file("exchange", later_book.replace("X-200", "X-101"))
+
+    // The example's exchanges and cores have left the book, as they may once they're billed.
+    sold = Exchange { id: "X-200", opened: "2027-02-01", due: "2027-03-01", cutoff: "2027-04-01" }
+    returned = Core { id: "C-200", received: "2027-02-20", inspection: none }
+    write_book([sold], [Core { ..returned, id: "C-1" }], "core")
+    write_book([Exchange { ..sold, id: "X-101" }], [returned], "exchange")
     expect run_command("settle core --on 2027-04-02 --ledger ledger")
       == refused("core C-1 was received after the bill that has its id, so the id was used before")
     expect run_command("settle exchange --on 2027-04-02 --ledger ledger") == refused(
@@ -174,49 +157,20 @@ test "two commands at once act as if one ran after the other" (
   with_tool(() => check_concurrent(first.arguments, second.arguments))
 }
 
-// The rest use books of exchanges that open on 2027-01-01, and cores that come on 2027-01-10.
-
-fn exchange_json(id: Str, customer: Str = "Aero", model: Str = "A") -> Text {
-  """
-    \{
-      "id": "{id}", "customer": "{customer}", "accepted_models": ["{model}"],
-      "opened": "2027-01-01", "due": "2027-01-31", "cutoff": "2027-03-01",
-      "exchange_price": 10000, "outright_price": 40000, "deposit": 15000,
-      "late_fee_per_day": 100, "damage_charge": 2500, "hours_per_cycle": 2
-    }
-    """
-}
-
-// A core with a condition has been inspected, and is of model A.
-fn core_json(id: Str, customer: Str, exchange: Str? = none, condition: Str? = none) -> Text {
-  var fields: Text = "\"id\": \"{id}\", \"customer\": \"{customer}\", \"received\": \"2027-01-10\""
-  if exchange is some(named) { fields.add(", \"exchange\": \"{named}\"") }
-  if condition is some(found) {
-    fields.add(", \"inspection\": \{\"model\": \"A\", \"condition\": \"{found}\", ")
-    fields.add(`"paperwork": [], "components": {}}`)
-  }
-
-  "\{{fields}}"
-}
-
-fn write_book(exchanges: List<Text>, cores: List<Text>) {
-  write_file("book", "\{\"exchanges\": [{exchanges.join(", ")}], \"cores\": [{cores.join(", ")}]}")
-}
-
 test "a slip in a core's exchange or customer stops the run" with scenarios {
   with_tool(() => {
     command = "{each("preview", "settle")} book --on 2027-03-02 --ledger ledger"
-    condition: Str? = each(none, "repairable")
-    sold: List<Text> = [exchange_json("X1"), exchange_json("X2", "Borealis")]
+    inspection: Inspection? = each(none, Inspection {})
+    sold: List<Exchange> = [Exchange { id: "X1" }, Exchange { id: "X2", customer: "Borealis" }]
 
-    write_book(sold, [core_json("C1", "Aero", "X01", condition)])
+    write_book(sold, [Core { id: "C1", exchange: "X01", inspection }])
     expect run_command(command)
       == refused("core C1 names exchange X01, which is in neither the book nor the ledger")
 
-    write_book(sold, [core_json("C1", "Aero", "X2", condition)])
+    write_book(sold, [Core { id: "C1", exchange: "X2", inspection }])
     expect run_command(command) == refused("core C1 names exchange X2, which is another customer's")
 
-    write_book(sold, [core_json("C1", "Areo", none, condition)])
+    write_book(sold, [Core { id: "C1", customer: "Areo", inspection }])
     expect run_command(command) == refused("core C1 is from Areo, who has no exchange and no bill")
     expect read_file("ledger") == empty_ledger
   })
@@ -224,7 +178,7 @@ test "a slip in a core's exchange or customer stops the run" with scenarios {
 
 test "settle stops on a day that's 365 days past all that's in the book" with scenarios {
   with_tool(() => {
-    write_book([exchange_json("X1")], [])
+    write_book([Exchange { id: "X1" }], [])
     today = each("2028-01-01", "2028-01-12", "9999-12-31")
     expect run_command("settle book --on {today} --ledger ledger") == refused(
       "--on {today} is 365 days or more after 2027-01-01, when the book last had an exchange opened or a core received. If that's right, add --confirm-date"
@@ -248,7 +202,7 @@ const billed_outright = """
 
 test "a day that may be in the wrong year can be previewed, or confirmed" with scenarios {
   with_tool(() => {
-    write_book([exchange_json("X1")], [])
+    write_book([Exchange { id: "X1" }], [])
     expect run_command("preview book --on 2028-01-01 --ledger ledger")
       == CommandResult { stdout: billed_outright }
     expect run_command("settle book --on 2028-01-01 --ledger ledger --confirm-date")
@@ -261,7 +215,7 @@ test "a day that may be in the wrong year can be previewed, or confirmed" with s
 test "a wrong year is judged from the book's latest date, even once that has been billed"
     with scenarios {
   with_tool(() => {
-    write_book([exchange_json("X1")], [core_json("C1", "Aero", none, "repairable")])
+    write_book([Exchange { id: "X1" }], [Core { id: "C1" }])
     expect run_command("settle book --on 2028-01-09 --ledger ledger").stdout
       .contains("1 final bill")
     expect run_command("settle book --on 2028-01-09 --ledger ledger").exit_code == 0
@@ -280,10 +234,7 @@ test "an empty book can be settled on any day" with scenarios {
 
 test "a ledger whose bill has lost its core is refused by every command" with scenarios {
   with_tool(() => {
-    write_book(
-      [exchange_json("X1"), exchange_json("X2")],
-      [core_json("C1", "Aero", none, "repairable")],
-    )
+    write_book(x1_and_x2(), [Core { id: "C1" }])
     expect run_command("settle book --on 2027-01-12 --ledger ledger").exit_code == 0
     edited = (read_file("ledger") else "").replace(`"core": "C1",`, "")
     write_file("ledger", edited)
@@ -298,7 +249,7 @@ test "a ledger whose bill has lost its core is refused by every command" with sc
 
 test "a core that awaits inspection is shown against the exchange that it names" with scenarios {
   with_tool(() => {
-    write_book([exchange_json("X1")], [core_json("C1", "Aero", "X1")])
+    write_book([Exchange { id: "X1" }], [Core { id: "C1", exchange: "X1", inspection: none }])
     expect run_command("settle book --on 2027-03-02 --ledger ledger") == CommandResult {
       stdout: """
         Settlement of 2027-03-02: 0 final bills
@@ -313,24 +264,16 @@ test "a core that awaits inspection is shown against the exchange that it names"
   })
 }
 
-const ledger_with_x0 = `
-  {"bills": [{
-    "exchange": "X0", "customer": "Cirrus", "core": "C0", "issued": "2027-01-05",
-    "exchange_price": 10000, "outright_price": 40000, "lines": [], "total": 10000,
-    "deposit": 15000, "deposit_released": 15000, "balance_due": 0
-  }]}
-  `
-
 test "a rejected core is shown against an exchange that takes its model, if it can be"
     with scenarios {
   with_tool(() => {
-    write_file("ledger", ledger_with_x0)
+    write_ledger([Bill { exchange: "X0", customer: "Cirrus", core: "C0", issued: "2027-01-05" }])
     write_book(
-      [exchange_json("X1", model: "B"), exchange_json("X2")],
+      [Exchange { id: "X1", accepted_models: ["B"] }, Exchange { id: "X2" }],
       [
-        core_json("C1", "Aero", none, "beyond_repair"),
-        core_json("C2", "Cirrus", "X0", "repairable"),
-        core_json("C3", "Cirrus", none, "repairable"),
+        Core { id: "C1", inspection: Inspection { condition: "beyond_repair" } },
+        Core { id: "C2", customer: "Cirrus", exchange: "X0" },
+        Core { id: "C3", customer: "Cirrus" },
       ],
     )
 
@@ -351,25 +294,25 @@ test "a rejected core is shown against an exchange that takes its model, if it c
 }
 
 // X1 charges 300 for a missing removal tag. C1 came with the tag, and is in this condition.
-fn write_book_with_tag(condition: Str) {
+fn write_book_with_tag(condition: Str, outright_price: Int = 40_000, name: Str = "book") {
   write_book(
-    [exchange_json("X1").replace("\n}", `, "paperwork": {"removal tag": {"charge": 300}}}`)],
-    [core_json("C1", "Aero", none, condition).replace("[]", `["removal tag"]`)],
+    [
+      Exchange {
+        id: "X1",
+        outright_price,
+        paperwork: Map.of_pairs([("removal tag", :charge(300))]),
+      },
+    ],
+    [Core { id: "C1", inspection: Inspection { condition, paperwork: ["removal tag"] } }],
+    name,
   )
 }
 
-const billed_for_tag = `
-  {"bills": [{
-    "exchange": "X1", "customer": "Aero", "core": "C1", "issued": "2027-01-12",
-    "exchange_price": 10000.0, "outright_price": 40000.0,
-    "lines": [{"reason": {"missing_document": "removal tag"}, "assessed": 300.0, "billed": 300.0}],
-    "total": 10300.0, "deposit": 15000.0, "deposit_released": 14700.0, "balance_due": 0.0
-  }]}
-  `
-
+// X1 was billed as if the tag had been missing.
 fn with_wrong_bill(scene: fn()) {
   with_tool(() => {
-    write_file("ledger", billed_for_tag)
+    tag = Line { reason: :missing_document("removal tag"), assessed: 300, billed: 300 }
+    write_ledger([Bill { lines: [tag], total: 10_300, deposit_released: 14_700 }])
     write_book_with_tag("repairable")
     scene()
   })
@@ -485,6 +428,7 @@ test "a bill is cancelled and issued again, and then so is the new one" with sce
 
 test "--cancel needs one --reason that isn't blank, and --reason needs --cancel" with scenarios {
   with_wrong_bill(() => {
+    saved = read_file("ledger")
     options = each(
       "--cancel X1",
       "--reason Slip",
@@ -497,7 +441,7 @@ test "--cancel needs one --reason that isn't blank, and --reason needs --cancel"
     result =
       run_command("{each("preview", "settle")} book --on 2027-01-19 --ledger ledger {options}")
     expect result.exit_code == 2 and result.stdout == "" and result.stderr.contains("--reason")
-    expect read_file("ledger") == billed_for_tag
+    expect read_file("ledger") == saved
   })
 }
 
@@ -518,24 +462,11 @@ test "JSON has credit notes only in a run that issues them" with scenarios {
   })
 }
 
-fn outright_bill_json(exchange: Str, issued: Str) -> Text {
-  """
-    \{
-      "exchange": "{exchange}", "customer": "Aero", "issued": "{issued}",
-      "exchange_price": 10000.0, "outright_price": 40000.0,
-      "lines": [\{"reason": "no_core", "assessed": 30000.0, "billed": 30000.0}],
-      "total": 40000.0, "deposit": 15000.0, "deposit_released": 0.0, "balance_due": 15000.0
-    }
-    """
-}
-
-fn write_ledger(bills: List<Text>) { write_file("ledger", "\{\"bills\": [{bills.join(", ")}]}") }
-
 test "a bill from the wrong month is cancelled, and the new one comes in a later run"
     with scenarios {
   with_tool(() => {
-    write_ledger([outright_bill_json("X1", "2027-03-12")])
-    write_book([exchange_json("X1")], [])
+    write_ledger([outright_bill("X1", "2027-03-12")])
+    write_book([Exchange { id: "X1" }], [])
     expect run_command(
       `settle book --on 2027-01-13 --cancel X1 --reason "Settled with the wrong month" --ledger ledger`
     )
@@ -554,8 +485,8 @@ test "a bill from the wrong month is cancelled, and the new one comes in a later
           """,
       }
 
-    late = core_json("C1", "Aero", none, "repairable").replace("2027-01-10", "2027-02-05")
-    write_book([exchange_json("X1")], [late])
+    late = Core { id: "C1", received: "2027-02-05" }
+    write_book([Exchange { id: "X1" }], [late])
     expect run_command("settle book --on 2027-02-06 --ledger ledger") == CommandResult {
       stdout: """
         Settlement of 2027-02-06: 1 final bill
@@ -577,21 +508,16 @@ test "a bill from the wrong month is cancelled, and the new one comes in a later
   })
 }
 
-const x1_closed_by_c1 = `
-  {
-    "exchange": "X1", "customer": "Aero", "core": "C1", "issued": "2027-01-12",
-    "exchange_price": 10000.0, "outright_price": 40000.0, "lines": [], "total": 10000.0,
-    "deposit": 15000.0, "deposit_released": 15000.0, "balance_due": 0.0
-  }
-  `
-
 test "two bills are cancelled so that a core can move, if it's still in the book" with scenarios {
   with_tool(() => {
-    write_ledger([x1_closed_by_c1, outright_bill_json("X2", "2027-03-02")])
+    write_ledger([Bill { exchange: "X1", core: "C1" }, outright_bill("X2", "2027-03-02")])
     saved = read_file("ledger")
-    sold: List<Text> = [exchange_json("X1").replace(`"A"`, `"A", "B"`), exchange_json("X2")]
-    c1 = core_json("C1", "Aero", none, "repairable")
-    c2 = c1.replace("C1", "C2").replace("2027-01-10", "2027-01-20").replace(`"A"`, `"B"`)
+    sold: List<Exchange> = [
+      Exchange { id: "X1", accepted_models: ["A", "B"] },
+      Exchange { id: "X2" },
+    ]
+    c1 = Core { id: "C1" }
+    c2 = Core { id: "C2", received: "2027-01-20", inspection: Inspection { model: "B" } }
     options = `--cancel X2 --cancel X1 --reason "Both cores came on time" --ledger ledger`
 
     write_book(sold, [c1, c2])
@@ -663,7 +589,7 @@ test "whatever fails, the ledger has both a note and its new bill, or neither" w
 
 test "a cancellation and another command at once act as if one ran after the other" with scenarios {
   with_wrong_bill(() => {
-    write_file("dearer", (read_file("book") else "").replace("40000", "41000"))
+    write_book_with_tag("repairable", outright_price: 41_000, name: "dearer")
     other = each(
       "settle {tag_arrived}",
       "settle dearer --on 2027-01-20 --cancel X1 --reason Price --ledger ledger",
@@ -677,17 +603,16 @@ test "a cancellation and another command at once act as if one ran after the oth
 
 fn with_two_open(scene: fn()) {
   with_tool(() => {
-    write_book([exchange_json("X1"), exchange_json("X2")], [])
+    write_book(x1_and_x2(), [])
     scene()
   })
 }
 
 // X1's core turns up five days late, in this condition.
 fn write_book_with_found_core(condition: Str) {
-  write_book(
-    [exchange_json("X1"), exchange_json("X2")],
-    [core_json("C1", "Aero", "X1", condition).replace("2027-01-10", "2027-02-05")],
-  )
+  write_book(x1_and_x2(), [
+    Core { id: "C1", received: "2027-02-05", exchange: "X1", inspection: Inspection { condition } },
+  ])
 }
 
 const buy_x1 = "book --on 2027-01-20 --outright X1 --ledger ledger"
@@ -823,10 +748,15 @@ test "bills on request come last, and none is issued where a core closes the exc
     with scenarios {
   with_tool(() => {
     write_book(
-      [exchange_json("X1").replace("15000", "32000"), exchange_json("X2"), exchange_json("X3")],
+      [Exchange { id: "X1", deposit: 32_000 }, Exchange { id: "X2" }, Exchange { id: "X3" }],
       [
-        core_json("C1", "Aero", "X2", "repairable").replace("2027-01-10", "2027-01-25"),
-        core_json("C2", "Aero", "X3", "beyond_repair").replace("2027-01-10", "2027-01-26"),
+        Core { id: "C1", received: "2027-01-25", exchange: "X2" },
+        Core {
+          id: "C2",
+          received: "2027-01-26",
+          exchange: "X3",
+          inspection: Inspection { condition: "beyond_repair" },
+        },
       ],
     )
 
@@ -873,7 +803,7 @@ test "bills on request come last, and none is issued where a core closes the exc
 test "an exchange that's past its cutoff gets the usual bill, even if it's asked for"
     with scenarios {
   with_tool(() => {
-    write_book([exchange_json("X1").replace("2027-03-01", "2027-04-01"), exchange_json("X2")], [])
+    write_book([Exchange { id: "X1", cutoff: "2027-04-01" }, Exchange { id: "X2" }], [])
     expect run_command("preview book --on 2027-03-02 --outright X1 --outright X2")
       == CommandResult {
         stdout: """
@@ -915,9 +845,9 @@ test "a request is on_request in JSON and in the ledger, and preview records non
 test "a request that has to wait for the inspectors records nothing, not even a credit note"
     with scenarios {
   with_tool(() => {
-    write_ledger([outright_bill_json("X1", "2027-03-12")])
+    write_ledger([outright_bill("X1", "2027-03-12")])
     saved = read_file("ledger")
-    write_book([exchange_json("X1"), exchange_json("X2")], [core_json("C1", "Aero", "X2")])
+    write_book(x1_and_x2(), [Core { id: "C1", exchange: "X2", inspection: none }])
     options = "--cancel X1 --reason Slip --outright X1 --outright X2 --ledger ledger"
     expect run_command("{each("preview", "settle")} book --on 2027-01-20 {options}") == refused(
       "exchange X2 can't be billed outright yet, since core C1 may close it once the inspections are done"
@@ -946,12 +876,9 @@ test "a request and another command at once act as if one ran after the other" w
 test "a billed core that's entered for another exchange stops the run, until it's cancelled"
     with scenarios {
   with_tool(() => {
-    write_ledger([x1_closed_by_c1.replace("2027-01-12", "2027-02-01")])
+    write_ledger([Bill { exchange: "X1", core: "C1", issued: "2027-02-01" }])
     saved = read_file("ledger")
-    write_book(
-      [exchange_json("X1"), exchange_json("X2")],
-      [core_json("C1", "Aero", "X2", "repairable")],
-    )
+    write_book(x1_and_x2(), [Core { id: "C1", exchange: "X2" }])
 
     command = "{each("preview", "settle")} book --on 2027-03-02 --ledger ledger"
     expect run_command(command) == refused(
@@ -995,8 +922,11 @@ test "a billed core that's entered for another exchange stops the run, until it'
 
 test "a core that's dated before the open exchange that it names stops the run" with scenarios {
   with_tool(() => {
-    core = core_json("C1", "Aero", "X1", each(none, "repairable"))
-    write_book([exchange_json("X1")], [core.replace("2027-01-10", "2026-01-10")])
+    inspection: Inspection? = each(none, Inspection {})
+    write_book(
+      [Exchange { id: "X1" }],
+      [Core { id: "C1", received: "2026-01-10", exchange: "X1", inspection }],
+    )
     expect run_command("{each("preview", "settle")} book --on 2027-03-02 --ledger ledger")
       == refused(
         "core C1 was received on 2026-01-10, but names exchange X1, which was opened on 2027-01-01"
@@ -1007,11 +937,8 @@ test "a core that's dated before the open exchange that it names stops the run" 
 
 test "a bill is cancelled and replaced once its core's date has been corrected" with scenarios {
   with_tool(() => {
-    write_ledger([x1_closed_by_c1])
-    write_book(
-      [exchange_json("X1"), exchange_json("X2")],
-      [core_json("C1", "Aero", none, "repairable").replace("2027-01-10", "2027-02-10")],
-    )
+    write_ledger([Bill { exchange: "X1", core: "C1" }])
+    write_book(x1_and_x2(), [Core { id: "C1", received: "2027-02-10" }])
 
     expect run_command(
       `settle book --on 2027-02-13 --cancel X1 --reason "It came in February" --ledger ledger`
@@ -1051,8 +978,8 @@ test "a bill is cancelled and replaced once its core's date has been corrected" 
 test "a bill is cancelled once its exchange's opening has been corrected, and replaced in a later run"
     with scenarios {
   with_tool(() => {
-    write_ledger([outright_bill_json("X1", "2026-12-20")])
-    write_book([exchange_json("X1")], [])
+    write_ledger([outright_bill("X1", "2026-12-20")])
+    write_book([Exchange { id: "X1" }], [])
     expect run_command(
       "settle book --on 2027-01-01 --cancel X1 --reason Year --ledger ledger"
     ).stdout.ends_with("Still open: X1\n")
@@ -1064,12 +991,11 @@ test "a bill is cancelled once its exchange's opening has been corrected, and re
 // An older release took C1 with a mark for another core, and let it close both exchanges.
 fn with_core_billed_twice(scene: fn()) {
   with_tool(() => {
-    first = x1_closed_by_c1.replace("2027-01-12", "2027-02-01").replace("C1", "C1\u{a0}")
-    write_ledger([first, x1_closed_by_c1.replace("2027-01-12", "2027-02-02").replace("X1", "X2")])
-    write_book(
-      [exchange_json("X1"), exchange_json("X2")],
-      [core_json("C1", "Aero", none, "repairable")],
-    )
+    write_ledger([
+      Bill { exchange: "X1", core: "C1\u{a0}", issued: "2027-02-01" },
+      Bill { exchange: "X2", core: "C1", issued: "2027-02-02" },
+    ])
+    write_book(x1_and_x2(), [Core { id: "C1" }])
 
     scene()
   })
@@ -1119,10 +1045,7 @@ test "an older ledger opens if it has a core under two ids, and the second bill 
 test "a core that an older ledger has twice stops runs until the bill that it doesn't name is cancelled"
     with scenarios {
   with_core_billed_twice(() => {
-    write_book(
-      [exchange_json("X1"), exchange_json("X2")],
-      [core_json("C1", "Aero", "X2", "repairable")],
-    )
+    write_book(x1_and_x2(), [Core { id: "C1", exchange: "X2" }])
 
     command = "settle book --on 2027-02-03 --ledger ledger"
     expect run_command(command) == refused(
@@ -1138,11 +1061,8 @@ test "of an exchange's two bills in an older ledger, the later is cancelled firs
   with_tool(() => {
     marked = each("X1\u{a0}", "X1\u{fe0f}")
     (first, second) = each(("X1", marked), (marked, "X1"))
-    write_ledger([
-      outright_bill_json(first, "2027-03-02"),
-      outright_bill_json(second, "2027-03-03"),
-    ])
-    write_book([exchange_json("X1")], [])
+    write_ledger([outright_bill(first, "2027-03-02"), outright_bill(second, "2027-03-03")])
+    write_book([Exchange { id: "X1" }], [])
     command = `settle book --on 2027-03-04 --cancel X1 --reason "Billed twice" --ledger ledger`
     expect run_command("{command} --cancel X1")
       == refused("exchange X1 is given twice to be cancelled")
@@ -1159,7 +1079,7 @@ test "of an exchange's two bills in an older ledger, the later is cancelled firs
         """,
     }
 
-    write_book([exchange_json("X1")], [core_json("C1", "Aero", none, "repairable")])
+    write_book([Exchange { id: "X1" }], [Core { id: "C1" }])
     expect run_command(command).exit_code == 0
     expect printed_headings() == [
       "Final bill for X1 to Aero, 2027-03-02: billed outright, cancelled by credit note 2",
@@ -1173,12 +1093,12 @@ test "of an exchange's two bills in an older ledger, the later is cancelled firs
 
 test "a model or an id that ends in a character that can't be seen stops the run" with scenarios {
   with_tool(() => {
-    write_ledger([x1_closed_by_c1])
+    write_ledger([Bill { exchange: "X1", core: "C1" }])
     saved = read_file("ledger")
     (mark, code) = each(("\u{fe0f}", "FE0F"), ("\u{34f}", "034F"), ("\u{3164}", "3164"))
-    name = each("A", "C1")
-    core = core_json("C1", "Aero", none, "repairable").replace("\"{name}\"", "\"{name}{mark}\"")
-    write_book([exchange_json("X1"), exchange_json("X2")], [core])
+    core =
+      each(Core { id: "C1", inspection: Inspection { model: "A{mark}" } }, Core { id: "C1{mark}" })
+    write_book(x1_and_x2(), [core])
 
     result = run_command("{each("preview", "settle")} book --on 2027-03-02 --ledger ledger")
     expect result.exit_code == 1 and result.stdout == ""
