@@ -83,6 +83,14 @@ test "only init starts a ledger, and it never replaces one" with scenarios {
   })
 }
 
+test "of two --on or --ledger options, the last wins" with scenarios {
+  with_tool(() => {
+    options = "--on 2027-04-01 --on 2027-01-08 --ledger none --ledger ledger"
+    expect run_command("{each("preview", "settle")} book {options}")
+      == CommandResult { stdout: example_report }
+  })
+}
+
 test "a mistake in the book exits with 1" with scenarios {
   with_tool(() => {
     write_book([Exchange { id: "X1", deposit: -1 }], [], "negative")

@@ -2,8 +2,8 @@
 
 import server/scenarios { CommandResult, read_file, run_command, write_file }
 import ./tool {
-  Bill, Core, Exchange, Inspection, empty_ledger, refused, with_tool, write_book, write_ledger,
-  x1_and_x2,
+  Bill, Core, Exchange, Inspection, Note, empty_ledger, refused, with_tool, write_book,
+  write_ledger, x1_and_x2,
 }
 
 const billed_outright = """
@@ -51,6 +51,19 @@ test "a new core or exchange with the id of one that was settled stops the run" 
       "exchange X-101 was opened after the bill that has its id, so the id was used before"
     )
     expect read_file("ledger") == saved
+  })
+}
+
+test "a core that's dated after both its cancelled bill and the note stops the run" with scenarios {
+  with_tool(() => {
+    write_ledger([Bill { exchange: "X1", core: "C1" }], Note {
+      issued: "2027-01-13",
+      reason: "Wrong core",
+    })
+
+    write_book([Exchange { id: "X1" }], [Core { id: "C1", received: "2027-01-14" }])
+    expect run_command("settle book --on 2027-01-20 --ledger ledger")
+      == refused("core C1 was received after the bill that has its id, so the id was used before")
   })
 }
 
@@ -132,6 +145,21 @@ test "a core that's dated before the open exchange that it names stops the run" 
         "core C1 was received on 2026-01-10, but names exchange X1, which was opened on 2027-01-01"
       )
     expect read_file("ledger") == empty_ledger
+  })
+}
+
+test "an unknown exchange is reported before an early core, or a billed one that names another"
+    with scenarios {
+  with_tool(() => {
+    write_ledger([Bill { exchange: "X1", core: "C2" }])
+    write_book(x1_and_x2() + [Exchange { id: "X3" }], [
+      Core { id: "C1", received: "2026-01-10", exchange: "X2" },
+      Core { id: "C2", exchange: "X2" },
+      Core { id: "C3", exchange: "X03" },
+    ])
+
+    expect run_command("preview book --on 2027-01-20 --ledger ledger")
+      == refused("core C3 names exchange X03, which is in neither the book nor the ledger")
   })
 }
 

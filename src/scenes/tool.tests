@@ -76,8 +76,22 @@ pub data Bill {
 pub data Line { reason: Reason, assessed: Amount, billed: Amount }
 pub type Reason = no_core | missing_document(Text)
 
+// By default, it cancels the default bill.
+pub data Note {
+  number: Int = 1,
+  exchange: Text = "X1",
+  customer: Text = "Aero",
+  issued: Text,
+  reason: Text,
+  bill_issued: Text = "2027-01-12",
+  charges_cancelled: Amount = 0,
+  deposit_held_again: Amount = 0,
+  balance_credited: Amount = 0,
+}
+
+data SavedNote { bills_before: Int, note: Note }
 data BookFile { exchanges: List<Exchange>, cores: List<Core> }
-data LedgerFile { bills: List<Bill> }
+data LedgerFile { bills: List<Bill>, credit_notes: List<SavedNote>? }
 
 BookFile is Json
 LedgerFile is Json
@@ -100,4 +114,12 @@ pub fn write_book(sold: List<Exchange>, cores: List<Core>, name: Str = "book") {
   write_file(name, json.encode(BookFile { exchanges: sold, cores }))
 }
 
-pub fn write_ledger(bills: List<Bill>) { write_file("ledger", json.encode(LedgerFile { bills })) }
+// Any note comes after all of the bills.
+pub fn write_ledger(bills: List<Bill>, last: Note? = none) {
+  var file = LedgerFile { bills, credit_notes: none }
+  if last is some(note) {
+    file.credit_notes = [SavedNote { bills_before: bills.size, note }]
+  }
+
+  write_file("ledger", json.encode(file))
+}
