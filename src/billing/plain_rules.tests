@@ -1,5 +1,5 @@
-// A slow, plain reading of NOTES.md, for tests to compare the library with. It must share no code
-// with the library or its claims, or one slip would change both.
+// A slow, plain reading of the rules in README.md and NOTES.md, for tests to compare the library
+// with. It must share no code with the library or its claims, or one slip would change both.
 
 import ./charges { Reason, Shortfall }
 import ./cores { Core }
