@@ -87,7 +87,6 @@ fn first_stray(sold: [Exchange], returned: [Core]) -> StrayCharacter? {
 
   for core in returned {
     if names.first_stray(core.names()) is some(stray) { return stray }
-    prove core.id.trimmed() == core.id
   }
 
   none

@@ -166,7 +166,6 @@ fn check_requests(
   var seen = Set<ExchangeId>()
   for done, id in outright {
     invariant every other: ExchangeId { seen.has(other) == outright[..done].has(other) }
-    invariant outright[..done].all_distinct(each => each)
 
     if seen.has(id) {
       fail CannotBillOutright { exchange: id, obstacle: :given_twice }

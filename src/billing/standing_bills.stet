@@ -193,7 +193,7 @@ pub fn remove(
     }
   }
 
-  // These two steps keep the proof of `are_listed` quick.
+  // The rest of these steps show that `are_listed` still holds.
   prove every other, places in standing {
     every each in places {
       if bill_in(history, each)?.trimmed_core() is some(core) {

@@ -270,6 +270,17 @@ proof fn no_core_turns_up(book: Book, later: Book, ledger: Ledger, id: ExchangeI
   claim has_no_core_left(id, later, ledger)
 }
 
+proof fn outright_bills_stay_due(book: Book, later: Book, before: Ledger, after: Ledger) {
+  require later.follows(book), adds_outright_bills(book, before, after)
+  claim adds_outright_bills(later, before, after)
+
+  prove every id: ExchangeId {
+    if has_no_core_left(id, book, before) { has_no_core_left(id, later, before) }
+  } by {
+    no_core_turns_up(book, later, before, id)
+  }
+}
+
 internal proof fn endings_stay_after_requests(
   book: Book,
   before: Ledger,
@@ -284,18 +295,10 @@ internal proof fn endings_stay_after_requests(
     }
   } by {
     if later.follows(book) and not before.is_exchange_billed(id) {
-      prove every billed: ExchangeId {
-        if after.is_exchange_billed(billed) and not before.is_exchange_billed(billed) {
-          has_no_core_left(billed, later, before)
-        }
-      } by {
-        if after.is_exchange_billed(billed) and not before.is_exchange_billed(billed) {
-          no_core_turns_up(book, later, before, billed)
-        }
-      }
+      outright_bills_stay_due(book, later, before, after)
 
       // This step keeps the proof quick.
-      prove adds_outright_bills(later, before, after) and is_open(id, later, before)
+      prove is_open(id, later, before) and every _, core in later.cores { core.received <= today }
       ending_stays_after_requests(later, before, after, today, id)
     } else if before.is_exchange_billed(id) {
       prove after.standing_bill(id) == before.standing_bill(id)

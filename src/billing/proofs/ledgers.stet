@@ -10,10 +10,6 @@ proof fn alone_with_one_spelling(ledger: Ledger, id: ExchangeId) {
 
   standing = ledger.standing_for(id)
   if not has_two_spellings(ledger.history, id) {
-    prove every bill in standing {
-      ledger.history.has(:bill(bill)) and bill.exchange.trimmed() == id
-    }
-
     prove standing[0].exchange == standing[standing.size - 1].exchange
   }
 }

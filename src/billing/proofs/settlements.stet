@@ -237,7 +237,6 @@ proof fn bill_is_due(
     not waiting.awaits_inspection(account.exchanges, account.cores)
   }
 
-  prove every core, _ in before.closed_by { after.is_core_billed(core) }
   prove every at, outcome in listed {
     if outcome is :close_with(core) { after.is_core_billed(core) }
   } by {
