@@ -431,6 +431,18 @@ fn Ledger.cancel_at(
   CreditNote { ..note, exchange: id }
 }
 
+// The code and its claims both ask whether an id is billed, so this says what the answer means.
+pub proof fn billed_means_standing(ledger: Ledger, exchange: ExchangeId, core: CoreId) {
+  claim ledger.is_exchange_billed(exchange) == not ledger.standing_for(exchange).is_empty()
+  claim ledger.is_core_billed(core) == any id: ExchangeId {
+    any bill in ledger.standing_for(id) { bill.trimmed_core() == core }
+  }
+
+  if ledger.closed_by.get(core)?.first() is some(id) {
+    prove any bill in ledger.standing_for(id) { bill.trimmed_core() == core }
+  }
+}
+
 // Two standing bills share an exchange or a core only if they spell it differently, and never if
 // one of them is the ledger's only bill for it.
 pub proof fn only_twins_share_an_id(ledger: Ledger, a: Bill, b: Bill) {
